@@ -1,0 +1,194 @@
+// Edit distance, worked out one letter of a name at a time, so that names which start alike can
+// share the work.
+
+// The fewest slips that turn `a` into `b`. A slip adds, drops or replaces a letter, or swaps two
+// neighbors, and no letter is in two slips. This is known as optimal string alignment.
+pub spec fn edit_distance(a: [Char], b: [Char]) -> Int { prefix_distance(a, a.size, b, b.size) }
+
+// The distance between the first `i` letters of `a` and the first `j` of `b`.
+pub spec fn prefix_distance(a: [Char], i: Int, b: [Char], j: Int) -> Int {
+  require 0 <= i <= a.size, 0 <= j <= b.size
+  claim result >= i - j and result >= j - i
+  decreases i + j
+
+  if i == 0 or j == 0 { return i + j }
+  dropped = prefix_distance(a, i - 1, b, j) + 1
+  added = prefix_distance(a, i, b, j - 1) + 1
+  paired = prefix_distance(a, i - 1, b, j - 1) + if a[i - 1] == b[j - 1] { 0 } else { 1 }
+  best = min(paired, min(dropped, added))
+  is_swap = i >= 2 and j >= 2 and a[i - 1] == b[j - 2] and a[i - 2] == b[j - 1]
+  if is_swap { min(best, prefix_distance(a, i - 2, b, j - 2) + 1) } else { best }
+}
+
+// The distances from some letters to each prefix of a target. Only the prefixes whose length is
+// within the limit of theirs are kept, so a row's size doesn't grow with the names.
+type Row { first: Size, cells: List<Size> }
+
+// Any distance over the limit is given as `limit + 1`.
+fn Row.at(self, column: Int, limit: u8) -> Size {
+  if @first <= column < @first + @cells.size { @cells[column - @first] } else { Int(limit) + 1 }
+}
+
+spec fn Row.is_right(self, letters: [Char], count: Int, target: [Char], limit: u8) -> Bool {
+  0 <= count <= letters.size and every column in 0..=target.size {
+    @at(column, limit) == min(prefix_distance(letters, count, target, column), limit + 1)
+  }
+}
+
+// A comparison of `target` with the letters that have been read so far.
+pub type Comparison {
+  pub readonly target: Frozen<List<Char>>,
+  pub readonly limit: u8,
+  pub readonly letters: ProofOnly<List<Char>>,
+  count: Size,
+  row: Row,
+  last_letter: Char?,
+  previous_row: Row,
+}
+  claim @count == @letters.size and @last_letter == @letters.last()
+  claim @row.is_right(@letters, @count, @target, @limit)
+  claim @count == 0 or @previous_row.is_right(@letters, @count - 1, @target, @limit)
+
+pub fn Comparison.new(target: [Char], limit: u8) -> Comparison {
+  claim result.target == target and result.limit == limit and result.letters.size == 0
+
+  Comparison {
+    target: Frozen.of(copy target),
+    limit,
+    letters: proof_only([]),
+    count: 0,
+    row: Row {
+      first: 0,
+      cells: List.filled_by(min(target.size, limit) + 1, column => Size(column)),
+    },
+    last_letter: none,
+    previous_row: Row { first: 0, cells: [] },
+  }
+}
+
+// Returns the comparison after one more letter.
+pub fn Comparison.after(self, letter: Char) -> Comparison {
+  claim result.target == @target and result.limit == @limit
+  claim result.letters == @letters + [letter]
+
+  proof later_letters_are_ignored(@letters, @letters + [letter], @target)
+  Comparison {
+    target: @target,
+    limit: @limit,
+    letters: proof_only(@letters + [letter]),
+    count: @count + 1,
+    row: @next_row(letter),
+    last_letter: letter,
+    previous_row: @row,
+  }
+}
+
+fn Comparison.next_row(self, letter: Char) -> Row {
+  claim result.is_right(@letters + [letter], @count + 1, @target, @limit)
+
+  count = @count + 1
+  first = max(count - @limit, 0)
+  var row = Row { first, cells: [] }
+  for column in first..min(count + @limit, @target.size) + 1 {
+    invariant row.first == first and row.cells.size == column - first
+    invariant every done in 0..min(column, @target.size + 1) {
+      row.at(done, @limit)
+        == min(prefix_distance(@letters + [letter], count, @target, done), @limit + 1)
+    }
+
+    row.cells.push(@next_cell(letter, column, row.at(column - 1, @limit)))
+  }
+
+  row
+}
+
+// `left` is the new row's cell in the column before.
+fn Comparison.next_cell(self, letter: Char, column: Size, left: Size) -> Size {
+  require column <= @target.size
+  proved require column == 0
+    or left
+      == min(prefix_distance(@letters + [letter], @count + 1, @target, column - 1), @limit + 1)
+  claim result == min(prefix_distance(@letters + [letter], @count + 1, @target, column), @limit + 1)
+
+  proof later_letters_are_ignored(@letters, @letters + [letter], @target)
+  too_far = Int(@limit) + 1
+  if column == 0 { return min(@count + 1, too_far) }
+  paired = @row.at(column - 1, @limit) + Int(letter != @target[column - 1])
+  var best = min(paired, min(@row.at(column, @limit), left) + 1)
+  if column >= 2 and letter == @target[column - 2] and @last_letter == @target[column - 1] {
+    best = min(best, @previous_row.at(column - 2, @limit) + 1)
+  }
+
+  min(best, too_far)
+}
+
+// Returns the distance from the letters so far to the target's first `size` letters, unless that's
+// over the limit.
+pub fn Comparison.distance_to_prefix(self, size: Size) -> Size? {
+  require size <= @target.size
+  spec exact = prefix_distance(@letters, @letters.size, @target, size)
+  claim (result is none) == (exact > @limit)
+  claim if result is some(distance) { distance == exact }
+
+  distance = @row.at(size, @limit)
+  if distance <= @limit { distance } else { none }
+}
+
+pub fn Comparison.is_close(self) -> Bool {
+  claim result == (edit_distance(@letters, @target) <= @limit)
+
+  @distance_to_prefix(@target.size) is not none
+}
+
+// Returns true if nothing that starts with these letters can be within the limit.
+pub fn Comparison.is_hopeless(self) -> Bool {
+  claim every name: List<Char> {
+    if result and @letters.is_prefix_of(name) { edit_distance(name, @target) > @limit }
+  } by {
+    later_letters_are_ignored(@letters, name, @target)
+    far_stays_far(name, @count, name.size, @target, @target.size, @limit)
+  }
+
+  @row.cells.all(distance => distance > @limit)
+}
+
+proof fn later_letters_are_ignored(start: [Char], whole: [Char], target: [Char]) {
+  require start.is_prefix_of(whole)
+  claim every i in 0..=start.size {
+    every j in 0..=target.size {
+      prefix_distance(start, i, target, j) == prefix_distance(whole, i, target, j)
+    }
+  } by {
+    same_cell(start, whole, i, target, j)
+  }
+}
+
+proof fn same_cell(start: [Char], whole: [Char], i: Int, target: [Char], j: Int) {
+  require start.is_prefix_of(whole), 0 <= i <= start.size, 0 <= j <= target.size
+  claim prefix_distance(start, i, target, j) == prefix_distance(whole, i, target, j)
+  decreases i + j
+
+  if i > 0 and j > 0 {
+    same_cell(start, whole, i - 1, target, j)
+    same_cell(start, whole, i, target, j - 1)
+    same_cell(start, whole, i - 1, target, j - 1)
+    if i > 1 and j > 1 { same_cell(start, whole, i - 2, target, j - 2) }
+  }
+}
+
+// Once a whole row is over the limit, so is every later one. A swap can't jump over that row,
+// since replacing the first of its letters would have reached the row as cheaply.
+proof fn far_stays_far(name: [Char], far: Int, i: Int, target: [Char], j: Int, limit: Int) {
+  require 0 <= far <= i <= name.size, 0 <= j <= target.size
+  require every column in 0..=target.size { prefix_distance(name, far, target, column) > limit }
+  claim prefix_distance(name, i, target, j) > limit
+  decreases i + j
+
+  prove prefix_distance(name, far, target, 0) > limit
+
+  if i > far and j > 0 {
+    far_stays_far(name, far, i - 1, target, j, limit)
+    far_stays_far(name, far, i, target, j - 1, limit)
+    far_stays_far(name, far, i - 1, target, j - 1, limit)
+  }
+}
