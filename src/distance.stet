@@ -152,7 +152,7 @@ pub fn Comparison.is_hopeless(self) -> Bool {
   @row.cells.all(distance => distance > @limit)
 }
 
-proof fn later_letters_are_ignored(start: [Char], whole: [Char], target: [Char]) {
+pub proof fn later_letters_are_ignored(start: [Char], whole: [Char], target: [Char]) {
   require start.is_prefix_of(whole)
   claim every i in 0..=start.size {
     every j in 0..=target.size {

@@ -1,0 +1,106 @@
+// Works out the typing slips between two keys.
+
+import ./distance { Comparison, edit_distance, prefix_distance, later_letters_are_ignored }
+
+// One typing slip. `at` is a position in the registered name's canonical form, counted in
+// characters from 0.
+pub type Slip =
+  // The newcomer has an extra letter before this position.
+  | added(at: Size, letter: Char)
+  | dropped(at: Size, letter: Char)
+  | replaced(at: Size, registered: Char, newcomer: Char)
+  // The newcomer has `second` and then `first`.
+  | swapped(at: Size, first: Char, second: Char)
+
+// What some slips make of a key, or none if one of them names a letter that isn't there. They're
+// made from last to first, so that none moves another's position.
+pub spec fn with_slips(key: [Char], slips: [Slip]) -> [Char]? {
+  slip = slips.first() else return key
+  with_slip(try with_slips(key, slips[1..]), slip)
+}
+
+spec fn with_slip(key: [Char], slip: Slip) -> [Char]? {
+  match slip {
+    :added(at, letter) => spliced(key, at, [], [letter])
+    :dropped(at, letter) => spliced(key, at, [letter], [])
+    :replaced(at, registered, newcomer) => spliced(key, at, [registered], [newcomer])
+    :swapped(at, first, second) => spliced(key, at, [first, second], [second, first])
+  }
+}
+
+spec fn spliced(key: [Char], at: Size, before: [Char], after: [Char]) -> [Char]? {
+  end = at + before.size
+  if end <= key.size and key[at..end] == before { key[..at] + after + key[end..] } else { none }
+}
+
+// Returns the fewest slips that turn one key into the other, from left to right, or none if that
+// takes more than `limit`.
+pub fn find_slips(registered: [Char], newcomer: [Char], limit: u8) -> List<Slip>? {
+  claim (result is none) == (edit_distance(registered, newcomer) > limit)
+  claim if result is some(slips) {
+    slips.size == edit_distance(registered, newcomer) and with_slips(registered, slips) == newcomer
+  }
+
+  rows = compare_prefixes(registered, newcomer, limit)
+  prove every size in 0..=registered.size {
+    every column in 0..=newcomer.size {
+      prefix_distance(rows[size].letters, size, newcomer, column)
+        == prefix_distance(registered, size, newcomer, column)
+    }
+  } by {
+    later_letters_are_ignored(rows[size].letters, registered, newcomer)
+  }
+
+  var i = registered.size, j = newcomer.size, slips = List<Slip>()
+  var left = try rows[i].distance_to_prefix(j)
+
+  // Walks back from the ends of both keys, along a path that never costs more than it has to.
+  while i > 0 or j > 0 {
+    invariant i <= registered.size and j <= newcomer.size
+    invariant left == prefix_distance(registered, i, newcomer, j) and left <= limit
+    invariant slips.size + left == edit_distance(registered, newcomer)
+    invariant with_slips(registered, slips) == registered[..i] + newcomer[j..]
+
+    if i > 0 and rows[i - 1].distance_to_prefix(j) == left - 1 {
+      slips.insert(0, :dropped(at: i - 1, letter: registered[i - 1]))
+      (i, left) = (i - 1, left - 1)
+    } else if j > 0 and rows[i].distance_to_prefix(j - 1) == left - 1 {
+      slips.insert(0, :added(at: i, letter: newcomer[j - 1]))
+      (j, left) = (j - 1, left - 1)
+    } else if rows[i - 1].distance_to_prefix(j - 1) == left - 1 {
+      slips.insert(
+        0,
+        :replaced(at: i - 1, registered: registered[i - 1], newcomer: newcomer[j - 1]),
+      )
+      (i, j, left) = (i - 1, j - 1, left - 1)
+    } else if registered[i - 1] == newcomer[j - 1]
+        and rows[i - 1].distance_to_prefix(j - 1) == left {
+      (i, j) = (i - 1, j - 1)
+    } else {
+      slips.insert(0, :swapped(at: i - 2, first: registered[i - 2], second: registered[i - 1]))
+      (i, j, left) = (i - 2, j - 2, left - 1)
+    }
+  }
+
+  slips
+}
+
+// Compares `target` with each prefix of `key`, starting with the empty one.
+fn compare_prefixes(key: [Char], target: [Char], limit: u8) -> List<Comparison> {
+  claim result.size == key.size + 1
+  claim every size, row in result {
+    row.letters == key[..size] and row.target == target and row.limit == limit
+  }
+
+  var rows: List<Comparison> = [Comparison.new(target, limit)]
+  for at, letter in key {
+    invariant rows.size == at + 1
+    invariant every size, row in rows {
+      row.letters == key[..size] and row.target == target and row.limit == limit
+    }
+
+    rows.push(rows[at].after(letter))
+  }
+
+  rows
+}
