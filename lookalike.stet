@@ -1,6 +1,116 @@
 // An index of a registry's package names, which finds those that a newcomer could be mistaken for.
 
-import ./src/names { key_of, text_of }
+import ./src/catalog { Catalog, Listing }
+import ./src/names { NameKey, key_of, text_of }
+import ./src/rules { Policy }
+
+// Why a call failed. A call that fails changes nothing.
+pub type Problem =
+  | blank_name
+  | unknown_name(Text)
+  // Someone else holds the name, under this spelling.
+  | taken(Text)
+  | already_retired(Text)
+
+Problem is Shown {
+  fn text(self) -> Text {
+    match self {
+      :blank_name => "a name needs more than separators"
+      :unknown_name(name) => "{name} isn't registered"
+      :taken(name) => "{name} belongs to someone else"
+      :already_retired(name) => "{name} is already retired"
+    }
+  }
+}
 
 // Returns the name without its case or separators. Two names are the same name if these are equal.
 export fn canonical_name(name: Str) -> Text { text_of(key_of(name)) }
+
+fn nonblank_key(name: Str) -> NameKey {
+  key = key_of(name)
+  if key.is_empty() { fail Problem.blank_name }
+  key
+}
+
+// A registry's names. It's held in memory, so the service fills it each time that it starts.
+pub type Index { policy: Policy, catalog: Catalog }
+  claim every method { @policy == old @policy }
+
+export fn Index.new(policy: Policy) -> Index {
+  claim result.policy == policy
+
+  Index { policy, catalog: Catalog.new() }
+}
+
+// Returns the listing of any spelling of a name, even if its protection has ended.
+export fn Index.get(self, name: Str) -> Listing? { @catalog.get(key_of(name)) }
+
+// Records that the service has published a name, whatever `check` recommended. If the owner holds
+// it already, this updates its spelling and popularity, and ends any retirement.
+export fn Index.register(edit self, name: Str, owner: Str, popularity: u64, now: Moment)
+    fails Problem {
+  // Nobody is given a name that's protected for someone else, and anyone may have any other.
+  claim fails == (key_of(name).is_empty() or (old self).is_held_against(key_of(name), owner, now))
+  claim if succeeds { @get(name) == Listing { name, owner, popularity } }
+  claim @changes_only(old self, key_of(name), succeeds)
+
+  key = nonblank_key(name)
+  if @catalog.get(key) is some(held) and held.owner != owner and @policy.protects(held, now) {
+    fail :taken(held.name)
+  }
+
+  @catalog.put(key, Listing { name, owner, popularity })
+}
+
+// Retires a name. It stays protected until the policy's period has passed since `at`.
+export fn Index.retire(edit self, name: Str, at: Moment) fails Problem {
+  claim succeeds == ((old self).get(name) is some(was) and was.retired_at is none)
+  claim if succeeds and (old self).get(name) is some(was) {
+    @get(name) == Listing { ..was, retired_at: at }
+  }
+
+  claim @changes_only(old self, key_of(name), succeeds)
+
+  (key, listing) = @find(name)
+
+  // A second date could cut the protection short.
+  if listing.retired_at is not none { fail :already_retired(listing.name) }
+  @catalog.put(key, Listing { ..listing, retired_at: at })
+}
+
+// Gives a name to another owner. A retired name stays retired.
+export fn Index.transfer(edit self, name: Str, owner: Str) fails Problem {
+  claim fails == ((old self).get(name) is none)
+  claim if (old self).get(name) is some(was) { @get(name) == Listing { ..was, owner } }
+  claim @changes_only(old self, key_of(name), succeeds)
+
+  (key, listing) = @find(name)
+  @catalog.put(key, Listing { ..listing, owner })
+}
+
+export fn Index.set_popularity(edit self, name: Str, popularity: u64) fails Problem {
+  claim fails == ((old self).get(name) is none)
+  claim if (old self).get(name) is some(was) { @get(name) == Listing { ..was, popularity } }
+  claim @changes_only(old self, key_of(name), succeeds)
+
+  (key, listing) = @find(name)
+  @catalog.put(key, Listing { ..listing, popularity })
+}
+
+fn Index.find(self, name: Str) -> (NameKey, Listing) {
+  key = key_of(name)
+  listing = @catalog.get(key) else fail Problem.unknown_name(name)
+  (key, listing)
+}
+
+// The name is protected for someone other than `applicant`.
+spec fn Index.is_held_against(self, key: NameKey, applicant: Str, now: Moment) -> Bool {
+  @catalog.get(key) is some(held) and held.owner != applicant and @policy.protects(held, now)
+}
+
+// No other name's listing has changed, and nothing at all has unless the call succeeded.
+spec fn Index.changes_only(self, before: Index, key: NameKey, succeeded: Bool) -> Bool {
+  (succeeded or identical(self, before)) and every other: NameKey {
+    other == key or @catalog.get(other) == before.catalog.get(other)
+  }
+}

@@ -1,0 +1,62 @@
+const policy = Policy { max_distance: 2, popular_from: 1000, protection_period: 90 * 24h }
+
+fn day(number: Int) -> Moment { Moment.epoch() + number * 24h }
+
+// Ann's names are popular, and Bob's are just short of that.
+fn registry() -> Index {
+  var index = Index.new(policy)
+  for name in ["serde_json", "requests", "react"] { index.register(name, "ann", 1000, day(0)) }
+  for name in ["left-pad", "fast-yaml-parser"] { index.register(name, "bob", 999, day(0)) }
+  index
+}
+
+test "any spelling of a name reaches the same listing" {
+  var index = registry()
+  index.set_popularity("LeftPad", 5)
+  index.retire("left.pad", day(3))
+  index.transfer("LEFT_PAD", "cat")
+  expect index.get("leftpad")
+    == Listing { name: "left-pad", owner: "cat", popularity: 5, retired_at: day(3) }
+}
+
+test "a name can't be registered for a second owner under another spelling" {
+  var index = registry()
+  expect index.register("Serde-JSON", "eve", 0, day(9999)) fails :taken("serde_json")
+  expect index.get("serde_json")?.owner == "ann"
+}
+
+test "a retired name is free at the very end of its period, and no sooner" {
+  var index = registry()
+  index.retire("left-pad", day(10))
+  expect index.register("leftpad", "eve", 0, day(100) - 1us) fails :taken("left-pad")
+  index.register("leftpad", "eve", 0, day(100))
+  expect index.get("left-pad") == Listing { name: "leftpad", owner: "eve", popularity: 0 }
+}
+
+test "a retirement that's dated in the far future protects the name until then" {
+  var index = registry()
+  last_moment = Moment.checked_from_micros(1 << 59) else panic("it's in range")
+  index.retire("left-pad", last_moment)
+  expect index.register("left-pad", "eve", 0, each(day(0), last_moment)) fails :taken("left-pad")
+}
+
+test "retiring a name again can't shorten its protection" {
+  var index = registry()
+  index.retire("left-pad", day(10))
+  expect index.retire("leftpad", day(0)) fails :already_retired("left-pad")
+}
+
+test "an owner can take back a retired name" {
+  var index = registry()
+  index.retire("left-pad", day(10))
+  index.register("left_pad", "bob", 7, day(11))
+  expect index.get("left-pad") == Listing { name: "left_pad", owner: "bob", popularity: 7 }
+}
+
+test "blank and unknown names are refused" {
+  var index = registry()
+  expect index.register(each("", "-_."), "ann", 0, day(0)) fails :blank_name
+  expect index.retire("tokio", day(0)) fails :unknown_name("tokio")
+  expect index.transfer("tokio", "ann") fails :unknown_name("tokio")
+  expect index.set_popularity("tokio", 1) fails :unknown_name("tokio")
+}

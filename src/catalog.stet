@@ -1,0 +1,43 @@
+// Holds the listings, and the indexes that find those near a key without a scan.
+
+import ./distance { edit_distance }
+import ./names { NameKey }
+import ./trie { Trie }
+
+// What the index knows about one registered name.
+pub data Listing {
+  // The name as it was registered, with its case and separators.
+  name: Text,
+  // The service's id for an account or a team, which is compared exactly.
+  owner: Text,
+  // Any measure where more is more popular, such as downloads in the last month.
+  popularity: u64,
+  retired_at: Moment? = none,
+}
+
+// The indexes hold positions in `listings`. No listing is ever removed, so those stay valid.
+pub type Catalog { listings: Map<NameKey, Listing>, by_spelling: Trie }
+  claim every id, entry in @listings.entry_list() {
+    @by_spelling.id_of(entry.key) is some(stored) and stored == id
+  }
+
+pub fn Catalog.new() -> Catalog {
+  claim every key: NameKey { result.get(key) is none }
+
+  Catalog { listings: Map(), by_spelling: Trie.new() }
+}
+
+pub fn Catalog.get(self, key: [Char]) -> Listing? { @listings.get(key) }
+
+// Adds a listing, or replaces the one that has this key.
+pub fn Catalog.put(edit self, key: NameKey, take listing: Listing) {
+  claim @get(key) == listing
+  claim every other: NameKey { other == key or @get(other) == (old self).get(other) }
+
+  if not @listings.has(key) {
+    id = u32(@listings.size)
+    @by_spelling.put(key, id)
+  }
+
+  @listings[key] = listing
+}

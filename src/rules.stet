@@ -1,0 +1,28 @@
+// The registry's policy, and the decisions that follow from it.
+
+import ./catalog { Listing }
+
+// The choices that a registry's operators make.
+pub data Policy {
+  // Names this many typing slips apart, or fewer, are close. Most registries want 1 or 2.
+  max_distance: u8,
+  // A name is popular if its popularity is at least this.
+  popular_from: u64,
+  // How long a retired name stays protected.
+  protection_period: Period,
+}
+
+pub type Period = Duration where it >= 0s, "a protection period can't be negative"
+
+// A name that isn't protected is treated as if it had never been registered.
+pub fn Policy.protects(self, listing: Listing, now: Moment) -> Bool {
+  claim if listing.retired_at is none { result }
+  claim if listing.retired_at is some(retired_at) {
+    result == (now.micros() < retired_at.micros() + @protection_period.micros())
+  }
+
+  retired_at = listing.retired_at else return true
+
+  // Adding the period to a date could be clamped, but the time between two dates is exact.
+  now - retired_at < @protection_period
+}
