@@ -1,7 +1,10 @@
 // An index of a registry's package names, which finds those that a newcomer could be mistaken for.
 
 import ./src/catalog { Catalog, Listing }
-import ./src/names { NameKey, key_of, text_of }
+import ./src/distance { edit_distance, no_distance_to_itself }
+import ./src/names { NameKey, differ_only_in_case_or_separators, key_of, text_of }
+import ./src/report { Match, Report }
+import ./src/resemblance { find_resemblances }
 import ./src/rules { Policy }
 
 // Why a call failed. A call that fails changes nothing.
@@ -45,6 +48,70 @@ export fn Index.new(policy: Policy) -> Index {
 // Returns the listing of any spelling of a name, even if its protection has ended.
 export fn Index.get(self, name: Str) -> Listing? { @catalog.get(key_of(name)) }
 
+// Finds the protected names that are close to the one that `applicant` wants to publish, and
+// recommends what to do. It doesn't reserve the name.
+export fn Index.check(self, name: Str, applicant: Str, now: Moment) -> Report fails Problem {
+  spec newcomer = key_of(name)
+  claim fails == newcomer.is_empty()
+
+  // Every protected name within the distance is found, and no name whose protection has ended.
+  claim every key: NameKey {
+    if succeeds
+        and @protected(key, now) is some(listing)
+        and edit_distance(key, newcomer) <= @policy.max_distance {
+      result.lists(listing)
+    }
+  }
+
+  claim if succeeds {
+    every found in result.matches { @policy.protects(found.listing, now) }
+  }
+
+  // A name that's protected for someone else is always refused.
+  claim if succeeds and @is_held_against(newcomer, applicant, now) {
+    result.recommendation is :refuse
+  }
+
+  // A newcomer is allowed exactly when each close name is the applicant's own.
+  claim if succeeds {
+    (result.recommendation is :allow)
+      == every found in result.matches { found.listing.owner == applicant }
+  }
+
+  proof no_distance_to_itself(newcomer)
+  Report.of(@matches(nonblank_key(name), applicant, now))
+}
+
+// Changing a newcomer's case or separators never changes the answer.
+pub proof fn respelling_keeps_the_report(
+  index: Index,
+  a: Str,
+  b: Str,
+  applicant: Str,
+  now: Moment,
+) {
+  require differ_only_in_case_or_separators(a, b)
+  claim if index.check(a, applicant, now) returns first
+      and index.check(b, applicant, now) returns second {
+    first == second
+  }
+
+  names.respelling_keeps_the_key(a, b)
+}
+
+fn Index.matches(self, newcomer: NameKey, applicant: Str, now: Moment) -> List<Match> {
+  @catalog.candidates(newcomer, @policy.max_distance)
+    .filter_map(key => @match_with(key, newcomer, applicant, now))
+}
+
+fn Index.match_with(self, key: NameKey, newcomer: NameKey, applicant: Str, now: Moment) -> Match? {
+  listing = try @protected(key, now)
+  resemblances = find_resemblances(key, newcomer, @policy.max_distance)
+  if resemblances.is_empty() { return none }
+  reason = @policy.judge(listing, resemblances, applicant)
+  Match { listing, resemblances, reason }
+}
+
 // Records that the service has published a name, whatever `check` recommended. If the owner holds
 // it already, this updates its spelling and popularity, and ends any retirement.
 export fn Index.register(edit self, name: Str, owner: Str, popularity: u64, now: Moment)
@@ -55,10 +122,7 @@ export fn Index.register(edit self, name: Str, owner: Str, popularity: u64, now:
   claim @changes_only(old self, key_of(name), succeeds)
 
   key = nonblank_key(name)
-  if @catalog.get(key) is some(held) and held.owner != owner and @policy.protects(held, now) {
-    fail :taken(held.name)
-  }
-
+  if @protected(key, now) is some(held) and held.owner != owner { fail :taken(held.name) }
   @catalog.put(key, Listing { name, owner, popularity })
 }
 
@@ -95,6 +159,14 @@ export fn Index.set_popularity(edit self, name: Str, popularity: u64) fails Prob
 
   (key, listing) = @find(name)
   @catalog.put(key, Listing { ..listing, popularity })
+}
+
+fn Index.protected(self, key: NameKey, now: Moment) -> Listing? {
+  claim (result is not none) == (@catalog.get(key) is some(held) and @policy.protects(held, now))
+  claim result is none or result == @catalog.get(key)
+
+  listing = try @catalog.get(key)
+  if @policy.protects(listing, now) { listing } else { none }
 }
 
 fn Index.find(self, name: Str) -> (NameKey, Listing) {

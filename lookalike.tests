@@ -1,3 +1,5 @@
+import ./src/rules { Reason, Recommendation }
+
 const policy = Policy { max_distance: 2, popular_from: 1000, protection_period: 90 * 24h }
 
 fn day(number: Int) -> Moment { Moment.epoch() + number * 24h }
@@ -59,4 +61,67 @@ test "blank and unknown names are refused" {
   expect index.retire("tokio", day(0)) fails :unknown_name("tokio")
   expect index.transfer("tokio", "ann") fails :unknown_name("tokio")
   expect index.set_popularity("tokio", 1) fails :unknown_name("tokio")
+}
+
+fn advice(name: Str, applicant: Str) -> Recommendation {
+  registry().check(name, applicant, day(0)).recommendation
+}
+
+test advice {
+  "tokio", "eve"    => :allow
+  "LeftPad", "eve"  => :refuse
+  "LeftPad", "bob"  => :allow
+  "reqeusts", "eve" => :refuse
+  "reqeusts", "ann" => :allow
+  "reqeust", "eve"  => :review
+  "reqeus", "eve"   => :allow
+  "left-pat", "eve" => :review
+}
+
+fn reasons(report: Report) -> List<(Text, Reason)> {
+  report.matches.map(found => (found.listing.name, found.reason))
+}
+
+test "a match has the listing, the exact differences and the reason" {
+  expect registry().check("Serde-Jsno", "eve", day(0)).matches == [
+    Match {
+      listing: Listing { name: "serde_json", owner: "ann", popularity: 1000 },
+      resemblances: [:mistyped([:swapped(7, 'o', 'n')])],
+      reason: :imitates_popular,
+    },
+  ]
+}
+
+test "owning one close name doesn't excuse the others, which are listed gravest first" {
+  var index = registry()
+  for (name, owner, popularity) in [
+    ("reach", "eve", 5000),
+    ("read", "cat", 1),
+    ("real", "cat", 2),
+    ("reap", "cat", 1),
+  ] {
+    index.register(name, owner, u64(popularity), day(0))
+  }
+
+  report = index.check("reac", "eve", day(0))
+  expect report.recommendation == :refuse
+  expect reasons(report) == [
+    ("react", :imitates_popular),
+    ("real", :close),
+    ("read", :close),
+    ("reap", :close),
+    ("reach", :own_name),
+  ]
+}
+
+test "a retired name counts as a live one until its period is over" {
+  var index = registry()
+  index.retire("requests", day(10))
+  name = each("requests", "reqests")
+  expect index.check(name, "eve", day(100) - 1us).recommendation == :refuse
+  expect index.check(name, "eve", day(100)) == Report { recommendation: :allow, matches: [] }
+}
+
+test "a blank name can't be checked" {
+  expect registry().check(each("", "-"), "eve", day(0)) fails :blank_name
 }

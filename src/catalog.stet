@@ -17,6 +17,7 @@ pub data Listing {
 
 // The indexes hold positions in `listings`. No listing is ever removed, so those stay valid.
 pub type Catalog { listings: Map<NameKey, Listing>, by_spelling: Trie }
+  claim @by_spelling.ids_are_below(@listings.size)
   claim every id, entry in @listings.entry_list() {
     @by_spelling.id_of(entry.key) is some(stored) and stored == id
   }
@@ -40,4 +41,14 @@ pub fn Catalog.put(edit self, key: NameKey, take listing: Listing) {
   }
 
   @listings[key] = listing
+}
+
+// Returns the keys that may resemble `newcomer`, each once.
+pub fn Catalog.candidates(self, newcomer: [Char], max_distance: u8) -> List<NameKey> {
+  claim every key: NameKey {
+    if @get(key) is not none and edit_distance(key, newcomer) <= max_distance { result.has(key) }
+  }
+
+  ids = @by_spelling.ids_near(newcomer, max_distance)
+  ids.map(id => @listings.key_at(id))
 }

@@ -192,3 +192,9 @@ proof fn far_stays_far(name: [Char], far: Int, i: Int, target: [Char], j: Int, l
     far_stays_far(name, far, i - 1, target, j - 1, limit)
   }
 }
+
+pub proof fn no_distance_to_itself(key: [Char]) {
+  claim edit_distance(key, key) == 0
+
+  prove every size in 0..=key.size { prefix_distance(key, size, key, size) == 0 }
+}

@@ -1,6 +1,7 @@
 // The registry's policy, and the decisions that follow from it.
 
 import ./catalog { Listing }
+import ./resemblance { Resemblance }
 
 // The choices that a registry's operators make.
 pub data Policy {
@@ -25,4 +26,25 @@ pub fn Policy.protects(self, listing: Listing, now: Moment) -> Bool {
 
   // Adding the period to a date could be clamped, but the time between two dates is exact.
   now - retired_at < @protection_period
+}
+
+pub type Recommendation = allow | review | refuse
+
+// What one close name means for a newcomer. The gravest reasons come first.
+pub table Reason   | recommendation: Recommendation {
+  // It's the same name, and it's someone else's.
+  taken            | :refuse
+  // It strongly resembles someone else's popular name.
+  imitates_popular | :refuse
+  // It's close to someone else's name in any other way.
+  close            | :review
+  // The applicant owns the registered name.
+  own_name         | :allow
+}
+
+pub fn Policy.judge(self, listing: Listing, ways: [Resemblance], applicant: Str) -> Reason {
+  if listing.owner == applicant { return :own_name }
+  if ways.has(:same_name) { return :taken }
+  is_popular = listing.popularity >= @popular_from
+  if is_popular and ways.any(way => way.is_strong()) { :imitates_popular } else { :close }
 }

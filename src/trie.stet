@@ -33,6 +33,12 @@ pub spec fn Trie.id_of(self, key: [Char]) -> u32? {
   if node < @nodes.size { @nodes[node].id } else { none }
 }
 
+pub spec fn Trie.ids_are_below(self, count: Int) -> Bool {
+  every node in @nodes {
+    if node.id is some(id) { id < count }
+  }
+}
+
 spec fn node_of(nodes: [Node], key: [Char]) -> u32? {
   last = key.last() else return root
   child_of(nodes, try node_of(nodes, key[..key.size - 1]), last)
@@ -60,6 +66,7 @@ pub fn Trie.new() -> Trie {
 
 pub fn Trie.put(edit self, key: [Char], id: u32) {
   claim @id_of(key) == id
+  claim if (old self).ids_are_below(id) { @ids_are_below(id + 1) }
   claim every other: List<Char> {
     if other != key and (old self).id_of(other) is some(kept) { @id_of(other) == kept }
   }

@@ -25,7 +25,9 @@ spec fn keeps_children(before: [Node], after: [Node]) -> Bool {
 }
 
 spec fn keeps_ids(before: [Node], after: [Node]) -> Bool {
-  before.size <= after.size and every at in 0..before.size { after[at].id == before[at].id }
+  before.size <= after.size and every at in 0..after.size {
+    after[at].id == if at < before.size { before[at].id } else { none }
+  }
 }
 
 spec fn keeps_siblings(before: [Node], after: [Node]) -> Bool {

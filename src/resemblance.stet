@@ -1,0 +1,40 @@
+// Says in which ways a newcomer resembles one registered name.
+
+import ./distance { edit_distance }
+import ./slips { Slip, find_slips, with_slips }
+
+// One way in which a newcomer could be mistaken for a registered name, with the exact differences.
+pub type Resemblance =
+  // They differ only in case or separators, if at all.
+  | same_name
+  // The fewest slips that turn the registered name into the newcomer, from left to right.
+  | mistyped(List<Slip>)
+
+// Returns an empty list if the two aren't close.
+pub fn find_resemblances(
+  registered: [Char],
+  newcomer: [Char],
+  max_distance: u8,
+) -> List<Resemblance> {
+  claim result.has(:same_name) == (registered == newcomer)
+  claim if edit_distance(registered, newcomer) <= max_distance { not result.is_empty() }
+  claim every way in result {
+    if way is :mistyped(slips) {
+      slips.size == edit_distance(registered, newcomer)
+        and with_slips(registered, slips) == newcomer
+    }
+  }
+
+  if registered == newcomer { return [:same_name] }
+  var ways = List<Resemblance>()
+  if find_slips(registered, newcomer, max_distance) is some(slips) { ways.push(:mistyped(slips)) }
+  ways
+}
+
+// People often make one slip, but seldom the very two or more that lead to another name.
+pub fn Resemblance.is_strong(self) -> Bool {
+  match self {
+    :same_name => true
+    :mistyped(slips) => slips.size == 1
+  }
+}
