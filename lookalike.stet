@@ -2,6 +2,7 @@
 
 import ./src/catalog { Catalog, Listing }
 import ./src/distance { edit_distance, no_distance_to_itself }
+import ./src/exceptions { Exceptions, Pair, is_same_pair }
 import ./src/names { NameKey, differ_only_in_case_or_separators, key_of, text_of }
 import ./src/report { Match, Report }
 import ./src/resemblance { find_resemblances }
@@ -14,6 +15,8 @@ pub type Problem =
   // Someone else holds the name, under this spelling.
   | taken(Text)
   | already_retired(Text)
+  // An exception was asked for between two spellings of one name.
+  | same_name
 
 Problem is Shown {
   fn text(self) -> Text {
@@ -22,6 +25,7 @@ Problem is Shown {
       :unknown_name(name) => "{name} isn't registered"
       :taken(name) => "{name} belongs to someone else"
       :already_retired(name) => "{name} is already retired"
+      :same_name => "an exception needs two different names"
     }
   }
 }
@@ -36,13 +40,17 @@ fn nonblank_key(name: Str) -> NameKey {
 }
 
 // A registry's names. It's held in memory, so the service fills it each time that it starts.
-pub type Index { policy: Policy, catalog: Catalog }
+pub type Index { policy: Policy, catalog: Catalog, exceptions: Exceptions }
   claim every method { @policy == old @policy }
+  claim every method except [approve_exception, withdraw_exception] {
+    identical(@exceptions, old @exceptions)
+  }
 
 export fn Index.new(policy: Policy) -> Index {
   claim result.policy == policy
+  claim every pair: Pair { not result.exceptions.covers(pair) }
 
-  Index { policy, catalog: Catalog.new() }
+  Index { policy, catalog: Catalog.new(), exceptions: Exceptions.new() }
 }
 
 // Returns the listing of any spelling of a name, even if its protection has ended.
@@ -67,15 +75,21 @@ export fn Index.check(self, name: Str, applicant: Str, now: Moment) -> Report fa
     every found in result.matches { @policy.protects(found.listing, now) }
   }
 
-  // A name that's protected for someone else is always refused.
+  // A name that's protected for someone else is always refused, whatever the exceptions.
   claim if succeeds and @is_held_against(newcomer, applicant, now) {
     result.recommendation is :refuse
   }
 
-  // A newcomer is allowed exactly when each close name is the applicant's own.
-  claim if succeeds {
-    (result.recommendation is :allow)
-      == every found in result.matches { found.listing.owner == applicant }
+  // A name within the distance of someone else's is only allowed by an exception for those two.
+  claim every key: NameKey {
+    if succeeds and result.recommendation is :allow and @is_held_against(key, applicant, now) {
+      edit_distance(key, newcomer) > @policy.max_distance or @exceptions.covers((key, newcomer))
+    }
+  }
+
+  // Only someone else's name can hold a newcomer up.
+  claim if succeeds and result.matches.all(found => found.listing.owner == applicant) {
+    result.recommendation is :allow
   }
 
   proof no_distance_to_itself(newcomer)
@@ -108,7 +122,8 @@ fn Index.match_with(self, key: NameKey, newcomer: NameKey, applicant: Str, now: 
   listing = try @protected(key, now)
   resemblances = find_resemblances(key, newcomer, @policy.max_distance)
   if resemblances.is_empty() { return none }
-  reason = @policy.judge(listing, resemblances, applicant)
+  has_exception = @exceptions.covers((key, newcomer))
+  reason = @policy.judge(listing, resemblances, applicant, has_exception)
   Match { listing, resemblances, reason }
 }
 
@@ -159,6 +174,36 @@ export fn Index.set_popularity(edit self, name: Str, popularity: u64) fails Prob
 
   (key, listing) = @find(name)
   @catalog.put(key, Listing { ..listing, popularity })
+}
+
+// Lets two close names exist side by side. Their order doesn't matter, and neither has to be
+// registered yet.
+export fn Index.approve_exception(edit self, name: Str, other_name: Str) fails Problem {
+  spec asked = (key_of(name), key_of(other_name))
+  claim fails == (asked.0.is_empty() or asked.1.is_empty() or asked.0 == asked.1)
+  claim every pair: Pair {
+    @exceptions.covers(pair)
+      == ((old @exceptions).covers(pair) or (succeeds and is_same_pair(pair, asked)))
+  }
+
+  claim identical(@catalog, old @catalog)
+
+  (key, other_key) = (nonblank_key(name), nonblank_key(other_name))
+  if key == other_key { fail :same_name }
+  @exceptions.add((key, other_key))
+}
+
+// Returns false if the two names had no exception.
+export fn Index.withdraw_exception(edit self, name: Str, other_name: Str) -> Bool {
+  spec asked = (key_of(name), key_of(other_name))
+  claim result == (old @exceptions).covers(asked)
+  claim every pair: Pair {
+    @exceptions.covers(pair) == ((old @exceptions).covers(pair) and not is_same_pair(pair, asked))
+  }
+
+  claim identical(@catalog, old @catalog)
+
+  @exceptions.remove((key_of(name), key_of(other_name)))
 }
 
 fn Index.protected(self, key: NameKey, now: Moment) -> Listing? {

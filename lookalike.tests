@@ -125,3 +125,32 @@ test "a retired name counts as a live one until its period is over" {
 test "a blank name can't be checked" {
   expect registry().check(each("", "-"), "eve", day(0)) fails :blank_name
 }
+
+test "an exception covers its pair in either order and any spelling, until it's withdrawn" {
+  var index = registry()
+  (name, other_name) = each(("P-React", "react"), ("REACT", "preact"))
+  index.approve_exception(name, other_name)
+  report = index.check("preact", "cat", day(0))
+  expect report.recommendation == :allow and reasons(report) == [("react", :approved)]
+
+  expect index.withdraw_exception("preact", "react")
+  expect not index.withdraw_exception("react", "preact")
+  expect index.check("preact", "cat", day(0)).recommendation == :refuse
+}
+
+test "an exception covers no other pair, even by way of a name that two of them share" {
+  var index = registry()
+  index.approve_exception("preact", "react")
+  index.register("preact", "cat", 0, day(0))
+  expect reasons(index.check("xreact", "cat", day(0)))
+    == [("react", :imitates_popular), ("preact", :own_name)]
+
+  index.approve_exception("xreact", "react")
+  expect reasons(index.check("xreact", "eve", day(0))) == [("preact", :close), ("react", :approved)]
+}
+
+test "no exception can make two names of one" {
+  var index = registry()
+  expect index.approve_exception("left-pad", "LeftPad") fails :same_name
+  expect index.approve_exception("left-pad", "-") fails :blank_name
+}

@@ -38,13 +38,22 @@ pub table Reason   | recommendation: Recommendation {
   imitates_popular | :refuse
   // It's close to someone else's name in any other way.
   close            | :review
+  // These two names have an exception.
+  approved         | :allow
   // The applicant owns the registered name.
   own_name         | :allow
 }
 
-pub fn Policy.judge(self, listing: Listing, ways: [Resemblance], applicant: Str) -> Reason {
+pub fn Policy.judge(
+  self,
+  listing: Listing,
+  ways: [Resemblance],
+  applicant: Str,
+  has_exception: Bool,
+) -> Reason {
   if listing.owner == applicant { return :own_name }
   if ways.has(:same_name) { return :taken }
+  if has_exception { return :approved }
   is_popular = listing.popularity >= @popular_from
   if is_popular and ways.any(way => way.is_strong()) { :imitates_popular } else { :close }
 }
