@@ -1,5 +1,6 @@
 // An index of a registry's package names, which finds those that a newcomer could be mistaken for.
 
+import ./src/appearance { appearance_of }
 import ./src/catalog { Catalog, Listing }
 import ./src/distance { edit_distance, no_distance_to_itself }
 import ./src/exceptions { Exceptions, Pair, is_same_pair }
@@ -73,6 +74,15 @@ export fn Index.check(self, name: Str, applicant: Str, now: Moment) -> Report fa
 
   claim if succeeds {
     every found in result.matches { @policy.protects(found.listing, now) }
+  }
+
+  // So is every protected name that has the same simplified appearance.
+  claim every key: NameKey {
+    if succeeds
+        and @protected(key, now) is some(listing)
+        and appearance_of(key) == appearance_of(newcomer) {
+      result.lists(listing)
+    }
   }
 
   // A name that's protected for someone else is always refused, whatever the exceptions.

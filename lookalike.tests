@@ -154,3 +154,14 @@ test "no exception can make two names of one" {
   expect index.approve_exception("left-pad", "LeftPad") fails :same_name
   expect index.approve_exception("left-pad", "-") fails :blank_name
 }
+
+test "a lookalike is found however many of its characters differ" {
+  expect reasons(registry().check("5ercle_j50n", "eve", day(0)))
+    == [("serde_json", :imitates_popular)]
+  expect reasons(registry().check("1eft-pacl", "eve", day(0))) == [("left-pad", :close)]
+}
+
+test "a name that's close in two ways is listed once, with both" {
+  [found] = registry().check("serde_js0n", "eve", day(0)).matches else panic("one match")
+  expect found.resemblances is [:looks_alike(_), :mistyped(_)]
+}

@@ -1,6 +1,8 @@
 // Holds the listings, and the indexes that find those near a key without a scan.
 
+import ./appearance { appearance_of }
 import ./distance { edit_distance }
+import ./groups { Groups }
 import ./names { NameKey }
 import ./trie { Trie }
 
@@ -16,16 +18,18 @@ pub data Listing {
 }
 
 // The indexes hold positions in `listings`. No listing is ever removed, so those stay valid.
-pub type Catalog { listings: Map<NameKey, Listing>, by_spelling: Trie }
+pub type Catalog { listings: Map<NameKey, Listing>, by_spelling: Trie, by_appearance: Groups }
   claim @by_spelling.ids_are_below(@listings.size)
   claim every id, entry in @listings.entry_list() {
-    @by_spelling.id_of(entry.key) is some(stored) and stored == id
+    @by_spelling.id_of(entry.key) is some(stored)
+      and stored == id
+      and @by_appearance.get(appearance_of(entry.key)).has(stored)
   }
 
 pub fn Catalog.new() -> Catalog {
   claim every key: NameKey { result.get(key) is none }
 
-  Catalog { listings: Map(), by_spelling: Trie.new() }
+  Catalog { listings: Map(), by_spelling: Trie.new(), by_appearance: Groups.new() }
 }
 
 pub fn Catalog.get(self, key: [Char]) -> Listing? { @listings.get(key) }
@@ -38,6 +42,7 @@ pub fn Catalog.put(edit self, key: NameKey, take listing: Listing) {
   if not @listings.has(key) {
     id = u32(@listings.size)
     @by_spelling.put(key, id)
+    @by_appearance.add(appearance_of(key), id)
   }
 
   @listings[key] = listing
@@ -49,6 +54,11 @@ pub fn Catalog.candidates(self, newcomer: [Char], max_distance: u8) -> List<Name
     if @get(key) is not none and edit_distance(key, newcomer) <= max_distance { result.has(key) }
   }
 
-  ids = @by_spelling.ids_near(newcomer, max_distance)
+  claim every key: NameKey {
+    if @get(key) is not none and appearance_of(key) == appearance_of(newcomer) { result.has(key) }
+  }
+
+  var ids = Set.of(@by_spelling.ids_near(newcomer, max_distance))
+  ids.extend(@by_appearance.get(appearance_of(newcomer)))
   ids.map(id => @listings.key_at(id))
 }

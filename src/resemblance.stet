@@ -1,5 +1,6 @@
 // Says in which ways a newcomer resembles one registered name.
 
+import ./appearance { Substitution, appearance_of, find_substitutions }
 import ./distance { edit_distance }
 import ./slips { Slip, find_slips, with_slips }
 
@@ -7,6 +8,8 @@ import ./slips { Slip, find_slips, with_slips }
 pub type Resemblance =
   // They differ only in case or separators, if at all.
   | same_name
+  // They differ only in characters that look alike.
+  | looks_alike(List<Substitution>)
   // The fewest slips that turn the registered name into the newcomer, from left to right.
   | mistyped(List<Slip>)
 
@@ -18,6 +21,7 @@ pub fn find_resemblances(
 ) -> List<Resemblance> {
   claim result.has(:same_name) == (registered == newcomer)
   claim if edit_distance(registered, newcomer) <= max_distance { not result.is_empty() }
+  claim if appearance_of(registered) == appearance_of(newcomer) { not result.is_empty() }
   claim every way in result {
     if way is :mistyped(slips) {
       slips.size == edit_distance(registered, newcomer)
@@ -27,6 +31,7 @@ pub fn find_resemblances(
 
   if registered == newcomer { return [:same_name] }
   var ways = List<Resemblance>()
+  if find_substitutions(registered, newcomer) is some(found) { ways.push(:looks_alike(found)) }
   if find_slips(registered, newcomer, max_distance) is some(slips) { ways.push(:mistyped(slips)) }
   ways
 }
@@ -34,7 +39,7 @@ pub fn find_resemblances(
 // People often make one slip, but seldom the very two or more that lead to another name.
 pub fn Resemblance.is_strong(self) -> Bool {
   match self {
-    :same_name => true
+    :same_name | :looks_alike(_) => true
     :mistyped(slips) => slips.size == 1
   }
 }

@@ -1,0 +1,112 @@
+// Simplifies a key to the shapes of its letters, so that names which look alike become equal.
+
+import unicode
+import ./names { is_separator, text_of }
+
+// A place where two names look alike but have different characters. `at` is a position in the
+// registered name's canonical form, counted in characters from 0. One side is empty where the other
+// has only an invisible character or a mark.
+pub data Substitution { at: Size, registered: Text, newcomer: Text }
+
+pub fn appearance_of(key: [Char]) -> Text {
+  var appearance = ""
+  for letter in key { add_shape(edit appearance, letter) }
+  appearance
+}
+
+fn add_shape(edit appearance: Text, letter: Char) {
+  if Int(letter) <= 127 { return add_plain_shape(edit appearance, letter) }
+
+  // This takes accents off, and undoes ligatures and wide, circled or mathematical letters.
+  for piece in unicode.nfkd("{letter}").chars {
+    if not is_overlooked(piece) { add_plain_shape(edit appearance, unicode.fold_char(piece)) }
+  }
+}
+
+fn add_plain_shape(edit appearance: Text, letter: Char) {
+  if shape_of(letter) is some(shape) { appearance.add(shape) } else { appearance.push_char(letter) }
+}
+
+// Signs that could pass for a hyphen, a dot or a space, though Unicode doesn't class them so.
+const false_separators = "\u{b7}\u{2d7}\u{2027}\u{2043}\u{2212}\u{2219}\u{2500}\u{2800}".char_list()
+
+fn is_overlooked(letter: Char) -> Bool {
+  unicode.category(letter) is :nonspacing_mark
+    or unicode.is_default_ignorable(letter)
+    or is_separator(letter)
+    or false_separators.has(letter)
+}
+
+// A key has no case, so a letter may take its capital's shape: i is l because of I. A letter that
+// looks like two is spelled out, which lets each letter be simplified without its neighbors. Those
+// outside ASCII are Latin, Cyrillic, Greek and Armenian, in that order.
+table shape_of(letter: Char) -> Str? {
+  'ɑ' or 'а' or 'α'                      => "a"
+  'ƅ' or 'в' or 'ь' or 'β'               => "b"
+  'ᴄ' or 'с'                             => "c"
+  'd' or 'đ' or 'ԁ'                      => "cl"
+  'е' or 'ε'                             => "e"
+  'ɡ' or 'ց'                             => "g"
+  'ħ' or 'һ' or 'н' or 'հ'               => "h"
+  'ȷ' or 'ј' or 'ϳ'                      => "j"
+  'ĸ' or 'к' or 'κ'                      => "k"
+  '1' or 'i' or '|' or 'ı' or 'ł' or 'ɩ' or 'ǀ' or 'і' or 'ӏ' or 'ι' => "l"
+  'm' or 'м' or 'μ'                      => "rn"
+  'п' or 'η' or 'ո'                      => "n"
+  '0' or 'ø' or 'ᴏ' or 'о' or 'ο' or 'օ' => "o"
+  'р' or 'ρ'                             => "p"
+  'ԛ'                                    => "q"
+  'г'                                    => "r"
+  '5' or '$' or 'ꜱ' or 'ѕ'               => "s"
+  'т' or 'τ'                             => "t"
+  'ᴜ' or 'υ' or 'ս'                      => "u"
+  'ᴠ' or 'ѵ' or 'ν'                      => "v"
+  'w' or 'ᴡ' or 'ԝ' or 'ѡ' or 'ω'        => "vv"
+  '×' or 'х' or 'χ'                      => "x"
+  'у' or 'ү' or 'γ'                      => "y"
+  'ᴢ' or 'ζ'                             => "z"
+  else                                   => none
+}
+
+// Returns the places where two keys differ, from left to right, or none unless they look alike.
+pub fn find_substitutions(registered: [Char], newcomer: [Char]) -> List<Substitution>? {
+  claim (result is not none) == (appearance_of(registered) == appearance_of(newcomer))
+
+  if appearance_of(registered) != appearance_of(newcomer) { return none }
+  var substitutions = List<Substitution>(), i: Size = 0, j: Size = 0
+  while i < registered.size or j < newcomer.size {
+    (old_size, new_size) = shortest_alike_starts(registered[i..], newcomer[j..])
+    (before, after) = (registered[i..i + old_size], newcomer[j..j + new_size])
+    if before != after {
+      substitutions.push(Substitution {
+        at: i,
+        registered: text_of(before),
+        newcomer: text_of(after),
+      })
+    }
+
+    (i, j) = (i + old_size, j + new_size)
+  }
+
+  substitutions
+}
+
+// Given two runs of letters that look alike, returns the sizes of their shortest starts that do.
+fn shortest_alike_starts(a: [Char], b: [Char]) -> (Size, Size) {
+  if a.first() == b.first() { return (1, 1) }
+  if a.first() is some(letter) and shape_size(letter) == 0 { return (1, 0) }
+  if b.first() is some(letter) and shape_size(letter) == 0 { return (0, 1) }
+
+  var i: Size = 1, j: Size = 1, lead = shape_size(a[0]) - shape_size(b[0])
+  while lead != 0 {
+    if lead < 0 {
+      (i, lead) = (i + 1, lead + shape_size(a[i]))
+    } else {
+      (j, lead) = (j + 1, lead - shape_size(b[j]))
+    }
+  }
+
+  (i, j)
+}
+
+fn shape_size(letter: Char) -> Int { appearance_of([letter]).size }

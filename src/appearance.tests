@@ -1,0 +1,59 @@
+import ./names { key_of }
+
+fn look_alike(a: Str, b: Str) -> Bool { appearance_of(key_of(a)) == appearance_of(key_of(b)) }
+
+test look_alike {
+  "lodash", "10da5h"                             => true
+  "jellyfish", "jeIlyfish"                       => true
+  "modern", "rnodem"                             => true
+  "docker-www", "clocker-vvvvvv"                 => true
+  "scope", "\u{455}\u{441}\u{43e}\u{440}\u{435}" => true
+  "HTTP", "\u{41d}\u{422}\u{422}\u{420}"         => true
+  "resume", "résumé"                             => true
+  "file", "\u{fb01}\u{ff4c}\u{1d404}"            => true
+  "left-pad", "le\u{200b}ft\u{2212}pad"          => true
+  "lodash", "lodesh"                             => false
+  "base64", "base32"                             => false
+  "c", "c++"                                     => false
+}
+
+test "each substitution is as small as it can be" {
+  expect find_substitutions(key_of("my-modern"), key_of("my\u{200b}rn0dem")) == [
+    Substitution { at: 2, registered: "", newcomer: "\u{200b}" },
+    Substitution { at: 2, registered: "m", newcomer: "rn" },
+    Substitution { at: 3, registered: "o", newcomer: "0" },
+    Substitution { at: 6, registered: "rn", newcomer: "m" },
+  ]
+}
+
+const disguises: List<(Text, Text)> = [
+  ("r", "r"),
+  ("n", "n"),
+  ("v", "v"),
+  ("m", "rn"),
+  ("m", "r\u{200b}n"),
+  ("w", "vv"),
+  ("d", "c1"),
+  ("é", "e"),
+  ("", "\u{301}"),
+  ("\u{fb01}", "fl"),
+]
+
+test "the substitutions turn the registered name into the newcomer" (choices: List<(u8, Bool)>) {
+  var registered = List<Char>(), newcomer = List<Char>()
+  for (choice, is_reversed) in choices {
+    (a, b) = disguises[Int(choice) % disguises.size]
+    registered += (if is_reversed { b } else { a }).char_list()
+    newcomer += (if is_reversed { a } else { b }).char_list()
+  }
+
+  substitutions = find_substitutions(registered, newcomer) else panic("they look alike")
+  for change in reverse substitutions {
+    end = change.at + change.registered.char_count()
+    expect text_of(registered[change.at..end]) == change.registered
+    expect change.registered != change.newcomer
+    registered = registered[..change.at] + change.newcomer.char_list() + registered[end..]
+  }
+
+  expect registered == newcomer
+}
