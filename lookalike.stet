@@ -130,7 +130,7 @@ fn Index.matches(self, newcomer: NameKey, applicant: Str, now: Moment) -> List<M
 
 fn Index.match_with(self, key: NameKey, newcomer: NameKey, applicant: Str, now: Moment) -> Match? {
   listing = try @protected(key, now)
-  resemblances = find_resemblances(key, newcomer, @policy.max_distance)
+  resemblances = find_resemblances(key, listing.name, newcomer, @policy.max_distance)
   if resemblances.is_empty() { return none }
   has_exception = @exceptions.covers((key, newcomer))
   reason = @policy.judge(listing, resemblances, applicant, has_exception)

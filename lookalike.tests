@@ -165,3 +165,14 @@ test "a name that's close in two ways is listed once, with both" {
   [found] = registry().check("serde_js0n", "eve", day(0)).matches else panic("one match")
   expect found.resemblances is [:looks_alike(_), :mistyped(_)]
 }
+
+test "rearranged words are found however the newcomer is separated" {
+  name = each("parser-yaml-fast", "ParserYamlFast", "parseryamlfast", "par.sery.amlf.ast")
+  [found] = registry().check(name, "eve", day(0)).matches else panic("one match")
+  expect found.resemblances == [:same_words(["parser", "yaml", "fast"])] and found.reason == :close
+}
+
+test "rearranging a popular name is refused, but a mere anagram isn't close" {
+  expect advice("json-serde", "eve") == :refuse
+  expect registry().check("nosj-edres", "eve", day(0)).matches.is_empty()
+}

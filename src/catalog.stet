@@ -5,6 +5,7 @@ import ./distance { edit_distance }
 import ./groups { Groups }
 import ./names { NameKey }
 import ./trie { Trie }
+import ./words { sorted_letters }
 
 // What the index knows about one registered name.
 pub data Listing {
@@ -18,7 +19,12 @@ pub data Listing {
 }
 
 // The indexes hold positions in `listings`. No listing is ever removed, so those stay valid.
-pub type Catalog { listings: Map<NameKey, Listing>, by_spelling: Trie, by_appearance: Groups }
+pub type Catalog {
+  listings: Map<NameKey, Listing>,
+  by_spelling: Trie,
+  by_appearance: Groups,
+  by_words: Groups,
+}
   claim @by_spelling.ids_are_below(@listings.size)
   claim every id, entry in @listings.entry_list() {
     @by_spelling.id_of(entry.key) is some(stored)
@@ -29,7 +35,12 @@ pub type Catalog { listings: Map<NameKey, Listing>, by_spelling: Trie, by_appear
 pub fn Catalog.new() -> Catalog {
   claim every key: NameKey { result.get(key) is none }
 
-  Catalog { listings: Map(), by_spelling: Trie.new(), by_appearance: Groups.new() }
+  Catalog {
+    listings: Map(),
+    by_spelling: Trie.new(),
+    by_appearance: Groups.new(),
+    by_words: Groups.new(),
+  }
 }
 
 pub fn Catalog.get(self, key: [Char]) -> Listing? { @listings.get(key) }
@@ -43,6 +54,7 @@ pub fn Catalog.put(edit self, key: NameKey, take listing: Listing) {
     id = u32(@listings.size)
     @by_spelling.put(key, id)
     @by_appearance.add(appearance_of(key), id)
+    @by_words.add(sorted_letters(key), id)
   }
 
   @listings[key] = listing
@@ -60,5 +72,6 @@ pub fn Catalog.candidates(self, newcomer: [Char], max_distance: u8) -> List<Name
 
   var ids = Set.of(@by_spelling.ids_near(newcomer, max_distance))
   ids.extend(@by_appearance.get(appearance_of(newcomer)))
+  ids.extend(@by_words.get(sorted_letters(newcomer)))
   ids.map(id => @listings.key_at(id))
 }

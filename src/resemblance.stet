@@ -3,6 +3,7 @@
 import ./appearance { Substitution, appearance_of, find_substitutions }
 import ./distance { edit_distance }
 import ./slips { Slip, find_slips, with_slips }
+import ./words { find_word_order }
 
 // One way in which a newcomer could be mistaken for a registered name, with the exact differences.
 pub type Resemblance =
@@ -10,12 +11,16 @@ pub type Resemblance =
   | same_name
   // They differ only in characters that look alike.
   | looks_alike(List<Substitution>)
+  // The newcomer is made of the registered name's words, in this order.
+  | same_words(List<Text>)
   // The fewest slips that turn the registered name into the newcomer, from left to right.
   | mistyped(List<Slip>)
 
-// Returns an empty list if the two aren't close.
+// Returns an empty list if the two aren't close. `spelling` is the registered name as it was
+// written, which shows where its words are.
 pub fn find_resemblances(
   registered: [Char],
+  spelling: Str,
   newcomer: [Char],
   max_distance: u8,
 ) -> List<Resemblance> {
@@ -32,6 +37,7 @@ pub fn find_resemblances(
   if registered == newcomer { return [:same_name] }
   var ways = List<Resemblance>()
   if find_substitutions(registered, newcomer) is some(found) { ways.push(:looks_alike(found)) }
+  if find_word_order(spelling, newcomer) is some(words) { ways.push(:same_words(words)) }
   if find_slips(registered, newcomer, max_distance) is some(slips) { ways.push(:mistyped(slips)) }
   ways
 }
@@ -39,7 +45,7 @@ pub fn find_resemblances(
 // People often make one slip, but seldom the very two or more that lead to another name.
 pub fn Resemblance.is_strong(self) -> Bool {
   match self {
-    :same_name | :looks_alike(_) => true
+    :same_name | :looks_alike(_) | :same_words(_) => true
     :mistyped(slips) => slips.size == 1
   }
 }

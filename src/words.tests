@@ -1,0 +1,47 @@
+import random
+
+fn split(name: Str) -> Text { words_of(name).map(word => text_of(word)).join(" ") }
+
+test split {
+  "fast-yaml_parser.js"         => "fast yaml parser js"
+  "--FastXMLParser"             => "fast xml parser"
+  "html2text"                   => "html 2 text"
+  "@babel/core"                 => "babel core"
+  "@/"                          => ""
+  "a-b-c-d-e-f-g-h-i-j-k-l-m-n" => "a b c d e f g h i j k lmn"
+}
+
+fn order(name: Str, newcomer: Str) -> Text? {
+  find_word_order(name, key_of(newcomer)).map(words => words.join(" "))
+}
+
+test order {
+  "fast-yaml-parser", "parser-yaml-fast" => some("parser yaml fast")
+  "fast-yaml-parser", "YAMLfas-tparser"  => some("yaml fast parser")
+  "@babel/core", "babel-core"            => some("babel core")
+  "go-good-x", "good-go-x"               => some("good go x")
+  "pyyaml", "yaml-py"                    => some("yaml py")
+  "caféclub", "club-café"                => some("club café")
+  "pyyaml", "yyamlp"                     => none
+  "pyyaml", "lpyyam"                     => none
+  "listen", "silent"                     => none
+  "json-parser", "parser"                => none
+  "json-parser", "parser-json-json"      => none
+}
+
+test "any order of a name's words is found, and has the same label" (numbers: List<u8>, seed: u64) {
+  var words = numbers.first_items(max_words).map(n => ["a", "ab", "b", "ba", "aab"][n % 5])
+  name = words.join("-")
+  var rng = random.new(seed)
+  rng.shuffle(edit words)
+  newcomer = key_of(words.join(""))
+  expect find_word_order(name, newcomer) is some(found)
+    and found.join("") == words.join("")
+    and found.sorted().join("-") == words.sorted().join("-")
+  expect sorted_letters(newcomer) == sorted_letters(key_of(name))
+}
+
+test "words that fit in every order but never finish don't take long" {
+  name = List.filled_by(11, n => "a".repeat(n + 1)).join("-") + "-bc"
+  expect order(name, "a".repeat(66) + "cb") is none
+}
