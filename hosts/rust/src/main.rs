@@ -1,0 +1,133 @@
+//! Checks new names against a registry that's listed in a file, such as registry.txt.
+
+use std::error::Error;
+use std::process::ExitCode;
+use std::time::{Duration, SystemTime, UNIX_EPOCH};
+use std::{env, fs};
+
+use stet_lookalike::{stet, Index, Policy, Reason, Recommendation, Report, Resemblance, Slip};
+
+type Result<T> = std::result::Result<T, Box<dyn Error>>;
+
+const MICROS_PER_DAY: i64 = 24 * 60 * 60 * 1_000_000;
+
+const POLICY: Policy = Policy {
+    max_distance: 2,
+    popular_from: 10_000,
+    protection_period: stet::Micros(180 * MICROS_PER_DAY),
+};
+
+fn main() -> ExitCode {
+    let args: Vec<String> = env::args().skip(1).collect();
+    let [path, applicant, names @ ..] = &args[..] else {
+        eprintln!("usage: check-names REGISTRY_FILE APPLICANT NAME...");
+        return ExitCode::from(2);
+    };
+    match check_names(path, applicant, names) {
+        Ok(()) => ExitCode::SUCCESS,
+        Err(error) => {
+            eprintln!("{error}");
+            ExitCode::FAILURE
+        }
+    }
+}
+
+fn check_names(path: &str, applicant: &str, names: &[String]) -> Result<()> {
+    let now = SystemTime::now();
+    let mut index = Index::new(&POLICY)?;
+    let registry = fs::read_to_string(path).map_err(|error| format!("{path}: {error}"))?;
+    for (number, line) in (1..).zip(registry.lines()) {
+        load_line(&mut index, line, now).map_err(|error| format!("{path}:{number}: {error}"))?;
+    }
+    for name in names {
+        print_report(name, &index.check(name, applicant, now)?);
+    }
+    Ok(())
+}
+
+fn load_line(index: &mut Index, line: &str, now: SystemTime) -> Result<()> {
+    match line.split_whitespace().collect::<Vec<_>>()[..] {
+        [] => {}
+        [first, ..] if first.starts_with('#') => {}
+        ["name", name, owner, popularity] => {
+            index.register(name, owner, popularity.parse()?, now)?
+        }
+        ["retired", name, seconds] => {
+            let at = UNIX_EPOCH.checked_add(Duration::from_secs(seconds.parse()?));
+            index.retire(name, at.ok_or("that time is out of range")?)?
+        }
+        ["exception", name, other_name] => index.approve_exception(name, other_name)?,
+        _ => return Err("expected a name, a retirement or an exception".into()),
+    }
+    Ok(())
+}
+
+// Names are printed with escapes, since a disguised one would look just like the original.
+fn print_report(name: &str, report: &Report) {
+    let advice = match report.recommendation {
+        Recommendation::Allow => "allow",
+        Recommendation::Review => "review",
+        Recommendation::Refuse => "refuse",
+    };
+    println!("{}: {advice}", name.escape_default());
+    for found in &report.matches {
+        let reason = match found.reason {
+            Reason::Taken => "taken",
+            Reason::ImitatesPopular => "popular",
+            Reason::Close => "close",
+            Reason::Approved => "approved",
+            Reason::OwnName => "yours",
+        };
+        println!("  {} ({reason})", found.listing.name.escape_default());
+        for line in found.resemblances.iter().flat_map(describe) {
+            println!("    {line}");
+        }
+    }
+}
+
+fn describe(resemblance: &Resemblance) -> Vec<String> {
+    match resemblance {
+        Resemblance::SameName => vec!["the same name".into()],
+        Resemblance::LooksAlike(substitutions) => substitutions
+            .iter()
+            .map(|change| {
+                let (new, old) = (quoted(&change.newcomer), quoted(&change.registered));
+                format!("at {}, {new} looks like {old}", change.at)
+            })
+            .collect(),
+        Resemblance::SameWords(words) => {
+            let words: Vec<String> = words.iter().map(quoted).collect();
+            vec![format!("the same words: {}", words.join(" "))]
+        }
+        Resemblance::Mistyped(slips) => slips.iter().map(describe_slip).collect(),
+    }
+}
+
+fn describe_slip(slip: &Slip) -> String {
+    match slip {
+        Slip::Added { at, letter } => format!("at {at}, {} is added", quoted(letter)),
+        Slip::Dropped { at, letter } => format!("at {at}, {} is dropped", quoted(letter)),
+        Slip::Replaced {
+            at,
+            registered,
+            newcomer,
+        } => {
+            format!(
+                "at {at}, {} replaces {}",
+                quoted(newcomer),
+                quoted(registered)
+            )
+        }
+        Slip::Swapped { at, first, second } => {
+            format!(
+                "at {at}, {} and {} are swapped",
+                quoted(first),
+                quoted(second)
+            )
+        }
+    }
+}
+
+fn quoted(text: impl ToString) -> String {
+    format!("\"{}\"", text.to_string().escape_default())
+}

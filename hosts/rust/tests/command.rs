@@ -1,0 +1,59 @@
+//! Runs the built caller.
+
+use std::process::Command;
+
+/// Returns the exit code, the output and the errors.
+fn run(args: &str) -> (i32, String, String) {
+    let program = env!("CARGO_BIN_EXE_check-names");
+    let output = Command::new(program)
+        .args(args.split(' '))
+        .output()
+        .unwrap();
+    let text = |bytes| String::from_utf8(bytes).unwrap();
+    (
+        output.status.code().unwrap(),
+        text(output.stdout),
+        text(output.stderr),
+    )
+}
+
+#[test]
+fn each_name_gets_its_recommendation_and_differences() {
+    let names = "SerdeJSON json-serde reqeust r\u{435}act preact left-pad fast_yaml_parser";
+    let expected = r#"SerdeJSON: refuse
+  serde_json (taken)
+    the same name
+json-serde: refuse
+  serde_json (popular)
+    the same words: "json" "serde"
+reqeust: review
+  requests (close)
+    at 3, "u" and "e" are swapped
+    at 7, "s" is dropped
+r\u{435}act: refuse
+  react (popular)
+    at 1, "\u{435}" looks like "e"
+    at 1, "\u{435}" replaces "e"
+preact: allow
+  react (approved)
+    at 0, "p" is added
+left-pad: allow
+fast_yaml_parser: allow
+  fast-yaml-parser (yours)
+    the same name
+"#;
+    let outcome = run(&format!("registry.txt dan {names}"));
+    assert_eq!(outcome, (0, expected.into(), "".into()));
+}
+
+#[test]
+fn a_bad_line_is_reported_with_its_number() {
+    let expected = "Cargo.toml:1: expected a name, a retirement or an exception\n";
+    assert_eq!(run("Cargo.toml eve tokio"), (1, "".into(), expected.into()));
+}
+
+#[test]
+fn too_few_arguments_get_the_usage() {
+    let expected = "usage: check-names REGISTRY_FILE APPLICANT NAME...\n";
+    assert_eq!(run("registry.txt"), (2, "".into(), expected.into()));
+}
