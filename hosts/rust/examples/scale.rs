@@ -1,0 +1,114 @@
+//! Times the index on a made-up registry, and on very long names, and checks what it finds.
+//! Its argument is the number of names.
+
+use std::collections::HashSet;
+use std::env;
+use std::time::{Instant, UNIX_EPOCH};
+
+use stet_lookalike::{stet, Index, Policy, Recommendation};
+
+const CHECKS: u32 = 300;
+
+struct Generator(u64);
+
+impl Generator {
+    fn below(&mut self, limit: usize) -> usize {
+        self.0 = self.0.wrapping_mul(6364136223846793005).wrapping_add(1);
+        (self.0 >> 33) as usize % limit
+    }
+
+    fn letter(&mut self, letters: &str) -> char {
+        letters.as_bytes()[self.below(letters.len())].into()
+    }
+
+    fn word(&mut self) -> String {
+        let kinds = ["bcdfghjklmnpqrstvwxz", "aeiouylrns"];
+        let first = self.below(2);
+        (first..first + 2 + self.below(7))
+            .map(|at| self.letter(kinds[at % 2]))
+            .collect()
+    }
+
+    /// As in a real registry, some words are far more common than the rest.
+    fn name(&mut self, words: &[String]) -> String {
+        let parts = (0..1 + self.below(3)).map(|_| {
+            let common = words.len() >> self.below(12);
+            words[self.below(common)].as_str()
+        });
+        parts.collect::<Vec<_>>().join("-")
+    }
+
+    fn mistype(&mut self, name: &str, slips: u8) -> String {
+        let mut typed = name.replace('-', "");
+        for _ in 0..slips {
+            let at = self.below(typed.len());
+            if typed.len() > 1 && self.below(2) == 0 {
+                typed.remove(at);
+            } else {
+                typed.insert(at, self.letter("aeinrst"));
+            }
+        }
+        typed
+    }
+}
+
+fn distinct_names(count: usize, random: &mut Generator) -> Vec<String> {
+    let words: Vec<String> = (0..50_000).map(|_| random.word()).collect();
+    let mut seen = HashSet::new();
+    std::iter::repeat_with(|| random.name(&words))
+        .filter(|name| seen.insert(name.replace('-', "")))
+        .take(count)
+        .collect()
+}
+
+fn index_of(names: &[String], max_distance: u8) -> Index {
+    let policy = Policy {
+        max_distance,
+        popular_from: 1,
+        protection_period: stet::Micros(0),
+    };
+    let mut index = Index::new(&policy).unwrap();
+    for name in names {
+        index.register(name, "ann", 0, UNIX_EPOCH).unwrap();
+    }
+    index
+}
+
+fn expect_found(index: &Index, newcomer: &str, registered: &str) {
+    let report = index.check(newcomer, "eve", UNIX_EPOCH).unwrap();
+    assert!(report
+        .matches
+        .iter()
+        .any(|found| found.listing.name == registered));
+    assert_ne!(report.recommendation, Recommendation::Allow);
+}
+
+fn main() {
+    let count = env::args().nth(1).and_then(|arg| arg.parse().ok());
+    let mut random = Generator(1);
+    let names = distinct_names(count.expect("usage: scale COUNT"), &mut random);
+    for max_distance in 1..=2 {
+        let start = Instant::now();
+        let index = index_of(&names, max_distance);
+        let loading = start.elapsed();
+        for _ in 0..CHECKS {
+            let name = &names[random.below(names.len())];
+            expect_found(&index, &random.mistype(name, max_distance), name);
+        }
+        let each = (start.elapsed() - loading) / CHECKS;
+        println!("distance {max_distance}: {loading:.1?} to load, {each:.1?} a check");
+    }
+
+    let start = Instant::now();
+    let (left, right) = ("o".repeat(100_000), "a".repeat(100_000));
+    let name = format!("{left}-{right}");
+    let index = index_of(std::slice::from_ref(&name), 2);
+    for newcomer in [
+        random.mistype(&name, 2),
+        name.replace('o', "0"),
+        right + &left,
+    ] {
+        expect_found(&index, &newcomer, &name);
+    }
+    println!("names of 200,000 letters: {:.1?}", start.elapsed());
+}
