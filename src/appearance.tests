@@ -1,3 +1,4 @@
+import unicode
 import ./names { key_of }
 
 fn look_alike(a: Str, b: Str) -> Bool { appearance_of(key_of(a)) == appearance_of(key_of(b)) }
@@ -56,4 +57,14 @@ test "the substitutions turn the registered name into the newcomer" (choices: Li
   }
 
   expect registered == newcomer
+}
+
+// A row that gave "i" or "m" would never match, since those are simplified further.
+test "every shape in the table is already simplified, and its letter can be in a key" {
+  for code in 0..0x10000 {
+    letter = Char.of(u32(code)) else continue
+    shape = shape_of(letter) else continue
+    expect appearance_of(shape.char_list()) == shape
+    expect unicode.fold_char(letter) == letter and appearance_of([letter]) == shape
+  }
 }
