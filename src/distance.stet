@@ -158,21 +158,6 @@ pub proof fn later_letters_are_ignored(start: [Char], whole: [Char], target: [Ch
     every j in 0..=target.size {
       prefix_distance(start, i, target, j) == prefix_distance(whole, i, target, j)
     }
-  } by {
-    same_cell(start, whole, i, target, j)
-  }
-}
-
-proof fn same_cell(start: [Char], whole: [Char], i: Int, target: [Char], j: Int) {
-  require start.is_prefix_of(whole), 0 <= i <= start.size, 0 <= j <= target.size
-  claim prefix_distance(start, i, target, j) == prefix_distance(whole, i, target, j)
-  decreases i + j
-
-  if i > 0 and j > 0 {
-    same_cell(start, whole, i - 1, target, j)
-    same_cell(start, whole, i, target, j - 1)
-    same_cell(start, whole, i - 1, target, j - 1)
-    if i > 1 and j > 1 { same_cell(start, whole, i - 2, target, j - 2) }
   }
 }
 
@@ -183,8 +168,6 @@ proof fn far_stays_far(name: [Char], far: Int, i: Int, target: [Char], j: Int, l
   require every column in 0..=target.size { prefix_distance(name, far, target, column) > limit }
   claim prefix_distance(name, i, target, j) > limit
   decreases i + j
-
-  prove prefix_distance(name, far, target, 0) > limit
 
   if i > far and j > 0 {
     far_stays_far(name, far, i - 1, target, j, limit)

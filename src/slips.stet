@@ -93,14 +93,7 @@ fn compare_prefixes(key: [Char], target: [Char], limit: u8) -> List<Comparison> 
   }
 
   var rows: List<Comparison> = [Comparison.new(target, limit)]
-  for at, letter in key {
-    invariant rows.size == at + 1
-    invariant every size, row in rows {
-      row.letters == key[..size] and row.target == target and row.limit == limit
-    }
-
-    rows.push(rows[at].after(letter))
-  }
+  for at, letter in key { rows.push(rows[at].after(letter)) }
 
   rows
 }

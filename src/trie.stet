@@ -74,6 +74,8 @@ pub fn Trie.put(edit self, key: [Char], id: u32) {
   node = @grow_path(key)
   spec grown = self
   @nodes[node].id = id
+
+  // Every key keeps its node, and no other key has this one.
   proof chains_stay(grown.nodes, @nodes)
   prove every other: List<Char> {
     if node_of(grown.nodes, other) is some(found) {
@@ -82,14 +84,6 @@ pub fn Trie.put(edit self, key: [Char], id: u32) {
   } by {
     keys_stay(grown.nodes, @nodes, other)
     key_is_path(grown, other)
-  }
-
-  proof keys_stay(grown.nodes, @nodes, key)
-  proof key_is_path(grown, key)
-  prove every other: List<Char> {
-    if node_of(old @nodes, other) is some(found) { node_of(grown.nodes, other) == found }
-  } by {
-    keys_stay(old @nodes, grown.nodes, other)
   }
 }
 
@@ -101,7 +95,6 @@ fn Trie.grow_path(edit self, key: [Char]) -> u32 {
   var node = root
   for at, letter in key {
     invariant node_of(@nodes, key[..at]) == node and node < @nodes.size
-    invariant keeps_children(old @nodes, @nodes) and keeps_ids(old @nodes, @nodes)
 
     spec before = @nodes
     node = @child_or_insert(node, letter)

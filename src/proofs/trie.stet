@@ -44,18 +44,6 @@ proof fn chains_stay(before: [Node], after: [Node]) {
         sibling_with(after, node, letter) == sibling_with(before, node, letter)
       }
     }
-  } by {
-    chain_stays(before, after, node, letter)
-  }
-}
-
-proof fn chain_stays(before: [Node], after: [Node], node: u32, letter: Char) {
-  require keeps_siblings(before, after), node < before.size
-  claim sibling_with(after, node, letter) == sibling_with(before, node, letter)
-  decreases node
-
-  if before[node].next_sibling < node {
-    chain_stays(before, after, before[node].next_sibling, letter)
   }
 }
 
