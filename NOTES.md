@@ -8,9 +8,13 @@
   names, in either order. It holds for whoever asks, even after a name changes hands, until the
   service withdraws it.
 - **Is a retired name protected from its own last owner?** Here it isn't: they may take it back.
+- **Should two kinds of change at once count as close?** Here each kind is looked for on its own.
+  So `js0n-serde`, which both rearranges and disguises `serde_json`, isn't found. A similar
+  character beside a slip counts as more slips.
 
 ## Rules that must always hold
-1. Every indexed name within the chosen edit distance of a newcomer is found.
+1. Every indexed name within the chosen edit distance of a newcomer is found, until its protection
+   has ended.
 2. Names that differ only in case or separators are the same name. Respelling a newcomer that way
    never changes the answer.
 3. An exception covers only its own pair.
@@ -19,3 +23,26 @@
 6. A newcomer that's close to someone else's name is never allowed without an exception, and one
    that's close to nobody else's is always allowed.
 7. The differences that are reported are the real ones.
+
+## Other rules
+- Separators are `-`, `_`, `.`, white space, and Unicode's other dashes and connectors. A name with
+  nothing else is blank, and can't be registered or checked. A name may be any length.
+- Case follows Unicode's default rules, so Turkish ı and İ only look like i, and aren't the same.
+- No letter takes part in two slips, so `ca` is three slips from `abc`.
+- Similar characters come from a hand-made table of Latin, Cyrillic, Greek and Armenian letters,
+  and not from Unicode's full list. `i`, `l` and `1` are alike, because of the capital I. Where a
+  Greek letter's two cases look like different letters, only one counts: η is n, ν is v, υ is u and
+  μ is m.
+- A registered name's words are divided by separators, `@`, `/`, `:`, capitals and the edges of
+  numbers, as it was last registered. Any name also matches with its two ends swapped, if each has
+  at least two characters.
+- From a name's 12th word on, the rest moves as one word, so that no name can make checks hang.
+- `@babel/core` and `babel-core` are different names that have the same words.
+- A name has one owner, which may be a team's id.
+- `register` follows the service's decision, whatever a check recommended. It only refuses a blank
+  name, or one that's protected for someone else. To overrule that, transfer the name first.
+- Retiring a name twice fails. A retirement that's dated in the future protects the name until then,
+  and for the period after it.
+- A name whose protection has ended stays in memory, where `get` shows it, until it's registered
+  again.
+- An index's policy is fixed. To change it, fill a new index.
