@@ -98,7 +98,8 @@ These hold for every call that returns:
 - A check lists every live or still protected name that's within the chosen distance, or that has
   the same simplified appearance. It lists no name whose protection has ended.
 - Names that differ only in case or separators have one canonical form, and get the same report.
-  Case here is Unicode's letter-for-letter folding. That ß is ss is only tested.
+  Case here is Unicode's letter-for-letter folding. That ß is ss, and that other names stay
+  different, is only tested.
 - Approving or withdrawing an exception changes that pair alone, and no other call changes any.
 - A newcomer within the distance of someone else's protected name is never allowed without an
   exception for those two names. If it's the same name, it's refused whatever the exceptions.

@@ -63,17 +63,13 @@ export fn Index.check(self, name: Str, applicant: Str, now: Moment) -> Report fa
   spec newcomer = key_of(name)
   claim fails == newcomer.is_empty()
 
-  // Every protected name within the distance is found, and no name whose protection has ended.
+  // Every protected name within the distance is found.
   claim every key: NameKey {
     if succeeds
         and @protected(key, now) is some(listing)
         and edit_distance(key, newcomer) <= @policy.max_distance {
       result.lists(listing)
     }
-  }
-
-  claim if succeeds {
-    every found in result.matches { @policy.protects(found.listing, now) }
   }
 
   // So is every protected name that has the same simplified appearance.
@@ -83,6 +79,11 @@ export fn Index.check(self, name: Str, applicant: Str, now: Moment) -> Report fa
         and appearance_of(key) == appearance_of(newcomer) {
       result.lists(listing)
     }
+  }
+
+  // No name is listed once its protection has ended.
+  claim if succeeds {
+    every found in result.matches { @policy.protects(found.listing, now) }
   }
 
   // A name that's protected for someone else is always refused, whatever the exceptions.
