@@ -1,13 +1,20 @@
-//! Times the index on a made-up registry, and on very long names, and checks what it finds.
-//! Its argument is the number of names.
+//! Times the index on a made-up registry, and on very long names. It checks what's found, and that
+//! a check is far quicker than a scan. Its argument is the number of names.
 
 use std::collections::HashSet;
 use std::env;
-use std::time::{Instant, UNIX_EPOCH};
+use std::time::{Duration, Instant, UNIX_EPOCH};
 
 use stet_lookalike::{stet, Index, Policy, Recommendation};
 
 const CHECKS: u32 = 300;
+
+/// Each distance, and how many times as quick as a scan its typical check has to be. That's about
+/// a seventh of what was measured on `LARGE` names.
+const SPEEDUPS: [(u8, u32); 3] = [(0, 1000), (1, 80), (2, 5)];
+
+/// With fewer names than this, an index gains too little to judge it by.
+const LARGE: usize = 300_000;
 
 struct Generator(u64);
 
@@ -83,20 +90,46 @@ fn expect_found(index: &Index, newcomer: &str, registered: &str) {
     assert_ne!(report.recommendation, Recommendation::Allow);
 }
 
+fn time(work: impl FnOnce()) -> Duration {
+    let start = Instant::now();
+    work();
+    start.elapsed()
+}
+
+/// Only fetches each listing, which is less than a check would have to do with it.
+fn scan(index: &Index, names: &[String]) {
+    for name in names {
+        assert!(index.get(name).unwrap().is_some());
+    }
+}
+
 fn main() {
     let count = env::args().nth(1).and_then(|arg| arg.parse().ok());
     let mut random = Generator(1);
     let names = distinct_names(count.expect("usage: scale COUNT"), &mut random);
-    for max_distance in 1..=2 {
+    for (max_distance, speedup) in SPEEDUPS {
         let start = Instant::now();
         let index = index_of(&names, max_distance);
         let loading = start.elapsed();
+        let scanning = time(|| scan(&index, &names));
+        let mut checks = Vec::new();
         for _ in 0..CHECKS {
             let name = &names[random.below(names.len())];
-            expect_found(&index, &random.mistype(name, max_distance), name);
+            let newcomer = random.mistype(name, max_distance);
+            checks.push(time(|| expect_found(&index, &newcomer, name)));
         }
-        let each = (start.elapsed() - loading) / CHECKS;
-        println!("distance {max_distance}: {loading:.1?} to load, {each:.1?} a check");
+        let each = checks.iter().sum::<Duration>() / CHECKS;
+        println!(
+            "distance {max_distance}: {loading:.1?} to load, {each:.1?} a check, {scanning:.1?} a scan"
+        );
+
+        // A ratio holds on a slow machine too, and a median on a busy one.
+        checks.sort();
+        let typical = checks[checks.len() / 2];
+        assert!(
+            names.len() < LARGE || typical * speedup < scanning,
+            "a typical check took {typical:.1?}, which is too near a scan"
+        );
     }
 
     let start = Instant::now();
