@@ -176,3 +176,10 @@ test "rearranging a popular name is refused, but a mere anagram isn't close" {
   expect advice("json-serde", "eve") == :refuse
   expect registry().check("nosj-edres", "eve", day(0)).matches.is_empty()
 }
+
+test "a name's words are found though a separator comes between a letter and its accent" {
+  var index = registry()
+  index.register("my-cafe-\u{301}club", "ann", 0, day(0))
+  [found] = index.check("club-café-my", "eve", day(0)).matches else panic("one match")
+  expect found.resemblances == [:same_words(["club", "café", "my"])]
+}

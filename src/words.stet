@@ -19,10 +19,10 @@ pub fn sorted_letters(key: [Char]) -> Text { text_of(without_scope_marks(key).so
 // Returns the words of `name` in the order that the newcomer has them, or none unless it has just
 // those words.
 pub fn find_word_order(name: Str, newcomer: [Char]) -> List<Text>? {
-  letters = without_scope_marks(newcomer)
+  (registered, letters) = (letters_of(name), without_scope_marks(newcomer))
+  if registered.size != letters.size { return none }
   var dead_ends = Set<u32>()
-  arrange(words_of(name), letters, 0, edit dead_ends)
-    else swapped_parts(without_scope_marks(key_of(name)), letters)
+  arrange(words_of(name), letters, 0, edit dead_ends) else swapped_parts(registered, letters)
 }
 
 // These divide words too, so that `babel-core` has the words of `@babel/core`.
@@ -32,17 +32,38 @@ fn without_scope_marks(key: [Char]) -> List<Char> {
   key.filter(letter => not is_scope_mark(letter))
 }
 
+fn letters_of(name: Str) -> List<Char> { without_scope_marks(key_of(name)) }
+
+// The words are cut from the whole name's key. Their own keys needn't add up to that one, since an
+// accent after a separator joins the letter before it.
 fn words_of(name: Str) -> List<NameKey> {
-  letters = name.char_list()
-  var words = List<Text>()
-  for at, letter in letters {
-    if is_gap(letter) { continue }
-    is_start = at == 0 or starts_word(letters[at - 1], letter, letters.get(at + 1))
-    if is_start and words.size < max_words { words.push("") }
-    words[words.size - 1].push_char(letter)
+  letters = letters_of(name)
+  var words = List<NameKey>(), start: Size = 0
+  for offset in later_word_starts(name).first_items(max_words - 1) {
+    end = letters_of(name[..offset]).size
+    if start < end < letters.size {
+      words.push(letters[start..end])
+      start = end
+    }
   }
 
-  words.map(word => key_of(word))
+  if start < letters.size { words.push(letters[start..]) }
+  words
+}
+
+// Returns the byte offset of each word but the first.
+fn later_word_starts(name: Str) -> List<Int> {
+  letters = unicode.char_indices(name).list()
+  var starts = List<Int>()
+  first = letters.find_where(((_, letter)) => not is_gap(letter)) else return starts
+  for at in first + 1..letters.size {
+    (offset, letter) = letters[at]
+    if not is_gap(letter) and starts_word(letters[at - 1].1, letter, letters.get(at + 1)?.1) {
+      starts.push(offset)
+    }
+  }
+
+  starts
 }
 
 fn is_gap(letter: Char) -> Bool { is_separator(letter) or is_scope_mark(letter) }

@@ -45,3 +45,10 @@ test "words that fit in every order but never finish don't take long" {
   name = List.filled_by(11, n => "a".repeat(n + 1)).join("-") + "-bc"
   expect order(name, "a".repeat(66) + "cb") is none
 }
+
+test "letters that a key joins across a separator stay in one word" {
+  expect split("my-cafe-\u{301}club") == "my café club"
+  expect split("js-\u{1100}-\u{1161}") == "js \u{ac00}"
+  expect split("x-l\u{304}-\u{323}") == "x \u{1e39}"
+  expect order("cafe-\u{301}club", "\u{301}club-cafe") is none
+}
