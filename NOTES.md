@@ -36,6 +36,7 @@
 - A registered name's words are divided by separators, `@`, `/`, `:`, capitals and the edges of
   numbers, as it was last registered. Any name also matches with its two ends swapped, if each has
   at least two characters.
+- An accent belongs to the word before it, however it was typed, and even after a separator.
 - From a name's 12th word on, the rest moves as one word, so that no name can make checks hang.
 - `@babel/core` and `babel-core` are different names that have the same words.
 - A name has one owner, which may be a team's id.

@@ -53,7 +53,9 @@ fn words_of(name: Str) -> List<NameKey> {
 
 // Returns the byte offset of each word but the first.
 fn later_word_starts(name: Str) -> List<Int> {
-  letters = unicode.char_indices(name).list()
+  // An accent that's typed on its own has no case, and would seem to end a run of capitals.
+  letters = unicode.char_indices(name)
+    .filter(((_, letter)) => unicode.category(letter) is not :nonspacing_mark)
   var starts = List<Int>()
   first = letters.find_where(((_, letter)) => not is_gap(letter)) else return starts
   for at in first + 1..letters.size {

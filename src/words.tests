@@ -52,3 +52,9 @@ test "letters that a key joins across a separator stay in one word" {
   expect split("x-l\u{304}-\u{323}") == "x \u{1e39}"
   expect order("cafe-\u{301}club", "\u{301}club-cafe") is none
 }
+
+test "a name has the same words however its accents were typed" {
+  capital = each("É", "E\u{301}")
+  expect split("CAF{capital}S-du-monde") == "cafés du monde"
+  expect split("XML{capital}cole-js") == "xml école js"
+}
