@@ -7,6 +7,7 @@ pub type NameKey = List<Char>
 
 // Hyphens, underscores, dots and spaces, with Unicode's other dashes, connectors and spaces.
 pub fn is_separator(letter: Char) -> Bool {
+  claim result == counts_as_separator(letter)
   claim if letter is '-' | '_' | '.' | ' ' { result }
   claim if letter is 'a'..='z' | 'A'..='Z' | '0'..='9' { not result }
 
@@ -22,7 +23,13 @@ pub spec fn differ_only_in_case_or_separators(a: Str, b: Str) -> Bool {
 }
 
 spec fn caseless(letters: [Char]) -> [Char] {
-  letters.filter(letter => not is_separator(letter)).map(letter => unicode.fold_char(letter))
+  letters.filter(letter => not counts_as_separator(letter)).map(letter => unicode.fold_char(letter))
+}
+
+spec fn counts_as_separator(letter: Char) -> Bool {
+  if Int(letter) < 0x80 { return letter is '-' | '_' | '.' | ' ' | '\t'..='\r' }
+  Int(letter) is 0x85 | 0xa0 | 0x1680 | 0x2000..=0x200a | 0x2028 | 0x2029 | 0x202f | 0x205f | 0x3000
+    or unicode.category(letter) is :dash_punctuation | :connector_punctuation
 }
 
 pub proof fn respelling_keeps_the_key(a: Str, b: Str) {
