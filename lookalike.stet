@@ -1,6 +1,6 @@
 // An index of a registry's package names, which finds those that a newcomer could be mistaken for.
 
-import ./src/appearance { appearance_of }
+import ./src/appearance { look_alike }
 import ./src/catalog { Catalog, Listing }
 import ./src/distance { edit_distance, no_distance_to_itself }
 import ./src/exceptions { Exceptions, Pair, is_same_pair }
@@ -74,9 +74,7 @@ export fn Index.check(self, name: Str, applicant: Str, now: Moment) -> Report fa
 
   // So is every protected name that has the same simplified appearance.
   claim every key: NameKey {
-    if succeeds
-        and @protected(key, now) is some(listing)
-        and appearance_of(key) == appearance_of(newcomer) {
+    if succeeds and @protected(key, now) is some(listing) and look_alike(key, newcomer) {
       result.lists(listing)
     }
   }

@@ -8,19 +8,51 @@ import ./names { is_separator, text_of }
 // has only an invisible character or a mark.
 pub data Substitution { at: Size, registered: Text, newcomer: Text }
 
+pub spec fn look_alike(a: [Char], b: [Char]) -> Bool { shapes(a) == shapes(b) }
+
+pub spec fn shapes(key: [Char]) -> [u8] { key.flat_map(letter => seen_as(letter)) }
+
+// Outside ASCII this takes the code's word, which the tests check for every character.
+spec fn seen_as(letter: Char) -> [u8] {
+  match letter {
+    '0' => "o"
+    '1' | 'i' | '|' => "l"
+    '5' | '$' => "s"
+    'd' => "cl"
+    'm' => "rn"
+    'w' => "vv"
+    _ if Int(letter) < 0x80 => [u8(Int(letter))]
+    else => if shape_outside_ascii(letter) is some(shape) { shape.bytes } else { [] }
+  }
+}
+
 pub fn appearance_of(key: [Char]) -> Text {
+  claim result == shapes(key)
+
   var appearance = ""
   for letter in key { add_shape(edit appearance, letter) }
   appearance
 }
 
 fn add_shape(edit appearance: Text, letter: Char) {
-  if Int(letter) <= 127 { return add_plain_shape(edit appearance, letter) }
+  claim appearance == old appearance + seen_as(letter)
+
+  shape = shape_outside_ascii(letter) else return add_plain_shape(edit appearance, letter)
+  appearance.add(shape)
+}
+
+fn shape_outside_ascii(letter: Char) -> Text? {
+  claim (result is none) == (Int(letter) <= 127)
+
+  if Int(letter) <= 127 { return none }
+  var shape = ""
 
   // This takes accents off, and undoes ligatures and wide, circled or mathematical letters.
   for piece in unicode.nfkd("{letter}").chars {
-    if not is_overlooked(piece) { add_plain_shape(edit appearance, unicode.fold_char(piece)) }
+    if not is_overlooked(piece) { add_plain_shape(edit shape, unicode.fold_char(piece)) }
   }
+
+  shape
 }
 
 fn add_plain_shape(edit appearance: Text, letter: Char) {
@@ -70,7 +102,7 @@ table shape_of(letter: Char) -> Str? {
 
 // Returns the places where two keys differ, from left to right, or none unless they look alike.
 pub fn find_substitutions(registered: [Char], newcomer: [Char]) -> List<Substitution>? {
-  claim (result is not none) == (appearance_of(registered) == appearance_of(newcomer))
+  claim (result is not none) == look_alike(registered, newcomer)
 
   if appearance_of(registered) != appearance_of(newcomer) { return none }
   var substitutions = List<Substitution>(), i: Size = 0, j: Size = 0

@@ -1,9 +1,12 @@
 import unicode
 import ./names { key_of }
+import ./plain { plain_shapes }
 
-fn look_alike(a: Str, b: Str) -> Bool { appearance_of(key_of(a)) == appearance_of(key_of(b)) }
+fn have_one_appearance(a: Str, b: Str) -> Bool {
+  appearance_of(key_of(a)) == appearance_of(key_of(b))
+}
 
-test look_alike {
+test have_one_appearance {
   "lodash", "10da5h"                             => true
   "jellyfish", "jeIlyfish"                       => true
   "modern", "rnodem"                             => true
@@ -66,5 +69,13 @@ test "every shape in the table is already simplified, and its letter can be in a
     shape = shape_of(letter) else continue
     expect appearance_of(shape.char_list()) == shape
     expect unicode.fold_char(letter) == letter and appearance_of([letter]) == shape
+  }
+}
+
+test "every character has the shape that the plain version gives it" {
+  for code in 0..0x110000 {
+    letter = Char.of(u32(code)) else continue
+    key = key_of("{letter}")
+    expect appearance_of(key) == plain_shapes(text_of(key))
   }
 }

@@ -1,6 +1,6 @@
 // Holds the listings, and the indexes that find those near a key without a scan.
 
-import ./appearance { appearance_of }
+import ./appearance { appearance_of, look_alike, shapes }
 import ./distance { edit_distance }
 import ./groups { Groups }
 import ./names { NameKey }
@@ -29,7 +29,7 @@ pub type Catalog {
   claim every id, entry in @listings.entry_list() {
     @by_spelling.id_of(entry.key) is some(stored)
       and stored == id
-      and @by_appearance.get(appearance_of(entry.key)).has(stored)
+      and @by_appearance.holds(shapes(entry.key), stored)
   }
 
 pub fn Catalog.new() -> Catalog {
@@ -67,11 +67,28 @@ pub fn Catalog.candidates(self, newcomer: [Char], max_distance: u8) -> List<Name
   }
 
   claim every key: NameKey {
-    if @get(key) is not none and appearance_of(key) == appearance_of(newcomer) { result.has(key) }
+    if @get(key) is not none and look_alike(key, newcomer) { result.has(key) }
+  }
+
+  prove every key: NameKey {
+    if @listings.has(key) {
+      @by_spelling.id_of(key) is some(id)
+        and id < @listings.size
+        and @listings.key_at(id) == key
+        and @by_appearance.holds(shapes(key), id)
+    }
   }
 
   var ids = Set.of(@by_spelling.ids_near(newcomer, max_distance))
   ids.extend(@by_appearance.get(appearance_of(newcomer)))
   ids.extend(@by_words.get(sorted_letters(newcomer)))
+  @keys_at(ids)
+}
+
+fn Catalog.keys_at(self, ids: Set<u32>) -> List<NameKey> {
+  claim every id: u32 {
+    if ids.has(id) and id < @listings.size { result.has(@listings.key_at(id)) }
+  }
+
   ids.map(id => @listings.key_at(id))
 }

@@ -8,12 +8,23 @@ pub type Groups { ids: Map<u64, List<u32>> }
 
 pub fn Groups.new() -> Groups { Groups { ids: Map() } }
 
-pub fn Groups.get(self, label: Str) -> [u32] { @ids.get(fnv.hash_64(label)) else [] }
+pub fn Groups.get(self, label: Str) -> [u32] {
+  claim every id: u32 { result.has(id) == @holds(label, id) }
+
+  @ids.get(fnv.hash_64(label)) else []
+}
+
+// The id is filed under this label. Unlike code's, a proof's label may be too long to hash.
+pub spec fn Groups.holds(self, label: [u8], id: u32) -> Bool {
+  label.size <= 1 << 48 and @ids.get(fnv.hash_64(label)) is some(ids) and ids.has(id)
+}
 
 pub fn Groups.add(edit self, label: Str, id: u32) {
-  claim @get(label).has(id)
-  claim every other: Text {
-    every kept in (old self).get(other) { @get(other).has(kept) }
+  claim @holds(label, id)
+  claim every other: List<u8> {
+    every kept: u32 {
+      if (old self).holds(other, kept) { @holds(other, kept) }
+    }
   }
 
   @ids.get_or_insert(fnv.hash_64(label), []).push(id)

@@ -1,5 +1,7 @@
 // Slow, obvious versions for the tests to compare with. They call nothing of the library's.
 
+import unicode
+
 // The textbook's whole table for optimal string alignment.
 pub fn plain_distance(a: [Char], b: [Char]) -> Int {
   var cells = List.filled_by(a.size + 1, i => List.filled_by(b.size + 1, j => i + j))
@@ -27,4 +29,57 @@ pub fn small_words(longest: Size) -> List<List<Char>> {
   }
 
   words
+}
+
+pub fn is_plain_separator(letter: Char) -> Bool {
+  letter == '.'
+    or letter.is_space()
+    or unicode.category(letter) is :dash_punctuation | :connector_punctuation
+}
+
+// What passes for each ASCII letter. These are code points, since a character that was mistyped in
+// the library's table would look right there.
+const imitations: List<(Text, Text)> = [
+  ("a", "\u{251}\u{430}\u{3b1}"),
+  ("b", "\u{185}\u{432}\u{44c}\u{3b2}"),
+  ("c", "\u{1d04}\u{441}"),
+  ("d", "\u{111}\u{501}"),
+  ("e", "\u{435}\u{3b5}"),
+  ("g", "\u{261}\u{581}"),
+  ("h", "\u{127}\u{4bb}\u{43d}\u{570}"),
+  ("i", "\u{131}\u{269}\u{456}\u{3b9}"),
+  ("j", "\u{237}\u{458}\u{3f3}"),
+  ("k", "\u{138}\u{43a}\u{3ba}"),
+  ("l", "1|\u{142}\u{1c0}\u{4cf}"),
+  ("m", "\u{43c}\u{3bc}"),
+  ("n", "\u{43f}\u{3b7}\u{578}"),
+  ("o", "0\u{f8}\u{1d0f}\u{43e}\u{3bf}\u{585}"),
+  ("p", "\u{440}\u{3c1}"),
+  ("q", "\u{51b}"),
+  ("r", "\u{433}"),
+  ("s", "5$\u{a731}\u{455}"),
+  ("t", "\u{442}\u{3c4}"),
+  ("u", "\u{1d1c}\u{3c5}\u{57d}"),
+  ("v", "\u{1d20}\u{475}\u{3bd}"),
+  ("w", "\u{1d21}\u{51d}\u{461}\u{3c9}"),
+  ("x", "\u{d7}\u{445}\u{3c7}"),
+  ("y", "\u{443}\u{4af}\u{3b3}"),
+  ("z", "\u{1d22}\u{3b6}"),
+  ("", "\u{b7}\u{2d7}\u{2027}\u{2043}\u{2212}\u{2219}\u{2500}\u{2800}"),
+]
+
+const imitated: Map<Char, Text> =
+  Map.of_pairs(imitations.flat_map(((real, fakes)) => fakes.chars.map(fake => (fake, real))))
+
+pub fn plain_shapes(key: Str) -> Text {
+  unicode.nfkd(key).chars
+    .filter(letter => unicode.category(letter) is not :nonspacing_mark)
+    .filter(letter => not unicode.is_default_ignorable(letter) and not is_plain_separator(letter))
+    .map(letter => unicode.fold_char(letter))
+    .map(letter => imitated.get(letter) else "{letter}")
+    .join("")
+    .replace("i", "l")
+    .replace("d", "cl")
+    .replace("m", "rn")
+    .replace("w", "vv")
 }

@@ -1,6 +1,6 @@
 // Says in which ways a newcomer resembles one registered name.
 
-import ./appearance { Substitution, appearance_of, find_substitutions }
+import ./appearance { Substitution, find_substitutions, look_alike }
 import ./distance { edit_distance }
 import ./slips { Slip, find_slips, with_slips }
 import ./words { find_word_order }
@@ -26,7 +26,7 @@ pub fn find_resemblances(
 ) -> List<Resemblance> {
   claim result.has(:same_name) == (registered == newcomer)
   claim if edit_distance(registered, newcomer) <= max_distance { not result.is_empty() }
-  claim if appearance_of(registered) == appearance_of(newcomer) { not result.is_empty() }
+  claim if look_alike(registered, newcomer) { not result.is_empty() }
   claim every way in result {
     if way is :mistyped(slips) {
       slips.size == edit_distance(registered, newcomer)
