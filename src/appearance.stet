@@ -1,5 +1,7 @@
 // Simplifies a key to the shapes of its letters, so that names which look alike become equal.
 
+part proofs/appearance
+
 import unicode
 import ./names { is_separator, text_of }
 
@@ -14,6 +16,7 @@ pub spec fn shapes(key: [Char]) -> [u8] { key.flat_map(letter => seen_as(letter)
 
 // Outside ASCII this takes the code's word, which the tests check for every character.
 spec fn seen_as(letter: Char) -> [u8] {
+  opaque
   match letter {
     '0' => "o"
     '1' | 'i' | '|' => "l"
@@ -100,15 +103,56 @@ table shape_of(letter: Char) -> Str? {
   else                                   => none
 }
 
+// The substitutions run from left to right, each has the characters that are at its place in the
+// two keys, and the keys are the same everywhere else.
+pub spec fn are_all_differences(
+  substitutions: [Substitution],
+  registered: [Char],
+  newcomer: [Char],
+) -> Bool {
+  decreases substitutions.size
+
+  last = substitutions.last() else return registered == newcomer
+  (before, after) = (last.registered.chars.remaining(), last.newcomer.chars.remaining())
+  end = last.at + before.size
+  new_at = newcomer.size - (registered.size - end) - after.size
+  end <= registered.size
+    and new_at >= 0
+    and registered[last.at..end] == before
+    and newcomer[new_at..] == after + registered[end..]
+    and are_all_differences(
+      substitutions[..substitutions.size - 1],
+      registered[..last.at],
+      newcomer[..new_at],
+    )
+}
+
+// The two sides differ, but look alike.
+pub spec fn Substitution.is_disguise(self) -> Bool {
+  (before, after) = (@registered.chars.remaining(), @newcomer.chars.remaining())
+  before != after and look_alike(before, after)
+}
+
 // Returns the places where two keys differ, from left to right, or none unless they look alike.
 pub fn find_substitutions(registered: [Char], newcomer: [Char]) -> List<Substitution>? {
   claim (result is not none) == look_alike(registered, newcomer)
+  claim if result is some(found) { are_all_differences(found, registered, newcomer) }
+  claim if result is some(found) {
+    every change in found { change.is_disguise() }
+  }
 
   if appearance_of(registered) != appearance_of(newcomer) { return none }
   var substitutions = List<Substitution>(), i: Size = 0, j: Size = 0
   while i < registered.size or j < newcomer.size {
+    invariant i <= registered.size and j <= newcomer.size
+    invariant look_alike(registered[i..], newcomer[j..])
+    invariant are_all_differences(substitutions, registered[..i], newcomer[..j])
+    invariant every change in substitutions { change.is_disguise() }
+
     (old_size, new_size) = shortest_alike_starts(registered[i..], newcomer[j..])
     (before, after) = (registered[i..i + old_size], newcomer[j..j + new_size])
+    proof alike_parts(registered[i..], old_size, newcomer[j..], new_size)
+    spec earlier = substitutions
     if before != after {
       substitutions.push(Substitution {
         at: i,
@@ -117,6 +161,14 @@ pub fn find_substitutions(registered: [Char], newcomer: [Char]) -> List<Substitu
       })
     }
 
+    proof if before == after {
+      same_ending(earlier, registered[..i], newcomer[..j], before)
+    } else {
+      one_more_difference(earlier, registered[..i], newcomer[..j], substitutions[earlier.size])
+    }
+
+    prove registered[..i] + before == registered[..i + old_size]
+    prove newcomer[..j] + after == newcomer[..j + new_size]
     (i, j) = (i + old_size, j + new_size)
   }
 
@@ -125,12 +177,18 @@ pub fn find_substitutions(registered: [Char], newcomer: [Char]) -> List<Substitu
 
 // Given two runs of letters that look alike, returns the sizes of their shortest starts that do.
 fn shortest_alike_starts(a: [Char], b: [Char]) -> (Size, Size) {
+  proved require a.size > 0 or b.size > 0
+  claim result.0 <= a.size and result.1 <= b.size
+  claim shapes(a[..result.0]).size == shapes(b[..result.1]).size
+
   if a.first() == b.first() { return (1, 1) }
   if a.first() is some(letter) and shape_size(letter) == 0 { return (1, 0) }
   if b.first() is some(letter) and shape_size(letter) == 0 { return (0, 1) }
 
   var i: Size = 1, j: Size = 1, lead = shape_size(a[0]) - shape_size(b[0])
   while lead != 0 {
+    invariant i <= a.size and j <= b.size and lead == shapes(a[..i]).size - shapes(b[..j]).size
+
     if lead < 0 {
       (i, lead) = (i + 1, lead + shape_size(a[i]))
     } else {
@@ -141,4 +199,8 @@ fn shortest_alike_starts(a: [Char], b: [Char]) -> (Size, Size) {
   (i, j)
 }
 
-fn shape_size(letter: Char) -> Int { appearance_of([letter]).size }
+fn shape_size(letter: Char) -> Int {
+  claim result == seen_as(letter).size
+
+  appearance_of([letter]).size
+}

@@ -49,7 +49,33 @@ fn folded_letters(name: Str) -> List<Char> {
 fn normalized(letters: [Char]) -> NameKey { unicode.name_key(text_of(letters)).char_list() }
 
 pub fn text_of(letters: [Char]) -> Text {
+  claim result == encoded(letters)
+  claim result.chars.remaining() == letters
+
   var text = ""
   for letter in letters { text.push_char(letter) }
+  proof encoding_reads_back(letters)
+  proof has_its_letters(text, letters)
   text
+}
+
+// The letters in UTF-8.
+pub spec fn encoded(letters: [Char]) -> [u8] { letters.flat_map(letter => utf8_of(Int(letter))) }
+
+pub proof fn encoding_reads_back(letters: [Char]) {
+  claim is_utf8(encoded(letters))
+  claim utf8_chars(encoded(letters)) == letters.map(letter => Int(letter))
+
+  if letters.last() is some(last) {
+    encoding_reads_back(letters[..letters.size - 1])
+    utf8_push(encoded(letters[..letters.size - 1]), Int(last))
+  }
+}
+
+proof fn has_its_letters(text: Str, letters: [Char]) {
+  require utf8_chars(text) == letters.map(letter => Int(letter))
+  claim text.chars.remaining() == letters
+
+  prove text.char_list() == text.chars.remaining()
+  prove text.char_list().map(c => Int(u32(c))) == utf8_chars(text)
 }

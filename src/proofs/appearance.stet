@@ -1,0 +1,38 @@
+// The lemmas which show that the substitutions are the real differences.
+
+part of appearance
+
+// If two keys look alike, so do their parts, when they're cut after as much of their shapes.
+proof fn alike_parts(a: [Char], i: Int, b: [Char], j: Int) {
+  require 0 <= i <= a.size, 0 <= j <= b.size
+  require look_alike(a, b), shapes(a[..i]).size == shapes(b[..j]).size
+  claim look_alike(a[..i], b[..j]) and look_alike(a[i..], b[j..])
+
+  shapes_of_parts(a, i)
+  shapes_of_parts(b, j)
+}
+
+proof fn shapes_of_parts(key: [Char], cut: Int) {
+  require 0 <= cut <= key.size
+
+  spec size = shapes(key[..cut]).size
+  claim size <= shapes(key).size
+  claim shapes(key[..cut]) == shapes(key)[..size] and shapes(key[cut..]) == shapes(key)[size..]
+
+  flat_map_join(key[..cut], key[cut..], letter => seen_as(letter))
+  prove key[..cut] + key[cut..] == key
+}
+
+proof fn same_ending(found: [Substitution], a: [Char], b: [Char], ending: [Char]) {
+  require are_all_differences(found, a, b)
+  claim are_all_differences(found, a + ending, b + ending)
+}
+
+proof fn one_more_difference(found: [Substitution], a: [Char], b: [Char], next: Substitution) {
+  require are_all_differences(found, a, b), next.at == a.size
+  claim are_all_differences(
+    found + [next],
+    a + next.registered.chars.remaining(),
+    b + next.newcomer.chars.remaining(),
+  )
+}
