@@ -37,7 +37,10 @@ pub fn find_resemblances(
   if registered == newcomer { return [:same_name] }
   var ways = List<Resemblance>()
   if find_substitutions(registered, newcomer) is some(found) { ways.push(:looks_alike(found)) }
-  if find_word_order(spelling, newcomer) is some(words) { ways.push(:same_words(words)) }
+  if find_word_order(registered, spelling, newcomer) is some(words) {
+    ways.push(:same_words(words))
+  }
+
   if find_slips(registered, newcomer, max_distance) is some(slips) { ways.push(:mistyped(slips)) }
   ways
 }

@@ -3,8 +3,10 @@
 // The newcomer is never split at its own separators. If it were, `parserjson` would get past
 // `json-parser`, and its owner would then hold `parser-json`, which is the same name.
 
+part proofs/words
+
 import unicode
-import ./names { NameKey, is_separator, key_of, text_of }
+import ./names { NameKey, encoded, is_separator, key_of, text_of }
 
 // Putting n words in order can take 2^n steps, and anyone can register a name. So from this word
 // on, the rest of a name moves as one.
@@ -16,31 +18,81 @@ const min_part_size = 2
 // Any order of a name's words has the same letters, so names are indexed by those.
 pub fn sorted_letters(key: [Char]) -> Text { text_of(without_scope_marks(key).sorted()) }
 
-// Returns the words of `name` in the order that the newcomer has them, or none unless it has just
-// those words.
-pub fn find_word_order(name: Str, newcomer: [Char]) -> List<Text>? {
-  (registered, letters) = (letters_of(name), without_scope_marks(newcomer))
-  if registered.size != letters.size { return none }
+// The newcomer is `order`, which is all of the registered name's words, or its two ends swapped.
+// Where one word ends and the next starts is up to `words_of`, and that's only tested.
+pub spec fn is_word_order(
+  order: [NameKey],
+  registered: [Char],
+  spelling: Str,
+  newcomer: [Char],
+) -> Bool {
+  words = words_of(registered, spelling)
+  has_every_word = joined(words) == unscoped(registered) and is_permutation(order, words)
+  joined(order) == unscoped(newcomer)
+    and (has_every_word or are_swapped_ends(order, unscoped(registered)))
+}
+
+pub spec fn have_same_words(registered: [Char], spelling: Str, newcomer: [Char]) -> Bool {
+  opaque
+  any order: List<NameKey> { is_word_order(order, registered, spelling, newcomer) }
+}
+
+spec fn are_swapped_ends(order: [NameKey], letters: [Char]) -> Bool {
+  order.size == 2 and order[0].size >= 2 and order[1].size >= 2 and order[1] + order[0] == letters
+}
+
+spec fn joined(words: [NameKey]) -> [Char] { words.flat_map(word => word) }
+
+spec fn unscoped(key: [Char]) -> [Char] { key.filter(letter => letter is not '@' | '/' | ':') }
+
+pub spec fn as_keys(words: [Text]) -> [NameKey] { words.map(word => word.chars.remaining()) }
+
+// Returns the registered name's words in the order that the newcomer has them, or none unless it
+// has just those words. `spelling` is that name as it was written.
+pub fn find_word_order(registered: [Char], spelling: Str, newcomer: [Char]) -> List<Text>? {
+  claim if result is some(order) {
+    is_word_order(as_keys(order), registered, spelling, newcomer)
+  }
+
+  claim if result is not none { have_same_words(registered, spelling, newcomer) }
+
+  (old_letters, new_letters) = (without_scope_marks(registered), without_scope_marks(newcomer))
+  if old_letters.size != new_letters.size { return none }
   var dead_ends = Set<u32>()
-  arrange(words_of(name), letters, 0, edit dead_ends) else swapped_parts(registered, letters)
+  order = try (arrange(words_of(registered, spelling), new_letters, 0, edit dead_ends)
+    else swapped_parts(old_letters, new_letters))
+  proof none_used(words_of(registered, spelling))
+  prove is_word_order(order, registered, spelling, newcomer)
+  as_texts(order)
+}
+
+fn as_texts(words: [NameKey]) -> List<Text> {
+  claim as_keys(result) == words
+
+  words.map(word => text_of(word))
 }
 
 // These divide words too, so that `babel-core` has the words of `@babel/core`.
 fn is_scope_mark(letter: Char) -> Bool { letter is '@' | '/' | ':' }
 
 fn without_scope_marks(key: [Char]) -> List<Char> {
+  claim result == unscoped(key)
+
   key.filter(letter => not is_scope_mark(letter))
 }
 
-fn letters_of(name: Str) -> List<Char> { without_scope_marks(key_of(name)) }
-
 // The words are cut from the whole name's key. Their own keys needn't add up to that one, since an
 // accent after a separator joins the letter before it.
-fn words_of(name: Str) -> List<NameKey> {
-  letters = letters_of(name)
+fn words_of(key: [Char], spelling: Str) -> List<NameKey> {
+  claim joined(result) == unscoped(key)
+  claim result.size <= max_words and result.all(word => word.size > 0)
+
+  letters = without_scope_marks(key)
   var words = List<NameKey>(), start: Size = 0
-  for offset in later_word_starts(name).first_items(max_words - 1) {
-    end = letters_of(name[..offset]).size
+  for offset in later_word_starts(spelling).first_items(max_words - 1) {
+    invariant start <= letters.size and joined(words) == letters[..start]
+
+    end = without_scope_marks(key_of(spelling[..offset])).size
     if start < end < letters.size {
       words.push(letters[start..end])
       start = end
@@ -80,14 +132,22 @@ fn starts_word(previous: Char, letter: Char, next: Char?) -> Bool {
 
 // Spells `rest` with all the words that aren't used yet. `used` has a bit for each word, and
 // `dead_ends` has the values of it that have led nowhere.
-fn arrange(words: [NameKey], rest: [Char], used: u32, edit dead_ends: Set<u32>) -> List<Text>? {
+fn arrange(words: [NameKey], rest: [Char], used: u32, edit dead_ends: Set<u32>) -> List<NameKey>? {
+  proved require words.size <= max_words and used < 1 << words.size
+  claim if result is some(order) {
+    joined(order) == rest and is_permutation(order, unused(words, used))
+  }
+
+  proof all_used(words, used)
   if used == (u32(1) << words.size) - 1 and rest.is_empty() { return [] }
   if dead_ends.has(used) { return none }
   for position, word in words {
     bit = u32(1) << position
     if used & bit != 0 or rest.first_items(word.size) != word { continue }
+    proof one_more_used(words, used, position)
     var order = arrange(words, rest[word.size..], used | bit, edit dead_ends) else continue
-    order.insert(0, text_of(word))
+    proof joined_with_first(word, order)
+    order.insert(0, word)
     return order
   }
 
@@ -96,11 +156,27 @@ fn arrange(words: [NameKey], rest: [Char], used: u32, edit dead_ends: Set<u32>) 
 }
 
 // A name such as `pyyaml` doesn't show where its words meet, so it may be cut in two anywhere.
-fn swapped_parts(registered: [Char], newcomer: [Char]) -> List<Text>? {
+fn swapped_parts(registered: [Char], newcomer: [Char]) -> List<NameKey>? {
+  claim if result is some(order) {
+    are_swapped_ends(order, registered) and joined(order) == newcomer
+  }
+
   size = registered.size
   if newcomer.size != size or size < 2 * min_part_size { return none }
-  rotations = text_of(registered[min_part_size..]) + text_of(registered[..size - min_part_size])
-  offset = try rotations.find_bytes(text_of(newcomer))
-  cut = min_part_size + rotations[..offset].char_count()
-  [text_of(registered[cut..]), text_of(registered[..cut])]
+  rotations = registered[min_part_size..] + registered[..size - min_part_size]
+  cut = min_part_size + try find_run(rotations, newcomer)
+  [copy registered[cut..], copy registered[..cut]]
+}
+
+// Returns where `run` is in `letters`. It searches them as text, since that takes linear time.
+fn find_run(letters: [Char], run: [Char]) -> Size? {
+  proved require run.size > 0
+  claim if result is some(at) {
+    at + run.size <= letters.size and letters[at..at + run.size] == run
+  }
+
+  text = text_of(letters)
+  offset = try text.find_bytes(text_of(run))
+  proof bytes_found_are_letters(letters, run, offset)
+  text[..offset].char_count()
 }

@@ -1,6 +1,8 @@
 import random
 
-fn split(name: Str) -> Text { words_of(name).map(word => text_of(word)).join(" ") }
+fn split(name: Str) -> Text {
+  words_of(key_of(name), name).map(word => text_of(word)).join(" ")
+}
 
 test split {
   "fast-yaml_parser.js"         => "fast yaml parser js"
@@ -12,7 +14,7 @@ test split {
 }
 
 fn order(name: Str, newcomer: Str) -> Text? {
-  find_word_order(name, key_of(newcomer)).map(words => words.join(" "))
+  find_word_order(key_of(name), name, key_of(newcomer)).map(words => words.join(" "))
 }
 
 test order {
@@ -35,7 +37,7 @@ test "any order of a name's words is found, and has the same label" (numbers: Li
   var rng = random.new(seed)
   rng.shuffle(edit words)
   newcomer = key_of(words.join(""))
-  expect find_word_order(name, newcomer) is some(found)
+  expect find_word_order(key_of(name), name, newcomer) is some(found)
     and found.join("") == words.join("")
     and found.sorted().join("-") == words.sorted().join("-")
   expect sorted_letters(newcomer) == sorted_letters(key_of(name))
