@@ -54,14 +54,17 @@ pub fn find_word_order(registered: [Char], spelling: Str, newcomer: [Char]) -> L
     is_word_order(as_keys(order), registered, spelling, newcomer)
   }
 
-  claim if result is not none { have_same_words(registered, spelling, newcomer) }
+  claim (result is not none) == have_same_words(registered, spelling, newcomer)
 
+  proof same_words_have_same_letters(registered, spelling, newcomer)
   (old_letters, new_letters) = (without_scope_marks(registered), without_scope_marks(newcomer))
   if old_letters.size != new_letters.size { return none }
   var dead_ends = Set<u32>()
-  order = try (arrange(words_of(registered, spelling), new_letters, 0, edit dead_ends)
-    else swapped_parts(old_letters, new_letters))
-  proof none_used(words_of(registered, spelling))
+  words = words_of(registered, spelling)
+  proof none_used(words)
+  proof unfold have_same_words(registered, spelling, newcomer)
+  found = arrange(words, new_letters, 0, 0, edit dead_ends)
+  order = try (found else swapped_parts(old_letters, new_letters))
   prove is_word_order(order, registered, spelling, newcomer)
   as_texts(order)
 }
@@ -130,27 +133,43 @@ fn starts_word(previous: Char, letter: Char, next: Char?) -> Bool {
   unicode.is_upper(letter) and (not unicode.is_upper(previous) or is_before_lower)
 }
 
-// Spells `rest` with all the words that aren't used yet. `used` has a bit for each word, and
-// `dead_ends` has the values of it that have led nowhere.
-fn arrange(words: [NameKey], rest: [Char], used: u32, edit dead_ends: Set<u32>) -> List<NameKey>? {
+// Spells `letters[at..]` with all the words that aren't used yet. `used` has a bit for each word,
+// and `dead_ends` has the values of it that have led nowhere.
+fn arrange(
+  words: [NameKey],
+  letters: [Char],
+  at: Size,
+  used: u32,
+  edit dead_ends: Set<u32>,
+) -> List<NameKey>? {
   proved require words.size <= max_words and used < 1 << words.size
+  proved require at == used_size(words, used) and at <= letters.size
+  proved require every dead in dead_ends { is_dead_end(words, letters, dead) }
+  claim every dead in dead_ends { is_dead_end(words, letters, dead) }
   claim if result is some(order) {
-    joined(order) == rest and is_permutation(order, unused(words, used))
+    spells(order, unused(words, used), letters[at..])
+  } else {
+    is_dead_end(words, letters, used)
   }
 
+  rest = letters[at..]
   proof all_used(words, used)
   if used == (u32(1) << words.size) - 1 and rest.is_empty() { return [] }
   if dead_ends.has(used) { return none }
   for position, word in words {
+    invariant every dead in dead_ends { is_dead_end(words, letters, dead) }
+    invariant every tried in 0..position { not leads_on(words, letters, at, used, tried) }
+
     bit = u32(1) << position
     if used & bit != 0 or rest.first_items(word.size) != word { continue }
     proof one_more_used(words, used, position)
-    var order = arrange(words, rest[word.size..], used | bit, edit dead_ends) else continue
+    var order = arrange(words, letters, at + word.size, used | bit, edit dead_ends) else continue
     proof joined_with_first(word, order)
     order.insert(0, word)
     return order
   }
 
+  proof no_word_leads_on(words, letters, at, used)
   dead_ends.add(used)
   none
 }
@@ -159,6 +178,12 @@ fn arrange(words: [NameKey], rest: [Char], used: u32, edit dead_ends: Set<u32>) 
 fn swapped_parts(registered: [Char], newcomer: [Char]) -> List<NameKey>? {
   claim if result is some(order) {
     are_swapped_ends(order, registered) and joined(order) == newcomer
+  }
+
+  claim every order: List<NameKey> {
+    if are_swapped_ends(order, registered) and joined(order) == newcomer { result is not none }
+  } by {
+    swapped_ends_are_a_rotation(order, registered)
   }
 
   size = registered.size
@@ -173,6 +198,12 @@ fn find_run(letters: [Char], run: [Char]) -> Size? {
   proved require run.size > 0
   claim if result is some(at) {
     at + run.size <= letters.size and letters[at..at + run.size] == run
+  }
+
+  claim every at in 0..=letters.size - run.size {
+    if letters[at..at + run.size] == run { result is not none }
+  } by {
+    letters_are_found_as_bytes(letters, run, at)
   }
 
   text = text_of(letters)

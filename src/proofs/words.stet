@@ -9,6 +9,84 @@ spec fn unused(words: [NameKey], used: u32) -> [NameKey] {
   if has_bit32(used, words.size - 1) { earlier } else { earlier + [last] }
 }
 
+spec fn used_size(words: [NameKey], used: u32) -> Int {
+  words.sum(word => word.size) - unused(words, used).sum(word => word.size)
+}
+
+spec fn spells(order: [NameKey], words: [NameKey], letters: [Char]) -> Bool {
+  is_permutation(order, words) and joined(order) == letters
+}
+
+// No order of the unused words spells the letters that are left. Those don't depend on the order in
+// which the others were used, which is why a search may remember this.
+spec fn is_dead_end(words: [NameKey], letters: [Char], used: u32) -> Bool {
+  opaque
+  at = used_size(words, used)
+  0 <= at <= letters.size
+    and every order: List<NameKey> { not spells(order, unused(words, used), letters[at..]) }
+}
+
+// The word at `position` can come next, and the others can follow it.
+spec fn leads_on(words: [NameKey], letters: [Char], at: Int, used: u32, position: Int) -> Bool {
+  require 0 <= position < words.size <= max_words, 0 <= at <= letters.size
+
+  not has_bit32(used, position)
+    and words[position].is_prefix_of(letters[at..])
+    and not is_dead_end(words, letters, used | (u32(1) <<% position))
+}
+
+proof fn no_word_leads_on(words: [NameKey], letters: [Char], at: Int, used: u32) {
+  require words.size <= max_words, used < 1 << words.size
+  require at == used_size(words, used), 0 <= at <= letters.size
+  require unused(words, used).size > 0 or at < letters.size
+  require every position in 0..words.size { not leads_on(words, letters, at, used, position) }
+  claim is_dead_end(words, letters, used)
+
+  prove every order: List<NameKey> { not spells(order, unused(words, used), letters[at..]) } by {
+    permutation_size(order, unused(words, used))
+    permutation_has_same_items(order, unused(words, used))
+    unused_word_has_position(words, used, order[0])
+    prove every position in 0..words.size {
+      has_bit32(used, position) or words[position] != order[0]
+    } by {
+      first_word_leads_on(words, letters, at, used, position, order)
+    }
+  }
+}
+
+proof fn first_word_leads_on(
+  words: [NameKey],
+  letters: [Char],
+  at: Int,
+  used: u32,
+  position: Int,
+  order: List<NameKey>,
+) {
+  require 0 <= position < words.size <= max_words, used < 1 << words.size
+  require at == used_size(words, used), 0 <= at <= letters.size
+  require spells(order, unused(words, used), letters[at..])
+  require order.first() == words[position], not has_bit32(used, position)
+  require order.size <= 1 << 48, every word in order { word.size <= 1 << 48 }
+  claim leads_on(words, letters, at, used, position)
+
+  (first, others, more) = (words[position], order[1..], used | (u32(1) <<% position))
+  one_more_used(words, used, position)
+  prove order == [first] + others
+  joined_with_first(first, others)
+  same_first_word(first, others, unused(words, more))
+  prove spells(others, unused(words, more), letters[at + first.size..])
+}
+
+proof fn same_first_word(first: NameKey, a: [NameKey], b: [NameKey]) {
+  require is_permutation([first] + a, [first] + b)
+  claim is_permutation(a, b)
+}
+
+proof fn unused_word_has_position(words: [NameKey], used: u32, word: NameKey) {
+  require unused(words, used).has(word)
+  claim any position in 0..words.size { not has_bit32(used, position) and words[position] == word }
+}
+
 proof fn none_used(words: [NameKey]) { claim unused(words, 0) == words }
 
 proof fn all_used(words: [NameKey], used: u32) {
@@ -30,10 +108,12 @@ proof fn one_more_used(words: [NameKey], used: u32, position: Int) {
 
   spec more = used | (u32(1) <<% position)
   claim more < 1 << words.size
+  claim used_size(words, more) == used_size(words, used) + words[position].size
   claim is_permutation([words[position]] + unused(words, more), unused(words, used))
 
   set_bit_if32(used, position, true)
   one_word_fewer(words, used, more, position)
+  permutation_sum([words[position]] + unused(words, more), unused(words, used), word => word.size)
 }
 
 proof fn one_word_fewer(words: [NameKey], used: u32, more: u32, position: Int) {
@@ -75,4 +155,55 @@ proof fn bytes_found_are_letters(letters: [Char], run: [Char], offset: Int) {
   prove text[offset..] == encoded(run) + after
   utf8_chars_join(encoded(run), after)
   prove every k in 0..run.size { utf8_chars(text)[at + k] == Int(run[k]) }
+}
+
+proof fn letters_are_found_as_bytes(letters: [Char], run: [Char], at: Int) {
+  require 0 <= at, at + run.size <= letters.size, letters[at..at + run.size] == run
+  claim appears_at(encoded(letters), encoded(run), encoded(letters[..at]).size)
+
+  (before, after) = (letters[..at], letters[at + run.size..])
+  prove letters == before + run + after
+  prove encoded(before + run + after) == encoded(before) + encoded(run) + encoded(after)
+}
+
+proof fn swapped_ends_are_a_rotation(order: [NameKey], letters: [Char]) {
+  require are_swapped_ends(order, letters)
+
+  spec at = order[1].size - 2
+  claim (letters[2..] + letters[..letters.size - 2])[at..at + letters.size] == joined(order)
+
+  prove joined(order) == order[0] + order[1]
+}
+
+pub proof fn same_words_have_same_letters(registered: [Char], spelling: Str, newcomer: [Char]) {
+  claim if have_same_words(registered, spelling, newcomer) {
+    is_permutation(unscoped(registered), unscoped(newcomer))
+  }
+
+  prove every order: List<NameKey> {
+    if is_word_order(order, registered, spelling, newcomer) {
+      is_permutation(unscoped(registered), unscoped(newcomer))
+    }
+  } by {
+    if are_swapped_ends(order, unscoped(registered)) {
+      prove joined(order) == order[0] + order[1]
+    } else {
+      reordering_keeps_letters(order, words_of(registered, spelling))
+    }
+  }
+}
+
+proof fn reordering_keeps_letters(a: [NameKey], b: [NameKey]) {
+  require is_permutation(a, b)
+  claim is_permutation(joined(a), joined(b))
+
+  prove every letter: Char { joined(a).count_of(letter) == joined(b).count_of(letter) } by {
+    count_by_words(a, letter)
+    count_by_words(b, letter)
+    permutation_sum(a, b, word => word.count_of(letter))
+  }
+}
+
+proof fn count_by_words(words: [NameKey], letter: Char) {
+  claim joined(words).count_of(letter) == words.sum(word => word.count_of(letter))
 }
