@@ -5,7 +5,7 @@ import ./distance { edit_distance }
 import ./groups { Groups }
 import ./names { NameKey }
 import ./trie { Trie }
-import ./words { sorted_letters }
+import ./words { has_sorted_letters, have_same_words, sorted_letters }
 
 // What the index knows about one registered name.
 pub data Listing {
@@ -30,7 +30,14 @@ pub type Catalog {
     @by_spelling.id_of(entry.key) is some(stored)
       and stored == id
       and @by_appearance.holds(shapes(entry.key), stored)
+      and is_filed_by_letters(@by_words, entry.key, stored)
   }
+
+spec fn is_filed_by_letters(groups: Groups, key: [Char], id: u32) -> Bool {
+  every label: Text {
+    if has_sorted_letters(label, key) { groups.holds(label, id) }
+  }
+}
 
 pub fn Catalog.new() -> Catalog {
   claim every key: NameKey { result.get(key) is none }
@@ -70,18 +77,36 @@ pub fn Catalog.candidates(self, newcomer: [Char], max_distance: u8) -> List<Name
     if @get(key) is not none and look_alike(key, newcomer) { result.has(key) }
   }
 
+  claim every key: NameKey {
+    if @get(key) is some(listing) and have_same_words(key, listing.name, newcomer) {
+      result.has(key)
+    }
+  }
+
+  label = sorted_letters(newcomer)
+  prove every key: NameKey {
+    if @get(key) is some(listing) and have_same_words(key, listing.name, newcomer) {
+      has_sorted_letters(label, key)
+    }
+  } by {
+    if @get(key) is some(held) {
+      words.same_words_share_a_label(key, held.name, newcomer, label)
+    }
+  }
+
   prove every key: NameKey {
     if @listings.has(key) {
       @by_spelling.id_of(key) is some(id)
         and id < @listings.size
         and @listings.key_at(id) == key
         and @by_appearance.holds(shapes(key), id)
+        and is_filed_by_letters(@by_words, key, id)
     }
   }
 
   var ids = Set.of(@by_spelling.ids_near(newcomer, max_distance))
   ids.extend(@by_appearance.get(appearance_of(newcomer)))
-  ids.extend(@by_words.get(sorted_letters(newcomer)))
+  ids.extend(@by_words.get(label))
   @keys_at(ids)
 }
 

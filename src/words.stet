@@ -16,7 +16,35 @@ const max_words = 12
 const min_part_size = 2
 
 // Any order of a name's words has the same letters, so names are indexed by those.
-pub fn sorted_letters(key: [Char]) -> Text { text_of(without_scope_marks(key).sorted()) }
+pub fn sorted_letters(key: [Char]) -> Text {
+  claim has_sorted_letters(result, key)
+  claim every label: Text {
+    if has_sorted_letters(label, key) { label == result }
+  } by {
+    one_sorted_order(label, result, key)
+  }
+
+  text_of(without_scope_marks(key).sorted())
+}
+
+pub spec fn has_sorted_letters(label: Str, key: [Char]) -> Bool {
+  opaque
+  letters = label.chars.remaining()
+  is_permutation(letters, unscoped(key)) and letters.sorted((a, b) => a < b)
+}
+
+// So a lookup by the newcomer's sorted letters finds every name whose words it has.
+pub proof fn same_words_share_a_label(
+  registered: [Char],
+  spelling: Str,
+  newcomer: [Char],
+  label: Str,
+) {
+  require have_same_words(registered, spelling, newcomer), has_sorted_letters(label, newcomer)
+  claim has_sorted_letters(label, registered)
+
+  same_words_have_same_letters(registered, spelling, newcomer)
+}
 
 // The newcomer is `order`, which is all of the registered name's words, or its two ends swapped.
 // Where one word ends and the next starts is up to `words_of`, and that's only tested.

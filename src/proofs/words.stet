@@ -175,7 +175,7 @@ proof fn swapped_ends_are_a_rotation(order: [NameKey], letters: [Char]) {
   prove joined(order) == order[0] + order[1]
 }
 
-pub proof fn same_words_have_same_letters(registered: [Char], spelling: Str, newcomer: [Char]) {
+proof fn same_words_have_same_letters(registered: [Char], spelling: Str, newcomer: [Char]) {
   claim if have_same_words(registered, spelling, newcomer) {
     is_permutation(unscoped(registered), unscoped(newcomer))
   }
@@ -206,4 +206,13 @@ proof fn reordering_keeps_letters(a: [NameKey], b: [NameKey]) {
 
 proof fn count_by_words(words: [NameKey], letter: Char) {
   claim joined(words).count_of(letter) == words.sum(word => word.count_of(letter))
+}
+
+proof fn one_sorted_order(a: Str, b: Str, key: [Char]) {
+  require has_sorted_letters(a, key), has_sorted_letters(b, key)
+  claim a == b
+
+  permutation_sorted(a.chars.remaining(), b.chars.remaining(), (x, y) => x < y)
+  prove a.char_list() == b.char_list()
+  utf8_back(a, b)
 }
