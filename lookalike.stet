@@ -1,12 +1,11 @@
 // An index of a registry's package names, which finds those that a newcomer could be mistaken for.
 
-import ./src/appearance { look_alike }
 import ./src/catalog { Catalog, Listing }
-import ./src/distance { edit_distance, no_distance_to_itself }
+import ./src/distance { no_distance_to_itself }
 import ./src/exceptions { Exceptions, Pair, is_same_pair }
 import ./src/names { NameKey, differ_only_in_case_or_separators, key_of, text_of }
 import ./src/report { Match, Report }
-import ./src/resemblance { find_resemblances }
+import ./src/resemblance { are_close, find_resemblances }
 import ./src/rules { Policy }
 
 // Why a call failed. A call that fails changes nothing.
@@ -49,6 +48,7 @@ pub type Index { policy: Policy, catalog: Catalog, exceptions: Exceptions }
 
 export fn Index.new(policy: Policy) -> Index {
   claim result.policy == policy
+  claim every key: NameKey { result.catalog.get(key) is none }
   claim every pair: Pair { not result.exceptions.covers(pair) }
 
   Index { policy, catalog: Catalog.new(), exceptions: Exceptions.new() }
@@ -63,19 +63,17 @@ export fn Index.check(self, name: Str, applicant: Str, now: Moment) -> Report fa
   spec newcomer = key_of(name)
   claim fails == newcomer.is_empty()
 
-  // Every protected name within the distance is found.
+  // Every protected name is found if it's within the distance, looks alike or has the same words.
   claim every key: NameKey {
-    if succeeds
-        and @protected(key, now) is some(listing)
-        and edit_distance(key, newcomer) <= @policy.max_distance {
+    if succeeds and @protected(key, now) is some(listing) and @is_close(key, newcomer) {
       result.lists(listing)
     }
   }
 
-  // So is every protected name that has the same simplified appearance.
-  claim every key: NameKey {
-    if succeeds and @protected(key, now) is some(listing) and look_alike(key, newcomer) {
-      result.lists(listing)
+  // Each match is a close name's listing, as it stands.
+  claim if succeeds {
+    every found in result.matches {
+      @get(found.listing.name) == found.listing and @is_close(key_of(found.listing.name), newcomer)
     }
   }
 
@@ -89,10 +87,19 @@ export fn Index.check(self, name: Str, applicant: Str, now: Moment) -> Report fa
     result.recommendation is :refuse
   }
 
-  // A name within the distance of someone else's is only allowed by an exception for those two.
+  // A name that's close to someone else's is only allowed by an exception for those two.
   claim every key: NameKey {
     if succeeds and result.recommendation is :allow and @is_held_against(key, applicant, now) {
-      edit_distance(key, newcomer) > @policy.max_distance or @exceptions.covers((key, newcomer))
+      not @is_close(key, newcomer) or @exceptions.covers((key, newcomer))
+    }
+  }
+
+  // It's always allowed if it's close to nobody else's, or has an exception for each such name.
+  claim if succeeds and result.recommendation is not :allow {
+    any key: NameKey {
+      @is_held_against(key, applicant, now)
+        and @is_close(key, newcomer)
+        and not @exceptions.covers((key, newcomer))
     }
   }
 
@@ -123,11 +130,33 @@ pub proof fn respelling_keeps_the_report(
 }
 
 fn Index.matches(self, newcomer: NameKey, applicant: Str, now: Moment) -> List<Match> {
+  claim every key: NameKey {
+    if @protected(key, now) is some(listing) and @is_close(key, newcomer) {
+      any found in result {
+        found.listing == listing and @has_right_reason(found, key, newcomer, applicant)
+      }
+    }
+  }
+
+  claim every found in result {
+    key = key_of(found.listing.name)
+    @protected(key, now) == found.listing
+      and @is_close(key, newcomer)
+      and @has_right_reason(found, key, newcomer, applicant)
+  }
+
   @catalog.candidates(newcomer, @policy.max_distance)
     .filter_map(key => @match_with(key, newcomer, applicant, now))
 }
 
 fn Index.match_with(self, key: NameKey, newcomer: NameKey, applicant: Str, now: Moment) -> Match? {
+  claim (result is not none) == (@protected(key, now) is not none and @is_close(key, newcomer))
+  claim if result is some(found) {
+    @protected(key, now) == found.listing and key_of(found.listing.name) == key
+  }
+
+  claim if result is some(found) { @has_right_reason(found, key, newcomer, applicant) }
+
   listing = try @protected(key, now)
   resemblances = find_resemblances(key, listing.name, newcomer, @policy.max_distance)
   if resemblances.is_empty() { return none }
@@ -232,6 +261,24 @@ fn Index.find(self, name: Str) -> (NameKey, Listing) {
 // The name is protected for someone other than `applicant`.
 spec fn Index.is_held_against(self, key: NameKey, applicant: Str, now: Moment) -> Bool {
   @catalog.get(key) is some(held) and held.owner != applicant and @policy.protects(held, now)
+}
+
+// The name is registered, and the newcomer is close to it in some way.
+spec fn Index.is_close(self, key: NameKey, newcomer: NameKey) -> Bool {
+  @catalog.get(key) is some(held) and are_close(key, held.name, newcomer, @policy.max_distance)
+}
+
+spec fn Index.has_right_reason(
+  self,
+  found: Match,
+  key: NameKey,
+  newcomer: NameKey,
+  applicant: Str,
+) -> Bool {
+  if found.listing.owner == applicant { return found.reason is :own_name }
+  if key == newcomer { return found.reason is :taken }
+  if @exceptions.covers((key, newcomer)) { return found.reason is :approved }
+  found.reason is :imitates_popular | :close
 }
 
 // No other name's listing has changed, and nothing at all has unless the call succeeded.

@@ -3,7 +3,7 @@
 import ./appearance { appearance_of, look_alike, shapes }
 import ./distance { edit_distance }
 import ./groups { Groups }
-import ./names { NameKey }
+import ./names { NameKey, key_of }
 import ./trie { Trie }
 import ./words { has_sorted_letters, have_same_words, sorted_letters }
 
@@ -25,6 +25,7 @@ pub type Catalog {
   by_appearance: Groups,
   by_words: Groups,
 }
+  claim every key, listing in @listings { key == key_of(listing.name) }
   claim @by_spelling.ids_are_below(@listings.size)
   claim every id, entry in @listings.entry_list() {
     @by_spelling.id_of(entry.key) is some(stored)
@@ -50,10 +51,15 @@ pub fn Catalog.new() -> Catalog {
   }
 }
 
-pub fn Catalog.get(self, key: [Char]) -> Listing? { @listings.get(key) }
+pub fn Catalog.get(self, key: [Char]) -> Listing? {
+  claim if result is some(listing) { key_of(listing.name) == key }
+
+  @listings.get(key)
+}
 
 // Adds a listing, or replaces the one that has this key.
 pub fn Catalog.put(edit self, key: NameKey, take listing: Listing) {
+  proved require key == key_of(listing.name)
   claim @get(key) == listing
   claim every other: NameKey { other == key or @get(other) == (old self).get(other) }
 

@@ -1,9 +1,9 @@
 // Says in which ways a newcomer resembles one registered name.
 
 import ./appearance { Substitution, find_substitutions, look_alike }
-import ./distance { edit_distance }
+import ./distance { edit_distance, no_distance_to_itself }
 import ./slips { Slip, find_slips, with_slips }
-import ./words { find_word_order }
+import ./words { find_word_order, have_same_words }
 
 // One way in which a newcomer could be mistaken for a registered name, with the exact differences.
 pub type Resemblance =
@@ -16,6 +16,17 @@ pub type Resemblance =
   // The fewest slips that turn the registered name into the newcomer, from left to right.
   | mistyped(List<Slip>)
 
+pub spec fn are_close(
+  registered: [Char],
+  spelling: Str,
+  newcomer: [Char],
+  max_distance: Int,
+) -> Bool {
+  edit_distance(registered, newcomer) <= max_distance
+    or look_alike(registered, newcomer)
+    or have_same_words(registered, spelling, newcomer)
+}
+
 // Returns an empty list if the two aren't close. `spelling` is the registered name as it was
 // written, which shows where its words are.
 pub fn find_resemblances(
@@ -25,8 +36,7 @@ pub fn find_resemblances(
   max_distance: u8,
 ) -> List<Resemblance> {
   claim result.has(:same_name) == (registered == newcomer)
-  claim if edit_distance(registered, newcomer) <= max_distance { not result.is_empty() }
-  claim if look_alike(registered, newcomer) { not result.is_empty() }
+  claim result.is_empty() != are_close(registered, spelling, newcomer, max_distance)
   claim every way in result {
     if way is :mistyped(slips) {
       slips.size == edit_distance(registered, newcomer)
@@ -34,6 +44,7 @@ pub fn find_resemblances(
     }
   }
 
+  proof no_distance_to_itself(newcomer)
   if registered == newcomer { return [:same_name] }
   var ways = List<Resemblance>()
   if find_substitutions(registered, newcomer) is some(found) { ways.push(:looks_alike(found)) }
