@@ -5,7 +5,7 @@ import ./src/distance { no_distance_to_itself }
 import ./src/exceptions { Exceptions, Pair, is_same_pair }
 import ./src/names { NameKey, differ_only_in_case_or_separators, key_of, text_of }
 import ./src/report { Match, Report }
-import ./src/resemblance { are_close, find_resemblances }
+import ./src/resemblance { are_close, are_the_resemblances, find_resemblances }
 import ./src/rules { Policy }
 
 // Why a call failed. A call that fails changes nothing.
@@ -77,6 +77,14 @@ export fn Index.check(self, name: Str, applicant: Str, now: Moment) -> Report fa
     }
   }
 
+  // Each has the real differences, and the reason that the rules give.
+  claim if succeeds {
+    every found in result.matches {
+      @has_real_differences(found, key_of(found.listing.name), newcomer)
+        and @has_right_reason(found, key_of(found.listing.name), newcomer, applicant)
+    }
+  }
+
   // No name is listed once its protection has ended.
   claim if succeeds {
     every found in result.matches { @policy.protects(found.listing, now) }
@@ -101,6 +109,12 @@ export fn Index.check(self, name: Str, applicant: Str, now: Moment) -> Report fa
         and @is_close(key, newcomer)
         and not @exceptions.covers((key, newcomer))
     }
+  }
+
+  // It's refused, and not just reviewed, if and only if one of these reasons comes up.
+  claim if succeeds {
+    (result.recommendation is :refuse)
+      == result.matches.any(found => found.reason is :taken | :imitates_popular)
   }
 
   // Only someone else's name can hold a newcomer up.
@@ -142,6 +156,7 @@ fn Index.matches(self, newcomer: NameKey, applicant: Str, now: Moment) -> List<M
     key = key_of(found.listing.name)
     @protected(key, now) == found.listing
       and @is_close(key, newcomer)
+      and @has_real_differences(found, key, newcomer)
       and @has_right_reason(found, key, newcomer, applicant)
   }
 
@@ -155,6 +170,7 @@ fn Index.match_with(self, key: NameKey, newcomer: NameKey, applicant: Str, now: 
     @protected(key, now) == found.listing and key_of(found.listing.name) == key
   }
 
+  claim if result is some(found) { @has_real_differences(found, key, newcomer) }
   claim if result is some(found) { @has_right_reason(found, key, newcomer, applicant) }
 
   listing = try @protected(key, now)
@@ -268,6 +284,11 @@ spec fn Index.is_close(self, key: NameKey, newcomer: NameKey) -> Bool {
   @catalog.get(key) is some(held) and are_close(key, held.name, newcomer, @policy.max_distance)
 }
 
+spec fn Index.has_real_differences(self, found: Match, key: NameKey, newcomer: NameKey) -> Bool {
+  are_the_resemblances(found.resemblances, key, found.listing.name, newcomer, @policy.max_distance)
+}
+
+// The table of reasons in README.md.
 spec fn Index.has_right_reason(
   self,
   found: Match,
@@ -278,7 +299,13 @@ spec fn Index.has_right_reason(
   if found.listing.owner == applicant { return found.reason is :own_name }
   if key == newcomer { return found.reason is :taken }
   if @exceptions.covers((key, newcomer)) { return found.reason is :approved }
-  found.reason is :imitates_popular | :close
+  is_popular = found.listing.popularity >= @policy.popular_from
+  is_very_close = are_close(key, found.listing.name, newcomer, min(@policy.max_distance, 1))
+  if is_popular and is_very_close {
+    found.reason is :imitates_popular
+  } else {
+    found.reason is :close
+  }
 }
 
 // No other name's listing has changed, and nothing at all has unless the call succeeded.

@@ -181,3 +181,11 @@ pub proof fn no_distance_to_itself(key: [Char]) {
 
   prove every size in 0..=key.size { prefix_distance(key, size, key, size) == 0 }
 }
+
+pub proof fn only_itself_at_no_distance(a: [Char], b: [Char]) {
+  claim if edit_distance(a, b) == 0 { a == b }
+
+  prove every size in 0..=min(a.size, b.size) {
+    if prefix_distance(a, size, b, size) == 0 { a[..size] == b[..size] }
+  }
+}

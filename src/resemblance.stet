@@ -1,9 +1,9 @@
 // Says in which ways a newcomer resembles one registered name.
 
-import ./appearance { Substitution, find_substitutions, look_alike }
+import ./appearance { Substitution, are_all_differences, find_substitutions, look_alike }
 import ./distance { edit_distance, no_distance_to_itself }
 import ./slips { Slip, find_slips, with_slips }
-import ./words { find_word_order, have_same_words }
+import ./words { as_keys, find_word_order, have_same_words, is_word_order }
 
 // One way in which a newcomer could be mistaken for a registered name, with the exact differences.
 pub type Resemblance =
@@ -27,6 +27,35 @@ pub spec fn are_close(
     or have_same_words(registered, spelling, newcomer)
 }
 
+// Each of `ways` has the real differences, and no way in which two different names are close is
+// left out.
+pub spec fn are_the_resemblances(
+  ways: [Resemblance],
+  registered: [Char],
+  spelling: Str,
+  newcomer: [Char],
+  max_distance: Int,
+) -> Bool {
+  opaque
+  if registered == newcomer { return ways is [:same_name] }
+  fewest = edit_distance(registered, newcomer)
+  are_real = every way in ways {
+    match way {
+      :same_name => false
+      :looks_alike(changes) => are_all_differences(changes, registered, newcomer)
+        and changes.all(change => change.is_disguise())
+      :same_words(order) => is_word_order(as_keys(order), registered, spelling, newcomer)
+      :mistyped(slips) => slips.size == fewest and with_slips(registered, slips) == newcomer
+    }
+  }
+
+  are_real
+    and ways.count(way => way is :looks_alike(_)) == Int(look_alike(registered, newcomer))
+    and ways.count(way => way is :same_words(_))
+      == Int(have_same_words(registered, spelling, newcomer))
+    and ways.count(way => way is :mistyped(_)) == Int(fewest <= max_distance)
+}
+
 // Returns an empty list if the two aren't close. `spelling` is the registered name as it was
 // written, which shows where its words are.
 pub fn find_resemblances(
@@ -37,13 +66,11 @@ pub fn find_resemblances(
 ) -> List<Resemblance> {
   claim result.has(:same_name) == (registered == newcomer)
   claim result.is_empty() != are_close(registered, spelling, newcomer, max_distance)
-  claim every way in result {
-    if way is :mistyped(slips) {
-      slips.size == edit_distance(registered, newcomer)
-        and with_slips(registered, slips) == newcomer
-    }
-  }
+  claim are_the_resemblances(result, registered, spelling, newcomer, max_distance)
+  claim result.any(way => way.is_strong())
+    == are_close(registered, spelling, newcomer, min(max_distance, 1))
 
+  proof distance.only_itself_at_no_distance(registered, newcomer)
   proof no_distance_to_itself(newcomer)
   if registered == newcomer { return [:same_name] }
   var ways = List<Resemblance>()
