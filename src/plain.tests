@@ -83,3 +83,37 @@ pub fn plain_shapes(key: Str) -> Text {
     .replace("m", "rn")
     .replace("w", "vv")
 }
+
+pub fn plain_key(name: Str) -> Text {
+  unicode.name_key(unicode.split_where(name, letter => is_plain_separator(letter)).join(""))
+}
+
+// The keys of a name's words, for names of up to 12.
+pub fn plain_words(name: Str) -> List<Text> {
+  // Each character with its accents, and a pattern of their kinds, such as AAAAa-0 for XMLIo_2.
+  var pieces = List<Text>(), pattern = ""
+  for letter in name.chars {
+    if is_plain_separator(letter) or letter is '@' | '/' | ':' {
+      pieces.push(" ")
+      pattern.add("-")
+    } else if unicode.category(letter) is :nonspacing_mark
+        and pieces.find_last_where(piece => piece != " ") is some(at) {
+      pieces[at].push_char(letter)
+    } else {
+      pieces.push("{letter}")
+      pattern.add(kind_of(letter))
+    }
+  }
+
+  for at in 1..pieces.size {
+    edges = ["aA", "?A", "AAa", "0A", "0a", "0?", "A0", "a0", "?0"]
+    if edges.any(edge => pattern[at - 1..].starts_with(edge)) { pieces[at].insert(0, " ") }
+  }
+
+  pieces.join("").words().map(word => plain_key(word))
+}
+
+fn kind_of(letter: Char) -> Str {
+  if letter is '0'..='9' { return "0" }
+  if unicode.is_upper(letter) { "A" } else if unicode.is_lower(letter) { "a" } else { "?" }
+}

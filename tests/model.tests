@@ -1,8 +1,10 @@
-// Runs the index beside a plain list that's scanned in full, on a few short ASCII names.
+// Runs the index beside a plain list that's scanned in full, on short names that often collide.
 
 import random
+import unicode
 import /lookalike { Index }
-import /src/plain { plain_distance }
+import /src/plain { plain_distance, plain_key, plain_shapes, plain_words }
+import /src/resemblance { Resemblance }
 import /src/rules { Policy, Reason, Recommendation }
 
 const popular_from = 2
@@ -17,11 +19,11 @@ type Model {
   today: Int = 0,
 }
 
-fn bare(name: Str) -> Text { name.lower_ascii().replace("-", "").replace("_", "") }
+fn unscoped(name: Str) -> Text {
+  plain_key(name).replace("@", "").replace("/", "").replace(":", "")
+}
 
-fn shapes(name: Str) -> Text { bare(name).replace("m", "rn").replace("0", "o") }
-
-fn pair(a: Str, b: Str) -> Text { [bare(a), bare(b)].sorted().join(" ") }
+fn pair(a: Str, b: Str) -> Text { [plain_key(a), plain_key(b)].sorted().join(" ") }
 
 fn every_order(words: [Text]) -> List<Text> {
   if words.is_empty() { return [""] }
@@ -34,48 +36,99 @@ fn every_order(words: [Text]) -> List<Text> {
 }
 
 fn rearrangements(name: Str) -> List<Text> {
-  var found = every_order(name.replace("_", "-").split('-').map(word => bare(word)))
-  letters = bare(name)
-  for cut in 2..letters.size - 1 { found.push(letters[cut..] + letters[..cut]) }
+  var found = every_order(plain_words(name))
+  letters = unscoped(name).chars.map(letter => "{letter}")
+  for cut in 2..letters.size - 1 { found.push((letters[cut..] + letters[..cut]).join("")) }
   found
 }
 
 fn Model.position(self, name: Str) -> Int? {
-  @entries.find_where(entry => bare(entry.name) == bare(name))
+  @entries.find_where(entry => plain_key(entry.name) == plain_key(name))
 }
 
 fn Model.is_protected(self, entry: Entry) -> Bool {
   if entry.retired_on is some(day) { @today < day + protected_days } else { true }
 }
 
-fn Model.reason(self, entry: Entry, name: Str, applicant: Str) -> Reason? {
-  distance = plain_distance(bare(entry.name).char_list(), bare(name).char_list())
-  is_disguise = shapes(entry.name) == shapes(name) or rearrangements(entry.name).has(bare(name))
-  if not @is_protected(entry) or (distance > @max_distance and not is_disguise) { return none }
-  if entry.owner == applicant { return :own_name }
-  if distance == 0 { return :taken }
-  if @exceptions.has(pair(entry.name, name)) { return :approved }
-  if entry.popularity >= popular_from and (is_disguise or distance == 1) {
-    :imitates_popular
-  } else {
-    :close
+// A resemblance, with no more of its differences than the number of slips.
+type Way = same_name | looks_alike | same_words | mistyped(Int)
+
+fn way_of(resemblance: Resemblance) -> Way {
+  match resemblance {
+    :same_name => :same_name
+    :looks_alike(_) => :looks_alike
+    :same_words(_) => :same_words
+    :mistyped(slips) => :mistyped(slips.size)
   }
+}
+
+fn Model.ways(self, entry: Entry, name: Str) -> List<Way> {
+  (registered, newcomer) = (plain_key(entry.name), plain_key(name))
+  if registered == newcomer { return [:same_name] }
+  var ways = List<Way>()
+  if plain_shapes(registered) == plain_shapes(newcomer) { ways.push(:looks_alike) }
+  if rearrangements(entry.name).has(unscoped(name)) { ways.push(:same_words) }
+  distance = plain_distance(registered.char_list(), newcomer.char_list())
+  if distance <= @max_distance { ways.push(:mistyped(distance)) }
+  ways
+}
+
+fn Model.reason(self, entry: Entry, name: Str, applicant: Str) -> Reason? {
+  ways = @ways(entry, name)
+  if not @is_protected(entry) or ways.is_empty() { return none }
+  if entry.owner == applicant { return :own_name }
+  if ways.has(:same_name) { return :taken }
+  if @exceptions.has(pair(entry.name, name)) { return :approved }
+  is_very_close = ways.any(way => way is :looks_alike | :same_words | :mistyped(1))
+  if entry.popularity >= popular_from and is_very_close { :imitates_popular } else { :close }
 }
 
 fn date(day: Int) -> Moment { Moment.epoch() + day * 24h }
 
-fn random_name(edit rng: random.Rng) -> Text {
-  words = List.filled_by(1 + rng.below(3), _ => ["m", "rn", "go", "o"][rng.below(4)])
-  name = words.join(["-", "_", ""][rng.below(3)])
-  if rng.below(4) == 0 { name.upper_ascii() } else { name }
+// What names are made from.
+data Vocabulary { words: List<Text>, gaps: List<Text>, prefixes: List<Text> }
+
+const simple_vocabulary = Vocabulary {
+  words: ["m", "rn", "go", "o"],
+  gaps: ["-", "_", ""],
+  prefixes: [""],
+}
+
+// Each row has words that are the same, look alike or only nearly do.
+const related_words: List<List<Text>> = [
+  ["xml", "XML", "Xml", "xMl", "xrn1"],
+  ["io", "IO", "Io", "10", "l0"],
+  ["2", "v2", "V2", "2v", "\u{b2}"],
+  ["és", "És", "E\u{301}S", "e-\u{301}s", "\u{435}\u{455}"],
+  ["ß", "ss", "SS", "5$", "\u{1e9e}"],
+  ["\u{fb01}", "Fi", "fI", "f\u{200b}l", "f\u{2212}1"],
+  ["ΟΣ", "ος", "Οσ", "oσ", "\u{ff4f}Σ"],
+  ["\u{ac00}", "\u{1100}\u{1161}", "日本", "本日", "\u{1d404}"],
+]
+
+fn varied_vocabulary(edit rng: random.Rng) -> Vocabulary {
+  Vocabulary {
+    words: related_words[rng.below(related_words.size)]
+      + related_words[rng.below(related_words.size)],
+    gaps: ["", "", "", "-", "_", ".", " ", "\u{2013}", "/", "::"],
+    prefixes: ["", "", "", "", "_", "@"],
+  }
+}
+
+fn pick(choices: [Text], edit rng: random.Rng) -> Text { choices[rng.below(choices.size)] }
+
+fn Vocabulary.name(self, edit rng: random.Rng) -> Text {
+  var name = pick(@prefixes, edit rng) + pick(@words, edit rng)
+  for _ in 0..rng.below(3) { name += pick(@gaps, edit rng) + pick(@words, edit rng) }
+  if rng.below(4) == 0 { unicode.upper(name) } else { name }
 }
 
 fn random_owner(edit rng: random.Rng) -> Text { ["ann", "bob"][rng.below(2)] }
 
 type Step = register | retire | transfer | set_popularity | approve | withdraw | wait
 
-fn take_step(edit index: Index, edit model: Model, edit rng: random.Rng) {
-  (name, other_name) = (random_name(edit rng), random_name(edit rng))
+fn take_step(edit index: Index, edit model: Model, vocabulary: Vocabulary, edit rng: random.Rng) {
+  (name, other_name) = (vocabulary.name(edit rng), vocabulary.name(edit rng))
   (owner, popularity) = (random_owner(edit rng), u64(rng.below(4)))
   position = model.position(name)
   match Step.all[rng.below(Step.all.size)] {
@@ -110,7 +163,7 @@ fn take_step(edit index: Index, edit model: Model, edit rng: random.Rng) {
       index.set_popularity(name, popularity)
     }
     :approve => {
-      if bare(name) == bare(other_name) { return }
+      if plain_key(name) == plain_key(other_name) { return }
       index.approve_exception(name, other_name)
       model.exceptions.push(pair(name, other_name))
     }
@@ -123,16 +176,41 @@ fn take_step(edit index: Index, edit model: Model, edit rng: random.Rng) {
   }
 }
 
-// Returns the reasons that came up.
-fn compare_checks(index: Index, model: Model, name: Str, applicant: Str) -> List<Reason> {
-  expected =
-    model.entries.filter_map(entry => (entry.name, try model.reason(entry, name, applicant)))
-  report = index.check(name, applicant, date(model.today))
-  expect report.matches.size == expected.size
-  expect Map.of(report.matches, found => (found.listing.name, found.reason))
-    == Map.of_pairs(expected)
+data Finding { name: Text, popularity: u64, ways: List<Way>, reason: Reason }
 
-  reasons = expected.map(((_, reason)) => reason)
+const gravest_first: List<Reason> = [:taken, :imitates_popular, :close, :approved, :own_name]
+
+// Returns what was found.
+fn compare_checks(index: Index, model: Model, name: Str, applicant: Str) -> List<Finding> {
+  var expected = model.entries.filter_map(entry => {
+    reason = try model.reason(entry, name, applicant)
+    Finding {
+      name: entry.name,
+      popularity: entry.popularity,
+      ways: model.ways(entry, name),
+      reason,
+    }
+  })
+
+  expected.sort_by(
+    found => (
+      gravest_first.find(found.reason) else panic("it has every reason"),
+      -i128(found.popularity),
+      found.name[..],
+    )
+  )
+
+  report = index.check(name, applicant, date(model.today))
+  reported = report.matches.map(found => Finding {
+    name: found.listing.name,
+    popularity: found.listing.popularity,
+    ways: found.resemblances.map(way_of),
+    reason: found.reason,
+  })
+
+  expect reported == expected
+
+  reasons = expected.map(found => found.reason)
   advice: Recommendation = if reasons.has(:taken) or reasons.has(:imitates_popular) {
     :refuse
   } else if reasons.has(:close) {
@@ -142,23 +220,47 @@ fn compare_checks(index: Index, model: Model, name: Str, applicant: Str) -> List
   }
 
   expect report.recommendation == advice
-  reasons
+  expected
+}
+
+// Fills a new index, with a check after every step, and returns all that those found.
+fn compare_run(max_distance: u8, vocabulary: Vocabulary, edit rng: random.Rng) -> List<Finding> {
+  var index =
+    Index.new(Policy { max_distance, popular_from, protection_period: protected_days * 24h })
+  var model = Model { max_distance }, seen = List<Finding>()
+  for _ in 0..200 {
+    take_step(edit index, edit model, vocabulary, edit rng)
+    seen += compare_checks(index, model, vocabulary.name(edit rng), random_owner(edit rng))
+  }
+
+  seen
 }
 
 test "the index agrees with a full scan after every change" {
-  max_distance = u8(each(0..=3))
-  var seen = Set<Reason>(), rng = random.new(max_distance)
+  (max_distance, is_varied) = (u8(each(0..=3)), each(false, true))
+  var seen = List<Finding>(), rng = random.new(max_distance)
   for _ in 0..20 {
-    var index =
-      Index.new(Policy { max_distance, popular_from, protection_period: protected_days * 24h })
-    var model = Model { max_distance }
-    for _ in 0..200 {
-      take_step(edit index, edit model, edit rng)
-      seen.extend(compare_checks(index, model, random_name(edit rng), random_owner(edit rng)))
-    }
+    vocabulary = if is_varied { varied_vocabulary(edit rng) } else { simple_vocabulary }
+    seen += compare_run(max_distance, vocabulary, edit rng)
   }
 
-  expect seen.size == Reason.all.size
+  expect Reason.all.all(reason => seen.any(found => found.reason == reason))
+  expect seen.any(found => found.ways == [:looks_alike])
+    and seen.any(found => found.ways == [:same_words])
+}
+
+test "a popular name's words are refused in any order, however they're joined" (seed: u64) {
+  var rng = random.new(seed)
+  vocabulary = varied_vocabulary(edit rng)
+  name =
+    vocabulary.name(edit rng) + pick(vocabulary.gaps, edit rng) + pick(vocabulary.words, edit rng)
+  var index = Index.new(Policy { max_distance: 0, popular_from, protection_period: 0s })
+  index.register(name, "ann", popular_from, date(0))
+
+  var words = plain_words(name)
+  rng.shuffle(edit words)
+  newcomer = words.join(pick(vocabulary.gaps, edit rng))
+  expect index.check(newcomer, "bob", date(0)).recommendation == :refuse
 }
 
 test "any two texts can be registered and checked" (
