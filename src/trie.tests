@@ -45,3 +45,16 @@ test "a search leaves the branches that are too far off" {
   start = Branch { node: root, comparison: Comparison.new("serde".char_list(), 0) }
   expect trie.branches_below(start).map(branch => trie.nodes[branch.node].letter) == ['s']
 }
+
+fn Trie.visits(self, branch: Branch) -> Int {
+  1 + @branches_below(branch).sum(below => @visits(below))
+}
+
+test "at every depth, a search follows only the starts that are close to a start of the target" {
+  limit = u8(each(0..=2))
+  (keys, target) = (small_words(6), "abcab".char_list())
+  hopeful =
+    keys.count(key => any size in 0..=target.size { plain_distance(key, target[..size]) <= limit })
+  start = Branch { node: root, comparison: Comparison.new(target, limit) }
+  expect trie_of(keys).visits(start) == hopeful
+}
