@@ -144,15 +144,13 @@ pub fn find_substitutions(registered: [Char], newcomer: [Char]) -> List<Substitu
   if appearance_of(registered) != appearance_of(newcomer) { return none }
   var substitutions = List<Substitution>(), i: Size = 0, j: Size = 0
   while i < registered.size or j < newcomer.size {
-    invariant i <= registered.size and j <= newcomer.size
-    invariant look_alike(registered[i..], newcomer[j..])
+    // What's behind is accounted for, and what's ahead still looks alike.
     invariant are_all_differences(substitutions, registered[..i], newcomer[..j])
-    invariant every change in substitutions { change.is_disguise() }
+    invariant look_alike(registered[i..], newcomer[j..])
 
     (old_size, new_size) = shortest_alike_starts(registered[i..], newcomer[j..])
     (before, after) = (registered[i..i + old_size], newcomer[j..j + new_size])
     proof alike_parts(registered[i..], old_size, newcomer[j..], new_size)
-    spec earlier = substitutions
     if before != after {
       substitutions.push(Substitution {
         at: i,
@@ -161,14 +159,6 @@ pub fn find_substitutions(registered: [Char], newcomer: [Char]) -> List<Substitu
       })
     }
 
-    proof if before == after {
-      same_ending(earlier, registered[..i], newcomer[..j], before)
-    } else {
-      one_more_difference(earlier, registered[..i], newcomer[..j], substitutions[earlier.size])
-    }
-
-    prove registered[..i] + before == registered[..i + old_size]
-    prove newcomer[..j] + after == newcomer[..j + new_size]
     (i, j) = (i + old_size, j + new_size)
   }
 

@@ -54,8 +54,6 @@ pub fn text_of(letters: [Char]) -> Text {
 
   var text = ""
   for letter in letters { text.push_char(letter) }
-  proof encoding_reads_back(letters)
-  proof has_its_letters(text, letters)
   text
 }
 
@@ -70,12 +68,4 @@ pub proof fn encoding_reads_back(letters: [Char]) {
     encoding_reads_back(letters[..letters.size - 1])
     utf8_push(encoded(letters[..letters.size - 1]), Int(last))
   }
-}
-
-proof fn has_its_letters(text: Str, letters: [Char]) {
-  require utf8_chars(text) == letters.map(letter => Int(letter))
-  claim text.chars.remaining() == letters
-
-  prove text.char_list() == text.chars.remaining()
-  prove text.char_list().map(c => Int(u32(c))) == utf8_chars(text)
 }

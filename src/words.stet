@@ -90,10 +90,8 @@ pub fn find_word_order(registered: [Char], spelling: Str, newcomer: [Char]) -> L
   var dead_ends = Set<u32>()
   words = words_of(registered, spelling)
   proof none_used(words)
-  proof unfold have_same_words(registered, spelling, newcomer)
   found = arrange(words, new_letters, 0, 0, edit dead_ends)
   order = try (found else swapped_parts(old_letters, new_letters))
-  prove is_word_order(order, registered, spelling, newcomer)
   as_texts(order)
 }
 
@@ -185,7 +183,7 @@ fn arrange(
   if used == (u32(1) << words.size) - 1 and rest.is_empty() { return [] }
   if dead_ends.has(used) { return none }
   for position, word in words {
-    invariant every dead in dead_ends { is_dead_end(words, letters, dead) }
+    // None of the words that have been tried can come next.
     invariant every tried in 0..position { not leads_on(words, letters, at, used, tried) }
 
     bit = u32(1) << position

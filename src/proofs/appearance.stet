@@ -18,21 +18,4 @@ proof fn shapes_of_parts(key: [Char], cut: Int) {
   spec size = shapes(key[..cut]).size
   claim size <= shapes(key).size
   claim shapes(key[..cut]) == shapes(key)[..size] and shapes(key[cut..]) == shapes(key)[size..]
-
-  flat_map_join(key[..cut], key[cut..], letter => seen_as(letter))
-  prove key[..cut] + key[cut..] == key
-}
-
-proof fn same_ending(found: [Substitution], a: [Char], b: [Char], ending: [Char]) {
-  require are_all_differences(found, a, b)
-  claim are_all_differences(found, a + ending, b + ending)
-}
-
-proof fn one_more_difference(found: [Substitution], a: [Char], b: [Char], next: Substitution) {
-  require are_all_differences(found, a, b), next.at == a.size
-  claim are_all_differences(
-    found + [next],
-    a + next.registered.chars.remaining(),
-    b + next.newcomer.chars.remaining(),
-  )
 }

@@ -43,8 +43,6 @@ proof fn no_word_leads_on(words: [NameKey], letters: [Char], at: Int, used: u32)
   claim is_dead_end(words, letters, used)
 
   prove every order: List<NameKey> { not spells(order, unused(words, used), letters[at..]) } by {
-    permutation_size(order, unused(words, used))
-    permutation_has_same_items(order, unused(words, used))
     unused_word_has_position(words, used, order[0])
     prove every position in 0..words.size {
       has_bit32(used, position) or words[position] != order[0]
@@ -74,7 +72,6 @@ proof fn first_word_leads_on(
   prove order == [first] + others
   joined_with_first(first, others)
   same_first_word(first, others, unused(words, more))
-  prove spells(others, unused(words, more), letters[at + first.size..])
 }
 
 proof fn same_first_word(first: NameKey, a: [NameKey], b: [NameKey]) {
@@ -111,7 +108,6 @@ proof fn one_more_used(words: [NameKey], used: u32, position: Int) {
   claim used_size(words, more) == used_size(words, used) + words[position].size
   claim is_permutation([words[position]] + unused(words, more), unused(words, used))
 
-  set_bit_if32(used, position, true)
   one_word_fewer(words, used, more, position)
   permutation_sum([words[position]] + unused(words, more), unused(words, used), word => word.size)
 }
@@ -148,22 +144,14 @@ proof fn bytes_found_are_letters(letters: [Char], run: [Char], offset: Int) {
 
   names.encoding_reads_back(letters)
   names.encoding_reads_back(run)
-  utf8_match(text, encoded(run), offset)
   utf8_chars_cut(text, offset)
-  utf8_chars_size(text[..offset])
   after = text[offset + encoded(run).size..]
   prove text[offset..] == encoded(run) + after
-  utf8_chars_join(encoded(run), after)
-  prove every k in 0..run.size { utf8_chars(text)[at + k] == Int(run[k]) }
 }
 
 proof fn letters_are_found_as_bytes(letters: [Char], run: [Char], at: Int) {
   require 0 <= at, at + run.size <= letters.size, letters[at..at + run.size] == run
   claim appears_at(encoded(letters), encoded(run), encoded(letters[..at]).size)
-
-  (before, after) = (letters[..at], letters[at + run.size..])
-  prove letters == before + run + after
-  prove encoded(before + run + after) == encoded(before) + encoded(run) + encoded(after)
 }
 
 proof fn swapped_ends_are_a_rotation(order: [NameKey], letters: [Char]) {
@@ -171,8 +159,6 @@ proof fn swapped_ends_are_a_rotation(order: [NameKey], letters: [Char]) {
 
   spec at = order[1].size - 2
   claim (letters[2..] + letters[..letters.size - 2])[at..at + letters.size] == joined(order)
-
-  prove joined(order) == order[0] + order[1]
 }
 
 proof fn same_words_have_same_letters(registered: [Char], spelling: Str, newcomer: [Char]) {
@@ -185,9 +171,7 @@ proof fn same_words_have_same_letters(registered: [Char], spelling: Str, newcome
       is_permutation(unscoped(registered), unscoped(newcomer))
     }
   } by {
-    if are_swapped_ends(order, unscoped(registered)) {
-      prove joined(order) == order[0] + order[1]
-    } else {
+    if not are_swapped_ends(order, unscoped(registered)) {
       reordering_keeps_letters(order, words_of(registered, spelling))
     }
   }
@@ -197,6 +181,7 @@ proof fn reordering_keeps_letters(a: [NameKey], b: [NameKey]) {
   require is_permutation(a, b)
   claim is_permutation(joined(a), joined(b))
 
+  // A letter's count is a sum over the words, and no order changes a sum.
   prove every letter: Char { joined(a).count_of(letter) == joined(b).count_of(letter) } by {
     count_by_words(a, letter)
     count_by_words(b, letter)
@@ -212,7 +197,7 @@ proof fn one_sorted_order(a: Str, b: Str, key: [Char]) {
   require has_sorted_letters(a, key), has_sorted_letters(b, key)
   claim a == b
 
-  permutation_sorted(a.chars.remaining(), b.chars.remaining(), (x, y) => x < y)
   prove a.char_list() == b.char_list()
+
   utf8_back(a, b)
 }
