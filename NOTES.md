@@ -21,7 +21,7 @@
 4. A retired name stays protected for the set period, and no longer.
 5. Nobody is given a name that's protected for someone else, unless the service transfers it.
 6. A newcomer that's close to someone else's name is never allowed without an exception, and one
-   that's close to nobody else's is always allowed.
+   that's close to nobody else's, or has an exception for each such name, is always allowed.
 7. The differences that are reported are the real ones.
 
 ## Other rules
@@ -37,8 +37,11 @@
   numbers, as it was last registered. Any name also matches with its two ends swapped, if each has
   at least two characters.
 - An accent belongs to the word before it, however it was typed, and even after a separator.
+- Words are compared in canonical form. So an order in which two words fuse into a new character, as
+  lone Hangul jamo can, doesn't count as the same words.
 - From a name's 12th word on, the rest moves as one word, so that no name can make checks hang.
-- `@babel/core` and `babel-core` are different names that have the same words.
+- `@babel/core` and `babel-core` are different names that have the same words. So are `@` and `::`,
+  which have none.
 - A name has one owner, which may be a team's id.
 - `register` follows the service's decision, whatever a check recommended. It only refuses a blank
   name, or one that's protected for someone else. To overrule that, transfer the name first.

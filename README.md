@@ -93,24 +93,48 @@ grows, and one near the names' own length makes every name a match.
 
 ## What's proved
 
-These hold for every call that returns:
+These hold for every call that returns. A protected name is a live one, or a retired one whose
+period isn't over.
 
-- A check lists every live or still protected name that's within the chosen distance, or that has
-  the same simplified appearance. It lists no name whose protection has ended.
+- A check lists every protected name that's close in any of the four ways, and no other name.
+- A newcomer is allowed if and only if each of those names is the applicant's own, or has an
+  exception with it. The same name as someone else's is refused whatever the exceptions.
+- Each match has the reason that the table above gives it, and the gravest decides.
+- A match for a different name has each way in which the two are close, with the real differences:
+  - The slips turn the registered name into the newcomer, and are as few as can be.
+  - The substitutions are all that differs. Each is at its place, and its two sides look alike.
+  - The words spell the newcomer, apart from `@`, `/` and `:`. They're all of the registered name's
+    words, or its two ends swapped.
 - Names that differ only in case or separators have one canonical form, and get the same report.
-  Case here is Unicode's letter-for-letter folding. That ß is ss, and that other names stay
-  different, is only tested.
+  Case here is Unicode's letter-for-letter folding.
+- Two ASCII names look alike if and only if their canonical forms are the same once `0` is read as
+  `o`; `1`, `i` and `|` as `l`; `5` and `$` as `s`; `d` as `cl`; `m` as `rn`; and `w` as `vv`.
 - Approving or withdrawing an exception changes that pair alone, and no other call changes any.
-- A newcomer within the distance of someone else's protected name is never allowed without an
-  exception for those two names. If it's the same name, it's refused whatever the exceptions.
-- A newcomer is allowed if every name in its report is the applicant's own.
 - A retired name is protected until exactly the end of its period. Until then nobody but its owner
-  can register it, and afterward anyone can.
+  can register it, and afterward anyone can. Nobody else can register a live name either.
 - A change to one name leaves the others alone, and one that fails changes nothing.
-- The slips that are worked out for two names turn one into the other, and are as few as can be.
 
-Only tested: finding rearranged words, which characters look alike and the list of those that
-differ, that a report has only close names and carries the right differences, its order, and the
-rest of the table of reasons. The tests compare the index with a full scan, and call it from Rust,
-on several threads and with 300,000 names. Positions and arithmetic that the compiler can't prove
-safe are checked at run time.
+## What's only tested
+
+The proofs take the code's word for three things:
+
+- **The shape of a character outside ASCII.** Every character is compared with a plain version. That
+  has its own copy of the hand-made table, so it can't show that the table lacks a lookalike.
+- **Where a name's words meet.** It's proved that they add up to the name, and that every order of
+  them is found. That they're cut in the right places is tested.
+- **The last step to a canonical form,** which makes ß into ss and joins accents to their letters.
+  So it's only tested that different names stay different.
+
+These are only tested too:
+
+- **That a check doesn't scan.** The tests say exactly which names it compares, and how many of the
+  trie's branches it follows. Among 300,000 names, a typical check has to be 80 times as quick as
+  fetching them all at distance 1, and 5 times at distance 2.
+- **A report's order,** that it has no name twice, and that each substitution is as short as can be.
+- **The calls from Rust,** including those on several threads.
+
+The whole index is also run beside a plain list that's scanned in full, on names with digits, scopes,
+inner capitals, accents and several scripts.
+
+It isn't proved that a call ends, or that it never panics. Positions and arithmetic that the compiler
+can't prove safe are checked at run time.
