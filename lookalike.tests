@@ -183,3 +183,10 @@ test "a name's words are found though a separator comes between a letter and its
   [found] = index.check("club-café-my", "eve", day(0)).matches else panic("one match")
   expect found.resemblances == [:same_words(["club", "café", "my"])]
 }
+
+test "a name in Greek capitals is refused if it reads as a popular one" {
+  var index = registry()
+  index.register("python", "ann", 1000, day(0))
+  report = index.check("\u{3a1}\u{3a5}\u{3a4}\u{397}\u{39f}\u{39d}", "eve", day(0))
+  expect reasons(report) == [("python", :imitates_popular)]
+}
