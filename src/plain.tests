@@ -37,34 +37,34 @@ pub fn is_plain_separator(letter: Char) -> Bool {
     or unicode.category(letter) is :dash_punctuation | :connector_punctuation
 }
 
-// What passes for each ASCII letter. These are code points, since a character that was mistyped in
-// the library's table would look right there.
-const imitations: List<(Text, Text)> = [
-  ("a", "\u{251}\u{430}\u{3b1}"),
-  ("b", "\u{185}\u{432}\u{44c}\u{3b2}"),
-  ("c", "\u{1d04}\u{441}"),
+// What passes for each ASCII letter, in the case in which it does. These are code points, since a
+// character that was mistyped in the library's table would look right there.
+pub const imitations: List<(Text, Text)> = [
+  ("a", "\u{251}\u{430}\u{3b1}\u{391}\u{410}"),
+  ("b", "\u{185}\u{432}\u{44c}\u{3b2}\u{392}\u{412}\u{42c}"),
+  ("c", "\u{1d04}\u{441}\u{421}"),
   ("d", "\u{111}\u{501}"),
-  ("e", "\u{435}\u{3b5}"),
+  ("e", "\u{435}\u{3b5}\u{395}\u{415}"),
   ("g", "\u{261}\u{581}"),
-  ("h", "\u{127}\u{4bb}\u{43d}\u{570}"),
-  ("i", "\u{131}\u{269}\u{456}\u{3b9}"),
-  ("j", "\u{237}\u{458}\u{3f3}"),
-  ("k", "\u{138}\u{43a}\u{3ba}"),
-  ("l", "1|\u{142}\u{1c0}\u{4cf}"),
-  ("m", "\u{43c}\u{3bc}"),
-  ("n", "\u{43f}\u{3b7}\u{578}"),
-  ("o", "0\u{f8}\u{1d0f}\u{43e}\u{3bf}\u{585}"),
-  ("p", "\u{440}\u{3c1}"),
+  ("h", "\u{127}\u{4bb}\u{43d}\u{570}\u{397}\u{41d}"),
+  ("i", "\u{131}\u{269}\u{456}\u{3b9}\u{399}\u{406}"),
+  ("j", "\u{237}\u{458}\u{3f3}\u{37f}\u{408}"),
+  ("k", "\u{138}\u{43a}\u{3ba}\u{39a}\u{41a}"),
+  ("l", "1|\u{142}\u{1c0}\u{4cf}\u{4c0}"),
+  ("m", "\u{43c}\u{3bc}\u{39c}\u{41c}"),
+  ("n", "\u{43f}\u{3b7}\u{578}\u{39d}"),
+  ("o", "0\u{f8}\u{1d0f}\u{43e}\u{3bf}\u{585}\u{39f}\u{41e}\u{555}"),
+  ("p", "\u{440}\u{3c1}\u{3a1}\u{420}"),
   ("q", "\u{51b}"),
   ("r", "\u{433}"),
-  ("s", "5$\u{a731}\u{455}"),
-  ("t", "\u{442}\u{3c4}"),
-  ("u", "\u{1d1c}\u{3c5}\u{57d}"),
-  ("v", "\u{1d20}\u{475}\u{3bd}"),
-  ("w", "\u{1d21}\u{51d}\u{461}\u{3c9}"),
-  ("x", "\u{d7}\u{445}\u{3c7}"),
-  ("y", "\u{443}\u{4af}\u{3b3}"),
-  ("z", "\u{1d22}\u{3b6}"),
+  ("s", "5$\u{a731}\u{455}\u{405}"),
+  ("t", "\u{442}\u{3c4}\u{3a4}\u{422}"),
+  ("u", "\u{1d1c}\u{3c5}\u{57d}\u{54d}"),
+  ("v", "\u{1d20}\u{475}\u{3bd}\u{474}"),
+  ("w", "\u{1d21}\u{51d}\u{461}\u{3c9}\u{51c}"),
+  ("x", "\u{d7}\u{445}\u{3c7}\u{3a7}\u{425}"),
+  ("y", "\u{443}\u{4af}\u{3b3}\u{3a5}\u{423}\u{4ae}"),
+  ("z", "\u{1d22}\u{3b6}\u{396}"),
   ("", "\u{b7}\u{2d7}\u{2027}\u{2043}\u{2212}\u{2219}\u{2500}\u{2800}"),
 ]
 

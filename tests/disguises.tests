@@ -1,0 +1,33 @@
+// Disguises a popular name as an impostor would, by what its characters look like as they're typed.
+
+import /lookalike { Index }
+import /src/plain { imitations }
+import /src/rules { Policy }
+
+// No slips are allowed, so those can't make up for a shape that's missed.
+fn is_refused_as_lookalike(name: Str, disguised: Str) -> Bool {
+  var index = Index.new(Policy { max_distance: 0, popular_from: 0, protection_period: 0s })
+  index.register(name, "ann", 0, Moment.epoch())
+  report = index.check(disguised, "eve", Moment.epoch())
+  report.recommendation == :refuse and report.matches[0].resemblances is [:looks_alike(_), ..]
+}
+
+test "each character that passes for a letter is seen through, even beside that letter" {
+  for (real, fakes) in imitations {
+    for fake in fakes.chars {
+      expect is_refused_as_lookalike("x{real}{real}", "x{real}{fake}")
+    }
+  }
+}
+
+test "a name is refused whichever of its letters are disguised" (choices: List<(u8, u8?)>) {
+  var name = "o", disguised = "0"
+  for (row, choice) in choices {
+    (real, fakes) = imitations[Int(row) % imitations.size]
+    name += real
+    letters = fakes.char_list()
+    disguised += if choice is some(at) { "{letters[Int(at) % letters.size]}" } else { real }
+  }
+
+  expect is_refused_as_lookalike(name, disguised)
+}
