@@ -3,52 +3,102 @@
 part proofs/appearance
 
 import unicode
-import ./names { is_separator, text_of }
+import ./names { encoded, is_separator, text_of }
 
 // A place where two names look alike but have different characters. `at` is a position in the
 // registered name's canonical form, counted in characters from 0. One side is empty where the other
 // has only an invisible character or a mark.
 pub data Substitution { at: Size, registered: Text, newcomer: Text }
 
-pub spec fn look_alike(a: [Char], b: [Char]) -> Bool { shapes(a) == shapes(b) }
+pub spec fn look_alike(a: [Char], b: [Char]) -> Bool { are_alike(shapes(a), shapes(b)) }
 
-pub spec fn shapes(key: [Char]) -> [u8] { key.flat_map(letter => seen_as(letter)) }
-
-// Outside ASCII this takes the code's word, which the tests check for every character.
-spec fn seen_as(letter: Char) -> [u8] {
-  opaque
-  match letter {
-    '0' => "o"
-    '1' | 'i' | '|' => "l"
-    '5' | '$' => "s"
-    'd' => "cl"
-    'm' => "rn"
-    'w' => "vv"
-    _ if Int(letter) < 0x80 => [u8(Int(letter))]
-    else => if shape_outside_ascii(letter) is some(shape) { shape.bytes } else { [] }
+spec fn are_alike(a: [Char], b: [Char]) -> Bool {
+  a.size == b.size and every at in 0..a.size {
+    a[at] == b[at] or may_be_read_as(a[at], b[at]) or may_be_read_as(b[at], a[at])
   }
 }
 
-pub fn appearance_of(key: [Char]) -> Text {
+// Eta, nu and upsilon.
+spec fn may_be_read_as(shape: Char, letter: Char) -> Bool {
+  (Int(shape), letter) is (0x3b7, 'n' | 'h') | (0x3bd, 'v' | 'n') | (0x3c5, 'u' | 'y')
+}
+
+spec fn shapes(key: [Char]) -> [Char] { key.flat_map(letter => seen_as(letter)) }
+
+// Outside ASCII this takes the code's word, which the tests check for every character.
+spec fn seen_as(letter: Char) -> [Char] {
+  opaque
+  match letter {
+    '0' => ['o']
+    '1' | 'i' | '|' => ['l']
+    '5' | '$' => ['s']
+    'd' => ['c', 'l']
+    'm' => ['r', 'n']
+    'w' => ['v', 'v']
+    _ if Int(letter) < 0x80 => [letter]
+    else => shape_outside_ascii(letter) else []
+  }
+}
+
+pub spec fn outline(key: [Char]) -> [u8] { encoded(shapes(key).map(shape => blurred(shape))) }
+
+// Names are indexed by this. Those that look alike have the same one, and so do a few that don't.
+pub fn outline_of(key: [Char]) -> Text {
+  claim result == outline(key)
+
+  text_of(appearance_of(key).map(shape => blurred(shape)))
+}
+
+pub proof fn lookalikes_share_an_outline(a: [Char], b: [Char]) {
+  require look_alike(a, b)
+  claim outline(a) == outline(b)
+
+  prove shapes(a).map(shape => blurred(shape)) == shapes(b).map(shape => blurred(shape))
+}
+
+// Gives one value to all the shapes that `passes_for` links.
+fn blurred(shape: Char) -> Char {
+  if shape is 'η' | 'ν' | 'h' | 'v' { 'n' } else if shape is 'υ' | 'y' { 'u' } else { shape }
+}
+
+// These Greek letters look like one letter when they're small, and another as capitals. A key has
+// no case, so they keep shapes of their own, which pass for both.
+table passes_for(shape: Char, other: Char) -> Bool {
+  'η' | 'n' or 'h' => true
+  'ν' | 'v' or 'n' => true
+  'υ' | 'u' or 'y' => true
+  _   | _          => false
+}
+
+fn have_one_appearance(a: [Char], b: [Char]) -> Bool {
+  claim result == look_alike(a, b)
+
+  (left, right) = (appearance_of(a), appearance_of(b))
+  left.size == right.size and every at in 0..left.size {
+    left[at] == right[at] or passes_for(left[at], right[at]) or passes_for(right[at], left[at])
+  }
+}
+
+fn appearance_of(key: [Char]) -> List<Char> {
   claim result == shapes(key)
 
-  var appearance = ""
+  var appearance = List<Char>()
   for letter in key { add_shape(edit appearance, letter) }
   appearance
 }
 
-fn add_shape(edit appearance: Text, letter: Char) {
+fn add_shape(edit appearance: List<Char>, letter: Char) {
   claim appearance == old appearance + seen_as(letter)
 
   shape = shape_outside_ascii(letter) else return add_plain_shape(edit appearance, letter)
-  appearance.add(shape)
+  appearance.extend(shape)
 }
 
-fn shape_outside_ascii(letter: Char) -> Text? {
+fn shape_outside_ascii(letter: Char) -> List<Char>? {
   claim (result is none) == (Int(letter) <= 127)
 
   if Int(letter) <= 127 { return none }
-  var shape = ""
+  var shape = List<Char>()
 
   // This takes accents off, and undoes ligatures and wide, circled or mathematical letters.
   for piece in unicode.nfkd("{letter}").chars {
@@ -58,8 +108,9 @@ fn shape_outside_ascii(letter: Char) -> Text? {
   shape
 }
 
-fn add_plain_shape(edit appearance: Text, letter: Char) {
-  if shape_of(letter) is some(shape) { appearance.add(shape) } else { appearance.push_char(letter) }
+fn add_plain_shape(edit appearance: List<Char>, letter: Char) {
+  shape = shape_of(letter) else return appearance.push(letter)
+  appearance.extend(shape.char_list())
 }
 
 // Signs that could pass for a hyphen, a dot or a space, though Unicode doesn't class them so.
@@ -87,15 +138,15 @@ table shape_of(letter: Char) -> Str? {
   'ĸ' or 'к' or 'κ'                      => "k"
   '1' or 'i' or '|' or 'ı' or 'ł' or 'ɩ' or 'ǀ' or 'і' or 'ӏ' or 'ι' => "l"
   'm' or 'м' or 'μ'                      => "rn"
-  'п' or 'η' or 'ո'                      => "n"
+  'п' or 'ո'                             => "n"
   '0' or 'ø' or 'ᴏ' or 'о' or 'ο' or 'օ' => "o"
   'р' or 'ρ'                             => "p"
   'ԛ'                                    => "q"
   'г'                                    => "r"
   '5' or '$' or 'ꜱ' or 'ѕ'               => "s"
   'т' or 'τ'                             => "t"
-  'ᴜ' or 'υ' or 'ս'                      => "u"
-  'ᴠ' or 'ѵ' or 'ν'                      => "v"
+  'ᴜ' or 'ս'                             => "u"
+  'ᴠ' or 'ѵ'                             => "v"
   'w' or 'ᴡ' or 'ԝ' or 'ѡ' or 'ω'        => "vv"
   '×' or 'х' or 'χ'                      => "x"
   'у' or 'ү' or 'γ'                      => "y"
@@ -141,7 +192,7 @@ pub fn find_substitutions(registered: [Char], newcomer: [Char]) -> List<Substitu
     every change in found { change.is_disguise() }
   }
 
-  if appearance_of(registered) != appearance_of(newcomer) { return none }
+  if not have_one_appearance(registered, newcomer) { return none }
   var substitutions = List<Substitution>(), i: Size = 0, j: Size = 0
   while i < registered.size or j < newcomer.size {
     // What's behind is accounted for, and what's ahead still looks alike.

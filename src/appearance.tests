@@ -2,11 +2,9 @@ import unicode
 import ./names { key_of }
 import ./plain { plain_shapes }
 
-fn have_one_appearance(a: Str, b: Str) -> Bool {
-  appearance_of(key_of(a)) == appearance_of(key_of(b))
-}
+fn names_look_alike(a: Str, b: Str) -> Bool { have_one_appearance(key_of(a), key_of(b)) }
 
-test have_one_appearance {
+test names_look_alike {
   "lodash", "10da5h"                             => true
   "jellyfish", "jeIlyfish"                       => true
   "modern", "rnodem"                             => true
@@ -16,6 +14,11 @@ test have_one_appearance {
   "resume", "résumé"                             => true
   "file", "\u{fb01}\u{ff4c}\u{1d404}"            => true
   "left-pad", "le\u{200b}ft\u{2212}pad"          => true
+  "navy", "\u{39d}a\u{3bd}\u{3a5}"               => true
+  "\u{3bd}\u{3bd}ar\u{3b7}", "wam"               => true
+  "nue", "vue"                                   => false
+  "hash", "nash"                                 => false
+  "ruby", "ryby"                                 => false
   "lodash", "lodesh"                             => false
   "base64", "base32"                             => false
   "c", "c++"                                     => false
@@ -67,8 +70,8 @@ test "every shape in the table is already simplified, and its letter can be in a
   for code in 0..0x10000 {
     letter = Char.of(u32(code)) else continue
     shape = shape_of(letter) else continue
-    expect appearance_of(shape.char_list()) == shape
-    expect unicode.fold_char(letter) == letter and appearance_of([letter]) == shape
+    expect text_of(appearance_of(shape.char_list())) == shape
+    expect unicode.fold_char(letter) == letter and text_of(appearance_of([letter])) == shape
   }
 }
 
@@ -76,6 +79,11 @@ test "every character has the shape that the plain version gives it" {
   for code in 0..0x110000 {
     letter = Char.of(u32(code)) else continue
     key = key_of("{letter}")
-    expect appearance_of(key) == plain_shapes(text_of(key))
+    expect text_of(appearance_of(key)) == plain_shapes(text_of(key))
   }
+}
+
+// An outline that says too little gives the right reports, but makes a check compare more names.
+test "an outline only merges the letters that one Greek letter can pass for" {
+  expect outline_of(key_of("abcefghjklnopqrstuvxyz2346789")) == "abcefgnjklnopqrstunxuz2346789"
 }

@@ -1,6 +1,6 @@
 // Holds the listings, and the indexes that find those near a key without a scan.
 
-import ./appearance { appearance_of, look_alike, shapes }
+import ./appearance { look_alike, outline, outline_of }
 import ./distance { edit_distance }
 import ./groups { Groups }
 import ./names { NameKey, key_of }
@@ -30,7 +30,7 @@ pub type Catalog {
   claim every id, entry in @listings.entry_list() {
     @by_spelling.id_of(entry.key) is some(stored)
       and stored == id
-      and @by_appearance.holds(shapes(entry.key), stored)
+      and @by_appearance.holds(outline(entry.key), stored)
       and is_filed_by_letters(@by_words, entry.key, stored)
   }
 
@@ -66,7 +66,7 @@ pub fn Catalog.put(edit self, key: NameKey, take listing: Listing) {
   if not @listings.has(key) {
     id = u32(@listings.size)
     @by_spelling.put(key, id)
-    @by_appearance.add(appearance_of(key), id)
+    @by_appearance.add(outline_of(key), id)
     @by_words.add(sorted_letters(key), id)
   }
 
@@ -89,6 +89,12 @@ pub fn Catalog.candidates(self, newcomer: [Char], max_distance: u8) -> List<Name
     }
   }
 
+  prove every key: NameKey {
+    if look_alike(key, newcomer) { outline(key) == outline(newcomer) }
+  } by {
+    appearance.lookalikes_share_an_outline(key, newcomer)
+  }
+
   label = sorted_letters(newcomer)
   prove every key: NameKey {
     if @get(key) is some(listing) and have_same_words(key, listing.name, newcomer) {
@@ -105,13 +111,13 @@ pub fn Catalog.candidates(self, newcomer: [Char], max_distance: u8) -> List<Name
       @by_spelling.id_of(key) is some(id)
         and id < @listings.size
         and @listings.key_at(id) == key
-        and @by_appearance.holds(shapes(key), id)
+        and @by_appearance.holds(outline(key), id)
         and is_filed_by_letters(@by_words, key, id)
     }
   }
 
   var ids = Set.of(@by_spelling.ids_near(newcomer, max_distance))
-  ids.extend(@by_appearance.get(appearance_of(newcomer)))
+  ids.extend(@by_appearance.get(outline_of(newcomer)))
   ids.extend(@by_words.get(label))
   @keys_at(ids)
 }

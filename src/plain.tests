@@ -68,8 +68,28 @@ pub const imitations: List<(Text, Text)> = [
   ("", "\u{b7}\u{2d7}\u{2027}\u{2043}\u{2212}\u{2219}\u{2500}\u{2800}"),
 ]
 
-const imitated: Map<Char, Text> =
-  Map.of_pairs(imitations.flat_map(((real, fakes)) => fakes.chars.map(fake => (fake, real))))
+// Eta, nu and upsilon, which are each in two rows.
+const ambiguous = "\u{3b7}\u{3bd}\u{3c5}"
+
+const imitated: Map<Char, Text> = Map.of_pairs(
+  imitations
+    .flat_map(((real, fakes)) => fakes.chars.map(fake => (unicode.fold_char(fake), real)))
+    .filter(((fake, _)) => not ambiguous.chars.has(fake))
+)
+
+fn imitates(fake: Char, letter: Char) -> Bool {
+  ambiguous.chars.has(fake)
+    and imitations.any(
+      ((real, fakes)) => real == "{letter}" and unicode.fold_simple(fakes).chars.has(fake)
+    )
+}
+
+pub fn plain_look_alike(a: Str, b: Str) -> Bool {
+  (left, right) = (plain_shapes(a).char_list(), plain_shapes(b).char_list())
+  left.size == right.size and every at, shape in left {
+    shape == right[at] or imitates(shape, right[at]) or imitates(right[at], shape)
+  }
+}
 
 pub fn plain_shapes(key: Str) -> Text {
   unicode.nfkd(key).chars

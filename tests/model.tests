@@ -3,7 +3,7 @@
 import random
 import unicode
 import /lookalike { Index }
-import /src/plain { plain_distance, plain_key, plain_shapes, plain_words }
+import /src/plain { plain_distance, plain_key, plain_look_alike, plain_words }
 import /src/resemblance { Resemblance }
 import /src/rules { Policy, Reason, Recommendation }
 
@@ -66,7 +66,7 @@ fn Model.ways(self, entry: Entry, name: Str) -> List<Way> {
   (registered, newcomer) = (plain_key(entry.name), plain_key(name))
   if registered == newcomer { return [:same_name] }
   var ways = List<Way>()
-  if plain_shapes(registered) == plain_shapes(newcomer) { ways.push(:looks_alike) }
+  if plain_look_alike(registered, newcomer) { ways.push(:looks_alike) }
   if rearrangements(entry.name).has(unscoped(name)) { ways.push(:same_words) }
   distance = plain_distance(registered.char_list(), newcomer.char_list())
   if distance <= @max_distance { ways.push(:mistyped(distance)) }
@@ -103,6 +103,7 @@ const related_words: List<List<Text>> = [
   ["ß", "ss", "SS", "5$", "\u{1e9e}"],
   ["\u{fb01}", "Fi", "fI", "f\u{200b}l", "f\u{2212}1"],
   ["ΟΣ", "ος", "Οσ", "oσ", "\u{ff4f}Σ"],
+  ["nu", "vy", "hu", "\u{39d}\u{3a5}", "\u{3ae}y"],
   ["\u{ac00}", "\u{1100}\u{1161}", "日本", "本日", "\u{1d404}"],
 ]
 
