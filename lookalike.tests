@@ -190,3 +190,15 @@ test "a name in Greek capitals is refused if it reads as a popular one" {
   report = index.check("\u{3a1}\u{3a5}\u{3a4}\u{397}\u{39f}\u{39d}", "eve", day(0))
   expect reasons(report) == [("python", :imitates_popular)]
 }
+
+test "a popular name is refused in letters that Unicode lists as confusable with its own" {
+  var index = registry()
+  (name, disguised) = each(
+    ("concurrency", "\u{3f2}on\u{3f2}urren\u{3f2}y"),
+    ("ffmpeg", "\u{3dc}\u{3dc}MPE\u{50c}"),
+    ("sass", "\u{54f}A\u{54f}\u{54f}"),
+    ("react", "\u{13a1}\u{13ac}\u{13aa}\u{13df}\u{13a2}"),
+  )
+  index.register(name, "ann", 1000, day(0))
+  expect reasons(index.check(disguised, "eve", day(0))) == [(name, :imitates_popular)]
+}
