@@ -66,6 +66,64 @@ pub const imitations: List<(Text, Text)> = [
   ("y", "\u{443}\u{4af}\u{3b3}\u{3a5}\u{423}\u{4ae}"),
   ("z", "\u{1d22}\u{3b6}\u{396}"),
   ("", "\u{b7}\u{2d7}\u{2027}\u{2043}\u{2212}\u{2219}\u{2500}\u{2800}"),
+  // The other letters and digits below U+10000 that Unicode lists as confusable with ASCII ones
+  // (UTS 39), as rustc's `confusable_idents` lint reports them. Those that decompose to one of
+  // these or to ASCII are left out, as is the long s, which it lists under f but is a case of s.
+  ("2", "\u{1a7}\u{3e8}\u{14bf}\u{a644}\u{a6ef}\u{a75a}"),
+  ("3", "\u{1b7}\u{21c}\u{417}\u{4e0}\u{2ccc}\u{a76a}\u{a7ab}"),
+  ("4", "\u{13ce}"),
+  ("5", "\u{1bc}"),
+  ("6", "\u{431}\u{13ee}\u{2cd2}"),
+  ("8", "\u{222}\u{223}\u{9ea}\u{a6a}\u{b03}"),
+  ("9", "\u{9ed}\u{a67}\u{b68}\u{d6d}\u{2cca}\u{a76e}"),
+  ("a", "\u{13aa}\u{15c5}\u{a4ee}"),
+  ("b", "\u{13cf}\u{13f4}\u{1472}\u{15af}\u{15f7}\u{a4d0}\u{a7b4}"),
+  ("c", "\u{3f2}\u{3f9}\u{13df}\u{2ca4}\u{2ca5}\u{a4da}\u{abaf}"),
+  ("d", "\u{13a0}\u{13e7}\u{146f}\u{15de}\u{15ea}\u{a4d2}\u{a4d3}"),
+  ("e", "\u{4bd}\u{13ac}\u{212e}\u{2d39}\u{a4f0}\u{ab32}"),
+  ("f", "\u{3dc}\u{584}\u{15b4}\u{1e9d}\u{a4dd}\u{a798}\u{a799}\u{ab35}"),
+  ("g", "\u{18d}\u{50c}\u{13c0}\u{13f3}\u{1d83}\u{a4d6}"),
+  ("h", "\u{13bb}\u{13c2}\u{157c}\u{2c8e}\u{a4e7}"),
+  ("i", "\u{26a}\u{13a5}\u{a647}\u{ab75}"),
+  ("j", "\u{13ab}\u{148d}\u{a4d9}\u{a7b2}"),
+  ("k", "\u{13e6}\u{16d5}\u{2c94}\u{a4d7}"),
+  ("l", "\u{5d5}\u{5df}\u{627}\u{661}\u{6f1}\u{7ca}\u{13de}\u{14aa}\u{16c1}\u{2c92}\u{2cd0}"),
+  ("l", "\u{2d4f}\u{a4e1}\u{a4f2}"),
+  ("m", "\u{3fa}\u{13b7}\u{15f0}\u{16d6}\u{2c98}\u{a4df}"),
+  ("n", "\u{57c}\u{2c9a}\u{a4e0}"),
+  ("o", "\u{3c3}\u{5e1}\u{647}\u{665}\u{6be}\u{6c1}\u{6d5}\u{6f5}\u{7c0}\u{966}\u{9e6}"),
+  ("o", "\u{a66}\u{ae6}\u{b20}\u{b66}\u{be6}\u{c02}\u{c66}\u{c82}\u{ce6}\u{d02}\u{d20}"),
+  ("o", "\u{d66}\u{d82}\u{e50}\u{ed0}\u{101d}\u{1040}\u{10ff}\u{12d0}\u{1d11}\u{2c9e}\u{2c9f}"),
+  ("o", "\u{2d54}\u{3007}\u{a4f3}\u{ab3d}"),
+  ("p", "\u{13e2}\u{146d}\u{2ca2}\u{2ca3}\u{a4d1}"),
+  ("q", "\u{563}\u{566}\u{2d55}"),
+  ("r", "\u{1a6}\u{13a1}\u{13d2}\u{1587}\u{1d26}\u{2c85}\u{a4e3}\u{ab47}\u{ab48}\u{ab81}"),
+  ("s", "\u{1bd}\u{54f}\u{13d5}\u{13da}\u{a4e2}\u{abaa}"),
+  ("t", "\u{13a2}\u{2ca6}\u{a4d4}"),
+  ("u", "\u{28b}\u{1200}\u{144c}\u{a4f4}\u{a79f}\u{ab4e}\u{ab52}"),
+  ("v", "\u{5d8}\u{667}\u{6f7}\u{13d9}\u{142f}\u{2d38}\u{a4e6}\u{a6df}\u{aba9}"),
+  ("w", "\u{26f}\u{561}\u{13b3}\u{13d4}\u{a4ea}\u{ab83}"),
+  ("x", "\u{1541}\u{157d}\u{16b7}\u{2cac}\u{2d5d}\u{a4eb}\u{a7b3}"),
+  ("y", "\u{263}\u{28f}\u{10e7}\u{13a9}\u{13bd}\u{1d8c}\u{1eff}\u{2ca8}\u{a4ec}\u{ab5a}"),
+  ("z", "\u{13c3}\u{a4dc}\u{ab93}"),
+  ("aa", "\u{a732}\u{a733}"),
+  ("ae", "\u{c6}\u{e6}\u{4d4}\u{4d5}"),
+  ("ao", "\u{a734}\u{a735}"),
+  ("au", "\u{a736}\u{a737}"),
+  ("av", "\u{a738}\u{a739}\u{a73a}\u{a73b}"),
+  ("ay", "\u{a73c}\u{a73d}"),
+  ("bl", "\u{42b}"),
+  ("dz", "\u{2a3}"),
+  ("ll", "\u{1c1}\u{5f0}"),
+  ("lo", "\u{42e}"),
+  ("ls", "\u{2aa}"),
+  ("lz", "\u{2ab}"),
+  ("oe", "\u{152}\u{153}"),
+  ("oo", "\u{a698}\u{a699}\u{a74e}\u{a74f}"),
+  ("tf", "\u{a777}"),
+  ("ts", "\u{2a6}"),
+  ("ue", "\u{1d6b}"),
+  ("uo", "\u{ab63}"),
 ]
 
 // Eta, nu and upsilon, which are each in two rows.
