@@ -1,6 +1,6 @@
 // Simplifies a key to the shapes of its letters, so that names which look alike become equal.
 
-part proofs/appearance
+part shapes, proofs/appearance
 
 import unicode
 import ./names { encoded, is_separator, text_of }
@@ -98,9 +98,12 @@ fn shape_outside_ascii(letter: Char) -> List<Char>? {
   claim (result is none) == (Int(letter) <= 127)
 
   if Int(letter) <= 127 { return none }
-  var shape = List<Char>()
+
+  // This comes first, since a letter may not look like what it decomposes to, as ϲ does to ς.
+  if shape_of(letter) is some(listed) { return listed.char_list() }
 
   // This takes accents off, and undoes ligatures and wide, circled or mathematical letters.
+  var shape = List<Char>()
   for piece in unicode.nfkd("{letter}").chars {
     if not is_overlooked(piece) { add_plain_shape(edit shape, unicode.fold_char(piece)) }
   }
@@ -121,37 +124,6 @@ fn is_overlooked(letter: Char) -> Bool {
     or unicode.is_default_ignorable(letter)
     or is_separator(letter)
     or false_separators.has(letter)
-}
-
-// A key has no case, so a letter may take its capital's shape: i is l because of I. A letter that
-// looks like two is spelled out, which lets each letter be simplified without its neighbors. Those
-// outside ASCII are Latin, Cyrillic, Greek and Armenian, in that order.
-table shape_of(letter: Char) -> Str? {
-  'ɑ' or 'а' or 'α'                      => "a"
-  'ƅ' or 'в' or 'ь' or 'β'               => "b"
-  'ᴄ' or 'с'                             => "c"
-  'd' or 'đ' or 'ԁ'                      => "cl"
-  'е' or 'ε'                             => "e"
-  'ɡ' or 'ց'                             => "g"
-  'ħ' or 'һ' or 'н' or 'հ'               => "h"
-  'ȷ' or 'ј' or 'ϳ'                      => "j"
-  'ĸ' or 'к' or 'κ'                      => "k"
-  '1' or 'i' or '|' or 'ı' or 'ł' or 'ɩ' or 'ǀ' or 'і' or 'ӏ' or 'ι' => "l"
-  'm' or 'м' or 'μ'                      => "rn"
-  'п' or 'ո'                             => "n"
-  '0' or 'ø' or 'ᴏ' or 'о' or 'ο' or 'օ' => "o"
-  'р' or 'ρ'                             => "p"
-  'ԛ'                                    => "q"
-  'г'                                    => "r"
-  '5' or '$' or 'ꜱ' or 'ѕ'               => "s"
-  'т' or 'τ'                             => "t"
-  'ᴜ' or 'ս'                             => "u"
-  'ᴠ' or 'ѵ'                             => "v"
-  'w' or 'ᴡ' or 'ԝ' or 'ѡ' or 'ω'        => "vv"
-  '×' or 'х' or 'χ'                      => "x"
-  'у' or 'ү' or 'γ'                      => "y"
-  'ᴢ' or 'ζ'                             => "z"
-  else                                   => none
 }
 
 // The substitutions run from left to right, each has the characters that are at its place in the

@@ -150,7 +150,8 @@ pub fn plain_look_alike(a: Str, b: Str) -> Bool {
 }
 
 pub fn plain_shapes(key: Str) -> Text {
-  unicode.nfkd(key).chars
+  // The lunate sigma would decompose to a plain one.
+  unicode.nfkd(key.replace("\u{3f2}", "c")).chars
     .filter(letter => unicode.category(letter) is not :nonspacing_mark)
     .filter(letter => not unicode.is_default_ignorable(letter) and not is_plain_separator(letter))
     .map(letter => unicode.fold_char(letter))

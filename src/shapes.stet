@@ -1,0 +1,91 @@
+// The table of characters that look like ASCII letters or digits.
+
+part of appearance
+
+// A key has no case, so a letter may take its capital's shape: i is l because of I. A letter that
+// looks like two is spelled out, which lets each letter be simplified without its neighbors.
+table shape_of(letter: Char) -> Str? {
+  // The common ones. Those outside ASCII are Latin, Cyrillic, Greek and Armenian, in that order.
+  'ɑ' or 'а' or 'α'                      => "a"
+  'ƅ' or 'в' or 'ь' or 'β'               => "b"
+  'ᴄ' or 'с'                             => "c"
+  'd' or 'đ' or 'ԁ'                      => "cl"
+  'е' or 'ε'                             => "e"
+  'ɡ' or 'ց'                             => "g"
+  'ħ' or 'һ' or 'н' or 'հ'               => "h"
+  'ȷ' or 'ј' or 'ϳ'                      => "j"
+  'ĸ' or 'к' or 'κ'                      => "k"
+  '1' or 'i' or '|' or 'ı' or 'ł' or 'ɩ' or 'ǀ' or 'і' or 'ӏ' or 'ι' => "l"
+  'm' or 'м' or 'μ'                      => "rn"
+  'п' or 'ո'                             => "n"
+  '0' or 'ø' or 'ᴏ' or 'о' or 'ο' or 'օ' => "o"
+  'р' or 'ρ'                             => "p"
+  'ԛ'                                    => "q"
+  'г'                                    => "r"
+  '5' or '$' or 'ꜱ' or 'ѕ'               => "s"
+  'т' or 'τ'                             => "t"
+  'ᴜ' or 'ս'                             => "u"
+  'ᴠ' or 'ѵ'                             => "v"
+  'w' or 'ᴡ' or 'ԝ' or 'ѡ' or 'ω'        => "vv"
+  '×' or 'х' or 'χ'                      => "x"
+  'у' or 'ү' or 'γ'                      => "y"
+  'ᴢ' or 'ζ'                             => "z"
+  // The rest of Unicode's confusable letters and digits below U+10000. Marks and those that are
+  // written from right to left are escaped, so that an editor shows their rows in order.
+  'ƨ' or 'ϩ' or 'ᒿ' or 'ꙅ' or 'ꛯ' or 'ꝛ' => "2"
+  'ȝ' or 'ɜ' or 'ʒ' or 'з' or 'ӡ' or 'ⳍ' or 'ꝫ' => "3"
+  'Ꮞ'                                    => "4"
+  'б' or 'Ꮾ' or 'ⳓ'                      => "6"
+  'ȣ' or '৪' or '੪' or '\u{b03}'         => "8"
+  '৭' or '੧' or '୨' or '൭' or 'ⳋ' or 'ꝯ' => "9"
+  'Ꭺ' or 'ᗅ' or 'ꓮ'                      => "a"
+  'Ꮟ' or 'Ᏼ' or 'ᑲ' or 'ᖯ' or 'ᗷ' or 'ꓐ' or 'ꞵ' => "b"
+  'ϲ' or 'Ꮯ' or 'ⲥ' or 'ꓚ'               => "c"
+  'Ꭰ' or 'Ꮷ' or 'ᑯ' or 'ᗞ' or 'ᗪ' or 'ꓒ' or 'ꓓ' => "cl"
+  'ҽ' or 'Ꭼ' or '℮' or 'ⴹ' or 'ꓰ' or 'ꬲ' => "e"
+  'ϝ' or 'ք' or 'ᖴ' or 'ẝ' or 'ꓝ' or 'ꞙ' or 'ꬵ' => "f"
+  'ƍ' or 'ԍ' or 'Ꮐ' or 'Ᏻ' or 'ᶃ' or 'ꓖ' => "g"
+  'Ꮋ' or 'Ꮒ' or 'ᕼ' or 'ⲏ' or 'ꓧ'        => "h"
+  'ʝ' or 'Ꭻ' or 'ᒍ' or 'ꓙ'               => "j"
+  'Ꮶ' or 'ᛕ' or 'ⲕ' or 'ꓗ'               => "k"
+  'ɪ' or '۱' or 'Ꭵ' or 'Ꮮ' or 'ᒪ' or 'ᛁ' or 'ⲓ' or 'ⳑ' or 'ⵏ' or 'ꓡ' => "l"
+  'ꓲ' or 'ꙇ' or '\u{5d5}' or '\u{5df}' or '\u{627}' or '\u{661}' => "l"
+  '\u{7ca}'                              => "l"
+  'ϻ' or 'Ꮇ' or 'ᗰ' or 'ᛖ' or 'ⲙ' or 'ꓟ' => "rn"
+  'ռ' or 'ⲛ' or 'ꓠ'                      => "n"
+  'σ' or '۵' or '०' or '০' or '੦' or '૦' or 'ଠ' or '୦' or '௦' or '౦' => "o"
+  '೦' or 'ഠ' or '൦' or '๐' or '໐' or 'ဝ' or '၀' or 'ჿ' or 'ዐ' or 'ᴑ' => "o"
+  'ⲟ' or 'ⵔ' or '〇' or 'ꓳ' or 'ꬽ' or '\u{5e1}' or '\u{647}' => "o"
+  '\u{665}' or '\u{6be}' or '\u{6c1}' or '\u{6d5}' or '\u{7c0}' => "o"
+  '\u{c02}' or '\u{c82}' or '\u{d02}' or '\u{d82}' => "o"
+  'Ꮲ' or 'ᑭ' or 'ⲣ' or 'ꓑ'               => "p"
+  'գ' or 'զ' or 'ⵕ'                      => "q"
+  'ʀ' or 'Ꭱ' or 'Ꮁ' or 'Ꮢ' or 'ᖇ' or 'ᴦ' or 'ⲅ' or 'ꓣ' or 'ꭇ' or 'ꭈ' => "r"
+  'ƽ' or 'տ' or 'Ꮥ' or 'Ꮪ' or 'ꓢ'        => "s"
+  'Ꭲ' or 'ⲧ' or 'ꓔ'                      => "t"
+  'ʋ' or 'ሀ' or 'ᑌ' or 'ꓴ' or 'ꞟ' or 'ꭎ' or 'ꭒ' => "u"
+  '۷' or 'Ꮩ' or 'ᐯ' or 'ⴸ' or 'ꓦ' or 'ꛟ' or '\u{5d8}' or '\u{667}' => "v"
+  'ɯ' or 'ա' or 'Ꮃ' or 'Ꮤ' or 'ꓪ'        => "vv"
+  'ᕁ' or 'ᕽ' or 'ᚷ' or 'ⲭ' or 'ⵝ' or 'ꓫ' or 'ꭓ' => "x"
+  'ɣ' or 'ʏ' or 'ყ' or 'Ꭹ' or 'Ꮍ' or 'ᶌ' or 'ỿ' or 'ⲩ' or 'ꓬ' or 'ꭚ' => "y"
+  'Ꮓ' or 'ꓜ'                             => "z"
+  'ꜳ'                                    => "aa"
+  'æ' or 'ӕ'                             => "ae"
+  'ꜵ'                                    => "ao"
+  'ꜷ'                                    => "au"
+  'ꜹ' or 'ꜻ'                             => "av"
+  'ꜽ'                                    => "ay"
+  'ы'                                    => "bl"
+  'ǁ' or '\u{5f0}'                       => "ll"
+  'ю'                                    => "lo"
+  'ʪ'                                    => "ls"
+  'ʫ'                                    => "lz"
+  'œ'                                    => "oe"
+  'ꚙ' or 'ꝏ'                             => "oo"
+  'ꝷ'                                    => "tf"
+  'ʦ'                                    => "ts"
+  'ᵫ'                                    => "ue"
+  'ꭣ'                                    => "uo"
+  'ʣ'                                    => "clz"
+  else                                   => none
+}
