@@ -202,3 +202,8 @@ test "a popular name is refused in letters that Unicode lists as confusable with
   index.register(name, "ann", 1000, day(0))
   expect reasons(index.check(disguised, "eve", day(0))) == [(name, :imitates_popular)]
 }
+
+test "control characters don't hide a popular name" {
+  name = each("requests\0\0\0", "re\u{7f}qu\u{1}ests\u{1f}", "requests\u{80}\u{81}\u{9f}")
+  expect reasons(registry().check(name, "eve", day(0))) == [("requests", :imitates_popular)]
+}
