@@ -35,6 +35,7 @@ spec fn seen_as(letter: Char) -> [Char] {
     'd' => ['c', 'l']
     'm' => ['r', 'n']
     'w' => ['v', 'v']
+    '\0'..='\u{1f}' | '\u{7f}' => []
     _ if Int(letter) < 0x80 => [letter]
     else => shape_outside_ascii(letter) else []
   }

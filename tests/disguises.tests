@@ -1,5 +1,6 @@
 // Disguises a popular name as an impostor would, by what its characters look like as they're typed.
 
+import unicode
 import /lookalike { Index }
 import /src/plain { imitations }
 import /src/rules { Policy }
@@ -30,4 +31,19 @@ test "a name is refused whichever of its letters are disguised" (choices: List<(
   }
 
   expect is_refused_as_lookalike(name, disguised)
+}
+
+// These have no width, but are letters. Hangul's vowels and final consonants are drawn in their
+// syllable, and the iota subscript is a case of iota, so it has to count as that.
+fn is_letter_without_width(code: Int) -> Bool { code is 0x1161..=0x11ff | 0xd7b0..=0xd7ff | 0x345 }
+
+test "nothing that takes no room on a screen can disguise a name" {
+  for code in 0..0x110000 {
+    letter = Char.of(u32(code)) else continue
+    if unicode.char_width(letter) == 0
+        and not is_letter_without_width(code)
+        and not letter.is_space() {
+      expect is_refused_as_lookalike("ab", "{letter}a{letter}b{letter}")
+    }
+  }
 }
