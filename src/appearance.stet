@@ -121,7 +121,7 @@ fn add_plain_shape(edit appearance: List<Char>, letter: Char) {
 const false_separators = "\u{b7}\u{2d7}\u{2027}\u{2043}\u{2212}\u{2219}\u{2500}\u{2800}".char_list()
 
 fn is_overlooked(letter: Char) -> Bool {
-  unicode.category(letter) is :nonspacing_mark
+  unicode.category(letter) is :nonspacing_mark | :enclosing_mark | :control | :format
     or unicode.is_default_ignorable(letter)
     or is_separator(letter)
     or false_separators.has(letter)

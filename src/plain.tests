@@ -152,7 +152,7 @@ pub fn plain_look_alike(a: Str, b: Str) -> Bool {
 pub fn plain_shapes(key: Str) -> Text {
   // The lunate sigma would decompose to a plain one.
   unicode.nfkd(key.replace("\u{3f2}", "c")).chars
-    .filter(letter => unicode.category(letter) is not :nonspacing_mark)
+    .filter(letter => unicode.category(letter).label is not "Mn" | "Me" | "Cc" | "Cf")
     .filter(letter => not unicode.is_default_ignorable(letter) and not is_plain_separator(letter))
     .map(letter => unicode.fold_char(letter))
     .map(letter => imitated.get(letter) else "{letter}")

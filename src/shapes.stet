@@ -5,7 +5,9 @@ part of appearance
 // A key has no case, so a letter may take its capital's shape: i is l because of I. A letter that
 // looks like two is spelled out, which lets each letter be simplified without its neighbors.
 table shape_of(letter: Char) -> Str? {
-  // The common ones. Those outside ASCII are Latin, Cyrillic, Greek and Armenian, in that order.
+  // ASCII's control characters are invisible.
+  '\0'..='\u{1f}' or '\u{7f}'            => ""
+  // The common lookalikes. Each row has ASCII, Latin, Cyrillic, Greek and Armenian, in that order.
   'ɑ' or 'а' or 'α'                      => "a"
   'ƅ' or 'в' or 'ь' or 'β'               => "b"
   'ᴄ' or 'с'                             => "c"
