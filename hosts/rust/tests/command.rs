@@ -1,14 +1,24 @@
 //! Runs the built caller.
 
+use std::ffi::OsStr;
+use std::net::Shutdown;
+use std::os::fd::OwnedFd;
+use std::os::unix::{ffi::OsStrExt, net::UnixStream};
 use std::process::Command;
 
-/// Returns the exit code, the output and the errors.
+fn command(args: &str) -> Command {
+    let mut command = Command::new(env!("CARGO_BIN_EXE_check-names"));
+    command.args(args.split(' '));
+    command
+}
+
 fn run(args: &str) -> (i32, String, String) {
-    let program = env!("CARGO_BIN_EXE_check-names");
-    let output = Command::new(program)
-        .args(args.split(' '))
-        .output()
-        .unwrap();
+    outcome_of(&mut command(args))
+}
+
+/// Returns the exit code, the output and the errors.
+fn outcome_of(command: &mut Command) -> (i32, String, String) {
+    let output = command.output().unwrap();
     let text = |bytes| String::from_utf8(bytes).unwrap();
     (
         output.status.code().unwrap(),
@@ -56,4 +66,19 @@ fn a_bad_line_is_reported_with_its_number() {
 fn too_few_arguments_get_the_usage() {
     let expected = "usage: check-names REGISTRY_FILE APPLICANT NAME...\n";
     assert_eq!(run("registry.txt"), (2, "".into(), expected.into()));
+}
+
+#[test]
+fn a_name_that_is_not_utf8_is_an_error() {
+    let outcome = outcome_of(command("registry.txt eve").arg(OsStr::from_bytes(b"a\xff")));
+    assert_eq!(outcome, (2, "".into(), "\"a\\xFF\" isn't UTF-8\n".into()));
+}
+
+#[test]
+fn output_that_cannot_be_written_is_an_error() {
+    let (closed, _peer) = UnixStream::pair().unwrap();
+    closed.shutdown(Shutdown::Write).unwrap();
+    let (code, _, errors) =
+        outcome_of(command("registry.txt eve react").stdout(OwnedFd::from(closed)));
+    assert_eq!((code, &errors[..]), (1, "Broken pipe (os error 32)\n"));
 }
