@@ -1,6 +1,7 @@
 //! Checks new names against a registry that's listed in a file, such as registry.txt.
 
 use std::error::Error;
+use std::io::{self, Write};
 use std::process::ExitCode;
 use std::time::{Duration, SystemTime, UNIX_EPOCH};
 use std::{env, fs};
@@ -18,7 +19,14 @@ const POLICY: Policy = Policy {
 };
 
 fn main() -> ExitCode {
-    let args: Vec<String> = env::args().skip(1).collect();
+    let mut args = Vec::new();
+    for arg in env::args_os().skip(1) {
+        let Some(text) = arg.to_str() else {
+            eprintln!("{arg:?} isn't UTF-8");
+            return ExitCode::from(2);
+        };
+        args.push(text.to_owned());
+    }
     let [path, applicant, names @ ..] = &args[..] else {
         eprintln!("usage: check-names REGISTRY_FILE APPLICANT NAME...");
         return ExitCode::from(2);
@@ -40,7 +48,7 @@ fn check_names(path: &str, applicant: &str, names: &[String]) -> Result<()> {
         load_line(&mut index, line, now).map_err(|error| format!("{path}:{number}: {error}"))?;
     }
     for name in names {
-        print_report(name, &index.check(name, applicant, now)?);
+        print_report(name, &index.check(name, applicant, now)?)?;
     }
     Ok(())
 }
@@ -63,13 +71,14 @@ fn load_line(index: &mut Index, line: &str, now: SystemTime) -> Result<()> {
 }
 
 // Names are printed with escapes, since a disguised one would look just like the original.
-fn print_report(name: &str, report: &Report) {
+fn print_report(name: &str, report: &Report) -> io::Result<()> {
+    let mut out = io::stdout().lock();
     let advice = match report.recommendation {
         Recommendation::Allow => "allow",
         Recommendation::Review => "review",
         Recommendation::Refuse => "refuse",
     };
-    println!("{}: {advice}", name.escape_default());
+    writeln!(out, "{}: {advice}", name.escape_default())?;
     for found in &report.matches {
         let reason = match found.reason {
             Reason::Taken => "taken",
@@ -78,11 +87,12 @@ fn print_report(name: &str, report: &Report) {
             Reason::Approved => "approved",
             Reason::OwnName => "yours",
         };
-        println!("  {} ({reason})", found.listing.name.escape_default());
+        writeln!(out, "  {} ({reason})", found.listing.name.escape_default())?;
         for line in found.resemblances.iter().flat_map(describe) {
-            println!("    {line}");
+            writeln!(out, "    {line}")?;
         }
     }
+    Ok(())
 }
 
 fn describe(resemblance: &Resemblance) -> Vec<String> {
