@@ -31,7 +31,11 @@ Problem is Shown {
 }
 
 // Returns the name without its case or separators. Two names are the same name if these are equal.
-export fn canonical_name(name: Str) -> Text { text_of(key_of(name)) }
+export fn canonical_name(name: Str) -> Text {
+  claim result.chars.remaining() == key_of(name)
+
+  text_of(key_of(name))
+}
 
 fn nonblank_key(name: Str) -> NameKey {
   key = key_of(name)
@@ -61,7 +65,7 @@ export fn Index.get(self, name: Str) -> Listing? { @catalog.get(key_of(name)) }
 // recommends what to do. It doesn't reserve the name.
 export fn Index.check(self, name: Str, applicant: Str, now: Moment) -> Report fails Problem {
   spec newcomer = key_of(name)
-  claim fails == newcomer.is_empty()
+  claim if newcomer.is_empty() { fails :blank_name } else { succeeds }
 
   // Every protected name is found if it's within the distance, looks alike or has the same words.
   claim every key: NameKey {
@@ -187,6 +191,10 @@ export fn Index.register(edit self, name: Str, owner: Str, popularity: u64, now:
     fails Problem {
   // Nobody is given a name that's protected for someone else, and anyone may have any other.
   claim fails == (key_of(name).is_empty() or (old self).is_held_against(key_of(name), owner, now))
+  claim if fails {
+    if key_of(name).is_empty() { fails :blank_name } else { fails :taken(_) }
+  }
+
   claim if succeeds { @get(name) == Listing { name, owner, popularity } }
   claim @changes_only(old self, key_of(name), succeeds)
 
@@ -198,6 +206,10 @@ export fn Index.register(edit self, name: Str, owner: Str, popularity: u64, now:
 // Retires a name. It stays protected until the policy's period has passed since `at`.
 export fn Index.retire(edit self, name: Str, at: Moment) fails Problem {
   claim succeeds == ((old self).get(name) is some(was) and was.retired_at is none)
+  claim if fails {
+    if (old self).get(name) is none { fails :unknown_name(_) } else { fails :already_retired(_) }
+  }
+
   claim if succeeds and (old self).get(name) is some(was) {
     @get(name) == Listing { ..was, retired_at: at }
   }
@@ -213,7 +225,7 @@ export fn Index.retire(edit self, name: Str, at: Moment) fails Problem {
 
 // Gives a name to another owner. A retired name stays retired.
 export fn Index.transfer(edit self, name: Str, owner: Str) fails Problem {
-  claim fails == ((old self).get(name) is none)
+  claim if (old self).get(name) is none { fails :unknown_name(_) } else { succeeds }
   claim if (old self).get(name) is some(was) { @get(name) == Listing { ..was, owner } }
   claim @changes_only(old self, key_of(name), succeeds)
 
@@ -222,7 +234,7 @@ export fn Index.transfer(edit self, name: Str, owner: Str) fails Problem {
 }
 
 export fn Index.set_popularity(edit self, name: Str, popularity: u64) fails Problem {
-  claim fails == ((old self).get(name) is none)
+  claim if (old self).get(name) is none { fails :unknown_name(_) } else { succeeds }
   claim if (old self).get(name) is some(was) { @get(name) == Listing { ..was, popularity } }
   claim @changes_only(old self, key_of(name), succeeds)
 
@@ -235,6 +247,10 @@ export fn Index.set_popularity(edit self, name: Str, popularity: u64) fails Prob
 export fn Index.approve_exception(edit self, name: Str, other_name: Str) fails Problem {
   spec asked = (key_of(name), key_of(other_name))
   claim fails == (asked.0.is_empty() or asked.1.is_empty() or asked.0 == asked.1)
+  claim if fails {
+    if asked.0.is_empty() or asked.1.is_empty() { fails :blank_name } else { fails :same_name }
+  }
+
   claim every pair: Pair {
     @exceptions.covers(pair)
       == ((old @exceptions).covers(pair) or (succeeds and is_same_pair(pair, asked)))
