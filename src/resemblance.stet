@@ -2,7 +2,7 @@
 
 import ./appearance { Substitution, are_all_differences, find_substitutions, look_alike }
 import ./distance { edit_distance, no_distance_to_itself }
-import ./slips { Slip, find_slips, with_slips }
+import ./slips { Slip, find_slips, run_left_to_right, with_slips }
 import ./words { as_keys, find_word_order, have_same_words, is_word_order }
 
 // One way in which a newcomer could be mistaken for a registered name, with the exact differences.
@@ -45,7 +45,9 @@ pub spec fn are_the_resemblances(
       :looks_alike(changes) => are_all_differences(changes, registered, newcomer)
         and changes.all(change => change.is_disguise())
       :same_words(order) => is_word_order(as_keys(order), registered, spelling, newcomer)
-      :mistyped(slips) => slips.size == fewest and with_slips(registered, slips) == newcomer
+      :mistyped(slips) => slips.size == fewest
+        and run_left_to_right(slips, 0)
+        and with_slips(registered, slips) == newcomer
     }
   }
 

@@ -33,6 +33,19 @@ spec fn spliced(key: [Char], at: Size, before: [Char], after: [Char]) -> [Char]?
   if end <= key.size and key[at..end] == before { key[..at] + after + key[end..] } else { none }
 }
 
+// The slips are all at `start` or later, and each ends before the next begins. So no letter is in
+// two of them, and every position is one in the key as it was before any.
+pub spec fn run_left_to_right(slips: [Slip], start: Int) -> Bool {
+  slip = slips.first() else return true
+  (at, size) = match slip {
+    :added(at, _) => (at, 0)
+    :dropped(at, _) | :replaced(at, _, _) => (at, 1)
+    :swapped(at, _, _) => (at, 2)
+  }
+
+  at >= start and run_left_to_right(slips[1..], at + size)
+}
+
 // Returns the fewest slips that turn one key into the other, from left to right, or none if that
 // takes more than `limit`.
 pub fn find_slips(registered: [Char], newcomer: [Char], limit: u8) -> List<Slip>? {
@@ -40,6 +53,8 @@ pub fn find_slips(registered: [Char], newcomer: [Char], limit: u8) -> List<Slip>
   claim if result is some(slips) {
     slips.size == edit_distance(registered, newcomer) and with_slips(registered, slips) == newcomer
   }
+
+  claim if result is some(slips) { run_left_to_right(slips, 0) }
 
   rows = compare_prefixes(registered, newcomer, limit)
   prove every size in 0..=registered.size {
@@ -60,6 +75,7 @@ pub fn find_slips(registered: [Char], newcomer: [Char], limit: u8) -> List<Slip>
     invariant left == prefix_distance(registered, i, newcomer, j) and left <= limit
     invariant slips.size + left == edit_distance(registered, newcomer)
     invariant with_slips(registered, slips) == registered[..i] + newcomer[j..]
+    invariant run_left_to_right(slips, i)
 
     if i > 0 and rows[i - 1].distance_to_prefix(j) == left - 1 {
       slips.insert(0, :dropped(at: i - 1, letter: registered[i - 1]))
