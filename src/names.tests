@@ -63,3 +63,12 @@ test "ASCII names that differ in more than case or separators keep different key
     }
   }
 }
+
+test "an ASCII name of any length loses nothing but its case and separators" (
+  codes: List<u8>,
+  repeats: u8,
+) {
+  letters = codes.map(code => Char(code % 128))
+  kept = letters.filter(letter => letter != '.' and not is_listed_separator(Int(letter)))
+  expect canonical(text_of(letters).repeat(repeats)) == text_of(kept).lower_ascii().repeat(repeats)
+}

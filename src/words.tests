@@ -1,4 +1,5 @@
 import random
+import ./plain { plain_words }
 
 fn split(name: Str) -> Text {
   words_of(key_of(name), name).map(word => text_of(word)).join(" ")
@@ -59,4 +60,13 @@ test "a name has the same words however its accents were typed" {
   capital = each("É", "E\u{301}")
   expect split("CAF{capital}S-du-monde") == "cafés du monde"
   expect split("XML{capital}cole-js") == "xml école js"
+}
+
+test "a long name is cut where the plain version cuts it" (words: List<(u8, u8)>) {
+  var name = ""
+  for (kind, size) in words.first_items(12) {
+    name += ["-a", "_b", ".c", "/d", "E"][kind % 5] + "x".repeat(Int(size) + 1)
+  }
+
+  expect split(name) == plain_words(name).join(" ")
 }

@@ -47,3 +47,11 @@ test "nothing that takes no room on a screen can disguise a name" {
     }
   }
 }
+
+// These aren't one name, which is an open question in NOTES.md.
+test "an iota subscript and an accent look alike in either order" {
+  expect is_refused_as_lookalike(
+    "\u{1fb3}\u{301}",
+    each("\u{3b1}\u{345}\u{301}", unicode.upper("\u{1fb3}\u{301}")),
+  )
+}
