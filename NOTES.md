@@ -3,14 +3,39 @@
 ## Open questions
 - **Does the registry already hold names that differ only in case or separators?** Here `foo-bar`
   and `foobar` are one name with one owner, so registering the second for someone else fails with
-  `Taken`. The service has to settle such pairs when it loads them.
+  `Taken`. The service has to settle such pairs when it loads them, even if one owner has both: the
+  second then replaces the first's popularity and spelling, and retiring either retires both.
 - **Is an exception meant for one applicant?** The spec speaks only of a pair, so it's a pair of
   names, in either order. It holds for whoever asks, even after a name changes hands, until the
   service withdraws it.
 - **Is a retired name protected from its own last owner?** Here it isn't: they may take it back.
 - **Should two kinds of change at once count as close?** Here each kind is looked for on its own.
   So `js0n-serde`, which both rearranges and disguises `serde_json`, isn't found. A similar
-  character beside a slip counts as more slips.
+  character beside a slip counts as more slips. That goes for invisible ones too, so one zero-width
+  space gets `json-serde` allowed, and at distance 1 `reqeusts`. The alternative is to look for
+  slips and words in appearances as well, which would hold up more honest names.
+- **Which characters does the registry allow?** Here the lookalikes are a hand-made table, and
+  Unicode's confusables of ASCII letters and digits that are themselves letters or digits below
+  U+10000. Most symbols, and scripts such as Deseret and Old Italic, only count as slips. So do two
+  characters that look like each other but like nothing in ASCII. A registry that allows those needs
+  Unicode's whole list.
+- **Should a name's protection depend on how it was spelled?** Here its words come from its latest
+  spelling. `yaml-fast-parser` is close to `fast-yaml-parser` but not to `fastyamlparser`, and an
+  owner who respells `react` as `r-e-a-c-t` makes `trace` close to it. The alternatives are to keep
+  the first spelling's words, or to cut every name anywhere.
+- **Which edit distance is meant?** Here no letter takes part in two slips, and nothing comes between
+  a swapped pair. So `reqexusts` is three slips from `requests`, where the unrestricted
+  Damerau-Levenshtein distance is two.
+- **Are 12 words enough?** Here the rest of a name moves as one from its 12th word on, since each
+  further word can double the work of comparing it. Numbers count as words, so
+  `k8s-i18n-a11y-l10n-e2e` has 15, and isn't found with its last two parts swapped.
+- **Do the slow cases in README.md matter?** Here a registry of mostly Chinese names is as good as
+  scanned, which only another kind of index would avoid. Nothing limits how many anagrams one owner
+  may register.
+- **Does a Greek iota subscript's place among its accents matter?** Here it can. It's an accent, but
+  its capital is the letter Ι, so `ᾴ` and `ΑΊ` are different names even if the first was typed with
+  its subscript before its accent, as `ᾳ` and an acute. Typed as `α`, a subscript and an acute, it's
+  the same name as the second. They always look alike.
 
 ## Rules that must always hold
 1. Every indexed name within the chosen edit distance of a newcomer is found, until its protection
@@ -28,21 +53,18 @@
 - Separators are `-`, `_`, `.`, white space, and Unicode's other dashes and connectors. A name with
   nothing else is blank, and can't be registered or checked. A name may be any length.
 - Case follows Unicode's default rules, so Turkish ı and İ only look like i, and aren't the same.
-- No letter takes part in two slips, so `ca` is three slips from `abc`.
-- Similar characters come from a hand-made table of Latin, Cyrillic, Greek and Armenian letters,
-  and not from Unicode's full list. `i`, `l` and `1` are alike, because of the capital I. Where a
-  Greek letter's two cases look like different letters, only one counts: η is n, ν is v, υ is u and
-  μ is m.
+- Slips are counted in canonical form, where ß is ss. So dropping a ß is two slips.
+- `i`, `l` and `1` are alike, because of the capital I. The Greek η passes for n or h, ν for v or n,
+  and υ for u or y, in either case. μ only passes for m, and the long ſ only for s.
 - A registered name's words are divided by separators, `@`, `/`, `:`, capitals and the edges of
   numbers, as it was last registered. Any name also matches with its two ends swapped, if each has
   at least two characters.
 - An accent belongs to the word before it, however it was typed, and even after a separator.
 - Words are compared in canonical form. So an order in which two words fuse into a new character, as
   lone Hangul jamo can, doesn't count as the same words.
-- From a name's 12th word on, the rest moves as one word, so that no name can make checks hang.
 - `@babel/core` and `babel-core` are different names that have the same words. So are `@` and `::`,
   which have none.
-- A name has one owner, which may be a team's id.
+- A name has one owner, which may be a team's id. An empty id is an owner like any other.
 - `register` follows the service's decision, whatever a check recommended. It only refuses a blank
   name, or one that's protected for someone else. To overrule that, transfer the name first.
 - Retiring a name twice fails. A retirement that's dated in the future protects the name until then,

@@ -54,7 +54,9 @@ fn main() -> Result<(), Box<dyn std::error::Error>> {
 
 An `Index` also has `get`, `retire`, `transfer`, `set_popularity`, `approve_exception` and
 `withdraw_exception`, which `cargo doc` describes. It saves nothing and reads no clock, so fill it
-when the service starts. Which characters a name may have is for the service to decide.
+when the service starts. Register each name as its owner wrote it, since its separators and capitals
+show where its words are. Which characters a name may have is for the service to decide, and the
+open questions in NOTES.md say which disguises aren't found.
 
 ## What it recommends
 
@@ -91,6 +93,14 @@ grows, and one near the names' own length makes every name a match.
 | 1 million | 5 s | 0.5 GB | 1.4 ms | 7 ms |
 | 4 million | 30 s | 2 GB | 6 ms | 16 ms |
 
+Two kinds of registry are much slower:
+
+- **Names in a script with thousands of letters.** The trie tries every start of up to
+  `max_distance + 1` letters, and here nearly every name has its own. Among 300,000 random Chinese
+  names, a check takes 0.1 s, which is about half as long as a scan.
+- **Many anagrams with a dozen short words each.** A check of those letters searches each one's word
+  orders. With 10,000 such names, which someone would have to register on purpose, it takes 4 s.
+
 ## What's proved
 
 These hold for every call that returns. A protected name is a live one, or a retired one whose
@@ -101,25 +111,30 @@ period isn't over.
   exception with it. The same name as someone else's is refused whatever the exceptions.
 - Each match has the reason that the table above gives it, and the gravest decides.
 - A match for a different name has each way in which the two are close, with the real differences:
-  - The slips turn the registered name into the newcomer, and are as few as can be.
+  - The slips turn the registered name into the newcomer. They run from left to right, each at its
+    place, and are as few as can be if no letter is in two and nothing comes between a swapped pair.
   - The substitutions are all that differs. Each is at its place, and its two sides look alike.
   - The words spell the newcomer, apart from `@`, `/` and `:`. They're all of the registered name's
     words, or its two ends swapped.
-- Names that differ only in case or separators have one canonical form, and get the same report.
-  Case here is Unicode's letter-for-letter folding.
+- Names that differ only in case or separators have one canonical form, and as newcomers they get
+  the same report. Case here is Unicode's letter-for-letter folding.
 - Two ASCII names look alike if and only if their canonical forms are the same once `0` is read as
-  `o`; `1`, `i` and `|` as `l`; `5` and `$` as `s`; `d` as `cl`; `m` as `rn`; and `w` as `vv`.
+  `o`; `1`, `i` and `|` as `l`; `5` and `$` as `s`; `d` as `cl`; `m` as `rn`; and `w` as `vv`, and
+  control characters are left out.
 - Approving or withdrawing an exception changes that pair alone, and no other call changes any.
 - A retired name is protected until exactly the end of its period. Until then nobody but its owner
   can register it, and afterward anyone can. Nobody else can register a live name either.
-- A change to one name leaves the others alone, and one that fails changes nothing.
+- A change to one name leaves the others alone. A call that fails changes nothing, and gives the
+  right kind of `Problem`.
 
 ## What's only tested
 
 The proofs take the code's word for three things:
 
-- **The shape of a character outside ASCII.** Every character is compared with a plain version. That
-  has its own copy of the hand-made table, so it can't show that the table lacks a lookalike.
+- **The shape of a character outside ASCII.** Every character is compared with a plain version, and
+  names are disguised with each lookalike and with the characters that have no width. The tests'
+  lookalikes include Unicode's confusable letters and digits below U+10000, but they can't show that
+  the table lacks any other.
 - **Where a name's words meet.** It's proved that they add up to the name, and that every order of
   them is found. That they're cut in the right places is tested.
 - **The last step to a canonical form,** which makes ß into ss and joins accents to their letters.

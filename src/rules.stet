@@ -15,7 +15,7 @@ pub data Policy {
 
 pub type Period = Duration where it >= 0s, "a protection period can't be negative"
 
-// A name that isn't protected is treated as if it had never been registered.
+// A name that isn't protected is left out of checks, and anyone may register it.
 pub fn Policy.protects(self, listing: Listing, now: Moment) -> Bool {
   claim if listing.retired_at is none { result }
   claim if listing.retired_at is some(retired_at) {
