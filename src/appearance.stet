@@ -168,8 +168,10 @@ pub fn find_substitutions(registered: [Char], newcomer: [Char]) -> List<Substitu
   if not have_one_appearance(registered, newcomer) { return none }
   var substitutions = List<Substitution>(), i: Size = 0, j: Size = 0
   while i < registered.size or j < newcomer.size {
-    // What's behind is accounted for, and what's ahead still looks alike.
+    // What's behind is accounted for.
     invariant are_all_differences(substitutions, registered[..i], newcomer[..j])
+
+    // What's ahead still looks alike.
     invariant look_alike(registered[i..], newcomer[j..])
 
     (old_size, new_size) = shortest_alike_starts(registered[i..], newcomer[j..])

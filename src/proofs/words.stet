@@ -181,11 +181,10 @@ proof fn reordering_keeps_letters(a: [NameKey], b: [NameKey]) {
   require is_permutation(a, b)
   claim is_permutation(joined(a), joined(b))
 
-  // A letter's count is a sum over the words, and no order changes a sum.
   prove every letter: Char { joined(a).count_of(letter) == joined(b).count_of(letter) } by {
-    count_by_words(a, letter)
-    count_by_words(b, letter)
-    permutation_sum(a, b, word => word.count_of(letter))
+    count_by_words(a, letter)  // A letter's count is a sum over the words.
+    count_by_words(b, letter)  // So it is in the other order.
+    permutation_sum(a, b, word => word.count_of(letter))  // No order changes a sum.
   }
 }
 
