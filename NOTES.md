@@ -32,10 +32,9 @@
 - **Do the slow cases in README.md matter?** Here a registry of mostly Chinese names is as good as
   scanned, which only another kind of index would avoid. Nothing limits how many anagrams one owner
   may register.
-- **Does a Greek iota subscript's place among its accents matter?** Here it can. It's an accent, but
-  its capital is the letter Ι, so `ᾴ` and `ΑΊ` are different names even if the first was typed with
-  its subscript before its accent, as `ᾳ` and an acute. Typed as `α`, a subscript and an acute, it's
-  the same name as the second. They always look alike.
+- **Is a Greek iota subscript an accent or a letter?** Its capital is the letter Ι, so Unicode makes
+  it both. Here it's a letter if it's typed on its own. So α, a subscript and then an acute is the
+  same name as `ΑΊ`, and only looks like `ᾴ`. As an accent, it would be the other way around.
 
 ## Rules that must always hold
 1. Every indexed name within the chosen edit distance of a newcomer is found, until its protection
