@@ -1,14 +1,6 @@
 # Notes
 
 ## Open questions
-- **Does the registry already hold names that differ only in case or separators?** Here `foo-bar`
-  and `foobar` are one name with one owner, so registering the second for someone else fails with
-  `Taken`. The service has to settle such pairs when it loads them, even if one owner has both: the
-  second then replaces the first's popularity and spelling, and retiring either retires both.
-- **Is an exception meant for one applicant?** The spec speaks only of a pair, so it's a pair of
-  names, in either order. It holds for whoever asks, even after a name changes hands, until the
-  service withdraws it.
-- **Is a retired name protected from its own last owner?** Here it isn't: they may take it back.
 - **Should two kinds of change at once count as close?** Here each kind is looked for on its own.
   So `js0n-serde`, which both rearranges and disguises `serde_json`, isn't found. A similar
   character beside a slip counts as more slips. That goes for invisible ones too, so one zero-width
@@ -19,22 +11,6 @@
   U+10000. Most symbols, and scripts such as Deseret and Old Italic, only count as slips. So do two
   characters that look like each other but like nothing in ASCII. A registry that allows those needs
   Unicode's whole list.
-- **Should a name's protection depend on how it was spelled?** Here its words come from its latest
-  spelling. `yaml-fast-parser` is close to `fast-yaml-parser` but not to `fastyamlparser`, and an
-  owner who respells `react` as `r-e-a-c-t` makes `trace` close to it. The alternatives are to keep
-  the first spelling's words, or to cut every name anywhere.
-- **Which edit distance is meant?** Here no letter takes part in two slips, and nothing comes between
-  a swapped pair. So `reqexusts` is three slips from `requests`, where the unrestricted
-  Damerau-Levenshtein distance is two.
-- **Are 12 words enough?** Here the rest of a name moves as one from its 12th word on, since each
-  further word can double the work of comparing it. Numbers count as words, so
-  `k8s-i18n-a11y-l10n-e2e` has 15, and isn't found with its last two parts swapped.
-- **Do the slow cases in README.md matter?** Here a registry of mostly Chinese names is as good as
-  scanned, which only another kind of index would avoid. Nothing limits how many anagrams one owner
-  may register.
-- **Is a Greek iota subscript an accent or a letter?** Its capital is the letter Ι, so Unicode makes
-  it both. Here it's a letter if it's typed on its own. So α, a subscript and then an acute is the
-  same name as `ΑΊ`, and only looks like `ᾴ`. As an accent, it would be the other way around.
 
 ## Rules that must always hold
 1. Every indexed name within the chosen edit distance of a newcomer is found, until its protection
@@ -49,15 +25,28 @@
 7. The differences that are reported are the real ones.
 
 ## Other rules
+- An exception is a pair of names, in either order. It holds for whoever asks, even after a name
+  changes hands, until the service withdraws it.
+- A retired name's last owner may take it back.
+- Spellings of one name are one listing. Registering another for the same owner replaces the
+  listing's spelling and popularity, and retiring any of them retires it.
 - Separators are `-`, `_`, `.`, white space, and Unicode's other dashes and connectors. A name with
   nothing else is blank, and can't be registered or checked. A name may be any length.
 - Case follows Unicode's default rules, so Turkish ı and İ only look like i, and aren't the same.
 - Slips are counted in canonical form, where ß is ss. So dropping a ß is two slips.
+- No letter takes part in two slips, and nothing comes between a swapped pair. So `reqexusts` is
+  three slips from `requests`.
+- A Greek iota subscript is a letter if it's typed on its own. So α, a subscript and then an acute is
+  the same name as `ΑΊ`, and only looks like `ᾴ`.
 - `i`, `l` and `1` are alike, because of the capital I. The Greek η passes for n or h, ν for v or n,
   and υ for u or y, in either case. μ only passes for m, and the long ſ only for s.
 - A registered name's words are divided by separators, `@`, `/`, `:`, capitals and the edges of
   numbers, as it was last registered. Any name also matches with its two ends swapped, if each has
   at least two characters.
+- So protection depends on the latest spelling: `yaml-fast-parser` is close to `fast-yaml-parser`
+  but not to `fastyamlparser`, and respelling `react` as `r-e-a-c-t` makes `trace` close to it.
+- From its 12th word on, the rest of a name moves as one. Numbers count as words, so
+  `k8s-i18n-a11y-l10n-e2e` has 15, and isn't found with its last two parts swapped.
 - An accent belongs to the word before it, however it was typed, and even after a separator.
 - Words are compared in canonical form. So an order in which two words fuse into a new character, as
   lone Hangul jamo can, doesn't count as the same words.

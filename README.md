@@ -58,6 +58,10 @@ when the service starts. Register each name as its owner wrote it, since its sep
 show where its words are. Which characters a name may have is for the service to decide, and the
 open questions in NOTES.md say which disguises aren't found.
 
+Spellings of one name, such as `left-pad` and `leftpad`, are one listing. If the registry has
+several, merge them before loading, and keep the highest popularity. Otherwise the last one's
+popularity replaces the others', or it fails with `Taken` if it has another owner.
+
 ## What it recommends
 
 Names are compared in their canonical form, without case or separators, and positions count that

@@ -48,7 +48,7 @@ test "nothing that takes no room on a screen can disguise a name" {
   }
 }
 
-// These aren't one name, which is an open question in NOTES.md.
+// These aren't one name, since a subscript that's typed on its own is a letter.
 test "an iota subscript and an accent look alike in either order" {
   expect is_refused_as_lookalike(
     "\u{1fb3}\u{301}",
