@@ -207,3 +207,24 @@ test "control characters don't hide a popular name" {
   name = each("requests\0\0\0", "re\u{7f}qu\u{1}ests\u{1f}", "requests\u{80}\u{81}\u{9f}")
   expect reasons(registry().check(name, "eve", day(0))) == [("requests", :imitates_popular)]
 }
+
+// Ann's names are all popular.
+fn index_of(names: [Text], max_distance: u8 = 1) -> Index {
+  var index = Index.new(Policy { max_distance, popular_from: 10_000, protection_period: 180 * 24h })
+  for name in names { index.register(name, "ann", 1_000_000, day(0)) }
+  index
+}
+
+test "a popular name is refused in lookalike letters above U+FFFF" {
+  (name, places) = each(
+    ("c\u{1042c}l\u{1042c}rama", "1 3"),
+    ("C\u{10404}L\u{10404}RAMA", "1 3"),
+    ("\u{10302}on\u{10302}urren\u{10302}y", "0 3 9"),
+  )
+  report = index_of(["colorama", "concurrency"]).check(name, "eve", day(0))
+  expect report.recommendation == :refuse
+  [found] = report.matches else panic("one match")
+  [:looks_alike(changes)] = found.resemblances else panic("it only looks alike")
+  expect found.reason == :imitates_popular
+    and changes.map(change => "{change.at}").join(" ") == places
+}
