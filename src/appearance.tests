@@ -67,7 +67,7 @@ test "the substitutions turn the registered name into the newcomer" (choices: Li
 
 // A row that gave "i" or "m" would never match, since those are simplified further.
 test "every shape in the table is already simplified, and its letter can be in a key" {
-  for code in 0..0x10000 {
+  for code in 0..0x110000 {
     letter = Char.of(u32(code)) else continue
     shape = shape_of(letter) else continue
     expect text_of(appearance_of(shape.char_list())) == shape

@@ -121,9 +121,42 @@ pub const imitations: List<(Text, Text)> = [
   ("oe", "\u{152}\u{153}"),
   ("oo", "\u{a698}\u{a699}\u{a74e}\u{a74f}"),
   ("tf", "\u{a777}"),
+  ("t3", "\u{a728}"),
   ("ts", "\u{2a6}"),
   ("ue", "\u{1d6b}"),
   ("uo", "\u{ab63}"),
+  // Those above U+FFFF, numerals included, as ICU's spoof checker gives them. Four letters of
+  // Warang Citi pass for something else in their other case, which is left out: U+118A4 for Y,
+  // U+118BC for T, U+118C6 for 7 and U+118D5 for 6.
+  ("3", "\u{118ca}\u{16f3b}"),
+  ("4", "\u{118af}"),
+  ("7", "\u{104d2}"),
+  ("8", "\u{1031a}\u{1e8cb}"),
+  ("9", "\u{118ac}\u{118cc}\u{118d6}"),
+  ("a", "\u{102a0}\u{16f40}"),
+  ("b", "\u{10282}\u{102a1}\u{10301}"),
+  ("c", "\u{102a2}\u{10302}\u{10415}\u{1043d}\u{1051c}\u{118e9}\u{118f2}"),
+  ("e", "\u{10286}\u{118a6}\u{118ae}"),
+  ("f", "\u{10287}\u{102a5}\u{10525}\u{118a2}\u{118c2}"),
+  ("h", "\u{102cf}"),
+  ("i", "\u{118c3}"),
+  ("k", "\u{10518}"),
+  ("l", "\u{1028a}\u{10309}\u{10320}\u{1041b}\u{10526}\u{118a3}\u{118b2}\u{16f16}\u{16f28}"),
+  ("l", "\u{1e8c7}"),
+  ("m", "\u{102b0}\u{10311}\u{11700}\u{118e3}"),
+  ("n", "\u{10513}"),
+  ("o", "\u{10292}\u{102ab}\u{10404}\u{1042c}\u{104c2}\u{104ea}\u{10516}\u{114d0}\u{118b5}"),
+  ("o", "\u{118c8}\u{118d7}\u{118e0}"),
+  ("p", "\u{10295}"),
+  ("r", "\u{104b4}\u{16f35}"),
+  ("s", "\u{10296}\u{10420}\u{10448}\u{118bb}\u{118c1}\u{16f3a}"),
+  ("t", "\u{10297}\u{102b1}\u{10315}\u{16f0a}"),
+  ("u", "\u{104ce}\u{104f6}\u{118b8}\u{118d8}\u{16f42}"),
+  ("v", "\u{1051d}\u{11706}\u{118a0}\u{118c0}\u{16f08}"),
+  ("w", "\u{1170a}\u{1170e}\u{1170f}\u{118e6}\u{118ef}"),
+  ("x", "\u{10290}\u{102b4}\u{10317}\u{10322}\u{10527}\u{118ec}"),
+  ("y", "\u{102b2}\u{118dc}\u{16f43}"),
+  ("z", "\u{102f5}\u{118a9}\u{118c4}\u{118e5}"),
 ]
 
 // Eta, nu and upsilon, which are each in two rows.
