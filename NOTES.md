@@ -6,11 +6,6 @@
   character beside a slip counts as more slips. That goes for invisible ones too, so one zero-width
   space gets `json-serde` allowed, and at distance 1 `reqeusts`. The alternative is to look for
   slips and words in appearances as well, which would hold up more honest names.
-- **Which characters does the registry allow?** Here the lookalikes are a hand-made table, and
-  Unicode's confusables of ASCII letters and digits that are themselves letters or digits below
-  U+10000. Most symbols, and scripts such as Deseret and Old Italic, only count as slips. So do two
-  characters that look like each other but like nothing in ASCII. A registry that allows those needs
-  Unicode's whole list.
 
 ## Rules that must always hold
 1. Every indexed name within the chosen edit distance of a newcomer is found, until its protection
@@ -40,6 +35,8 @@
   the same name as `ΑΊ`, and only looks like `ᾴ`.
 - `i`, `l` and `1` are alike, because of the capital I. The Greek η passes for n or h, ν for v or n,
   and υ for u or y, in either case. μ only passes for m, and the long ſ only for s.
+- Numerals above U+FFFF, such as Old Italic's one and ten, count as digits that can be lookalikes.
+  The spacing iota subscript ͺ is overlooked like an accent, though Unicode lists it under i.
 - A registered name's words are divided by separators, `@`, `/`, `:`, capitals and the edges of
   numbers, as it was last registered. Any name also matches with its two ends swapped, if each has
   at least two characters.

@@ -55,8 +55,8 @@ fn main() -> Result<(), Box<dyn std::error::Error>> {
 An `Index` also has `get`, `retire`, `transfer`, `set_popularity`, `approve_exception` and
 `withdraw_exception`, which `cargo doc` describes. It saves nothing and reads no clock, so fill it
 when the service starts. Register each name as its owner wrote it, since its separators and capitals
-show where its words are. Which characters a name may have is for the service to decide, and the
-open questions in NOTES.md say which disguises aren't found.
+show where its words are. Which characters a name may have is for the service to decide, so see
+what isn't found, below.
 
 Spellings of one name, such as `left-pad` and `leftpad`, are one listing. If the registry has
 several, merge them before loading, and keep the highest popularity. Otherwise the last one's
@@ -84,6 +84,15 @@ names, the newcomer is allowed. A retired name counts like any other until its p
 | `Approved` | The two names have an exception | Allow |
 | `ImitatesPopular` | It's popular, and looks alike, has the same words or is one slip away | Refuse |
 | `Close` | Any other close name | Review |
+
+## What isn't found
+
+- **Most symbols count only as slips.** The lookalikes are a hand-made table, and Unicode's
+  confusables of ASCII letters and digits that are letters or digits themselves. Two characters that
+  look like each other but like nothing in ASCII count as slips too.
+- **Four letters of Warang Citi pass for one thing only,** though their two cases look like different
+  ones. In either case, U+118A4 passes for `z` and not `Y`, U+118A6 for `E` and not `7`, U+118B5 for
+  `O` and not `6`, and U+118BC for `y` and not `T`.
 
 ## Speed
 
@@ -137,8 +146,8 @@ The proofs take the code's word for three things:
 
 - **The shape of a character outside ASCII.** Every character is compared with a plain version, and
   names are disguised with each lookalike and with the characters that have no width. The tests'
-  lookalikes include Unicode's confusable letters and digits below U+10000, but they can't show that
-  the table lacks any other.
+  lookalikes include Unicode's confusable letters and digits, as of version 16, but they can't show
+  that the table lacks any other.
 - **Where a name's words meet.** It's proved that they add up to the name, and that every order of
   them is found. That they're cut in the right places is tested.
 - **The last step to a canonical form,** which makes ß into ss and joins accents to their letters.
