@@ -80,6 +80,26 @@ fn have_one_appearance(a: [Char], b: [Char]) -> Bool {
   }
 }
 
+pub fn letters_look_alike(a: Char, b: Char) -> Bool {
+  claim result == look_alike([a], [b])
+
+  // Most names are in ASCII, where this needs no lists.
+  if is_printable_ascii(a) and is_printable_ascii(b) { return ascii_twin(a) == ascii_twin(b) }
+  have_one_appearance([a], [b])
+}
+
+fn is_printable_ascii(letter: Char) -> Bool { letter is ' '..='~' }
+
+// One of the ASCII characters that look like this one, and the same one for each of them.
+fn ascii_twin(letter: Char) -> Char {
+  match letter {
+    '0' => 'o'
+    '1' | 'i' | '|' => 'l'
+    '5' | '$' => 's'
+    else => letter
+  }
+}
+
 fn appearance_of(key: [Char]) -> List<Char> {
   claim result == shapes(key)
 

@@ -1,6 +1,6 @@
 import unicode
 import ./names { key_of }
-import ./plain { plain_shapes }
+import ./plain { plain_letters_alike, plain_shapes }
 
 fn names_look_alike(a: Str, b: Str) -> Bool { have_one_appearance(key_of(a), key_of(b)) }
 
@@ -86,4 +86,11 @@ test "every character has the shape that the plain version gives it" {
 // An outline that says too little gives the right reports, but makes a check compare more names.
 test "an outline only merges the letters that one Greek letter can pass for" {
   expect outline_of(key_of("abcefghjklnopqrstuvxyz2346789")) == "abcefgnjklnopqrstunxuz2346789"
+}
+
+test "two letters look alike just when the plain version says so" {
+  letters = key_of(concat([List.filled_by(128, code => u8(code)), "éηνυмσ日\u{200b}"]).utf8_lossy())
+  for a in letters {
+    for b in letters { expect letters_look_alike(a, b) == plain_letters_alike(a, b) }
+  }
 }

@@ -1,23 +1,33 @@
 // Edit distance, worked out one letter of a name at a time, so that names which start alike can
 // share the work.
 
+import ./likeness { Likeness }
+
 // The fewest slips that turn `a` into `b`. A slip adds, drops or replaces a letter, or swaps two
 // neighbors, and no letter is in two slips. This is known as optimal string alignment.
-pub spec fn edit_distance(a: [Char], b: [Char]) -> Int { prefix_distance(a, a.size, b, b.size) }
+pub spec fn edit_distance(a: [Char], b: [Char]) -> Int { distance_by(a, b, :exact) }
+
+pub spec fn distance_by(a: [Char], b: [Char], likeness: Likeness) -> Int {
+  prefix_distance(a, a.size, b, b.size, likeness)
+}
 
 // The distance between the first `i` letters of `a` and the first `j` of `b`.
-pub spec fn prefix_distance(a: [Char], i: Int, b: [Char], j: Int) -> Int {
+pub spec fn prefix_distance(a: [Char], i: Int, b: [Char], j: Int, likeness: Likeness) -> Int {
   require 0 <= i <= a.size, 0 <= j <= b.size
   claim result >= i - j and result >= j - i
   decreases i + j
 
   if i == 0 or j == 0 { return i + j }
-  dropped = prefix_distance(a, i - 1, b, j) + 1
-  added = prefix_distance(a, i, b, j - 1) + 1
-  paired = prefix_distance(a, i - 1, b, j - 1) + if a[i - 1] == b[j - 1] { 0 } else { 1 }
+  dropped = prefix_distance(a, i - 1, b, j, likeness) + 1
+  added = prefix_distance(a, i, b, j - 1, likeness) + 1
+  is_kept = likeness.equates(a[i - 1], b[j - 1])
+  paired = prefix_distance(a, i - 1, b, j - 1, likeness) + if is_kept { 0 } else { 1 }
   best = min(paired, min(dropped, added))
-  is_swap = i >= 2 and j >= 2 and a[i - 1] == b[j - 2] and a[i - 2] == b[j - 1]
-  if is_swap { min(best, prefix_distance(a, i - 2, b, j - 2) + 1) } else { best }
+  is_swap = i >= 2
+    and j >= 2
+    and likeness.equates(a[i - 1], b[j - 2])
+    and likeness.equates(a[i - 2], b[j - 1])
+  if is_swap { min(best, prefix_distance(a, i - 2, b, j - 2, likeness) + 1) } else { best }
 }
 
 // The distances from some letters to each prefix of a target. Only the prefixes whose length is
@@ -29,9 +39,16 @@ fn Row.at(self, column: Int, limit: u8) -> Size {
   if @first <= column < @first + @cells.size { @cells[column - @first] } else { Int(limit) + 1 }
 }
 
-spec fn Row.is_right(self, letters: [Char], count: Int, target: [Char], limit: u8) -> Bool {
+spec fn Row.is_right(
+  self,
+  letters: [Char],
+  count: Int,
+  target: [Char],
+  limit: u8,
+  likeness: Likeness,
+) -> Bool {
   0 <= count <= letters.size and every column in 0..=target.size {
-    @at(column, limit) == min(prefix_distance(letters, count, target, column), limit + 1)
+    @at(column, limit) == min(prefix_distance(letters, count, target, column, likeness), limit + 1)
   }
 }
 
@@ -39,6 +56,7 @@ spec fn Row.is_right(self, letters: [Char], count: Int, target: [Char], limit: u
 pub type Comparison {
   pub readonly target: Frozen<List<Char>>,
   pub readonly limit: u8,
+  pub readonly likeness: Likeness,
   pub readonly letters: ProofOnly<List<Char>>,
   count: Size,
   row: Row,
@@ -46,15 +64,17 @@ pub type Comparison {
   previous_row: Row,
 }
   claim @count == @letters.size and @last_letter == @letters.last()
-  claim @row.is_right(@letters, @count, @target, @limit)
-  claim @count == 0 or @previous_row.is_right(@letters, @count - 1, @target, @limit)
+  claim @row.is_right(@letters, @count, @target, @limit, @likeness)
+  claim @count == 0 or @previous_row.is_right(@letters, @count - 1, @target, @limit, @likeness)
 
-pub fn Comparison.new(target: [Char], limit: u8) -> Comparison {
+pub fn Comparison.new(target: [Char], limit: u8, likeness: Likeness = :exact) -> Comparison {
   claim result.target == target and result.limit == limit and result.letters.size == 0
+  claim result.likeness == likeness
 
   Comparison {
     target: Frozen.of(copy target),
     limit,
+    likeness,
     letters: proof_only([]),
     count: 0,
     row: Row {
@@ -68,13 +88,14 @@ pub fn Comparison.new(target: [Char], limit: u8) -> Comparison {
 
 // Returns the comparison after one more letter.
 pub fn Comparison.after(self, letter: Char) -> Comparison {
-  claim result.target == @target and result.limit == @limit
+  claim result.target == @target and result.limit == @limit and result.likeness == @likeness
   claim result.letters == @letters + [letter]
 
-  proof later_letters_are_ignored(@letters, @letters + [letter], @target)
+  proof later_letters_are_ignored(@letters, @letters + [letter], @target, @likeness)
   Comparison {
     target: @target,
     limit: @limit,
+    likeness: @likeness,
     letters: proof_only(@letters + [letter]),
     count: @count + 1,
     row: @next_row(letter),
@@ -84,7 +105,7 @@ pub fn Comparison.after(self, letter: Char) -> Comparison {
 }
 
 fn Comparison.next_row(self, letter: Char) -> Row {
-  claim result.is_right(@letters + [letter], @count + 1, @target, @limit)
+  claim result.is_right(@letters + [letter], @count + 1, @target, @limit, @likeness)
 
   count = @count + 1
   first = max(count - @limit, 0)
@@ -93,7 +114,7 @@ fn Comparison.next_row(self, letter: Char) -> Row {
     invariant row.first == first and row.cells.size == column - first
     invariant every done in 0..min(column, @target.size + 1) {
       row.at(done, @limit)
-        == min(prefix_distance(@letters + [letter], count, @target, done), @limit + 1)
+        == min(prefix_distance(@letters + [letter], count, @target, done, @likeness), @limit + 1)
     }
 
     row.cells.push(@next_cell(letter, column, row.at(column - 1, @limit)))
@@ -106,16 +127,22 @@ fn Comparison.next_row(self, letter: Char) -> Row {
 fn Comparison.next_cell(self, letter: Char, column: Size, left: Size) -> Size {
   require column <= @target.size
   proved require column == 0
-    or left
-      == min(prefix_distance(@letters + [letter], @count + 1, @target, column - 1), @limit + 1)
-  claim result == min(prefix_distance(@letters + [letter], @count + 1, @target, column), @limit + 1)
+    or left == min(
+      prefix_distance(@letters + [letter], @count + 1, @target, column - 1, @likeness),
+      @limit + 1,
+    )
+  claim result
+    == min(prefix_distance(@letters + [letter], @count + 1, @target, column, @likeness), @limit + 1)
 
-  proof later_letters_are_ignored(@letters, @letters + [letter], @target)
+  proof later_letters_are_ignored(@letters, @letters + [letter], @target, @likeness)
   too_far = Int(@limit) + 1
   if column == 0 { return min(@count + 1, too_far) }
-  paired = @row.at(column - 1, @limit) + Int(letter != @target[column - 1])
+  paired = @row.at(column - 1, @limit) + Int(not @likeness.is_match(letter, @target[column - 1]))
   var best = min(paired, min(@row.at(column, @limit), left) + 1)
-  if column >= 2 and letter == @target[column - 2] and @last_letter == @target[column - 1] {
+  if column >= 2
+      and @likeness.is_match(letter, @target[column - 2])
+      and @last_letter is some(last)
+      and @likeness.is_match(last, @target[column - 1]) {
     best = min(best, @previous_row.at(column - 2, @limit) + 1)
   }
 
@@ -126,7 +153,7 @@ fn Comparison.next_cell(self, letter: Char, column: Size, left: Size) -> Size {
 // over the limit.
 pub fn Comparison.distance_to_prefix(self, size: Size) -> Size? {
   require size <= @target.size
-  spec exact = prefix_distance(@letters, @letters.size, @target, size)
+  spec exact = prefix_distance(@letters, @letters.size, @target, size, @likeness)
   claim (result is none) == (exact > @limit)
   claim if result is some(distance) { distance == exact }
 
@@ -135,7 +162,7 @@ pub fn Comparison.distance_to_prefix(self, size: Size) -> Size? {
 }
 
 pub fn Comparison.is_close(self) -> Bool {
-  claim result == (edit_distance(@letters, @target) <= @limit)
+  claim result == (distance_by(@letters, @target, @likeness) <= @limit)
 
   @distance_to_prefix(@target.size) is not none
 }
@@ -143,49 +170,66 @@ pub fn Comparison.is_close(self) -> Bool {
 // Returns true if nothing that starts with these letters can be within the limit.
 pub fn Comparison.is_hopeless(self) -> Bool {
   claim every name: List<Char> {
-    if result and @letters.is_prefix_of(name) { edit_distance(name, @target) > @limit }
+    if result and @letters.is_prefix_of(name) { distance_by(name, @target, @likeness) > @limit }
   } by {
-    later_letters_are_ignored(@letters, name, @target)
-    far_stays_far(name, @count, name.size, @target, @target.size, @limit)
+    later_letters_are_ignored(@letters, name, @target, @likeness)
+    far_stays_far(name, @count, name.size, @target, @target.size, @limit, @likeness)
   }
 
   @row.cells.all(distance => distance > @limit)
 }
 
-pub proof fn later_letters_are_ignored(start: [Char], whole: [Char], target: [Char]) {
+pub proof fn later_letters_are_ignored(
+  start: [Char],
+  whole: [Char],
+  target: [Char],
+  likeness: Likeness,
+) {
   require start.is_prefix_of(whole)
   claim every i in 0..=start.size {
     every j in 0..=target.size {
-      prefix_distance(start, i, target, j) == prefix_distance(whole, i, target, j)
+      prefix_distance(start, i, target, j, likeness)
+        == prefix_distance(whole, i, target, j, likeness)
     }
   }
 }
 
 // Once a whole row is over the limit, so is every later one. A swap can't jump over that row,
 // since replacing the first of its letters would have reached the row as cheaply.
-proof fn far_stays_far(name: [Char], far: Int, i: Int, target: [Char], j: Int, limit: Int) {
+proof fn far_stays_far(
+  name: [Char],
+  far: Int,
+  i: Int,
+  target: [Char],
+  j: Int,
+  limit: Int,
+  likeness: Likeness,
+) {
   require 0 <= far <= i <= name.size, 0 <= j <= target.size
-  require every column in 0..=target.size { prefix_distance(name, far, target, column) > limit }
-  claim prefix_distance(name, i, target, j) > limit
+  require every column in 0..=target.size {
+    prefix_distance(name, far, target, column, likeness) > limit
+  }
+
+  claim prefix_distance(name, i, target, j, likeness) > limit
   decreases i + j
 
   if i > far and j > 0 {
-    far_stays_far(name, far, i - 1, target, j, limit)
-    far_stays_far(name, far, i, target, j - 1, limit)
-    far_stays_far(name, far, i - 1, target, j - 1, limit)
+    far_stays_far(name, far, i - 1, target, j, limit, likeness)
+    far_stays_far(name, far, i, target, j - 1, limit, likeness)
+    far_stays_far(name, far, i - 1, target, j - 1, limit, likeness)
   }
 }
 
 pub proof fn no_distance_to_itself(key: [Char]) {
   claim edit_distance(key, key) == 0
 
-  prove every size in 0..=key.size { prefix_distance(key, size, key, size) == 0 }
+  prove every size in 0..=key.size { prefix_distance(key, size, key, size, :exact) == 0 }
 }
 
 pub proof fn only_itself_at_no_distance(a: [Char], b: [Char]) {
   claim if edit_distance(a, b) == 0 { a == b }
 
   prove every size in 0..=min(a.size, b.size) {
-    if prefix_distance(a, size, b, size) == 0 { a[..size] == b[..size] }
+    if prefix_distance(a, size, b, size, :exact) == 0 { a[..size] == b[..size] }
   }
 }

@@ -3,13 +3,15 @@
 import unicode
 
 // The textbook's whole table for optimal string alignment.
-pub fn plain_distance(a: [Char], b: [Char]) -> Int {
+pub fn plain_distance(a: [Char], b: [Char]) -> Int { plain_distance_by(a, b, (x, y) => x == y) }
+
+pub fn plain_distance_by(a: [Char], b: [Char], is_equal: fn(Char, Char) -> Bool) -> Int {
   var cells = List.filled_by(a.size + 1, i => List.filled_by(b.size + 1, j => i + j))
   for i in 1..=a.size {
     for j in 1..=b.size {
-      var best = cells[i - 1][j - 1] + Int(a[i - 1] != b[j - 1])
+      var best = cells[i - 1][j - 1] + Int(not is_equal(a[i - 1], b[j - 1]))
       best = min(best, min(cells[i - 1][j], cells[i][j - 1]) + 1)
-      if i > 1 and j > 1 and a[i - 1] == b[j - 2] and a[i - 2] == b[j - 1] {
+      if i > 1 and j > 1 and is_equal(a[i - 1], b[j - 2]) and is_equal(a[i - 2], b[j - 1]) {
         best = min(best, cells[i - 2][j - 2] + 1)
       }
 
@@ -20,11 +22,11 @@ pub fn plain_distance(a: [Char], b: [Char]) -> Int {
   cells[a.size][b.size]
 }
 
-// Every word of at most `longest` letters from a, b and c, including the empty one.
-pub fn small_words(longest: Size) -> List<List<Char>> {
+// Every word of at most `longest` letters from the alphabet, including the empty one.
+pub fn small_words(longest: Size, alphabet: Str = "abc") -> List<List<Char>> {
   var words: List<List<Char>> = [[]], at = 0
   while words[at].size < longest {
-    for letter in "abc".chars { words.push(words[at] + [letter]) }
+    for letter in alphabet.chars { words.push(words[at] + [letter]) }
     at += 1
   }
 
@@ -181,6 +183,8 @@ pub fn plain_look_alike(a: Str, b: Str) -> Bool {
     shape == right[at] or imitates(shape, right[at]) or imitates(right[at], shape)
   }
 }
+
+pub fn plain_letters_alike(a: Char, b: Char) -> Bool { a == b or plain_look_alike("{a}", "{b}") }
 
 pub fn plain_shapes(key: Str) -> Text {
   // The lunate sigma would decompose to a plain one.

@@ -1,6 +1,9 @@
 // Works out the typing slips between two keys.
 
-import ./distance { Comparison, edit_distance, prefix_distance, later_letters_are_ignored }
+import ./distance {
+  Comparison, distance_by, edit_distance, prefix_distance, later_letters_are_ignored,
+}
+import ./likeness { Likeness }
 
 // One typing slip. `at` is a position in the registered name's canonical form, counted in
 // characters from 0.
@@ -56,25 +59,49 @@ pub fn find_slips(registered: [Char], newcomer: [Char], limit: u8) -> List<Slip>
 
   claim if result is some(slips) { run_left_to_right(slips, 0) }
 
-  rows = compare_prefixes(registered, newcomer, limit)
+  find_mistyping(registered, newcomer, limit, :exact)?.slips
+}
+
+// `typed` is what the slips make of the registered key. It only differs from the newcomer in
+// letters that count as equal.
+pub data Mistyping { slips: List<Slip>, typed: List<Char> }
+
+pub fn find_mistyping(
+  registered: [Char],
+  newcomer: [Char],
+  limit: u8,
+  likeness: Likeness,
+) -> Mistyping? {
+  spec fewest = distance_by(registered, newcomer, likeness)
+  claim (result is none) == (fewest > limit)
+  claim if result is some(found) {
+    found.slips.size == fewest
+      and run_left_to_right(found.slips, 0)
+      and with_slips(registered, found.slips) == found.typed
+      and likeness.equates_all(found.typed, newcomer)
+  }
+
+  rows = compare_prefixes(registered, newcomer, limit, likeness)
   prove every size in 0..=registered.size {
     every column in 0..=newcomer.size {
-      prefix_distance(rows[size].letters, size, newcomer, column)
-        == prefix_distance(registered, size, newcomer, column)
+      prefix_distance(rows[size].letters, size, newcomer, column, likeness)
+        == prefix_distance(registered, size, newcomer, column, likeness)
     }
   } by {
-    later_letters_are_ignored(rows[size].letters, registered, newcomer)
+    later_letters_are_ignored(rows[size].letters, registered, newcomer, likeness)
   }
 
   var i = registered.size, j = newcomer.size, slips = List<Slip>()
   var left = try rows[i].distance_to_prefix(j)
+  var typed = copy newcomer
 
   // Walks back from the ends of both keys, along a path that never costs more than it has to.
   while i > 0 or j > 0 {
     invariant i <= registered.size and j <= newcomer.size
-    invariant left == prefix_distance(registered, i, newcomer, j) and left <= limit
-    invariant slips.size + left == edit_distance(registered, newcomer)
-    invariant with_slips(registered, slips) == registered[..i] + newcomer[j..]
+    invariant left == prefix_distance(registered, i, newcomer, j, likeness) and left <= limit
+    invariant slips.size + left == fewest
+    invariant likeness.equates_all(typed, newcomer) and typed[..j] == newcomer[..j]
+    invariant with_slips(registered, slips) == registered[..i] + typed[j..]
     invariant run_left_to_right(slips, i)
 
     if i > 0 and rows[i - 1].distance_to_prefix(j) == left - 1 {
@@ -89,26 +116,36 @@ pub fn find_slips(registered: [Char], newcomer: [Char], limit: u8) -> List<Slip>
         :replaced(at: i - 1, registered: registered[i - 1], newcomer: newcomer[j - 1]),
       )
       (i, j, left) = (i - 1, j - 1, left - 1)
-    } else if registered[i - 1] == newcomer[j - 1]
+    } else if likeness.is_match(registered[i - 1], newcomer[j - 1])
         and rows[i - 1].distance_to_prefix(j - 1) == left {
+      typed[j - 1] = registered[i - 1]
       (i, j) = (i - 1, j - 1)
     } else {
       slips.insert(0, :swapped(at: i - 2, first: registered[i - 2], second: registered[i - 1]))
+      (typed[j - 2], typed[j - 1]) = (registered[i - 1], registered[i - 2])
       (i, j, left) = (i - 2, j - 2, left - 1)
     }
   }
 
-  slips
+  Mistyping { slips, typed }
 }
 
 // Compares `target` with each prefix of `key`, starting with the empty one.
-fn compare_prefixes(key: [Char], target: [Char], limit: u8) -> List<Comparison> {
+fn compare_prefixes(
+  key: [Char],
+  target: [Char],
+  limit: u8,
+  likeness: Likeness,
+) -> List<Comparison> {
   claim result.size == key.size + 1
   claim every size, row in result {
-    row.letters == key[..size] and row.target == target and row.limit == limit
+    row.letters == key[..size]
+      and row.target == target
+      and row.limit == limit
+      and row.likeness == likeness
   }
 
-  var rows: List<Comparison> = [Comparison.new(target, limit)]
+  var rows: List<Comparison> = [Comparison.new(target, limit, likeness)]
   for at, letter in key { rows.push(rows[at].after(letter)) }
 
   rows

@@ -144,9 +144,7 @@ pub fn Trie.ids_near(self, target: [Char], limit: u8) -> List<u32> {
   var found = List<u32>()
   var pending: List<Branch> = [Branch { node: root, comparison: Comparison.new(target, limit) }]
   while pending.pop() is some(branch) {
-    invariant every waiting in pending {
-      waiting.comparison.target == target and waiting.comparison.limit == limit
-    }
+    invariant every waiting in pending { waiting.looks_for(target, limit) }
 
     invariant every key: List<Char> {
       if @id_of(key) is some(id) and edit_distance(key, target) <= limit {
@@ -166,9 +164,8 @@ fn Trie.branches_below(self, branch: Branch) -> List<Branch> {
   spec letters = branch.comparison.letters
   spec target = branch.comparison.target
   spec limit = branch.comparison.limit
-  claim every child in result {
-    child.comparison.target == target and child.comparison.limit == limit
-  }
+  proved require branch.comparison.likeness is :exact
+  claim every child in result { child.looks_for(target, limit) }
 
   claim every key: List<Char> {
     if @is_close_below(branch, key) {
@@ -184,9 +181,7 @@ fn Trie.branches_below(self, branch: Branch) -> List<Branch> {
 
   var below = List<Branch>(), node = @nodes[branch.node].first_child
   while node != no_node {
-    invariant every child in below {
-      child.comparison.target == target and child.comparison.limit == limit
-    }
+    invariant every child in below { child.looks_for(target, limit) }
 
     invariant every key: List<Char> {
       if @is_close_below(branch, key) {

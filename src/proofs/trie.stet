@@ -2,6 +2,10 @@
 
 part of trie
 
+spec fn Branch.looks_for(self, target: [Char], limit: u8) -> Bool {
+  @comparison.target == target and @comparison.limit == limit and @comparison.likeness is :exact
+}
+
 spec fn Trie.leads_to(self, branch: Branch, key: [Char]) -> Bool {
   letters = branch.comparison.letters
   letters.is_prefix_of(key) and node_of(@nodes, letters) == branch.node

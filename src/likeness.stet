@@ -1,0 +1,23 @@
+// Says when a comparison counts two characters as equal.
+
+import ./appearance { letters_look_alike, look_alike }
+
+// Looking alike isn't transitive, since η passes for both n and h. So letters can't be replaced by
+// their shapes and then compared exactly, and each comparison has to ask about each pair.
+pub type Likeness = exact | by_shape
+
+pub spec fn Likeness.equates(self, a: Char, b: Char) -> Bool {
+  a == b or (self is :by_shape and look_alike([a], [b]))
+}
+
+pub inline fn Likeness.is_match(self, a: Char, b: Char) -> Bool {
+  claim result == @equates(a, b)
+
+  a == b or (self is :by_shape and letters_look_alike(a, b))
+}
+
+pub spec fn Likeness.equates_all(self, a: [Char], b: [Char]) -> Bool {
+  claim if self is :exact { result == (a == b) }
+
+  a.size == b.size and every at in 0..a.size { @equates(a[at], b[at]) }
+}
