@@ -94,3 +94,15 @@ test "two letters look alike just when the plain version says so" {
     for b in letters { expect letters_look_alike(a, b) == plain_letters_alike(a, b) }
   }
 }
+
+test "a skeleton leaves out what's invisible, and has one character for each other letter" {
+  expect skeleton_of(key_of("ré\u{200b}q\u{301}-u1\u{43c}")) == skeleton_of(key_of("requim"))
+  expect skeleton_of(key_of("modern")).size == 6
+}
+
+// As with an outline, one that says too little would only show in how long a check takes.
+test "a skeleton keeps apart the letters that don't look alike, even those with long shapes" {
+  syllables = List.filled_by(11172, at => Char(u32(0xac00 + at)))
+  letters = "abcdefgjklmnopqrstuwxz2346789".char_list() + syllables
+  expect Set.of(skeleton_of(letters)).size == letters.size
+}

@@ -1,6 +1,6 @@
 // Holds the listings, and the indexes that find those near a key without a scan.
 
-import ./appearance { look_alike, outline, outline_of }
+import ./appearance { look_alike, outline, outline_of, skeleton, skeleton_of }
 import ./distance { edit_distance }
 import ./groups { Groups }
 import ./names { NameKey, key_of }
@@ -19,6 +19,7 @@ pub data Listing {
 }
 
 // The indexes hold positions in `listings`. No listing is ever removed, so those stay valid.
+// Spellings and words are indexed by a key's skeleton, so that no disguise can hide them.
 pub type Catalog {
   listings: Map<NameKey, Listing>,
   by_spelling: Trie,
@@ -27,11 +28,11 @@ pub type Catalog {
 }
   claim every key, listing in @listings { key == key_of(listing.name) }
   claim @by_spelling.ids_are_below(@listings.size)
-  claim every id, entry in @listings.entry_list() {
-    @by_spelling.id_of(entry.key) is some(stored)
-      and stored == id
-      and @by_appearance.holds(outline(entry.key), stored)
-      and is_filed_by_letters(@by_words, entry.key, stored)
+  claim every position, entry in @listings.entry_list() {
+    u32.of(position) is some(id)
+      and @by_spelling.holds(skeleton(entry.key), id)
+      and @by_appearance.holds(outline(entry.key), id)
+      and is_filed_by_letters(@by_words, skeleton(entry.key), id)
   }
 
 spec fn is_filed_by_letters(groups: Groups, key: [Char], id: u32) -> Bool {
@@ -64,10 +65,10 @@ pub fn Catalog.put(edit self, key: NameKey, take listing: Listing) {
   claim every other: NameKey { other == key or @get(other) == (old self).get(other) }
 
   if not @listings.has(key) {
-    id = u32(@listings.size)
-    @by_spelling.put(key, id)
+    (id, letters) = (u32(@listings.size), skeleton_of(key))
+    @by_spelling.add(letters, id)
     @by_appearance.add(outline_of(key), id)
-    @by_words.add(sorted_letters(key), id)
+    @by_words.add(sorted_letters(letters), id)
   }
 
   @listings[key] = listing
@@ -95,10 +96,11 @@ pub fn Catalog.candidates(self, newcomer: [Char], max_distance: u8) -> List<Name
     appearance.lookalikes_share_an_outline(key, newcomer)
   }
 
-  label = sorted_letters(newcomer)
+  letters = skeleton_of(newcomer)
+  label = sorted_letters(letters)
   prove every key: NameKey {
     if @get(key) is some(listing) and have_same_words(key, listing.name, newcomer) {
-      has_sorted_letters(label, key)
+      has_sorted_letters(label, skeleton(key))
     }
   } by {
     if @get(key) is some(held) {
@@ -108,15 +110,17 @@ pub fn Catalog.candidates(self, newcomer: [Char], max_distance: u8) -> List<Name
 
   prove every key: NameKey {
     if @listings.has(key) {
-      @by_spelling.id_of(key) is some(id)
-        and id < @listings.size
-        and @listings.key_at(id) == key
-        and @by_appearance.holds(outline(key), id)
-        and is_filed_by_letters(@by_words, key, id)
+      any id: u32 {
+        id < @listings.size
+          and @listings.key_at(id) == key
+          and @by_spelling.holds(skeleton(key), id)
+          and @by_appearance.holds(outline(key), id)
+          and is_filed_by_letters(@by_words, skeleton(key), id)
+      }
     }
   }
 
-  var ids = Set.of(@by_spelling.ids_near(newcomer, max_distance))
+  var ids = Set.of(@by_spelling.ids_near(letters, max_distance))
   ids.extend(@by_appearance.get(outline_of(newcomer)))
   ids.extend(@by_words.get(label))
   @keys_at(ids)

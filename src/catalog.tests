@@ -31,11 +31,11 @@ test "among names that are all much alike, a check compares only those that one 
   names = all_names(4) + all_names(5) + all_names(6)
   catalog = catalog_of(names)
   for newcomer in ["aaaaa", "aabbo", "bo0ab", "0000b0", "oabx", "tokio"] {
-    letters = newcomer.char_list()
+    letters = newcomer.replace("0", "o").char_list()
     worth_comparing = names.filter(name => {
-      plain_distance(name.char_list(), letters) <= max_distance
-        or name.replace("0", "o") == newcomer.replace("0", "o")
-        or name.char_list().sorted() == letters.sorted()
+      undisguised = name.replace("0", "o").char_list()
+      plain_distance(undisguised, letters) <= max_distance
+        or undisguised.sorted() == letters.sorted()
     })
 
     expect catalog.names_to_compare(newcomer, max_distance) == worth_comparing.sorted()

@@ -15,7 +15,12 @@ const root: u32 = 0
 const no_node: u32 = 0
 
 // `paths` has the letters that lead to each node, which shows that two keys never share one.
-pub type Trie { nodes: List<Node>, paths: ProofOnly<List<List<Char>>> }
+// Few keys have more than one id, so `later_ids` has the others, by the position of their node.
+pub type Trie {
+  nodes: List<Node>,
+  later_ids: Map<u32, List<u32>>,
+  paths: ProofOnly<List<List<Char>>>,
+}
   claim @nodes.size > 0 and @paths.size == @nodes.size and @paths[root].size == 0
   claim every at in 0..@nodes.size { @nodes[at].first_child < @nodes.size }
   claim every at in 1..@nodes.size { @nodes[at].next_sibling < at }
@@ -27,16 +32,20 @@ pub type Trie { nodes: List<Node>, paths: ProofOnly<List<List<Char>>> }
     }
   }
 
-// The id that's stored under a key.
-pub spec fn Trie.id_of(self, key: [Char]) -> u32? {
-  node = try node_of(@nodes, key)
-  if node < @nodes.size { @nodes[node].id } else { none }
+// The id is stored under this key.
+pub spec fn Trie.holds(self, key: [Char], id: u32) -> Bool {
+  node_of(@nodes, key) is some(node) and @node_holds(node, id)
+}
+
+spec fn Trie.node_holds(self, node: u32, id: u32) -> Bool {
+  node < @nodes.size
+    and @nodes[node].id is some(first)
+    and (first == id or (@later_ids.get(node) is some(later) and later.has(id)))
 }
 
 pub spec fn Trie.ids_are_below(self, count: Int) -> Bool {
-  every node in @nodes {
-    if node.id is some(id) { id < count }
-  }
+  @nodes.all(node => if node.id is some(id) { id < count } else { true })
+    and every _, later in @later_ids { later.all(id => id < count) }
 }
 
 spec fn node_of(nodes: [Node], key: [Char]) -> u32? {
@@ -61,19 +70,25 @@ spec fn sibling_with(nodes: [Node], node: u32, letter: Char) -> u32? {
 
 pub fn Trie.new() -> Trie {
   // The root's letter is never read.
-  Trie { nodes: [Node { letter: ' ' }], paths: proof_only([[]]) }
+  Trie { nodes: [Node { letter: ' ' }], later_ids: Map(), paths: proof_only([[]]) }
 }
 
-pub fn Trie.put(edit self, key: [Char], id: u32) {
-  claim @id_of(key) == id
+pub fn Trie.add(edit self, key: [Char], id: u32) {
+  claim @holds(key, id)
   claim if (old self).ids_are_below(id) { @ids_are_below(id + 1) }
   claim every other: List<Char> {
-    if other != key and (old self).id_of(other) is some(kept) { @id_of(other) == kept }
+    every kept: u32 {
+      if (old self).holds(other, kept) { @holds(other, kept) }
+    }
   }
 
   node = @grow_path(key)
   spec grown = self
-  @nodes[node].id = id
+  if @nodes[node].id is none {
+    @nodes[node].id = id
+  } else {
+    @later_ids.get_or_insert(node, []).push(id)
+  }
 
   // Every key keeps its node, and no other key has this one.
   proof chains_stay(grown.nodes, @nodes)
@@ -91,6 +106,7 @@ pub fn Trie.put(edit self, key: [Char], id: u32) {
 fn Trie.grow_path(edit self, key: [Char]) -> u32 {
   claim node_of(@nodes, key) == result and result < @nodes.size
   claim keeps_children(old @nodes, @nodes) and keeps_ids(old @nodes, @nodes)
+  claim identical(@later_ids, old @later_ids)
 
   var node = root
   for at, letter in key {
@@ -108,6 +124,7 @@ fn Trie.child_or_insert(edit self, parent: u32, letter: Char) -> u32 {
   require parent < @nodes.size
   claim child_of(@nodes, parent, letter) == result
   claim keeps_children(old @nodes, @nodes) and keeps_ids(old @nodes, @nodes)
+  claim identical(@later_ids, old @later_ids)
 
   if @child(parent, letter) is some(child) { return child }
   added = u32(@nodes.size)
@@ -138,7 +155,9 @@ type Branch { node: u32, comparison: Comparison }
 // Returns the ids of the keys that are within `limit` slips of `target`.
 pub fn Trie.ids_near(self, target: [Char], limit: u8) -> List<u32> {
   claim every key: List<Char> {
-    if @id_of(key) is some(id) and edit_distance(key, target) <= limit { result.has(id) }
+    every id: u32 {
+      if @holds(key, id) and edit_distance(key, target) <= limit { result.has(id) }
+    }
   }
 
   var found = List<u32>()
@@ -147,12 +166,18 @@ pub fn Trie.ids_near(self, target: [Char], limit: u8) -> List<u32> {
     invariant every waiting in pending { waiting.looks_for(target, limit) }
 
     invariant every key: List<Char> {
-      if @id_of(key) is some(id) and edit_distance(key, target) <= limit {
-        found.has(id) or any waiting in pending { @leads_to(waiting, key) }
+      every id: u32 {
+        if @holds(key, id) and edit_distance(key, target) <= limit {
+          found.has(id) or any waiting in pending { @leads_to(waiting, key) }
+        }
       }
     }
 
-    if @nodes[branch.node].id is some(id) and branch.comparison.is_close() { found.push(id) }
+    if @nodes[branch.node].id is some(id) and branch.comparison.is_close() {
+      found.push(id)
+      if @later_ids.get(branch.node) is some(later) { found.extend(later) }
+    }
+
     pending.append(@branches_below(branch))
   }
 

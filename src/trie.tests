@@ -2,7 +2,7 @@ import ./plain { plain_distance, small_words }
 
 fn trie_of(keys: [List<Char>]) -> Trie {
   var trie = Trie.new()
-  for id, key in keys { trie.put(key, u32(id)) }
+  for id, key in keys { trie.add(key, u32(id)) }
   trie
 }
 
@@ -16,6 +16,11 @@ fn scanned(keys: [List<Char>], target: [Char], limit: u8) -> List<u32> {
 }
 
 test "an empty trie has nothing near" { expect Trie.new().ids_near(['a'], 255).is_empty() }
+
+test "a key may have several ids" {
+  trie = trie_of(["ab", "abc", "ab", "ab"].map(key => key.char_list()))
+  expect trie.ids_near(['a', 'b'], 0) == [0, 2, 3]
+}
 
 test "among all small words, a search finds just what a scan does" {
   limit = u8(each(0..=3))
@@ -33,7 +38,7 @@ test "among any words, a search finds just what a scan does" (
   typed: List<u8>,
   limit: SmallLimit,
 ) {
-  keys = Set.of(words.map(word => in_four_letters(word))).keys()
+  keys = words.map(word => in_four_letters(word))
   target = in_four_letters(typed)
   expect trie_of(keys).ids_near(target, limit).sorted() == scanned(keys, target, limit)
 }

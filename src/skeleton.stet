@@ -1,0 +1,44 @@
+// A key's skeleton has one character for each of its visible letters, and the same one for letters
+// that look alike. So a disguise doesn't change it, and a slip changes it by one slip at most.
+
+part of appearance
+
+// It isn't one of the invisible characters or accents that `look_alike` overlooks.
+pub spec fn is_seen(letter: Char) -> Bool { seen_as(letter).size > 0 }
+
+pub spec fn visible(key: [Char]) -> [Char] { key.filter(letter => is_seen(letter)) }
+
+pub spec fn skeleton(key: [Char]) -> [Char] { visible(key).map(letter => stand_in(letter)) }
+
+spec fn stand_in(letter: Char) -> Char {
+  shape = seen_as(letter)
+  if shape.size == 0 { return letter }
+  if shape.size == 1 {
+    blurred(shape[0])
+  } else {
+    merged(shape[0], shape[1], shape[shape.size - 1])
+  }
+}
+
+pub fn skeleton_of(key: [Char]) -> List<Char> {
+  claim result == skeleton(key)
+
+  var letters = List<Char>(), shape = List<Char>()
+  for at, letter in key {
+    invariant letters == skeleton(key[..at])
+
+    shape.clear()
+    add_shape(edit shape, letter)
+    last = shape.last() else continue
+    letters.push(if shape.size == 1 { blurred(last) } else { merged(shape[0], shape[1], last) })
+  }
+
+  letters
+}
+
+// Hashes a shape of several letters, as m and each Hangul syllable have, to one character above
+// U+FFFF. A collision only gives a check more names to compare.
+fn merged(first: Char, second: Char, last: Char) -> Char {
+  hash = Int(blurred(first)) * 4096 + Int(blurred(second)) * 128 + Int(blurred(last))
+  Char(u32(0x10000 + hash % 0x100000))
+}
