@@ -85,7 +85,7 @@ pub fn Catalog.candidates(self, newcomer: [Char], max_distance: u8) -> List<Name
   }
 
   claim every key: NameKey {
-    if @get(key) is some(listing) and have_same_words(key, listing.name, newcomer) {
+    if @get(key) is some(listing) and have_same_words(key, listing.name, newcomer, :exact) {
       result.has(key)
     }
   }
@@ -99,12 +99,12 @@ pub fn Catalog.candidates(self, newcomer: [Char], max_distance: u8) -> List<Name
   letters = skeleton_of(newcomer)
   label = sorted_letters(letters)
   prove every key: NameKey {
-    if @get(key) is some(listing) and have_same_words(key, listing.name, newcomer) {
+    if @get(key) is some(listing) and have_same_words(key, listing.name, newcomer, :exact) {
       has_sorted_letters(label, skeleton(key))
     }
   } by {
     if @get(key) is some(held) {
-      words.same_words_share_a_label(key, held.name, newcomer, label)
+      words.same_words_share_a_label(key, held.name, newcomer, label, :exact)
     }
   }
 

@@ -21,3 +21,9 @@ pub spec fn Likeness.equates_all(self, a: [Char], b: [Char]) -> Bool {
 
   a.size == b.size and every at in 0..a.size { @equates(a[at], b[at]) }
 }
+
+pub fn Likeness.starts_with(self, letters: [Char], start: [Char]) -> Bool {
+  claim result == (start.size <= letters.size and @equates_all(start, letters[..start.size]))
+
+  start.size <= letters.size and every at in 0..start.size { @is_match(start[at], letters[at]) }
+}

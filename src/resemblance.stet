@@ -24,7 +24,7 @@ pub spec fn are_close(
 ) -> Bool {
   edit_distance(registered, newcomer) <= max_distance
     or look_alike(registered, newcomer)
-    or have_same_words(registered, spelling, newcomer)
+    or have_same_words(registered, spelling, newcomer, :exact)
 }
 
 // Each of `ways` has the real differences, and no way in which two different names are close is
@@ -44,7 +44,7 @@ pub spec fn are_the_resemblances(
       :same_name => false
       :looks_alike(changes) => are_all_differences(changes, registered, newcomer)
         and changes.all(change => change.is_disguise())
-      :same_words(order) => is_word_order(as_keys(order), registered, spelling, newcomer)
+      :same_words(order) => is_word_order(as_keys(order), registered, spelling, newcomer, :exact)
       :mistyped(slips) => slips.size == fewest
         and run_left_to_right(slips, 0)
         and with_slips(registered, slips) == newcomer
@@ -54,7 +54,7 @@ pub spec fn are_the_resemblances(
   are_real
     and ways.count(way => way is :looks_alike(_)) == Int(look_alike(registered, newcomer))
     and ways.count(way => way is :same_words(_))
-      == Int(have_same_words(registered, spelling, newcomer))
+      == Int(have_same_words(registered, spelling, newcomer, :exact))
     and ways.count(way => way is :mistyped(_)) == Int(fewest <= max_distance)
 }
 
@@ -77,7 +77,7 @@ pub fn find_resemblances(
   if registered == newcomer { return [:same_name] }
   var ways = List<Resemblance>()
   if find_substitutions(registered, newcomer) is some(found) { ways.push(:looks_alike(found)) }
-  if find_word_order(registered, spelling, newcomer) is some(words) {
+  if find_word_order(registered, spelling, newcomer, :exact) is some(words) {
     ways.push(:same_words(words))
   }
 

@@ -6,6 +6,12 @@ part of appearance
 // It isn't one of the invisible characters or accents that `look_alike` overlooks.
 pub spec fn is_seen(letter: Char) -> Bool { seen_as(letter).size > 0 }
 
+pub fn is_visible(letter: Char) -> Bool {
+  claim result == is_seen(letter)
+
+  is_printable_ascii(letter) or shape_size(letter) > 0
+}
+
 pub spec fn visible(key: [Char]) -> [Char] { key.filter(letter => is_seen(letter)) }
 
 pub spec fn skeleton(key: [Char]) -> [Char] { visible(key).map(letter => stand_in(letter)) }

@@ -3,9 +3,11 @@
 // The newcomer is never split at its own separators. If it were, `parserjson` would get past
 // `json-parser`, and its owner would then hold `parser-json`, which is the same name.
 
-part proofs/words
+part disguised_words, proofs/words
 
 import unicode
+import ./appearance { is_seen, is_visible, letters_look_alike, look_alike, skeleton }
+import ./likeness { Likeness }
 import ./names { NameKey, encoded, is_separator, key_of, text_of }
 
 // Putting n words in order can take 2^n steps, and anyone can register a name. So from this word
@@ -39,11 +41,13 @@ pub proof fn same_words_share_a_label(
   spelling: Str,
   newcomer: [Char],
   label: Str,
+  likeness: Likeness,
 ) {
-  require have_same_words(registered, spelling, newcomer), has_sorted_letters(label, newcomer)
-  claim has_sorted_letters(label, registered)
+  require have_same_words(registered, spelling, newcomer, likeness),
+    has_sorted_letters(label, skeleton(newcomer))
+  claim has_sorted_letters(label, skeleton(registered))
 
-  same_words_have_same_letters(registered, spelling, newcomer)
+  same_words_have_same_letters(registered, spelling, newcomer, likeness)
 }
 
 // The newcomer is `order`, which is all of the registered name's words, or its two ends swapped.
@@ -53,16 +57,24 @@ pub spec fn is_word_order(
   registered: [Char],
   spelling: Str,
   newcomer: [Char],
+  likeness: Likeness,
 ) -> Bool {
-  words = words_of(registered, spelling)
-  has_every_word = joined(words) == unscoped(registered) and is_permutation(order, words)
-  joined(order) == unscoped(newcomer)
-    and (has_every_word or are_swapped_ends(order, unscoped(registered)))
+  (words, letters) = (words_to_find(registered, spelling, likeness), in_words(registered, likeness))
+  has_every_word = joined(words) == letters and is_permutation(order, words)
+  likeness.equates_all(joined(order), in_words(newcomer, likeness))
+    and (has_every_word or are_swapped_ends(order, letters))
 }
 
-pub spec fn have_same_words(registered: [Char], spelling: Str, newcomer: [Char]) -> Bool {
+pub spec fn have_same_words(
+  registered: [Char],
+  spelling: Str,
+  newcomer: [Char],
+  likeness: Likeness,
+) -> Bool {
   opaque
-  any order: List<NameKey> { is_word_order(order, registered, spelling, newcomer) }
+  any order: List<NameKey> {
+    is_word_order(order, registered, spelling, newcomer, likeness)
+  }
 }
 
 spec fn are_swapped_ends(order: [NameKey], letters: [Char]) -> Bool {
@@ -73,26 +85,57 @@ spec fn joined(words: [NameKey]) -> [Char] { words.flat_map(word => word) }
 
 spec fn unscoped(key: [Char]) -> [Char] { key.filter(letter => letter is not '@' | '/' | ':') }
 
+spec fn in_words(key: [Char], likeness: Likeness) -> [Char] {
+  if likeness is :exact { unscoped(key) } else { bare(key) }
+}
+
 pub spec fn as_keys(words: [Text]) -> [NameKey] { words.map(word => word.chars.remaining()) }
 
 // Returns the registered name's words in the order that the newcomer has them, or none unless it
 // has just those words. `spelling` is that name as it was written.
-pub fn find_word_order(registered: [Char], spelling: Str, newcomer: [Char]) -> List<Text>? {
+pub fn find_word_order(
+  registered: [Char],
+  spelling: Str,
+  newcomer: [Char],
+  likeness: Likeness,
+) -> List<Text>? {
   claim if result is some(order) {
-    is_word_order(as_keys(order), registered, spelling, newcomer)
+    is_word_order(as_keys(order), registered, spelling, newcomer, likeness)
   }
 
-  claim (result is not none) == have_same_words(registered, spelling, newcomer)
+  claim (result is not none) == have_same_words(registered, spelling, newcomer, likeness)
 
-  proof same_words_have_same_letters(registered, spelling, newcomer)
-  (old_letters, new_letters) = (without_scope_marks(registered), without_scope_marks(newcomer))
+  proof same_words_have_same_letters(registered, spelling, newcomer, likeness)
+  (old_letters, new_letters) =
+    (word_letters(registered, likeness), word_letters(newcomer, likeness))
   if old_letters.size != new_letters.size { return none }
   var dead_ends = Set<u32>()
-  words = words_of(registered, spelling)
+  words = words_to_find(registered, spelling, likeness)
   proof none_used(words)
-  found = arrange(words, new_letters, 0, 0, edit dead_ends)
-  order = try (found else swapped_parts(old_letters, new_letters))
-  as_texts(order)
+  if arrange(words, new_letters, likeness, 0, 0, edit dead_ends) is some(order) {
+    return as_texts(order)
+  }
+
+  ends = match likeness {
+    :exact => swapped_parts(old_letters, new_letters)
+    :by_shape => swapped_lookalike_parts(old_letters, new_letters)
+  }
+
+  as_texts(try ends)
+}
+
+fn word_letters(key: [Char], likeness: Likeness) -> List<Char> {
+  claim result == in_words(key, likeness)
+
+  if likeness is :exact { without_scope_marks(key) } else { bare_letters(key) }
+}
+
+fn words_to_find(key: [Char], spelling: Str, likeness: Likeness) -> List<NameKey> {
+  claim joined(result) == in_words(key, likeness)
+  claim result.size <= max_words and result.all(word => word.size > 0)
+
+  words = words_of(key, spelling)
+  if likeness is :exact { words } else { bare_words(words) }
 }
 
 fn as_texts(words: [NameKey]) -> List<Text> {
@@ -164,18 +207,19 @@ fn starts_word(previous: Char, letter: Char, next: Char?) -> Bool {
 fn arrange(
   words: [NameKey],
   letters: [Char],
+  likeness: Likeness,
   at: Size,
   used: u32,
   edit dead_ends: Set<u32>,
 ) -> List<NameKey>? {
   proved require words.size <= max_words and used < 1 << words.size
   proved require at == used_size(words, used) and at <= letters.size
-  proved require every dead in dead_ends { is_dead_end(words, letters, dead) }
-  claim every dead in dead_ends { is_dead_end(words, letters, dead) }
+  proved require every dead in dead_ends { is_dead_end(words, letters, dead, likeness) }
+  claim every dead in dead_ends { is_dead_end(words, letters, dead, likeness) }
   claim if result is some(order) {
-    spells(order, unused(words, used), letters[at..])
+    spells(order, unused(words, used), letters[at..], likeness)
   } else {
-    is_dead_end(words, letters, used)
+    is_dead_end(words, letters, used, likeness)
   }
 
   rest = letters[at..]
@@ -184,18 +228,19 @@ fn arrange(
   if dead_ends.has(used) { return none }
   for position, word in words {
     // None of the words that have been tried can come next.
-    invariant every tried in 0..position { not leads_on(words, letters, at, used, tried) }
+    invariant every tried in 0..position { not leads_on(words, letters, at, used, tried, likeness) }
 
     bit = u32(1) << position
-    if used & bit != 0 or rest.first_items(word.size) != word { continue }
+    if used & bit != 0 or not likeness.starts_with(rest, word) { continue }
     proof one_more_used(words, used, position)
-    var order = arrange(words, letters, at + word.size, used | bit, edit dead_ends) else continue
+    var order =
+      arrange(words, letters, likeness, at + word.size, used | bit, edit dead_ends) else continue
     proof joined_with_first(word, order)
     order.insert(0, word)
     return order
   }
 
-  proof no_word_leads_on(words, letters, at, used)
+  proof no_word_leads_on(words, letters, at, used, likeness)
   dead_ends.add(used)
   none
 }

@@ -1,5 +1,5 @@
 import random
-import ./plain { plain_words }
+import ./plain { plain_letters_alike, plain_words, small_words }
 
 fn split(name: Str) -> Text {
   words_of(key_of(name), name).map(word => text_of(word)).join(" ")
@@ -15,7 +15,7 @@ test split {
 }
 
 fn order(name: Str, newcomer: Str) -> Text? {
-  find_word_order(key_of(name), name, key_of(newcomer)).map(words => words.join(" "))
+  find_word_order(key_of(name), name, key_of(newcomer), :exact).map(words => words.join(" "))
 }
 
 test order {
@@ -38,7 +38,7 @@ test "any order of a name's words is found, and has the same label" (numbers: Li
   var rng = random.new(seed)
   rng.shuffle(edit words)
   newcomer = key_of(words.join(""))
-  expect find_word_order(key_of(name), name, newcomer) is some(found)
+  expect find_word_order(key_of(name), name, newcomer, :exact) is some(found)
     and found.join("") == words.join("")
     and found.sorted().join("-") == words.sorted().join("-")
   expect sorted_letters(newcomer) == sorted_letters(key_of(name))
@@ -69,4 +69,38 @@ test "a long name is cut where the plain version cuts it" (words: List<(u8, u8)>
   }
 
   expect split(name) == plain_words(name).join(" ")
+}
+
+fn order_by_shape(name: Str, newcomer: Str) -> Text? {
+  find_word_order(key_of(name), name, key_of(newcomer), :by_shape).map(words => words.join(" "))
+}
+
+test order_by_shape {
+  "fast-yaml-parser", "par5er-yam1-fa\u{200b}st" => some("parser yaml fast")
+  "js0n-serde", "serde-json"                     => some("serde js 0 n")
+  "ab-\u{200b}-c\u{200b}d-ef", "cd-ab-ef"        => some("cd ab ef")
+  "@babel/core", "core\u{ff0f}babel"             => some("core babel")
+  "pyyaml", "yám1-py"                            => some("yaml py")
+  "p\u{200b}yyaml", "yyamlp"                     => none
+  "hash-map", "map-\u{3b7}ash"                   => some("map hash")
+  "hash-map", "map-nash"                         => none
+  "hash-map", "rnap-hash"                        => none
+}
+
+test "by shape, swapped ends are found just where trying every cut finds them" {
+  words = small_words(5, "nh\u{3b7}").filter(word => word.size == 5)
+  for a in words {
+    for b in words {
+      cut = [2, 3].first_where(cut => every at in 0..5 {
+        plain_letters_alike(a[(at + cut) % 5], b[at])
+      })
+
+      expect swapped_lookalike_parts(a, b).map(ends => ends[1].size) == cut
+    }
+  }
+}
+
+test "a long name that nearly fits at every cut doesn't take long" {
+  (odd, plain) = ("n".repeat(50_000) + "h", "n".repeat(50_001))
+  expect order_by_shape(odd, plain) is none and order_by_shape(plain, odd) is none
 }

@@ -13,41 +13,61 @@ spec fn used_size(words: [NameKey], used: u32) -> Int {
   words.sum(word => word.size) - unused(words, used).sum(word => word.size)
 }
 
-spec fn spells(order: [NameKey], words: [NameKey], letters: [Char]) -> Bool {
-  is_permutation(order, words) and joined(order) == letters
+spec fn spells(order: [NameKey], words: [NameKey], letters: [Char], likeness: Likeness) -> Bool {
+  is_permutation(order, words) and likeness.equates_all(joined(order), letters)
 }
 
 // No order of the unused words spells the letters that are left. Those don't depend on the order in
 // which the others were used, which is why a search may remember this.
-spec fn is_dead_end(words: [NameKey], letters: [Char], used: u32) -> Bool {
+spec fn is_dead_end(words: [NameKey], letters: [Char], used: u32, likeness: Likeness) -> Bool {
   opaque
   at = used_size(words, used)
-  0 <= at <= letters.size
-    and every order: List<NameKey> { not spells(order, unused(words, used), letters[at..]) }
+  0 <= at <= letters.size and every order: List<NameKey> {
+    not spells(order, unused(words, used), letters[at..], likeness)
+  }
 }
 
 // The word at `position` can come next, and the others can follow it.
-spec fn leads_on(words: [NameKey], letters: [Char], at: Int, used: u32, position: Int) -> Bool {
+spec fn leads_on(
+  words: [NameKey],
+  letters: [Char],
+  at: Int,
+  used: u32,
+  position: Int,
+  likeness: Likeness,
+) -> Bool {
   require 0 <= position < words.size <= max_words, 0 <= at <= letters.size
 
   not has_bit32(used, position)
-    and words[position].is_prefix_of(letters[at..])
-    and not is_dead_end(words, letters, used | (u32(1) <<% position))
+    and words[position].size <= letters.size - at
+    and likeness.equates_all(words[position], letters[at..at + words[position].size])
+    and not is_dead_end(words, letters, used | (u32(1) <<% position), likeness)
 }
 
-proof fn no_word_leads_on(words: [NameKey], letters: [Char], at: Int, used: u32) {
+proof fn no_word_leads_on(
+  words: [NameKey],
+  letters: [Char],
+  at: Int,
+  used: u32,
+  likeness: Likeness,
+) {
   require words.size <= max_words, used < 1 << words.size
   require at == used_size(words, used), 0 <= at <= letters.size
   require unused(words, used).size > 0 or at < letters.size
-  require every position in 0..words.size { not leads_on(words, letters, at, used, position) }
-  claim is_dead_end(words, letters, used)
+  require every position in 0..words.size {
+    not leads_on(words, letters, at, used, position, likeness)
+  }
 
-  prove every order: List<NameKey> { not spells(order, unused(words, used), letters[at..]) } by {
+  claim is_dead_end(words, letters, used, likeness)
+
+  prove every order: List<NameKey> {
+    not spells(order, unused(words, used), letters[at..], likeness)
+  } by {
     unused_word_has_position(words, used, order[0])
     prove every position in 0..words.size {
       has_bit32(used, position) or words[position] != order[0]
     } by {
-      first_word_leads_on(words, letters, at, used, position, order)
+      first_word_leads_on(words, letters, at, used, position, order, likeness)
     }
   }
 }
@@ -59,13 +79,14 @@ proof fn first_word_leads_on(
   used: u32,
   position: Int,
   order: List<NameKey>,
+  likeness: Likeness,
 ) {
   require 0 <= position < words.size <= max_words, used < 1 << words.size
   require at == used_size(words, used), 0 <= at <= letters.size
-  require spells(order, unused(words, used), letters[at..])
+  require spells(order, unused(words, used), letters[at..], likeness)
   require order.first() == words[position], not has_bit32(used, position)
   require order.size <= 1 << 48, every word in order { word.size <= 1 << 48 }
-  claim leads_on(words, letters, at, used, position)
+  claim leads_on(words, letters, at, used, position, likeness)
 
   (first, others, more) = (words[position], order[1..], used | (u32(1) <<% position))
   one_more_used(words, used, position)
@@ -161,13 +182,18 @@ proof fn swapped_ends_are_a_rotation(order: [NameKey], letters: [Char]) {
   claim (letters[2..] + letters[..letters.size - 2])[at..at + letters.size] == joined(order)
 }
 
-proof fn same_words_have_same_letters(registered: [Char], spelling: Str, newcomer: [Char]) {
-  claim if have_same_words(registered, spelling, newcomer) {
+proof fn same_words_have_same_letters(
+  registered: [Char],
+  spelling: Str,
+  newcomer: [Char],
+  likeness: Likeness,
+) {
+  claim if have_same_words(registered, spelling, newcomer, likeness) {
     is_permutation(unscoped(registered), unscoped(newcomer))
   }
 
   prove every order: List<NameKey> {
-    if is_word_order(order, registered, spelling, newcomer) {
+    if is_word_order(order, registered, spelling, newcomer, likeness) {
       is_permutation(unscoped(registered), unscoped(newcomer))
     }
   } by {

@@ -1,0 +1,90 @@
+// What it takes to find a name's words when letters that look alike count as equal.
+
+part of words
+
+// The letters that can be seen, apart from the scope marks and whatever looks like one.
+pub spec fn bare(key: [Char]) -> [Char] { key.filter(letter => counts_in_a_word(letter)) }
+
+pub spec fn counts_in_a_word(letter: Char) -> Bool {
+  is_seen(letter)
+    and not (look_alike([letter], ['@'])
+      or look_alike([letter], ['/'])
+      or look_alike([letter], [':']))
+}
+
+pub fn is_in_a_word(letter: Char) -> Bool {
+  claim result == counts_in_a_word(letter)
+
+  is_visible(letter)
+    and not (letters_look_alike(letter, '@')
+      or letters_look_alike(letter, '/')
+      or letters_look_alike(letter, ':'))
+}
+
+fn bare_letters(key: [Char]) -> List<Char> {
+  claim result == bare(key)
+
+  key.filter(letter => is_in_a_word(letter))
+}
+
+// Returns the same words without what's overlooked in them. Some may have had nothing else.
+fn bare_words(words: [NameKey]) -> List<NameKey> {
+  claim result == words.map(word => bare(word)).filter(word => word.size > 0)
+  claim joined(result) == bare(joined(words))
+
+  words.map(word => bare_letters(word)).filter(word => word.size > 0)
+}
+
+// Like `swapped_parts`, whose search can't be used for a likeness that isn't transitive.
+fn swapped_lookalike_parts(registered: [Char], newcomer: [Char]) -> List<NameKey>? {
+  proved require registered.size == newcomer.size
+  claim if result is some(order) {
+    are_swapped_ends(order, registered) and Likeness.by_shape.equates_all(joined(order), newcomer)
+  }
+
+  claim every order: List<NameKey> {
+    if are_swapped_ends(order, registered)
+        and Likeness.by_shape.equates_all(joined(order), newcomer) {
+      result is not none
+    }
+  }
+
+  // A letter that has ruled out one cut tends to rule out the next, so it's tried first. Otherwise
+  // a long name that repeats itself would be read almost to its end for every cut.
+  size = registered.size
+  var clashes = List<Clash>()
+  for cut in min_part_size..size - min_part_size + 1 {
+    is_ruled_out = clashes.any(clash => {
+      moved = clash.in_registered - cut + if clash.in_registered < cut { size } else { 0 }
+      not fits(registered, cut, newcomer, moved)
+        or not fits(registered, cut, newcomer, clash.in_newcomer)
+    })
+
+    if is_ruled_out { continue }
+    at = first_clash(registered, cut, newcomer)
+      else return [copy registered[cut..], copy registered[..cut]]
+    clashes.push(Clash { in_registered: before_the_swap(at, cut, size), in_newcomer: at })
+  }
+
+  none
+}
+
+// The positions of two letters that didn't look alike.
+type Clash { in_registered: Size, in_newcomer: Size }
+
+fn first_clash(registered: [Char], cut: Size, newcomer: [Char]) -> Size? {
+  for at in 0..newcomer.size {
+    if not fits(registered, cut, newcomer, at) { return at }
+  }
+
+  none
+}
+
+// With the ends swapped at `cut`, the registered name's letter at `at` looks like the newcomer's.
+fn fits(registered: [Char], cut: Size, newcomer: [Char], at: Size) -> Bool {
+  Likeness.by_shape.is_match(registered[before_the_swap(at, cut, registered.size)], newcomer[at])
+}
+
+fn before_the_swap(at: Size, cut: Size, size: Size) -> Size {
+  if at + cut < size { at + cut } else { at + cut - size }
+}
