@@ -228,3 +228,14 @@ test "a popular name is refused in lookalike letters above U+FFFF" {
   expect found.reason == :imitates_popular
     and changes.map(change => "{change.at}").join(" ") == places
 }
+
+test "a disguise doesn't get a mistyped or rearranged name allowed" {
+  (registered, name) = each(
+    ("serde_json", "js0n-serde"),
+    ("serde_json", "json-\u{200b}serde"),
+    ("requests", "reqe\u{200b}usts"),
+    ("colorama", "c0l0rma"),
+    ("js0n-serde", "serde-json"),
+  )
+  expect index_of([registered]).check(name, "eve", day(0)).recommendation == :review
+}
