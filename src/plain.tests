@@ -186,6 +186,10 @@ pub fn plain_look_alike(a: Str, b: Str) -> Bool {
 
 pub fn plain_letters_alike(a: Char, b: Char) -> Bool { a == b or plain_look_alike("{a}", "{b}") }
 
+pub fn plain_visible(key: Str) -> List<Char> {
+  key.chars.filter(letter => not plain_shapes("{letter}").is_empty())
+}
+
 pub fn plain_shapes(key: Str) -> Text {
   // The lunate sigma would decompose to a plain one.
   unicode.nfkd(key.replace("\u{3f2}", "c")).chars

@@ -1,5 +1,6 @@
 // Disguises a popular name as an impostor would, by what its characters look like as they're typed.
 
+import random
 import unicode
 import /lookalike { Index }
 import /src/plain { imitations }
@@ -54,4 +55,64 @@ test "an iota subscript and an accent look alike in either order" {
     "\u{1fb3}\u{301}",
     each("\u{3b1}\u{345}\u{301}", unicode.upper("\u{1fb3}\u{301}")),
   )
+}
+
+const invisible = "\u{200b}\u{ad}\u{2060}\u{fe0f}\u{301}\u{20dd}\0".char_list()
+
+// Swaps some letters for lookalikes, one for one, and adds invisible characters and accents.
+fn disguised(name: Str, edit rng: random.Rng) -> Text {
+  var result = ""
+  for letter in name.chars {
+    fakes =
+      imitations.filter(((real, _)) => real == "{letter}").flat_map(((_, row)) => row.char_list())
+    result.push_char(if rng.below(2) == 0 { rng.choice(fakes) else letter } else { letter })
+    if rng.below(4) == 0 { result.push_char(invisible[rng.below(invisible.size)]) }
+  }
+
+  result
+}
+
+fn any_letter(edit rng: random.Rng) -> Char { Char(u32(Int('a') + rng.below(26))) }
+
+fn any_words(edit rng: random.Rng) -> List<Text> {
+  List.filled_by(
+    1 + rng.below(4),
+    _ => List.filled_by(4 + rng.below(4), _ => "{any_letter(edit rng)}").join(""),
+  )
+}
+
+// Makes one slip, or puts the words in any order, or swaps the two ends.
+fn changed(words: [Text], edit rng: random.Rng) -> Text {
+  var letters = words.join("").char_list()
+  at = rng.below(letters.size - 1)
+  match rng.below(6) {
+    0 => letters.insert(at, any_letter(edit rng))
+    1 => _ = letters.remove(at)
+    2 => letters[at] = any_letter(edit rng)
+    3 => letters.swap(at, at + 1)
+    4 => letters = letters[max(at, 2)..] + letters[..max(at, 2)]
+    else => {
+      var order = copy words
+      rng.shuffle(edit order)
+      return order.join("-")
+    }
+  }
+
+  letters.map(letter => "{letter}").join("")
+}
+
+test "no disguise of either name gets a slip or a rearrangement allowed" (seed: u64) {
+  var rng = random.new(seed)
+  words = any_words(edit rng)
+  var (registered, newcomer) = (words.join("-"), changed(words, edit rng))
+  if rng.below(2) == 0 {
+    newcomer = disguised(newcomer, edit rng)
+  } else {
+    // In small letters, since a capital would start a word, and words stop at 12.
+    registered = unicode.lower(disguised(registered, edit rng))
+  }
+
+  var index = Index.new(Policy { max_distance: 1, popular_from: 0, protection_period: 0s })
+  index.register(registered, "ann", 0, Moment.epoch())
+  expect index.check(newcomer, "eve", Moment.epoch()).recommendation != :allow
 }

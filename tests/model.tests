@@ -3,7 +3,10 @@
 import random
 import unicode
 import /lookalike { Index }
-import /src/plain { plain_distance, plain_key, plain_look_alike, plain_words }
+import /src/plain {
+  plain_distance, plain_distance_by, plain_key, plain_letters_alike, plain_look_alike,
+  plain_visible, plain_words,
+}
 import /src/resemblance { Resemblance }
 import /src/rules { Policy, Reason, Recommendation }
 
@@ -35,11 +38,24 @@ fn every_order(words: [Text]) -> List<Text> {
   orders
 }
 
-fn rearrangements(name: Str) -> List<Text> {
-  var found = every_order(plain_words(name))
-  letters = unscoped(name).chars.map(letter => "{letter}")
+fn rearrangements(words: [Text], whole: Str) -> List<Text> {
+  var found = every_order(words)
+  letters = whole.chars.map(letter => "{letter}")
   for cut in 2..letters.size - 1 { found.push((letters[cut..] + letters[..cut]).join("")) }
   found
+}
+
+// Leaves out what's invisible, and the scope marks with their lookalikes.
+fn bare(key: Str) -> Text {
+  plain_visible(key)
+    .filter(letter => not "@/:".chars.any(mark => plain_letters_alike(letter, mark)))
+    .map(letter => "{letter}")
+    .join("")
+}
+
+fn is_letter_for_letter(a: Str, b: Str) -> Bool {
+  (left, right) = (a.char_list(), b.char_list())
+  left.size == right.size and every at, letter in left { plain_letters_alike(letter, right[at]) }
 }
 
 fn Model.position(self, name: Str) -> Int? {
@@ -51,7 +67,13 @@ fn Model.is_protected(self, entry: Entry) -> Bool {
 }
 
 // A resemblance, with no more of its differences than the number of slips.
-type Way = same_name | looks_alike | same_words | mistyped(Int)
+type Way =
+  | same_name
+  | looks_alike
+  | same_words
+  | mistyped(Int)
+  | disguised_words
+  | disguised_slips(Int)
 
 fn way_of(resemblance: Resemblance) -> Way {
   match resemblance {
@@ -67,10 +89,27 @@ fn Model.ways(self, entry: Entry, name: Str) -> List<Way> {
   if registered == newcomer { return [:same_name] }
   var ways = List<Way>()
   if plain_look_alike(registered, newcomer) { ways.push(:looks_alike) }
-  if rearrangements(entry.name).has(unscoped(name)) { ways.push(:same_words) }
+  if rearrangements(plain_words(entry.name), unscoped(entry.name)).has(unscoped(name)) {
+    ways.push(:same_words)
+  }
+
   distance = plain_distance(registered.char_list(), newcomer.char_list())
   if distance <= @max_distance { ways.push(:mistyped(distance)) }
+  if ways.is_empty() and @disguised_way(entry, name) is some(way) { ways.push(way) }
   ways
+}
+
+fn Model.disguised_way(self, entry: Entry, name: Str) -> Way? {
+  (registered, newcomer) = (plain_key(entry.name), plain_key(name))
+  (old_letters, new_letters) = (bare(registered), bare(newcomer))
+  if old_letters.char_count() == new_letters.char_count() {
+    orders = rearrangements(plain_words(entry.name).map(word => bare(word)), old_letters)
+    if orders.any(order => is_letter_for_letter(order, new_letters)) { return :disguised_words }
+  }
+
+  distance =
+    plain_distance_by(plain_visible(registered), plain_visible(newcomer), plain_letters_alike)
+  if distance <= @max_distance { :disguised_slips(distance) } else { none }
 }
 
 fn Model.reason(self, entry: Entry, name: Str, applicant: Str) -> Reason? {
@@ -105,6 +144,7 @@ const related_words: List<List<Text>> = [
   ["ΟΣ", "ος", "Οσ", "oσ", "\u{ff4f}Σ"],
   ["nu", "vy", "hu", "\u{39d}\u{3a5}", "\u{3ae}y"],
   ["\u{ac00}", "\u{1100}\u{1161}", "日本", "本日", "\u{1d404}"],
+  ["ab", "ba", "a\u{200b}b", "\u{200b}", "b\u{ff0f}"],
 ]
 
 fn varied_vocabulary(edit rng: random.Rng) -> Vocabulary {
@@ -248,6 +288,10 @@ test "the index agrees with a full scan after every change" {
   expect Reason.all.all(reason => seen.any(found => found.reason == reason))
   expect seen.any(found => found.ways == [:looks_alike])
     and seen.any(found => found.ways == [:same_words])
+  if is_varied {
+    expect seen.any(found => found.ways == [:disguised_words])
+    expect max_distance == 0 or seen.any(found => found.ways is [:disguised_slips(_)])
+  }
 }
 
 test "a popular name's words are refused in any order, however they're joined" (seed: u64) {
