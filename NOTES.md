@@ -1,11 +1,7 @@
 # Notes
 
 ## Open questions
-- **Should two kinds of change at once count as close?** Here each kind is looked for on its own.
-  So `js0n-serde`, which both rearranges and disguises `serde_json`, isn't found. A similar
-  character beside a slip counts as more slips. That goes for invisible ones too, so one zero-width
-  space gets `json-serde` allowed, and at distance 1 `reqeusts`. The alternative is to look for
-  slips and words in appearances as well, which would hold up more honest names.
+None.
 
 ## Rules that must always hold
 1. Every indexed name within the chosen edit distance of a newcomer is found, until its protection
@@ -18,6 +14,10 @@
 6. A newcomer that's close to someone else's name is never allowed without an exception, and one
    that's close to nobody else's, or has an exception for each such name, is always allowed.
 7. The differences that are reported are the real ones.
+8. A slip or a rearrangement of someone else's protected name is never allowed because of invisible
+   characters, accents or one-for-one lookalikes in either name, unless the two have an exception.
+9. A disguise only adds matches. A name that's close in one of the other four ways is reported
+   just for those.
 
 ## Other rules
 - An exception is a pair of names, in either order. It holds for whoever asks, even after a name
@@ -49,6 +49,10 @@
   lone Hangul jamo can, doesn't count as the same words.
 - `@babel/core` and `babel-core` are different names that have the same words. So are `@` and `::`,
   which have none.
+- Behind a disguise, a character that looks like `@`, `/` or `:` is left out of words as those are,
+  and is reported as overlooked. It doesn't start a word.
+- A `Disguised` match has the fewest slips, but not always the fewest disguised characters. Beside
+  `fill`, a disguised `fll` has the last `l` dropped, and an `l` that looks like `i`.
 - A name has one owner, which may be a team's id. An empty id is an owner like any other.
 - `register` follows the service's decision, whatever a check recommended. It only refuses a blank
   name, or one that's protected for someone else. To overrule that, transfer the name first.

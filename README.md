@@ -9,13 +9,17 @@ and recommends allowing, reviewing or refusing the new one.
 
     stet build --lib rust lookalike.stet -o dist/rust
     cd hosts/rust
-    cargo run --quiet -- registry.txt eve json-serde fast-yam1-parser preact
+    cargo run --quiet -- registry.txt eve json-serde js0n-serde fast-yam1-parser preact
 
 That runs the small caller in hosts/rust, which prints:
 
     json-serde: refuse
       serde_json (popular)
         the same words: "json" "serde"
+    js0n-serde: review
+      serde_json (close)
+        the same words: "json" "serde"
+        disguised: at 2 in the new name, "0" looks like "o"
     fast-yam1-parser: review
       fast-yaml-parser (close)
         at 7, "1" looks like "l"
@@ -73,6 +77,11 @@ form's characters from 0. Two names are close in any of these ways:
 | `LooksAlike` | The same shapes, with any number of similar characters, accents or invisible ones | `modern`, `rn0dem` |
 | `SameWords` | The same words in any order | `pyyaml`, `yaml-py` |
 | `Mistyped` | At most `max_distance` letters added, dropped, replaced or swapped with a neighbor | `requests`, `reqeusts` |
+| `Disguised` | None of those, but the same words or mistyped, once invisible characters and accents are left out, and single characters that look alike count as equal | `serde_json`, `js0n-serde` |
+
+A `Disguised` match has the words in their new order, or else the fewest slips. It also has each
+name's disguised characters, at their positions in that name. A slip's position is always one in the
+registered name.
 
 Each close name gets the first of these reasons that applies, and the gravest decides. With no close
 names, the newcomer is allowed. A retired name counts like any other until its period is over.
@@ -82,11 +91,14 @@ names, the newcomer is allowed. A retired name counts like any other until its p
 | `OwnName` | The applicant owns it | Allow |
 | `Taken` | It's the same name | Refuse |
 | `Approved` | The two names have an exception | Allow |
-| `ImitatesPopular` | It's popular, and looks alike, has the same words or is one slip away | Refuse |
-| `Close` | Any other close name | Review |
+| `ImitatesPopular` | It's popular, and it's `LooksAlike`, `SameWords` or `Mistyped` by one slip | Refuse |
+| `Close` | Any other close name, and so any `Disguised` one, as `rustix` is beside `rustls` | Review |
 
 ## What isn't found
 
+- **A slip together with a rearrangement.** `json-sedre` is allowed beside `serde_json`.
+- **One letter written as two, beside another change.** In `Disguised`, `rn` for `m` counts as slips,
+  so at distance 1 `rnomnet` is allowed beside `moment`.
 - **Most symbols count only as slips.** The lookalikes are a hand-made table, and Unicode's
   confusables of ASCII letters and digits that are letters or digits themselves. Two characters that
   look like each other but like nothing in ASCII count as slips too.

@@ -5,7 +5,7 @@ import ./src/distance { no_distance_to_itself }
 import ./src/exceptions { Exceptions, Pair, is_same_pair }
 import ./src/names { NameKey, differ_only_in_case_or_separators, key_of, text_of }
 import ./src/report { Match, Report }
-import ./src/resemblance { are_close, are_the_resemblances, find_resemblances }
+import ./src/resemblance { are_close, are_openly_close, are_the_resemblances, find_resemblances }
 import ./src/rules { Policy }
 
 // Why a call failed. A call that fails changes nothing.
@@ -67,7 +67,8 @@ export fn Index.check(self, name: Str, applicant: Str, now: Moment) -> Report fa
   spec newcomer = key_of(name)
   claim if newcomer.is_empty() { fails :blank_name } else { succeeds }
 
-  // Every protected name is found if it's within the distance, looks alike or has the same words.
+  // Every protected name is found if it's within the distance, looks alike or has the same words,
+  // even behind a disguise.
   claim every key: NameKey {
     if succeeds and @protected(key, now) is some(listing) and @is_close(key, newcomer) {
       result.lists(listing)
@@ -316,7 +317,7 @@ spec fn Index.has_right_reason(
   if key == newcomer { return found.reason is :taken }
   if @exceptions.covers((key, newcomer)) { return found.reason is :approved }
   is_popular = found.listing.popularity >= @policy.popular_from
-  is_very_close = are_close(key, found.listing.name, newcomer, min(@policy.max_distance, 1))
+  is_very_close = are_openly_close(key, found.listing.name, newcomer, min(@policy.max_distance, 1))
   if is_popular and is_very_close {
     found.reason is :imitates_popular
   } else {

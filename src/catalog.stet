@@ -1,6 +1,7 @@
 // Holds the listings, and the indexes that find those near a key without a scan.
 
 import ./appearance { look_alike, outline, outline_of, skeleton, skeleton_of }
+import ./disguise { are_close_in_disguise }
 import ./distance { edit_distance }
 import ./groups { Groups }
 import ./names { NameKey, key_of }
@@ -86,6 +87,13 @@ pub fn Catalog.candidates(self, newcomer: [Char], max_distance: u8) -> List<Name
 
   claim every key: NameKey {
     if @get(key) is some(listing) and have_same_words(key, listing.name, newcomer, :exact) {
+      result.has(key)
+    }
+  }
+
+  claim every key: NameKey {
+    if @get(key) is some(listing)
+        and are_close_in_disguise(key, listing.name, newcomer, max_distance) {
       result.has(key)
     }
   }

@@ -1,6 +1,7 @@
 // Says in which ways a newcomer resembles one registered name.
 
 import ./appearance { Substitution, are_all_differences, find_substitutions, look_alike }
+import ./disguise { Disguise, are_close_in_disguise, find_disguise }
 import ./distance { edit_distance, no_distance_to_itself }
 import ./slips { Slip, find_slips, run_left_to_right, with_slips }
 import ./words { as_keys, find_word_order, have_same_words, is_word_order }
@@ -15,8 +16,21 @@ pub type Resemblance =
   | same_words(List<Text>)
   // The fewest slips that turn the registered name into the newcomer, from left to right.
   | mistyped(List<Slip>)
+  // They're close in none of those ways, but a disguise hides slips or rearranged words.
+  | disguised(Disguise)
 
 pub spec fn are_close(
+  registered: [Char],
+  spelling: Str,
+  newcomer: [Char],
+  max_distance: Int,
+) -> Bool {
+  are_openly_close(registered, spelling, newcomer, max_distance)
+    or are_close_in_disguise(registered, spelling, newcomer, max_distance)
+}
+
+// They're close by one kind of change alone.
+pub spec fn are_openly_close(
   registered: [Char],
   spelling: Str,
   newcomer: [Char],
@@ -48,14 +62,19 @@ pub spec fn are_the_resemblances(
       :mistyped(slips) => slips.size == fewest
         and run_left_to_right(slips, 0)
         and with_slips(registered, slips) == newcomer
+      :disguised(_) => true
     }
   }
+
+  is_only_disguised = are_close_in_disguise(registered, spelling, newcomer, max_distance)
+    and not are_openly_close(registered, spelling, newcomer, max_distance)
 
   are_real
     and ways.count(way => way is :looks_alike(_)) == Int(look_alike(registered, newcomer))
     and ways.count(way => way is :same_words(_))
       == Int(have_same_words(registered, spelling, newcomer, :exact))
     and ways.count(way => way is :mistyped(_)) == Int(fewest <= max_distance)
+    and ways.count(way => way is :disguised(_)) == Int(is_only_disguised)
 }
 
 // Returns an empty list if the two aren't close. `spelling` is the registered name as it was
@@ -70,7 +89,7 @@ pub fn find_resemblances(
   claim result.is_empty() != are_close(registered, spelling, newcomer, max_distance)
   claim are_the_resemblances(result, registered, spelling, newcomer, max_distance)
   claim result.any(way => way.is_strong())
-    == are_close(registered, spelling, newcomer, min(max_distance, 1))
+    == are_openly_close(registered, spelling, newcomer, min(max_distance, 1))
 
   proof distance.only_itself_at_no_distance(registered, newcomer)
   proof no_distance_to_itself(newcomer)
@@ -82,13 +101,20 @@ pub fn find_resemblances(
   }
 
   if find_slips(registered, newcomer, max_distance) is some(slips) { ways.push(:mistyped(slips)) }
+  if ways.is_empty()
+      and find_disguise(registered, spelling, newcomer, max_distance) is some(found) {
+    ways.push(:disguised(found))
+  }
+
   ways
 }
 
-// People often make one slip, but seldom the very two or more that lead to another name.
+// People often make one slip, but seldom the very two or more that lead to another name. Honest
+// names can seem disguised, as `rustix` does beside `rustls`.
 pub fn Resemblance.is_strong(self) -> Bool {
   match self {
     :same_name | :looks_alike(_) | :same_words(_) => true
     :mistyped(slips) => slips.size == 1
+    :disguised(_) => false
   }
 }

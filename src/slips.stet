@@ -15,6 +15,21 @@ pub type Slip =
   // The newcomer has `second` and then `first`.
   | swapped(at: Size, first: Char, second: Char)
 
+pub fn Slip.position(self) -> Size {
+  match self {
+    :added(at, _) | :dropped(at, _) | :replaced(at, _, _) | :swapped(at, _, _) => at
+  }
+}
+
+pub fn Slip.moved_to(self, at: Size) -> Slip {
+  match self {
+    :added(_, letter) => :added(at, letter)
+    :dropped(_, letter) => :dropped(at, letter)
+    :replaced(_, registered, newcomer) => :replaced(at, registered, newcomer)
+    :swapped(_, first, second) => :swapped(at, first, second)
+  }
+}
+
 // What some slips make of a key, or none if one of them names a letter that isn't there. They're
 // made from last to first, so that none moves another's position.
 pub spec fn with_slips(key: [Char], slips: [Slip]) -> [Char]? {

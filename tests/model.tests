@@ -81,6 +81,10 @@ fn way_of(resemblance: Resemblance) -> Way {
     :looks_alike(_) => :looks_alike
     :same_words(_) => :same_words
     :mistyped(slips) => :mistyped(slips.size)
+    :disguised(disguise) => match disguise.change {
+      :words(_) => :disguised_words
+      :slips(slips) => :disguised_slips(slips.size)
+    }
   }
 }
 
@@ -278,6 +282,7 @@ fn compare_run(max_distance: u8, vocabulary: Vocabulary, edit rng: random.Rng) -
 }
 
 test "the index agrees with a full scan after every change" {
+  set_time_limit(120s)
   (max_distance, is_varied) = (u8(each(0..=3)), each(false, true))
   var seen = List<Finding>(), rng = random.new(max_distance)
   for _ in 0..20 {

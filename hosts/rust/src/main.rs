@@ -6,7 +6,10 @@ use std::process::ExitCode;
 use std::time::{Duration, SystemTime, UNIX_EPOCH};
 use std::{env, fs};
 
-use stet_lookalike::{stet, Index, Policy, Reason, Recommendation, Report, Resemblance, Slip};
+use stet_lookalike::{
+    stet, Change, Disguise, DisguisedCharacter, Index, Policy, Reason, Recommendation, Report,
+    Resemblance, Slip,
+};
 
 type Result<T> = std::result::Result<T, Box<dyn Error>>;
 
@@ -105,12 +108,38 @@ fn describe(resemblance: &Resemblance) -> Vec<String> {
                 format!("at {}, {new} looks like {old}", change.at)
             })
             .collect(),
-        Resemblance::SameWords(words) => {
-            let words: Vec<String> = words.iter().map(quoted).collect();
-            vec![format!("the same words: {}", words.join(" "))]
-        }
+        Resemblance::SameWords(words) => vec![describe_words(words)],
         Resemblance::Mistyped(slips) => slips.iter().map(describe_slip).collect(),
+        Resemblance::Disguised(disguise) => describe_disguise(disguise),
     }
+}
+
+fn describe_disguise(disguise: &Disguise) -> Vec<String> {
+    let mut lines = match &disguise.change {
+        Change::Words(words) => vec![describe_words(words)],
+        Change::Slips(slips) => slips.iter().map(describe_slip).collect(),
+    };
+    for (name, characters) in [
+        ("the registered name", &disguise.in_registered),
+        ("the new name", &disguise.in_newcomer),
+    ] {
+        lines.extend(characters.iter().map(|one| describe_character(one, name)));
+    }
+    lines
+}
+
+fn describe_character(disguised: &DisguisedCharacter, name: &str) -> String {
+    let effect = match disguised.looks_like {
+        Some(letter) => format!("looks like {}", quoted(letter)),
+        None => "is overlooked".into(),
+    };
+    let (at, character) = (disguised.at, quoted(disguised.character));
+    format!("disguised: at {at} in {name}, {character} {effect}")
+}
+
+fn describe_words(words: &[String]) -> String {
+    let words: Vec<String> = words.iter().map(quoted).collect();
+    format!("the same words: {}", words.join(" "))
 }
 
 fn describe_slip(slip: &Slip) -> String {

@@ -57,6 +57,30 @@ fast_yaml_parser: allow
 }
 
 #[test]
+fn a_disguised_name_gets_its_change_and_each_disguised_character() {
+    let expected = r#"js0n-\u{200b}serde: review
+  serde_json (close)
+    the same words: "json" "serde"
+    disguised: at 2 in the new name, "0" looks like "o"
+    disguised: at 4 in the new name, "\u{200b}" is overlooked
+t0iko: review
+  to\u{ad}kio (close)
+    at 3, "k" and "i" are swapped
+    disguised: at 2 in the registered name, "\u{ad}" is overlooked
+    disguised: at 1 in the new name, "0" looks like "o"
+"#;
+    let registry = concat!(env!("CARGO_TARGET_TMPDIR"), "/disguised.txt");
+    std::fs::write(
+        registry,
+        "name serde_json ann 900000\nname to\u{ad}kio bob 0\n",
+    )
+    .unwrap();
+    let mut check = Command::new(env!("CARGO_BIN_EXE_check-names"));
+    check.args([registry, "eve", "js0n-\u{200b}serde", "t0iko"]);
+    assert_eq!(outcome_of(&mut check), (0, expected.into(), "".into()));
+}
+
+#[test]
 fn a_bad_line_is_reported_with_its_number() {
     let expected = "Cargo.toml:1: expected a name, a retirement or an exception\n";
     assert_eq!(run("Cargo.toml eve tokio"), (1, "".into(), expected.into()));
