@@ -1,3 +1,5 @@
+import ./src/disguise { Change, Disguise, DisguisedCharacter }
+import ./src/resemblance { Resemblance }
 import ./src/rules { Reason, Recommendation }
 
 const policy = Policy { max_distance: 2, popular_from: 1000, protection_period: 90 * 24h }
@@ -238,4 +240,121 @@ test "a disguise doesn't get a mistyped or rearranged name allowed" {
     ("js0n-serde", "serde-json"),
   )
   expect index_of([registered]).check(name, "eve", day(0)).recommendation == :review
+}
+
+fn Index.ways(self, name: Str) -> List<Resemblance> {
+  @check(name, "eve", day(0)).matches.flat_map(found => found.resemblances)
+}
+
+// The name has to be reviewed, for one match that's close in no other way.
+fn Index.disguise_of(self, name: Str) -> Disguise {
+  report = @check(name, "eve", day(0))
+  [found] = report.matches else panic("one match")
+  [:disguised(disguise)] = found.resemblances else panic("it's only disguised")
+  if report.recommendation != :review or found.reason != :close { panic("it's reviewed") }
+  disguise
+}
+
+fn character(at: Size, typed: Char, looks_like: Char?) -> DisguisedCharacter {
+  DisguisedCharacter { at, character: typed, looks_like }
+}
+
+fn in_newcomer(change: Change, characters: [DisguisedCharacter]) -> Disguise {
+  Disguise { change, in_registered: [], in_newcomer: copy characters }
+}
+
+const nothing_found = Report { recommendation: :allow, matches: [] }
+
+test "disguised words are shown in their new order, with the disguised character" {
+  index = index_of(["serde_json"], u8(each(0, 1)))
+  (name, disguised) = each(
+    ("js0n-serde", character(2, '0', 'o')),
+    ("json-\u{200b}serde", character(4, '\u{200b}', none)),
+    ("js\u{43e}n-serde", character(2, '\u{43e}', 'o')),
+  )
+  expect index.disguise_of(name) == in_newcomer(:words(["json", "serde"]), [disguised])
+}
+
+test "a match that needs no disguise isn't called one" {
+  index = index_of(["serde_json"])
+  expect index.check("json-serde", "eve", day(0)).recommendation == :refuse
+  expect index.ways("json-serde") == [:same_words(["json", "serde"])]
+
+  wider = index_of(["requests"], 2)
+  expect wider.check("reqeusts\u{200b}", "eve", day(0)).recommendation == :review
+  expect wider.ways("reqeusts\u{200b}") is [:mistyped([_, _])]
+}
+
+test "a disguised slip is found if it's within the distance" {
+  (name, disguised) =
+    each(("reqe\u{200b}usts", character(4, '\u{200b}', none)), ("réqeusts", character(1, 'é', 'e')))
+  expect index_of(["requests"]).disguise_of(name)
+    == in_newcomer(:slips([:swapped(3, 'u', 'e')]), [disguised])
+  expect index_of(["requests"], 0).check(name, "eve", day(0)) == nothing_found
+}
+
+test "disguised characters aren't counted among the slips" {
+  (names, zeros) =
+    (["colorama", "moment"].map(name => "{name}"), [character(1, '0', 'o'), character(3, '0', 'o')])
+  expect index_of(names).disguise_of("c0l0rma") == in_newcomer(:slips([:dropped(5, 'a')]), zeros)
+  expect index_of(names).check("c0l0rm", "eve", day(0)) == nothing_found
+  expect index_of(names, 2).disguise_of("c0l0rm")
+    == in_newcomer(:slips([:dropped(5, 'a'), :dropped(7, 'a')]), zeros)
+  expect index_of(names).disguise_of("c\u{1042c}l\u{1042c}rma").change == :slips([:dropped(5, 'a')])
+}
+
+test "a slip isn't found beside a rearrangement, or beside one letter that's written as two" {
+  index = index_of(["serde_json", "colorama", "moment"])
+  expect index.check(each("json-sedre", "rnomnet"), "eve", day(0)) == nothing_found
+}
+
+test "the disguise may be in the registered name, or be honest" {
+  expect index_of(["js0n-serde"]).disguise_of("serde-json")
+    == in_newcomer(:words(["serde", "js", "0", "n"]), [character(7, 'o', '0')])
+  expect index_of(["rustls"]).disguise_of("rustix")
+    == in_newcomer(:slips([:replaced(5, 's', 'x')]), [character(4, 'i', 'l')])
+}
+
+test "a slip's position counts the registered name's invisible characters" {
+  expect index_of(["\u{200b}requ\u{ad}ests"]).disguise_of("reqeusts") == Disguise {
+    change: :slips([:swapped(4, 'u', 'e')]),
+    in_registered: [character(0, '\u{200b}', none), character(5, '\u{ad}', none)],
+    in_newcomer: [],
+  }
+}
+
+test "a false scope mark is a disguise, but a real one isn't" {
+  expect index_of(["@babel/core"]).disguise_of("@core\u{ff0f}babel")
+    == in_newcomer(:words(["core", "babel"]), [character(5, '\u{ff0f}', none)])
+}
+
+test "a disguise that hides both words and a slip is shown as words" {
+  expect index_of(["a-b-core"]).disguise_of("b-a-c0re").change == :words(["b", "a", "core"])
+}
+
+test "names with nothing visible are close to each other, and to no long name" {
+  index = index_of(["\u{200b}\u{200b}\u{200b}"])
+  expect index.ways("\u{ad}") is [:looks_alike(_)]
+  expect index.disguise_of("x").change == :slips([:added(3, 'x')])
+  expect index.check("xy", "eve", day(0)) == nothing_found
+}
+
+test "a disguised name is only allowed to the owner, or by an exception of its own" {
+  var index = index_of(["serde_json"])
+  index.approve_exception("serde_json", "json-serde")
+  expect index.check("js0n-serde", "eve", day(0)).recommendation == :review
+  for_ann = index.check("js0n-serde", "ann", day(0))
+  expect for_ann.recommendation == :allow and reasons(for_ann) == [("serde_json", :own_name)]
+
+  index.approve_exception("js0n-serde", "serde_json")
+  for_eve = index.check("js0n-serde", "eve", day(0))
+  expect for_eve.recommendation == :allow and reasons(for_eve) == [("serde_json", :approved)]
+  expect index.check("json-5erde", "eve", day(0)).recommendation == :review
+}
+
+test "a retired name is protected from disguises until its period is over" {
+  var index = index_of(["serde_json"])
+  index.retire("serde_json", day(0))
+  expect index.check("js0n-serde", "eve", day(180) - 1us).recommendation == :review
+  expect index.check("js0n-serde", "eve", day(180)) == nothing_found
 }
