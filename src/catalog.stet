@@ -1,9 +1,10 @@
 // Holds the listings, and the indexes that find those near a key without a scan.
 
-import ./appearance { look_alike, outline, outline_of, skeleton, skeleton_of }
+import ./appearance { look_alike, outline, outline_of, skeleton, skeleton_of, visible }
 import ./disguise { are_close_in_disguise }
-import ./distance { edit_distance }
+import ./distance { distance_by, edit_distance }
 import ./groups { Groups }
+import ./likeness { Likeness }
 import ./names { NameKey, key_of }
 import ./trie { Trie }
 import ./words { has_sorted_letters, have_same_words, sorted_letters }
@@ -107,13 +108,22 @@ pub fn Catalog.candidates(self, newcomer: [Char], max_distance: u8) -> List<Name
   letters = skeleton_of(newcomer)
   label = sorted_letters(letters)
   prove every key: NameKey {
-    if @get(key) is some(listing) and have_same_words(key, listing.name, newcomer, :exact) {
-      has_sorted_letters(label, skeleton(key))
+    every likeness: Likeness {
+      if @get(key) is some(listing) and have_same_words(key, listing.name, newcomer, likeness) {
+        has_sorted_letters(label, skeleton(key))
+      }
     }
   } by {
     if @get(key) is some(held) {
-      words.same_words_share_a_label(key, held.name, newcomer, label, :exact)
+      words.same_words_share_a_label(key, held.name, newcomer, label, likeness)
     }
+  }
+
+  prove every key: NameKey {
+    edit_distance(skeleton(key), letters)
+      <= min(edit_distance(key, newcomer), distance_by(visible(key), visible(newcomer), :by_shape))
+  } by {
+    disguise.skeletons_are_no_further(key, newcomer)
   }
 
   prove every key: NameKey {

@@ -1,7 +1,10 @@
 // Finds a slip or a rearrangement behind invisible characters, accents and lookalike letters.
 
-import ./appearance { is_visible, visible }
-import ./distance { distance_by }
+part proofs/disguise
+
+import ./appearance { is_seen, is_visible, skeleton, stand_in, stand_ins, visible }
+import ./distance { distance_by, edit_distance, prefix_distance }
+import ./likeness { Likeness }
 import ./slips { Slip, find_mistyping }
 import ./words { find_word_order, have_same_words, is_in_a_word, is_scope_mark }
 
@@ -35,6 +38,24 @@ pub spec fn are_close_in_disguise(
 ) -> Bool {
   have_same_words(registered, spelling, newcomer, :by_shape)
     or distance_by(visible(registered), visible(newcomer), :by_shape) <= max_distance
+}
+
+// However `plain` is disguised, it gets no further from the registered name.
+pub proof fn a_disguise_adds_no_slips(registered: [Char], plain: [Char], disguised: [Char]) {
+  require Likeness.by_shape.equates_all(visible(plain), visible(disguised))
+  claim distance_by(visible(registered), visible(disguised), :by_shape)
+    <= edit_distance(registered, plain)
+
+  prefixes_get_no_further(registered, registered.size, plain, plain.size, visible(disguised))
+}
+
+// So a search among skeletons finds every name that's within the distance, disguised or not.
+pub proof fn skeletons_are_no_further(a: [Char], b: [Char]) {
+  claim edit_distance(skeleton(a), skeleton(b)) <= distance_by(visible(a), visible(b), :by_shape)
+  claim edit_distance(skeleton(a), skeleton(b)) <= edit_distance(a, b)
+
+  a_disguise_adds_no_slips(a, b, b)
+  stand_ins_are_no_further(visible(a), visible(a).size, visible(b), visible(b).size)
 }
 
 // Returns the words if the newcomer has them, and otherwise the slips. `spelling` is the registered

@@ -47,6 +47,8 @@ fn swapped_lookalike_parts(registered: [Char], newcomer: [Char]) -> List<NameKey
         and Likeness.by_shape.equates_all(joined(order), newcomer) {
       result is not none
     }
+  } by {
+    swapped_ends_fit(order, registered, newcomer)
   }
 
   // A letter that has ruled out one cut tends to rule out the next, so it's tried first. Otherwise
@@ -54,6 +56,8 @@ fn swapped_lookalike_parts(registered: [Char], newcomer: [Char]) -> List<NameKey
   size = registered.size
   var clashes = List<Clash>()
   for cut in min_part_size..size - min_part_size + 1 {
+    invariant every tried in min_part_size..cut { not fits_throughout(registered, tried, newcomer) }
+
     is_ruled_out = clashes.any(clash => {
       moved = clash.in_registered - cut + if clash.in_registered < cut { size } else { 0 }
       not fits(registered, cut, newcomer, moved)
@@ -73,6 +77,9 @@ fn swapped_lookalike_parts(registered: [Char], newcomer: [Char]) -> List<NameKey
 type Clash { in_registered: Size, in_newcomer: Size }
 
 fn first_clash(registered: [Char], cut: Size, newcomer: [Char]) -> Size? {
+  proved require cut <= registered.size and registered.size == newcomer.size
+  claim (result is none) == fits_throughout(registered, cut, newcomer)
+
   for at in 0..newcomer.size {
     if not fits(registered, cut, newcomer, at) { return at }
   }
@@ -82,6 +89,8 @@ fn first_clash(registered: [Char], cut: Size, newcomer: [Char]) -> Size? {
 
 // With the ends swapped at `cut`, the registered name's letter at `at` looks like the newcomer's.
 fn fits(registered: [Char], cut: Size, newcomer: [Char], at: Size) -> Bool {
+  claim result or not fits_throughout(registered, cut, newcomer)
+
   Likeness.by_shape.is_match(registered[before_the_swap(at, cut, registered.size)], newcomer[at])
 }
 

@@ -14,11 +14,14 @@ pub fn is_visible(letter: Char) -> Bool {
 
 pub spec fn visible(key: [Char]) -> [Char] { key.filter(letter => is_seen(letter)) }
 
-pub spec fn skeleton(key: [Char]) -> [Char] { visible(key).map(letter => stand_in(letter)) }
+pub spec fn skeleton(key: [Char]) -> [Char] { stand_ins(visible(key)) }
 
-spec fn stand_in(letter: Char) -> Char {
+pub spec fn stand_ins(letters: [Char]) -> [Char] { letters.map(letter => stand_in(letter)) }
+
+pub spec fn stand_in(letter: Char) -> Char {
+  opaque
   shape = seen_as(letter)
-  if shape.size == 0 { return letter }
+  if shape.size == 0 { return ' ' }
   if shape.size == 1 {
     blurred(shape[0])
   } else {

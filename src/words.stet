@@ -6,7 +6,9 @@
 part disguised_words, proofs/words
 
 import unicode
-import ./appearance { is_seen, is_visible, letters_look_alike, look_alike, skeleton }
+import ./appearance {
+  is_seen, is_visible, letters_look_alike, look_alike, skeleton, stand_in, stand_ins,
+}
 import ./likeness { Likeness }
 import ./names { NameKey, encoded, is_separator, key_of, text_of }
 
@@ -48,6 +50,8 @@ pub proof fn same_words_share_a_label(
   claim has_sorted_letters(label, skeleton(registered))
 
   same_words_have_same_letters(registered, spelling, newcomer, likeness)
+  bare_is_unscoped(registered)
+  bare_is_unscoped(newcomer)
 }
 
 // The newcomer is `order`, which is all of the registered name's words, or its two ends swapped.
@@ -135,6 +139,7 @@ fn words_to_find(key: [Char], spelling: Str, likeness: Likeness) -> List<NameKey
   claim result.size <= max_words and result.all(word => word.size > 0)
 
   words = words_of(key, spelling)
+  proof bare_is_unscoped(key)
   if likeness is :exact { words } else { bare_words(words) }
 }
 

@@ -19,3 +19,23 @@ proof fn shapes_of_parts(key: [Char], cut: Int) {
   claim size <= shapes(key).size
   claim shapes(key[..cut]) == shapes(key)[..size] and shapes(key[cut..]) == shapes(key)[size..]
 }
+
+proof fn shapes_of_one(letter: Char) { claim shapes([letter]) == seen_as(letter) }
+
+pub proof fn lookalikes_share_a_stand_in(a: Char, b: Char) {
+  claim if look_alike([a], [b]) { stand_in(a) == stand_in(b) }
+
+  shapes_of_one(a)
+  shapes_of_one(b)
+}
+
+pub proof fn scope_marks_stand_for_themselves(letter: Char) {
+  claim (stand_in(letter) is '@' | '/' | ':')
+    == (look_alike([letter], ['@']) or look_alike([letter], ['/']) or look_alike([letter], [':']))
+  claim if letter is '@' | '/' | ':' { is_seen(letter) and stand_in(letter) == letter }
+
+  shapes_of_one(letter)
+  shapes_of_one('@')
+  shapes_of_one('/')
+  shapes_of_one(':')
+}

@@ -188,18 +188,56 @@ proof fn same_words_have_same_letters(
   newcomer: [Char],
   likeness: Likeness,
 ) {
-  claim if have_same_words(registered, spelling, newcomer, likeness) {
-    is_permutation(unscoped(registered), unscoped(newcomer))
-  }
+  spec are_same = in_words(registered, likeness).size == in_words(newcomer, likeness).size
+    and is_permutation(stand_ins(bare(registered)), stand_ins(bare(newcomer)))
+  claim if have_same_words(registered, spelling, newcomer, likeness) { are_same }
 
   prove every order: List<NameKey> {
-    if is_word_order(order, registered, spelling, newcomer, likeness) {
-      is_permutation(unscoped(registered), unscoped(newcomer))
-    }
+    if is_word_order(order, registered, spelling, newcomer, likeness) { are_same }
   } by {
-    if not are_swapped_ends(order, unscoped(registered)) {
-      reordering_keeps_letters(order, words_of(registered, spelling))
+    if not are_swapped_ends(order, in_words(registered, likeness)) {
+      reordering_keeps_letters(order, words_to_find(registered, spelling, likeness))
     }
+
+    prove is_permutation(in_words(registered, likeness), joined(order))
+    reordering_keeps_stand_ins(registered, joined(order), newcomer, likeness)
+  }
+}
+
+proof fn reordering_keeps_stand_ins(
+  registered: [Char],
+  reordered: [Char],
+  newcomer: [Char],
+  likeness: Likeness,
+) {
+  require is_permutation(in_words(registered, likeness), reordered)
+  require likeness.equates_all(reordered, in_words(newcomer, likeness))
+  claim is_permutation(stand_ins(bare(registered)), stand_ins(bare(newcomer)))
+
+  if likeness is :exact {
+    bare_is_unscoped(registered)
+    bare_is_unscoped(newcomer)
+    permutation_filter(unscoped(registered), unscoped(newcomer), letter => counts_in_a_word(letter))
+    permutation_map(bare(registered), bare(newcomer), letter => stand_in(letter))
+  } else {
+    permutation_map(bare(registered), reordered, letter => stand_in(letter))
+    prove every at in 0..reordered.size {
+      stand_in(reordered[at]) == stand_in(bare(newcomer)[at])
+    } by {
+      appearance.lookalikes_share_a_stand_in(reordered[at], bare(newcomer)[at])
+    }
+
+    prove stand_ins(reordered) == stand_ins(bare(newcomer))
+  }
+}
+
+proof fn bare_is_unscoped(key: [Char]) {
+  claim bare(unscoped(key)) == bare(key)
+  claim unscoped(skeleton(key)) == stand_ins(bare(key))
+
+  if key.last() is some(last) {
+    bare_is_unscoped(key[..key.size - 1])
+    appearance.scope_marks_stand_for_themselves(last)
   }
 }
 
@@ -225,4 +263,16 @@ proof fn one_sorted_order(a: Str, b: Str, key: [Char]) {
   prove a.char_list() == b.char_list()
 
   utf8_back(a, b)
+}
+
+// With its ends swapped at `cut`, the registered name looks like the newcomer, letter for letter.
+spec fn fits_throughout(registered: [Char], cut: Int, newcomer: [Char]) -> Bool {
+  0 <= cut <= registered.size
+    and Likeness.by_shape.equates_all(registered[cut..] + registered[..cut], newcomer)
+}
+
+proof fn swapped_ends_fit(order: [NameKey], registered: [Char], newcomer: [Char]) {
+  require are_swapped_ends(order, registered),
+    Likeness.by_shape.equates_all(joined(order), newcomer)
+  claim fits_throughout(registered, order[1].size, newcomer)
 }
