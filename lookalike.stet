@@ -1,8 +1,11 @@
 // An index of a registry's package names, which finds those that a newcomer could be mistaken for.
 
+import ./src/appearance { visible }
 import ./src/catalog { Catalog, Listing }
-import ./src/distance { no_distance_to_itself }
+import ./src/disguise { a_disguise_adds_no_slips }
+import ./src/distance { edit_distance, no_distance_to_itself }
 import ./src/exceptions { Exceptions, Pair, is_same_pair }
+import ./src/likeness { Likeness }
 import ./src/names { NameKey, differ_only_in_case_or_separators, key_of, text_of }
 import ./src/report { Match, Report }
 import ./src/resemblance { are_close, are_openly_close, are_the_resemblances, find_resemblances }
@@ -105,6 +108,20 @@ export fn Index.check(self, name: Str, applicant: Str, now: Moment) -> Report fa
     if succeeds and result.recommendation is :allow and @is_held_against(key, applicant, now) {
       not @is_close(key, newcomer) or @exceptions.covers((key, newcomer))
     }
+  }
+
+  // Nor is a mistyped name allowed, whatever invisible or lookalike characters it's written with.
+  claim every key: NameKey {
+    every plain: NameKey {
+      if succeeds
+          and result.recommendation is :allow
+          and @is_held_against(key, applicant, now)
+          and Likeness.by_shape.equates_all(visible(plain), visible(newcomer)) {
+        edit_distance(key, plain) > @policy.max_distance or @exceptions.covers((key, newcomer))
+      }
+    }
+  } by {
+    a_disguise_adds_no_slips(key, plain, newcomer)
   }
 
   // It's always allowed if it's close to nobody else's, or has an exception for each such name.

@@ -2,11 +2,15 @@
 
 part proofs/disguise
 
-import ./appearance { is_seen, is_visible, skeleton, stand_in, stand_ins, visible }
+import ./appearance { is_seen, is_visible, look_alike, skeleton, stand_in, stand_ins, visible }
 import ./distance { distance_by, edit_distance, prefix_distance }
 import ./likeness { Likeness }
-import ./slips { Slip, find_mistyping }
-import ./words { find_word_order, have_same_words, is_in_a_word, is_scope_mark }
+import ./slips { Slip, find_mistyping, run_left_to_right, with_slips }
+import ./names { NameKey }
+import ./words {
+  as_keys, bare, counts_in_a_word, is_word_order, joined, unscoped, find_word_order,
+  have_same_words, is_in_a_word, is_scope_mark,
+}
 
 // All that differs between two names, where a disguise hides how close they are.
 pub data Disguise {
@@ -40,6 +44,71 @@ pub spec fn are_close_in_disguise(
     or distance_by(visible(registered), visible(newcomer), :by_shape) <= max_distance
 }
 
+// The change and the disguised characters are all that differs between the two names.
+pub spec fn Disguise.is_real(self, registered: [Char], spelling: Str, newcomer: [Char]) -> Bool {
+  opaque
+  if have_same_words(registered, spelling, newcomer, :by_shape) {
+    @has_real_words(registered, spelling, newcomer)
+  } else {
+    @has_real_slips(registered, newcomer)
+  }
+}
+
+spec fn Disguise.has_real_words(self, registered: [Char], spelling: Str, newcomer: [Char]) -> Bool {
+  @change is :words(order)
+    and is_word_order(as_keys(order), registered, spelling, newcomer, :by_shape)
+    and explain(@in_registered, registered, :words, bare(registered))
+    and explain(@in_newcomer, newcomer, :words, joined(as_keys(order)))
+}
+
+spec fn Disguise.has_real_slips(self, registered: [Char], newcomer: [Char]) -> Bool {
+  @change is :slips(slips)
+    and slips.size == distance_by(visible(registered), visible(newcomer), :by_shape)
+    and slips.all(slip => is_at_a_visible_place(slip, registered))
+    and run_left_to_right(among_visible(slips, registered), 0)
+    and with_slips(visible(registered), among_visible(slips, registered)) is some(typed)
+    and explain(@in_registered, registered, :slips, visible(registered))
+    and explain(@in_newcomer, newcomer, :slips, typed)
+}
+
+// Each character really is disguised, and seeing through them all makes `letters` of the key.
+spec fn explain(
+  characters: [DisguisedCharacter],
+  key: [Char],
+  search: Search,
+  letters: [Char],
+) -> Bool {
+  characters.all(one => one.is_disguised(search))
+    and seen_through(key, characters) is some(plain)
+    and letters == if search is :words { unscoped(plain) } else { plain }
+}
+
+spec fn DisguisedCharacter.is_disguised(self, search: Search) -> Bool {
+  letter =
+    @looks_like else return not search.counts(@character) and @character is not '@' | '/' | ':'
+  letter != @character and look_alike([letter], [@character])
+}
+
+// Gives none unless the characters run from left to right, and each is at its place in the key.
+spec fn seen_through(key: [Char], characters: [DisguisedCharacter]) -> [Char]? {
+  decreases characters.size
+
+  last = characters.last() else return key
+  if last.at >= key.size or key[last.at] != last.character { return none }
+  before = try seen_through(key[..last.at], characters[..characters.size - 1])
+  after = key[last.at + 1..]
+  if last.looks_like is some(letter) { before + [letter] + after } else { before + after }
+}
+
+spec fn is_at_a_visible_place(slip: Slip, key: [Char]) -> Bool {
+  slip.position() == key.size or (slip.position() < key.size and is_seen(key[slip.position()]))
+}
+
+// The same slips, with positions that only count the key's visible letters.
+spec fn among_visible(slips: [Slip], key: [Char]) -> [Slip] {
+  slips.map(slip => slip.moved_to(seen_before(key, min(slip.position(), key.size))))
+}
+
 // However `plain` is disguised, it gets no further from the registered name.
 pub proof fn a_disguise_adds_no_slips(registered: [Char], plain: [Char], disguised: [Char]) {
   require Likeness.by_shape.equates_all(visible(plain), visible(disguised))
@@ -67,14 +136,18 @@ pub fn find_disguise(
   max_distance: u8,
 ) -> Disguise? {
   claim (result is not none) == are_close_in_disguise(registered, spelling, newcomer, max_distance)
+  claim if result is some(found) { found.is_real(registered, spelling, newcomer) }
 
   find_disguised_words(registered, spelling, newcomer)
     else find_disguised_slips(registered, newcomer, max_distance)
 }
 
 fn find_disguised_words(registered: [Char], spelling: Str, newcomer: [Char]) -> Disguise? {
+  claim (result is not none) == have_same_words(registered, spelling, newcomer, :by_shape)
+  claim if result is some(found) { found.has_real_words(registered, spelling, newcomer) }
+
   order = try find_word_order(registered, spelling, newcomer, :by_shape)
-  reordered = order.flat_map(word => word.char_list())
+  reordered = letters_of_words(order)
   Disguise {
     change: :words(order),
     in_registered: disguised_characters(registered, :words, compared_letters(registered, :words)),
@@ -82,13 +155,29 @@ fn find_disguised_words(registered: [Char], spelling: Str, newcomer: [Char]) -> 
   }
 }
 
+fn letters_of_words(words: [Text]) -> List<Char> {
+  claim result == joined(as_keys(words))
+
+  var letters = List<Char>()
+  for at, word in words {
+    invariant letters == joined(as_keys(words[..at]))
+
+    letters.append(word.char_list())
+  }
+
+  letters
+}
+
 fn find_disguised_slips(registered: [Char], newcomer: [Char], max_distance: u8) -> Disguise? {
+  claim (result is not none)
+    == (distance_by(visible(registered), visible(newcomer), :by_shape) <= max_distance)
+  claim if result is some(found) { found.has_real_slips(registered, newcomer) }
+
   (old_letters, new_letters) =
     (compared_letters(registered, :slips), compared_letters(newcomer, :slips))
   found = try find_mistyping(old_letters, new_letters, max_distance, :by_shape)
-  places = visible_places(registered)
   Disguise {
-    change: :slips(found.slips.map(slip => slip.moved_to(places[slip.position()]))),
+    change: :slips(placed(found.slips, registered)),
     in_registered: disguised_characters(registered, :slips, old_letters),
     in_newcomer: disguised_characters(newcomer, :slips, found.typed),
   }
@@ -97,7 +186,15 @@ fn find_disguised_slips(registered: [Char], newcomer: [Char], max_distance: u8) 
 // What's being looked for. A scope mark can be mistyped, but is no part of a word.
 type Search = words | slips
 
+spec fn Search.counts(self, letter: Char) -> Bool {
+  if self is :words { counts_in_a_word(letter) } else { is_seen(letter) }
+}
+
+spec fn Search.letters_of(self, key: [Char]) -> [Char] { key.filter(letter => @counts(letter)) }
+
 fn Search.compares(self, letter: Char) -> Bool {
+  claim result == @counts(letter)
+
   match self {
     :words => is_in_a_word(letter)
     :slips => is_visible(letter)
@@ -105,13 +202,24 @@ fn Search.compares(self, letter: Char) -> Bool {
 }
 
 fn compared_letters(key: [Char], search: Search) -> List<Char> {
+  claim result == search.letters_of(key)
+  claim result == if search is :words { bare(key) } else { visible(key) }
+
   key.filter(letter => search.compares(letter))
 }
 
 // `read_as` has what each of the key's compared letters stands for.
 fn disguised_characters(key: [Char], search: Search, read_as: [Char]) -> List<DisguisedCharacter> {
+  proved require Likeness.by_shape.equates_all(read_as, search.letters_of(key))
+  claim explain(result, key, search, read_as)
+
   var found = List<DisguisedCharacter>(), next: Size = 0
   for at, character in key {
+    invariant next == search.letters_of(key[..at]).size and next <= read_as.size
+    invariant explain(found, key[..at], search, read_as[..next])
+
+    proof next_compared_letter(key, search, at)
+    proof one_more_character(found, key, at)
     if search.compares(character) {
       if character != read_as[next] {
         found.push(DisguisedCharacter { at, character, looks_like: read_as[next] })
@@ -126,10 +234,31 @@ fn disguised_characters(key: [Char], search: Search, read_as: [Char]) -> List<Di
   found
 }
 
+// Gives slips among a key's visible letters their positions in the whole key.
+fn placed(slips: [Slip], key: [Char]) -> List<Slip> {
+  claim among_visible(result, key) == slips
+  claim result.all(slip => is_at_a_visible_place(slip, key))
+
+  places = visible_places(key)
+  slips.map(slip => slip.moved_to(places[slip.position()]))
+}
+
 // Returns the position of each visible letter, and then of the key's end.
 fn visible_places(key: [Char]) -> List<Size> {
+  claim every count, place in result {
+    place <= key.size
+      and seen_before(key, place) == count
+      and (place == key.size or is_seen(key[place]))
+  }
+
   var places = List<Size>()
   for at, letter in key {
+    invariant places.size == seen_before(key, at)
+    invariant every count, place in places {
+      place < key.size and seen_before(key, place) == count and is_seen(key[place])
+    }
+
+    proof one_more_letter(key, at)
     if is_visible(letter) { places.push(at) }
   }
 

@@ -62,7 +62,7 @@ pub spec fn are_the_resemblances(
       :mistyped(slips) => slips.size == fewest
         and run_left_to_right(slips, 0)
         and with_slips(registered, slips) == newcomer
-      :disguised(_) => true
+      :disguised(disguise) => disguise.is_real(registered, spelling, newcomer)
     }
   }
 

@@ -85,9 +85,9 @@ spec fn are_swapped_ends(order: [NameKey], letters: [Char]) -> Bool {
   order.size == 2 and order[0].size >= 2 and order[1].size >= 2 and order[1] + order[0] == letters
 }
 
-spec fn joined(words: [NameKey]) -> [Char] { words.flat_map(word => word) }
+pub spec fn joined(words: [NameKey]) -> [Char] { words.flat_map(word => word) }
 
-spec fn unscoped(key: [Char]) -> [Char] { key.filter(letter => letter is not '@' | '/' | ':') }
+pub spec fn unscoped(key: [Char]) -> [Char] { key.filter(letter => letter is not '@' | '/' | ':') }
 
 spec fn in_words(key: [Char], likeness: Likeness) -> [Char] {
   if likeness is :exact { unscoped(key) } else { bare(key) }

@@ -61,3 +61,26 @@ proof fn prefixes_get_no_further(a: [Char], i: Int, b: [Char], j: Int, disguised
     one_more_letter(b, j - 2)
   }
 }
+
+proof fn next_compared_letter(key: [Char], search: Search, at: Int) {
+  require 0 <= at < key.size
+
+  spec count = search.letters_of(key[..at]).size
+  claim search.letters_of(key[..at + 1]).size == count + Int(search.counts(key[at]))
+  claim if search.counts(key[at]) {
+    count < search.letters_of(key).size and search.letters_of(key)[count] == key[at]
+  }
+
+  prove key == key[..at] + [key[at]] + key[at + 1..]
+  prove search.letters_of(key)
+    == search.letters_of(key[..at])
+      + search.letters_of([key[at]])
+      + search.letters_of(key[at + 1..])
+}
+
+proof fn one_more_character(found: [DisguisedCharacter], key: [Char], at: Int) {
+  require 0 <= at < key.size
+  claim if seen_through(key[..at], found) is some(plain) {
+    seen_through(key[..at + 1], found) == plain + [key[at]]
+  }
+}
