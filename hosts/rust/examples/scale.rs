@@ -90,6 +90,13 @@ fn expect_found(index: &Index, newcomer: &str, registered: &str) {
     assert_ne!(report.recommendation, Recommendation::Allow);
 }
 
+fn disguised(name: &str) -> String {
+    format!(
+        "\u{200b}{}\u{ad}",
+        name.replace('o', "\u{43e}").replace('l', "1")
+    )
+}
+
 fn time(work: impl FnOnce()) -> Duration {
     let start = Instant::now();
     work();
@@ -117,6 +124,7 @@ fn main() {
             let name = &names[random.below(names.len())];
             let newcomer = random.mistype(name, max_distance);
             checks.push(time(|| expect_found(&index, &newcomer, name)));
+            expect_found(&index, &disguised(&newcomer), name);
         }
         let each = checks.iter().sum::<Duration>() / CHECKS;
         println!(
@@ -139,6 +147,9 @@ fn main() {
     for newcomer in [
         random.mistype(&name, 2),
         name.replace('o', "0"),
+        disguised(&random.mistype(&name, 2)),
+        disguised(&format!("{right}{left}")),
+        disguised(&format!("aa{left}{}", &right[2..])),
         right + &left,
     ] {
         expect_found(&index, &newcomer, &name);
