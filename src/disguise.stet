@@ -159,11 +159,7 @@ fn letters_of_words(words: [Text]) -> List<Char> {
   claim result == joined(as_keys(words))
 
   var letters = List<Char>()
-  for at, word in words {
-    invariant letters == joined(as_keys(words[..at]))
-
-    letters.append(word.char_list())
-  }
+  for word in words { letters.append(word.char_list()) }
 
   letters
 }
@@ -254,11 +250,7 @@ fn visible_places(key: [Char]) -> List<Size> {
   var places = List<Size>()
   for at, letter in key {
     invariant places.size == seen_before(key, at)
-    invariant every count, place in places {
-      place < key.size and seen_before(key, place) == count and is_seen(key[place])
-    }
 
-    proof one_more_letter(key, at)
     if is_visible(letter) { places.push(at) }
   }
 

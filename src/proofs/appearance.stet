@@ -33,9 +33,4 @@ pub proof fn scope_marks_stand_for_themselves(letter: Char) {
   claim (stand_in(letter) is '@' | '/' | ':')
     == (look_alike([letter], ['@']) or look_alike([letter], ['/']) or look_alike([letter], [':']))
   claim if letter is '@' | '/' | ':' { is_seen(letter) and stand_in(letter) == letter }
-
-  shapes_of_one(letter)
-  shapes_of_one('@')
-  shapes_of_one('/')
-  shapes_of_one(':')
 }

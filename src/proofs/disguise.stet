@@ -36,9 +36,6 @@ proof fn one_more_letter(key: [Char], at: Int) {
   require 0 <= at < key.size
   claim seen_before(key, at + 1) == seen_before(key, at) + Int(is_seen(key[at]))
   claim if is_seen(key[at]) { visible(key)[seen_before(key, at)] == key[at] }
-
-  prove key == key[..at] + [key[at]] + key[at + 1..]
-  prove visible(key) == visible(key[..at]) + visible([key[at]]) + visible(key[at + 1..])
 }
 
 proof fn prefixes_get_no_further(a: [Char], i: Int, b: [Char], j: Int, disguised: [Char]) {
@@ -70,12 +67,6 @@ proof fn next_compared_letter(key: [Char], search: Search, at: Int) {
   claim if search.counts(key[at]) {
     count < search.letters_of(key).size and search.letters_of(key)[count] == key[at]
   }
-
-  prove key == key[..at] + [key[at]] + key[at + 1..]
-  prove search.letters_of(key)
-    == search.letters_of(key[..at])
-      + search.letters_of([key[at]])
-      + search.letters_of(key[at + 1..])
 }
 
 proof fn one_more_character(found: [DisguisedCharacter], key: [Char], at: Int) {

@@ -199,7 +199,6 @@ proof fn same_words_have_same_letters(
       reordering_keeps_letters(order, words_to_find(registered, spelling, likeness))
     }
 
-    prove is_permutation(in_words(registered, likeness), joined(order))
     reordering_keeps_stand_ins(registered, joined(order), newcomer, likeness)
   }
 }
@@ -217,17 +216,16 @@ proof fn reordering_keeps_stand_ins(
   if likeness is :exact {
     bare_is_unscoped(registered)
     bare_is_unscoped(newcomer)
+
+    // Two orders of the same letters still are once the invisible ones are left out.
     permutation_filter(unscoped(registered), unscoped(newcomer), letter => counts_in_a_word(letter))
     permutation_map(bare(registered), bare(newcomer), letter => stand_in(letter))
   } else {
-    permutation_map(bare(registered), reordered, letter => stand_in(letter))
     prove every at in 0..reordered.size {
       stand_in(reordered[at]) == stand_in(bare(newcomer)[at])
     } by {
       appearance.lookalikes_share_a_stand_in(reordered[at], bare(newcomer)[at])
     }
-
-    prove stand_ins(reordered) == stand_ins(bare(newcomer))
   }
 }
 
