@@ -59,8 +59,8 @@ fn main() -> Result<(), Box<dyn std::error::Error>> {
 An `Index` also has `get`, `retire`, `transfer`, `set_popularity`, `approve_exception` and
 `withdraw_exception`, which `cargo doc` describes. It saves nothing and reads no clock, so fill it
 when the service starts. Register each name as its owner wrote it, since its separators and capitals
-show where its words are. Which characters a name may have is for the service to decide, so see
-what isn't found, below.
+show where its words are. Which characters a name may have is for the service to decide, so see what
+isn't found, below.
 
 Spellings of one name, such as `left-pad` and `leftpad`, are one listing. If the registry has
 several, merge them before loading, and keep the highest popularity. Otherwise the last one's
@@ -102,21 +102,22 @@ names, the newcomer is allowed. A retired name counts like any other until its p
 - **Most symbols count only as slips.** The lookalikes are a hand-made table, and Unicode's
   confusables of ASCII letters and digits that are letters or digits themselves. Two characters that
   look like each other but like nothing in ASCII count as slips too.
-- **Four letters of Warang Citi pass for one thing only,** though their two cases look like different
-  ones. In either case, U+118A4 passes for `z` and not `Y`, U+118A6 for `E` and not `7`, U+118B5 for
-  `O` and not `6`, and U+118BC for `y` and not `T`.
+- **Four letters of Warang Citi pass for one thing only,** though their two cases look like
+  different ones. In either case, U+118A4 passes for `z` and not `Y`, U+118A6 for `E` and not `7`,
+  U+118B5 for `O` and not `6`, and U+118BC for `y` and not `T`.
 
 ## Speed
 
 A check looks up the newcomer's appearance and its sorted letters in two hash tables, and walks the
-nearby branches of a trie of spellings. These times are for made-up names, from
-`cargo run --release --example scale 1000000` in hosts/rust. A check gets slower as the distance
-grows, and one near the names' own length makes every name a match.
+nearby branches of a trie of spellings. The letters and spellings are filed without their disguises.
+These times are for made-up names, from `cargo run --release --example scale 1000000` in hosts/rust.
+A check gets slower as the distance grows, and one near the names' own length makes every name a
+match.
 
 | Names | Loading | Peak memory | A check at distance 1 | At distance 2 |
 |-|-|-|-|-|
-| 1 million | 5 s | 0.5 GB | 1.4 ms | 7 ms |
-| 4 million | 30 s | 2 GB | 6 ms | 16 ms |
+| 1 million | 7 s | 0.5 GB | 0.8 ms | 9 ms |
+| 4 million | 40 s | 2 GB | 1.4 ms | 16 ms |
 
 Two kinds of registry are much slower:
 
@@ -124,16 +125,23 @@ Two kinds of registry are much slower:
   `max_distance + 1` letters, and here nearly every name has its own. Among 300,000 random Chinese
   names, a check takes 0.1 s, which is about half as long as a scan.
 - **Many anagrams with a dozen short words each.** A check of those letters searches each one's word
-  orders. With 10,000 such names, which someone would have to register on purpose, it takes 4 s.
+  orders. With 10,000 such names, which someone would have to register on purpose, it takes several
+  seconds.
+
+A pair of very long names can also be crafted to make the search for disguised swapped ends slow.
+The worst that was tried took 40 ms with 10,000 letters, and 2 s with 200,000.
 
 ## What's proved
 
 These hold for every call that returns. A protected name is a live one, or a retired one whose
 period isn't over.
 
-- A check lists every protected name that's close in any of the four ways, and no other name.
+- A check lists every protected name that's close in any of the five ways, and no other name.
 - A newcomer is allowed if and only if each of those names is the applicant's own, or has an
   exception with it. The same name as someone else's is refused whatever the exceptions.
+- A newcomer that's within the distance of someone else's protected name stays held up, whatever
+  invisible characters or one-for-one lookalikes it's written with, unless that pair has an
+  exception.
 - Each match has the reason that the table above gives it, and the gravest decides.
 - A match for a different name has each way in which the two are close, with the real differences:
   - The slips turn the registered name into the newcomer. They run from left to right, each at its
@@ -141,6 +149,10 @@ period isn't over.
   - The substitutions are all that differs. Each is at its place, and its two sides look alike.
   - The words spell the newcomer, apart from `@`, `/` and `:`. They're all of the registered name's
     words, or its two ends swapped.
+  - A match is `Disguised` only if it's close in no other way. Each of its characters is at its
+    place, and is overlooked or looks like the one that it stands for. Once they're seen through,
+    its words or its slips account for the rest, as above. It has slips only if the words don't
+    apply.
 - Names that differ only in case or separators have one canonical form, and as newcomers they get
   the same report. Case here is Unicode's letter-for-letter folding.
 - Two ASCII names look alike if and only if their canonical forms are the same once `0` is read as
@@ -156,10 +168,10 @@ period isn't over.
 
 The proofs take the code's word for three things:
 
-- **The shape of a character outside ASCII.** Every character is compared with a plain version, and
-  names are disguised with each lookalike and with the characters that have no width. The tests'
-  lookalikes include Unicode's confusable letters and digits, as of version 16, but they can't show
-  that the table lacks any other.
+- **The shape of a character outside ASCII,** and so whether it's invisible. Every character is
+  compared with a plain version, and names are disguised with each lookalike and with the characters
+  that have no width. The tests' lookalikes include Unicode's confusable letters and digits, as of
+  version 16, but they can't show that the table lacks any other.
 - **Where a name's words meet.** It's proved that they add up to the name, and that every order of
   them is found. That they're cut in the right places is tested.
 - **The last step to a canonical form,** which makes ß into ss and joins accents to their letters.
@@ -174,7 +186,7 @@ These are only tested too:
 - **The calls from Rust,** including those on several threads.
 
 The whole index is also run beside a plain list that's scanned in full, on names with digits, scopes,
-inner capitals, accents and several scripts.
+inner capitals, accents, invisible characters and several scripts.
 
 It isn't proved that a call ends, or that it never panics. Positions and arithmetic that the compiler
 can't prove safe are checked at run time.
