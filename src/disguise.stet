@@ -6,10 +6,9 @@ import ./appearance { is_seen, is_visible, look_alike, skeleton, stand_in, stand
 import ./distance { distance_by, edit_distance, prefix_distance }
 import ./likeness { Likeness }
 import ./slips { Slip, find_mistyping, run_left_to_right, with_slips }
-import ./names { NameKey }
 import ./words {
-  as_keys, bare, counts_in_a_word, is_word_order, joined, unscoped, find_word_order,
-  have_same_words, is_in_a_word, is_scope_mark,
+  as_keys, bare, counts_in_a_word, find_word_order, have_same_words, is_in_a_word, is_scope_mark,
+  is_word_order, joined, unscoped,
 }
 
 // All that differs between two names, where a disguise hides how close they are.
@@ -23,7 +22,8 @@ pub data Disguise {
 pub type Change =
   // The registered name's words in the newcomer's order, without their overlooked characters.
   | words(List<Text>)
-  // The fewest slips, from left to right. Their positions count overlooked characters too.
+  // The fewest slips, from left to right. Their positions count overlooked characters too, and a
+  // swapped pair may have some between them.
   | slips(List<Slip>)
 
 // `at` is a position in the canonical form of the name that has the character, counted from 0.
