@@ -18,6 +18,12 @@ None.
    characters, accents or one-for-one lookalikes in either name, unless the two have an exception.
 9. A disguise only adds matches. A name that's close in one of the other four ways is reported
    just for those.
+10. A stem of someone else's popular protected name, with fillers added, dropped or changed, is never
+    allowed unless the two names have an exception, however it's disguised.
+11. Fillers only add matches, and never get a name refused. Every match that's found without them
+    stays exactly as it is.
+12. The stem, fillers, slip and disguised characters that a `Padded` match reports are all that
+    differs, and are real.
 
 ## Other rules
 - An exception is a pair of names, in either order. It holds for whoever asks, even after a name
@@ -53,6 +59,15 @@ None.
   and is reported as overlooked. It doesn't start a word.
 - A `Disguised` match has the fewest slips, but not always the fewest disguised characters. Beside
   `fill`, a disguised `fll` has the last `l` dropped, and an `l` that looks like `i`.
+- A stem starts and ends at the edge of a word, but the fillers beside it needn't. So `opencv` is a
+  stem of `nodejs-opencv` with the fillers `node` and `js`, and `n0de`, which is three words, is one
+  filler.
+- Since the 12th word takes in the rest of a name, a filler that comes after it can't be dropped.
+- "The fewest fillers" counts those of both names together.
+- A `Padded` match gives a filler as it's compared, so `Node.JS` is `nodejs`. Of fillers that look
+  alike, it gives the one that the name has exactly, if there is one.
+- A letter that's added at the end of a stem has the position of the next letter that's compared, or
+  of the name's end.
 - A name has one owner, which may be a team's id. An empty id is an owner like any other.
 - `register` follows the service's decision, whatever a check recommended. It only refuses a blank
   name, or one that's protected for someone else. To overrule that, transfer the name first.
