@@ -42,6 +42,7 @@ fn main() -> Result<(), Box<dyn std::error::Error>> {
         max_distance: 1,
         popular_from: 10_000,
         protection_period: stet::Micros(180 * 86_400 * 1_000_000), // 180 days
+        fillers: vec!["py".into(), "python".into()],
     })?;
     let now = SystemTime::now();
     index.register("requests", "ann", 750_000, now)?;

@@ -5,6 +5,7 @@ import ./src/catalog { Catalog, Listing }
 import ./src/disguise { a_disguise_adds_no_slips }
 import ./src/distance { edit_distance, no_distance_to_itself }
 import ./src/exceptions { Exceptions, Pair, is_same_pair }
+import ./src/fillers { Fillers, filler_letters }
 import ./src/likeness { Likeness }
 import ./src/names { NameKey, differ_only_in_case_or_separators, key_of, text_of }
 import ./src/report { Match, Report }
@@ -20,6 +21,8 @@ pub type Problem =
   | already_retired(Text)
   // An exception was asked for between two spellings of one name.
   | same_name
+  // Nothing of this filler is left to compare.
+  | blank_filler(Text)
 
 Problem is Shown {
   fn text(self) -> Text {
@@ -29,6 +32,7 @@ Problem is Shown {
       :taken(name) => "{name} belongs to someone else"
       :already_retired(name) => "{name} is already retired"
       :same_name => "an exception needs two different names"
+      :blank_filler(filler) => "nothing is left of the filler \"{filler}\" to compare"
     }
   }
 }
@@ -53,12 +57,18 @@ pub type Index { policy: Policy, catalog: Catalog, exceptions: Exceptions }
     identical(@exceptions, old @exceptions)
   }
 
-export fn Index.new(policy: Policy) -> Index {
-  claim result.policy == policy
-  claim every key: NameKey { result.catalog.get(key) is none }
-  claim every pair: Pair { not result.exceptions.covers(pair) }
+export fn Index.new(policy: Policy) -> Index fails Problem {
+  claim if succeeds {
+    result.policy == policy
+      and (every key: NameKey { result.catalog.get(key) is none })
+      and (every pair: Pair { not result.exceptions.covers(pair) })
+  }
 
-  Index { policy, catalog: Catalog.new(), exceptions: Exceptions.new() }
+  for filler in policy.fillers {
+    if filler_letters(filler).is_empty() { fail :blank_filler(filler) }
+  }
+
+  Index { policy, catalog: Catalog.new(Fillers.of(policy.fillers)), exceptions: Exceptions.new() }
 }
 
 // Returns the listing of any spelling of a name, even if its protection has ended.

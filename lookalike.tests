@@ -358,3 +358,8 @@ test "a retired name is protected from disguises until its period is over" {
   expect index.check("js0n-serde", "eve", day(180) - 1us).recommendation == :review
   expect index.check("js0n-serde", "eve", day(180)) == nothing_found
 }
+
+test "an index can't be made with a filler of which nothing is left" {
+  filler: Text = each("", "-", "@/", "\u{200b}", "\u{301}", "\u{ff0f}")
+  expect Index.new(Policy { ..policy, fillers: ["js", filler] }) fails :blank_filler(filler)
+}

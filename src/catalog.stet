@@ -3,6 +3,7 @@
 import ./appearance { look_alike, outline, outline_of, skeleton, skeleton_of, visible }
 import ./disguise { are_close_in_disguise }
 import ./distance { distance_by, edit_distance }
+import ./fillers { Fillers }
 import ./groups { Groups }
 import ./likeness { Likeness }
 import ./names { NameKey, key_of }
@@ -23,6 +24,7 @@ pub data Listing {
 // The indexes hold positions in `listings`. No listing is ever removed, so those stay valid.
 // Spellings and words are indexed by a key's skeleton, so that no disguise can hide them.
 pub type Catalog {
+  pub readonly fillers: Fillers,
   listings: Map<NameKey, Listing>,
   by_spelling: Trie,
   by_appearance: Groups,
@@ -43,10 +45,11 @@ spec fn is_filed_by_letters(groups: Groups, key: [Char], id: u32) -> Bool {
   }
 }
 
-pub fn Catalog.new() -> Catalog {
+pub fn Catalog.new(fillers: Fillers) -> Catalog {
   claim every key: NameKey { result.get(key) is none }
 
   Catalog {
+    fillers,
     listings: Map(),
     by_spelling: Trie.new(),
     by_appearance: Groups.new(),

@@ -1,8 +1,8 @@
 import ./names { key_of, text_of }
 import ./plain { plain_distance }
 
-fn catalog_of(names: [Text]) -> Catalog {
-  var catalog = Catalog.new()
+fn catalog_of(names: [Text], fillers: [Text] = []) -> Catalog {
+  var catalog = Catalog.new(Fillers.of(fillers))
   for name in names {
     catalog.put(key_of(name), Listing { name, owner: "ann", popularity: 0 })
   }

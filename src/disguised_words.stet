@@ -21,7 +21,7 @@ pub fn is_in_a_word(letter: Char) -> Bool {
       or letters_look_alike(letter, ':'))
 }
 
-fn bare_letters(key: [Char]) -> List<Char> {
+pub fn bare_letters(key: [Char]) -> List<Char> {
   claim result == bare(key)
 
   key.filter(letter => is_in_a_word(letter))

@@ -11,6 +11,9 @@ pub data Policy {
   popular_from: u64,
   // How long a retired name stays protected.
   protection_period: Period,
+  // Words that say nothing, such as `js` and `py`, which imitators add to a popular name, drop or
+  // change. Their order and any repeats don't matter.
+  fillers: List<Text> = [],
 }
 
 pub type Period = Duration where it >= 0s, "a protection period can't be negative"

@@ -73,6 +73,7 @@ fn index_of(names: &[String], max_distance: u8) -> Index {
         max_distance,
         popular_from: 1,
         protection_period: stet::Micros(0),
+        fillers: Vec::new(),
     };
     let mut index = Index::new(&policy).unwrap();
     for name in names {

@@ -19,6 +19,7 @@ const POLICY: Policy = Policy {
     max_distance: 2,
     popular_from: 10_000,
     protection_period: stet::Micros(180 * MICROS_PER_DAY),
+    fillers: Vec::new(),
 };
 
 fn main() -> ExitCode {

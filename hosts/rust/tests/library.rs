@@ -11,6 +11,7 @@ const POLICY: Policy = Policy {
     max_distance: 1,
     popular_from: 1000,
     protection_period: Micros(60_000_000),
+    fillers: Vec::new(),
 };
 
 fn second(number: u64) -> SystemTime {
@@ -86,6 +87,19 @@ fn a_negative_period_is_rejected() {
         ..POLICY
     })
     .is_err());
+}
+
+#[test]
+fn a_filler_with_nothing_left_is_an_error_that_says_so() {
+    let fillers = vec!["js".into(), "@/".into()];
+    let Err(Error::Failed(problem)) = Index::new(&Policy { fillers, ..POLICY }) else {
+        panic!("it has to fail");
+    };
+    assert_eq!(problem, Problem::BlankFiller("@/".into()));
+    assert_eq!(
+        problem.to_string(),
+        "nothing is left of the filler \"@/\" to compare"
+    );
 }
 
 #[test]
