@@ -27,3 +27,7 @@ pub fn Likeness.starts_with(self, letters: [Char], start: [Char]) -> Bool {
 
   start.size <= letters.size and every at in 0..start.size { @is_match(start[at], letters[at]) }
 }
+
+pub fn Likeness.ends_with(self, letters: [Char], end: [Char]) -> Bool {
+  end.size <= letters.size and @starts_with(letters[letters.size - end.size..], end)
+}

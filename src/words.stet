@@ -134,7 +134,7 @@ fn word_letters(key: [Char], likeness: Likeness) -> List<Char> {
   if likeness is :exact { without_scope_marks(key) } else { bare_letters(key) }
 }
 
-fn words_to_find(key: [Char], spelling: Str, likeness: Likeness) -> List<NameKey> {
+pub fn words_to_find(key: [Char], spelling: Str, likeness: Likeness) -> List<NameKey> {
   claim joined(result) == in_words(key, likeness)
   claim result.size <= max_words and result.all(word => word.size > 0)
 
