@@ -64,9 +64,9 @@ spec fn Disguise.has_real_words(self, registered: [Char], spelling: Str, newcome
 spec fn Disguise.has_real_slips(self, registered: [Char], newcomer: [Char]) -> Bool {
   @change is :slips(slips)
     and slips.size == distance_by(visible(registered), visible(newcomer), :by_shape)
-    and slips.all(slip => is_at_a_visible_place(slip, registered))
-    and run_left_to_right(among_visible(slips, registered), 0)
-    and with_slips(visible(registered), among_visible(slips, registered)) is some(typed)
+    and slips.all(slip => is_at_a_compared_place(slip, registered, :slips))
+    and run_left_to_right(among_compared(slips, registered, :slips), 0)
+    and with_slips(visible(registered), among_compared(slips, registered, :slips)) is some(typed)
     and explain(@in_registered, registered, :slips, visible(registered))
     and explain(@in_newcomer, newcomer, :slips, typed)
 }
@@ -100,13 +100,14 @@ spec fn seen_through(key: [Char], characters: [DisguisedCharacter]) -> [Char]? {
   if last.looks_like is some(letter) { before + [letter] + after } else { before + after }
 }
 
-spec fn is_at_a_visible_place(slip: Slip, key: [Char]) -> Bool {
-  slip.position() == key.size or (slip.position() < key.size and is_seen(key[slip.position()]))
+spec fn is_at_a_compared_place(slip: Slip, key: [Char], search: Search) -> Bool {
+  at = slip.position()
+  at == key.size or (at < key.size and search.counts(key[at]))
 }
 
-// The same slips, with positions that only count the key's visible letters.
-spec fn among_visible(slips: [Slip], key: [Char]) -> [Slip] {
-  slips.map(slip => slip.moved_to(seen_before(key, min(slip.position(), key.size))))
+// The same slips, with positions that only count the key's compared letters.
+spec fn among_compared(slips: [Slip], key: [Char], search: Search) -> [Slip] {
+  slips.map(slip => slip.moved_to(search.count_before(key, min(slip.position(), key.size))))
 }
 
 // However `plain` is disguised, it gets no further from the registered name.
@@ -173,20 +174,30 @@ fn find_disguised_slips(registered: [Char], newcomer: [Char], max_distance: u8) 
     (compared_letters(registered, :slips), compared_letters(newcomer, :slips))
   found = try find_mistyping(old_letters, new_letters, max_distance, :by_shape)
   Disguise {
-    change: :slips(placed(found.slips, registered)),
+    change: :slips(placed(found.slips, registered, :slips)),
     in_registered: disguised_characters(registered, :slips, old_letters),
     in_newcomer: disguised_characters(newcomer, :slips, found.typed),
   }
 }
 
 // What's being looked for. A scope mark can be mistyped, but is no part of a word.
-type Search = words | slips
+pub type Search = words | slips
 
 spec fn Search.counts(self, letter: Char) -> Bool {
   if self is :words { counts_in_a_word(letter) } else { is_seen(letter) }
 }
 
 spec fn Search.letters_of(self, key: [Char]) -> [Char] { key.filter(letter => @counts(letter)) }
+
+// How many of the key's first `count` letters are compared.
+spec fn Search.count_before(self, key: [Char], count: Int) -> Int {
+  opaque
+
+  require 0 <= count <= key.size
+  claim 0 <= result <= count
+
+  @letters_of(key[..count]).size
+}
 
 fn Search.compares(self, letter: Char) -> Bool {
   claim result == @counts(letter)
@@ -205,7 +216,11 @@ fn compared_letters(key: [Char], search: Search) -> List<Char> {
 }
 
 // `read_as` has what each of the key's compared letters stands for.
-fn disguised_characters(key: [Char], search: Search, read_as: [Char]) -> List<DisguisedCharacter> {
+pub fn disguised_characters(
+  key: [Char],
+  search: Search,
+  read_as: [Char],
+) -> List<DisguisedCharacter> {
   proved require Likeness.by_shape.equates_all(read_as, search.letters_of(key))
   claim explain(result, key, search, read_as)
 
@@ -230,28 +245,28 @@ fn disguised_characters(key: [Char], search: Search, read_as: [Char]) -> List<Di
   found
 }
 
-// Gives slips among a key's visible letters their positions in the whole key.
-fn placed(slips: [Slip], key: [Char]) -> List<Slip> {
-  claim among_visible(result, key) == slips
-  claim result.all(slip => is_at_a_visible_place(slip, key))
+// Gives slips among a key's compared letters their positions in the whole key.
+pub fn placed(slips: [Slip], key: [Char], search: Search) -> List<Slip> {
+  claim among_compared(result, key, search) == slips
+  claim result.all(slip => is_at_a_compared_place(slip, key, search))
 
-  places = visible_places(key)
+  places = compared_places(key, search)
   slips.map(slip => slip.moved_to(places[slip.position()]))
 }
 
-// Returns the position of each visible letter, and then of the key's end.
-fn visible_places(key: [Char]) -> List<Size> {
+// Returns the position of each compared letter, and then of the key's end.
+fn compared_places(key: [Char], search: Search) -> List<Size> {
   claim every count, place in result {
     place <= key.size
-      and seen_before(key, place) == count
-      and (place == key.size or is_seen(key[place]))
+      and search.count_before(key, place) == count
+      and (place == key.size or search.counts(key[place]))
   }
 
   var places = List<Size>()
   for at, letter in key {
-    invariant places.size == seen_before(key, at)
+    invariant places.size == search.count_before(key, at)
 
-    if is_visible(letter) { places.push(at) }
+    if search.compares(letter) { places.push(at) }
   }
 
   places.push(key.size)
