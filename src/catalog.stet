@@ -7,6 +7,7 @@ import ./fillers { Fillers }
 import ./groups { Groups }
 import ./likeness { Likeness }
 import ./names { NameKey, key_of }
+import ./padding { slips_allowed }
 import ./trie { Trie }
 import ./words { has_sorted_letters, have_same_words, sorted_letters }
 
@@ -23,6 +24,8 @@ pub data Listing {
 
 // The indexes hold positions in `listings`. No listing is ever removed, so those stay valid.
 // Spellings and words are indexed by a key's skeleton, so that no disguise can hide them.
+// `by_spelling` also has each name under its cores, which are what's left without its fillers.
+// Those don't depend on a listing's spelling or popularity, so a name is only ever filed once.
 pub type Catalog {
   pub readonly fillers: Fillers,
   listings: Map<NameKey, Listing>,
@@ -72,6 +75,7 @@ pub fn Catalog.put(edit self, key: NameKey, take listing: Listing) {
   if not @listings.has(key) {
     (id, letters) = (u32(@listings.size), skeleton_of(key))
     @by_spelling.add(letters, id)
+    for core in @fillers.cores(letters) { @by_spelling.add(core, id) }
     @by_appearance.add(outline_of(key), id)
     @by_words.add(sorted_letters(letters), id)
   }
@@ -144,6 +148,11 @@ pub fn Catalog.candidates(self, newcomer: [Char], max_distance: u8) -> List<Name
   var ids = Set.of(@by_spelling.ids_near(letters, max_distance))
   ids.extend(@by_appearance.get(outline_of(newcomer)))
   ids.extend(@by_words.get(label))
+  for core in @fillers.cores(letters) {
+    // The stem is a letter longer than the core if the newcomer has dropped one.
+    ids.extend(@by_spelling.ids_near(core, slips_allowed(core.size + 1, max_distance)))
+  }
+
   @keys_at(ids)
 }
 

@@ -41,3 +41,20 @@ test "among names that are all much alike, a check compares only those that one 
     expect catalog.names_to_compare(newcomer, max_distance) == worth_comparing.sorted()
   }
 }
+
+test "with fillers, the names that may share a stem are compared too, and no others" {
+  names = [
+    "opencv", "opencv-py", "@js/0pencv", "@open/cv", "opencl", "opencv-cli", "js-tokio", "tokyo",
+  ]
+  catalog = catalog_of(names.map(name => "{name}"), ["js", "py"])
+  expect catalog.names_to_compare("py-opencv-js", 0)
+    == ["@js/0pencv", "@open/cv", "opencv", "opencvpy"]
+  expect catalog.names_to_compare("py-opencv-js", 2)
+    == ["@js/0pencv", "@open/cv", "opencl", "opencv", "opencvpy"]
+  expect catalog.names_to_compare("tokio", 0) == ["jstokio"]
+  expect catalog.names_to_compare("py-toky-py", 1).is_empty()
+}
+
+test "without fillers, a name is filed and looked up under nothing more" {
+  expect Fillers.of([]).cores(key_of("@js/opencv")).is_empty()
+}

@@ -1,17 +1,19 @@
 // The words that say nothing, such as `js` and `py`, and where a name has them.
 
+import ./appearance { skeleton_of }
 import ./likeness { Likeness }
 import ./names { NameKey, key_of }
-import ./words { bare_letters }
+import ./words { bare_letters, without_scope_marks }
 
 // The words are sorted, so that their order in the policy can't show in a report.
-pub type Fillers { pub readonly words: List<NameKey> }
+pub type Fillers { pub readonly words: List<NameKey>, skeletons: List<NameKey> }
 
 // What's compared of a filler.
 pub fn filler_letters(filler: Str) -> NameKey { bare_letters(key_of(filler)) }
 
 pub fn Fillers.of(fillers: [Text]) -> Fillers {
-  Fillers { words: Set.of(fillers.map(filler => filler_letters(filler))).keys().sorted() }
+  words = Set.of(fillers.map(filler => filler_letters(filler))).keys().sorted()
+  Fillers { words, skeletons: words.map(word => skeleton_of(word)) }
 }
 
 // A run of a name's compared letters.
@@ -102,4 +104,14 @@ pub fn Fillers.stems(self, words: [NameKey]) -> List<Span> {
 
 fn is_at_an_edge(words: [NameKey], at: Size) -> Bool {
   any count in 0..=words.size { words[..count].sum(word => word.size) == at }
+}
+
+// Returns what may be left of a name's skeleton without its fillers, other than the skeleton
+// itself. These include the skeleton of each stem that the name could have, however it's spelled.
+pub fn Fillers.cores(self, skeleton: [Char]) -> List<List<Char>> {
+  if @words.is_empty() { return [] }
+  letters = without_scope_marks(skeleton)
+  spans_by(@skeletons, letters, :exact)
+    .filter(span => min_stem_size <= span.size() < skeleton.size)
+    .map(span => copy letters[span.start..span.end])
 }

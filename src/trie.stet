@@ -15,7 +15,7 @@ const root: u32 = 0
 const no_node: u32 = 0
 
 // `paths` has the letters that lead to each node, which shows that two keys never share one.
-// Few keys have more than one id, so `later_ids` has the others, by the position of their node.
+// Most keys have only one id, so `later_ids` has the others, by the position of their node.
 pub type Trie {
   nodes: List<Node>,
   later_ids: Map<u32, List<u32>>,

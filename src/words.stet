@@ -152,7 +152,7 @@ fn as_texts(words: [NameKey]) -> List<Text> {
 // These divide words too, so that `babel-core` has the words of `@babel/core`.
 pub fn is_scope_mark(letter: Char) -> Bool { letter is '@' | '/' | ':' }
 
-fn without_scope_marks(key: [Char]) -> List<Char> {
+pub fn without_scope_marks(key: [Char]) -> List<Char> {
   claim result == unscoped(key)
 
   key.filter(letter => not is_scope_mark(letter))
