@@ -8,6 +8,7 @@ import ./src/exceptions { Exceptions, Pair, is_same_pair }
 import ./src/fillers { Fillers, filler_letters }
 import ./src/likeness { Likeness }
 import ./src/names { NameKey, differ_only_in_case_or_separators, key_of, text_of }
+import ./src/padding { find_padding }
 import ./src/report { Match, Report }
 import ./src/resemblance { are_close, are_openly_close, are_the_resemblances, find_resemblances }
 import ./src/rules { Policy }
@@ -206,8 +207,13 @@ fn Index.match_with(self, key: NameKey, newcomer: NameKey, applicant: Str, now: 
   claim if result is some(found) { @has_right_reason(found, key, newcomer, applicant) }
 
   listing = try @protected(key, now)
-  resemblances = find_resemblances(key, listing.name, newcomer, @policy.max_distance)
-  if resemblances.is_empty() { return none }
+  var resemblances = find_resemblances(key, listing.name, newcomer, @policy.max_distance)
+  if resemblances.is_empty() {
+    if not @policy.is_popular(listing) { return none }
+    padding = try find_padding(@catalog.fillers, key, listing.name, newcomer, @policy.max_distance)
+    resemblances = [:padded(padding)]
+  }
+
   has_exception = @exceptions.covers((key, newcomer))
   reason = @policy.judge(listing, resemblances, applicant, has_exception)
   Match { listing, resemblances, reason }

@@ -3,6 +3,7 @@
 import ./appearance { Substitution, are_all_differences, find_substitutions, look_alike }
 import ./disguise { Disguise, are_close_in_disguise, find_disguise }
 import ./distance { edit_distance, no_distance_to_itself }
+import ./padding { Padding }
 import ./slips { Slip, find_slips, run_left_to_right, with_slips }
 import ./words { as_keys, find_word_order, have_same_words, is_word_order }
 
@@ -18,6 +19,9 @@ pub type Resemblance =
   | mistyped(List<Slip>)
   // They're close in none of those ways, but a disguise hides slips or rearranged words.
   | disguised(Disguise)
+  // They're close in none of those five ways, but the registered name is popular, and the newcomer
+  // is one of its stems with fillers added, dropped or changed.
+  | padded(Padding)
 
 pub spec fn are_close(
   registered: [Char],
@@ -55,7 +59,7 @@ pub spec fn are_the_resemblances(
   fewest = edit_distance(registered, newcomer)
   are_real = every way in ways {
     match way {
-      :same_name => false
+      :same_name | :padded(_) => false
       :looks_alike(changes) => are_all_differences(changes, registered, newcomer)
         and changes.all(change => change.is_disguise())
       :same_words(order) => is_word_order(as_keys(order), registered, spelling, newcomer, :exact)
@@ -77,8 +81,8 @@ pub spec fn are_the_resemblances(
     and ways.count(way => way is :disguised(_)) == Int(is_only_disguised)
 }
 
-// Returns an empty list if the two aren't close. `spelling` is the registered name as it was
-// written, which shows where its words are.
+// Returns an empty list if the two aren't close without fillers. `spelling` is the registered name
+// as it was written, which shows where its words are.
 pub fn find_resemblances(
   registered: [Char],
   spelling: Str,
@@ -110,11 +114,12 @@ pub fn find_resemblances(
 }
 
 // People often make one slip, but seldom the very two or more that lead to another name. Honest
-// names can seem disguised, as `rustix` does beside `rustls`.
+// names can seem disguised, as `rustix` does beside `rustls`, or padded, as `numpy` does beside
+// `num`.
 pub fn Resemblance.is_strong(self) -> Bool {
   match self {
     :same_name | :looks_alike(_) | :same_words(_) => true
     :mistyped(slips) => slips.size == 1
-    :disguised(_) => false
+    :disguised(_) | :padded(_) => false
   }
 }

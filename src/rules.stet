@@ -31,6 +31,8 @@ pub fn Policy.protects(self, listing: Listing, now: Moment) -> Bool {
   now - retired_at < @protection_period
 }
 
+pub fn Policy.is_popular(self, listing: Listing) -> Bool { listing.popularity >= @popular_from }
+
 pub type Recommendation = allow | review | refuse
 
 // What one close name means for a newcomer. The gravest reasons come first.
@@ -57,6 +59,5 @@ pub fn Policy.judge(
   if listing.owner == applicant { return :own_name }
   if ways.has(:same_name) { return :taken }
   if has_exception { return :approved }
-  is_popular = listing.popularity >= @popular_from
-  if is_popular and ways.any(way => way.is_strong()) { :imitates_popular } else { :close }
+  if @is_popular(listing) and ways.any(way => way.is_strong()) { :imitates_popular } else { :close }
 }

@@ -74,6 +74,7 @@ type Way =
   | mistyped(Int)
   | disguised_words
   | disguised_slips(Int)
+  | padded
 
 fn way_of(resemblance: Resemblance) -> Way {
   match resemblance {
@@ -85,6 +86,7 @@ fn way_of(resemblance: Resemblance) -> Way {
       :words(_) => :disguised_words
       :slips(slips) => :disguised_slips(slips.size)
     }
+    :padded(_) => :padded
   }
 }
 

@@ -7,20 +7,24 @@ use std::time::{Duration, SystemTime, UNIX_EPOCH};
 use std::{env, fs};
 
 use stet_lookalike::{
-    stet, Change, Disguise, DisguisedCharacter, Index, Policy, Reason, Recommendation, Report,
-    Resemblance, Slip,
+    stet, Change, Disguise, DisguisedCharacter, Index, Padding, Policy, Reason, Recommendation,
+    Report, Resemblance, Slip,
 };
 
 type Result<T> = std::result::Result<T, Box<dyn Error>>;
 
 const MICROS_PER_DAY: i64 = 24 * 60 * 60 * 1_000_000;
 
-const POLICY: Policy = Policy {
-    max_distance: 2,
-    popular_from: 10_000,
-    protection_period: stet::Micros(180 * MICROS_PER_DAY),
-    fillers: Vec::new(),
-};
+const FILLERS: [&str; 7] = ["js", "node", "py", "python", "rs", "rust", "api"];
+
+fn policy() -> Policy {
+    Policy {
+        max_distance: 2,
+        popular_from: 10_000,
+        protection_period: stet::Micros(180 * MICROS_PER_DAY),
+        fillers: FILLERS.map(String::from).into(),
+    }
+}
 
 fn main() -> ExitCode {
     let mut args = Vec::new();
@@ -46,7 +50,7 @@ fn main() -> ExitCode {
 
 fn check_names(path: &str, applicant: &str, names: &[String]) -> Result<()> {
     let now = SystemTime::now();
-    let mut index = Index::new(&POLICY)?;
+    let mut index = Index::new(&policy())?;
     let registry = fs::read_to_string(path).map_err(|error| format!("{path}: {error}"))?;
     for (number, line) in (1..).zip(registry.lines()) {
         load_line(&mut index, line, now).map_err(|error| format!("{path}:{number}: {error}"))?;
@@ -112,6 +116,7 @@ fn describe(resemblance: &Resemblance) -> Vec<String> {
         Resemblance::SameWords(words) => vec![describe_words(words)],
         Resemblance::Mistyped(slips) => slips.iter().map(describe_slip).collect(),
         Resemblance::Disguised(disguise) => describe_disguise(disguise),
+        Resemblance::Padded(padding) => describe_padding(padding),
     }
 }
 
@@ -129,6 +134,24 @@ fn describe_disguise(disguise: &Disguise) -> Vec<String> {
     lines
 }
 
+fn describe_padding(padding: &Padding) -> Vec<String> {
+    let mut lines = vec![format!("the same stem: {}", quoted(&padding.stem))];
+    lines.extend(padding.slip.iter().map(describe_slip));
+    for (name, trimmings) in [
+        ("the registered name", &padding.in_registered),
+        ("the new name", &padding.in_newcomer),
+    ] {
+        for (side, fillers) in [("before", &trimmings.before), ("after", &trimmings.after)] {
+            if !fillers.is_empty() {
+                lines.push(format!("{side} it in {name}: {}", all_quoted(fillers)));
+            }
+        }
+        let characters = &trimmings.disguised;
+        lines.extend(characters.iter().map(|one| describe_character(one, name)));
+    }
+    lines
+}
+
 fn describe_character(disguised: &DisguisedCharacter, name: &str) -> String {
     let effect = match disguised.looks_like {
         Some(letter) => format!("looks like {}", quoted(letter)),
@@ -139,8 +162,7 @@ fn describe_character(disguised: &DisguisedCharacter, name: &str) -> String {
 }
 
 fn describe_words(words: &[String]) -> String {
-    let words: Vec<String> = words.iter().map(quoted).collect();
-    format!("the same words: {}", words.join(" "))
+    format!("the same words: {}", all_quoted(words))
 }
 
 fn describe_slip(slip: &Slip) -> String {
@@ -170,4 +192,8 @@ fn describe_slip(slip: &Slip) -> String {
 
 fn quoted(text: impl ToString) -> String {
     format!("\"{}\"", text.to_string().escape_default())
+}
+
+fn all_quoted(words: &[String]) -> String {
+    words.iter().map(quoted).collect::<Vec<_>>().join(" ")
 }

@@ -81,6 +81,35 @@ t0iko: review
 }
 
 #[test]
+fn a_padded_name_gets_its_stem_slip_fillers_and_disguised_characters() {
+    let expected = r#"node-js-requests: review
+  requests (close)
+    the same stem: "requests"
+    before it in the new name: "node" "js"
+5qlte-js: review
+  n0de-sqlite-api (close)
+    the same stem: "sqlite"
+    at 7, "i" is dropped
+    before it in the registered name: "node"
+    after it in the registered name: "api"
+    disguised: at 1 in the registered name, "0" looks like "o"
+    after it in the new name: "js"
+    disguised: at 0 in the new name, "5" looks like "s"
+requests-oauthlib: allow
+"#;
+    let registry = concat!(env!("CARGO_TARGET_TMPDIR"), "/padded.txt");
+    std::fs::write(
+        registry,
+        "name requests ann 900000\nname n0de-sqlite-api bob 10000\n",
+    )
+    .unwrap();
+    let mut check = Command::new(env!("CARGO_BIN_EXE_check-names"));
+    check.args([registry, "eve", "node-js-requests", "5qlte-js"]);
+    check.arg("requests-oauthlib");
+    assert_eq!(outcome_of(&mut check), (0, expected.into(), "".into()));
+}
+
+#[test]
 fn a_bad_line_is_reported_with_its_number() {
     let expected = "Cargo.toml:1: expected a name, a retirement or an exception\n";
     assert_eq!(run("Cargo.toml eve tokio"), (1, "".into(), expected.into()));
