@@ -179,6 +179,14 @@ pub fn Comparison.is_hopeless(self) -> Bool {
   @row.cells.all(distance => distance > @limit)
 }
 
+// Returns the only letters that can come next without making the comparison hopeless, or none if
+// there's a slip to spare, so that any can.
+pub fn Comparison.next_letters(self) -> [Char]? {
+  if @row.cells.any(distance => distance < @limit) { return none }
+  end = min(@count + @limit + 1, @target.size)
+  @target[(@count - @limit).clamp(0, end)..end]
+}
+
 pub proof fn later_letters_are_ignored(
   start: [Char],
   whole: [Char],

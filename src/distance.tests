@@ -42,3 +42,17 @@ test "a start that's already too far off is hopeless" {
   one_off = Comparison.new(target, 1).after('x')
   expect not one_off.is_hopeless() and one_off.after('y').is_hopeless()
 }
+
+test "a letter that can't come next makes the comparison hopeless" {
+  limit = u8(each(0..=2))
+  for target in small_words(4) {
+    for start in small_words(4) {
+      var comparison = Comparison.new(target, limit)
+      for letter in start { comparison = comparison.after(letter) }
+      wanted = comparison.next_letters() else continue
+      expect "abcd".chars.all(
+        letter => wanted.has(letter) or comparison.after(letter).is_hopeless()
+      )
+    }
+  }
+}

@@ -204,6 +204,8 @@ fn Trie.branches_below(self, branch: Branch) -> List<Branch> {
     prefix_has_node(@nodes, key, letters.size)
   }
 
+  // Most branches have no slip to spare, and so most children needn't be compared.
+  wanted = branch.comparison.next_letters()
   var below = List<Branch>(), node = @nodes[branch.node].first_child
   while node != no_node {
     invariant every child in below { child.looks_for(target, limit) }
@@ -216,8 +218,12 @@ fn Trie.branches_below(self, branch: Branch) -> List<Branch> {
       }
     }
 
-    comparison = branch.comparison.after(@nodes[node].letter)
-    if not comparison.is_hopeless() { below.push(Branch { node, comparison }) }
+    letter = @nodes[node].letter
+    if wanted.map(choices => choices.has(letter)) else true {
+      comparison = branch.comparison.after(letter)
+      if not comparison.is_hopeless() { below.push(Branch { node, comparison }) }
+    }
+
     node = @nodes[node].next_sibling
   }
 
