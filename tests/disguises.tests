@@ -81,15 +81,22 @@ fn any_words(edit rng: random.Rng) -> List<Text> {
   )
 }
 
+fn make_a_slip(edit letters: List<Char>, kind: Int, at: Int, edit rng: random.Rng) {
+  match kind {
+    0 => letters.insert(at, any_letter(edit rng))
+    1 => _ = letters.remove(at)
+    2 => letters[at] = any_letter(edit rng)
+    else => letters.swap(at, at + 1)
+  }
+}
+
 // Makes one slip, or puts the words in any order, or swaps the two ends.
 fn changed(words: [Text], edit rng: random.Rng) -> Text {
   var letters = words.join("").char_list()
   at = rng.below(letters.size - 1)
-  match rng.below(6) {
-    0 => letters.insert(at, any_letter(edit rng))
-    1 => _ = letters.remove(at)
-    2 => letters[at] = any_letter(edit rng)
-    3 => letters.swap(at, at + 1)
+  kind = rng.below(6)
+  match kind {
+    0..=3 => make_a_slip(edit letters, kind, at, edit rng)
     4 => letters = letters[max(at, 2)..] + letters[..max(at, 2)]
     else => {
       var order = copy words
@@ -115,4 +122,28 @@ test "no disguise of either name gets a slip or a rearrangement allowed" (seed: 
   var index = Index.new(Policy { max_distance: 1, popular_from: 0, protection_period: 0s })
   index.register(registered, "ann", 0, Moment.epoch())
   expect index.check(newcomer, "eve", Moment.epoch()).recommendation != :allow
+}
+
+const fillers: List<Text> = ["js", "node", "py", "python", "api"]
+
+fn some_fillers(edit rng: random.Rng) -> List<Text> {
+  List.filled_by(rng.below(3), _ => fillers[rng.below(fillers.size)])
+}
+
+test "no disguise gets a popular name allowed with other fillers, and perhaps a slip" (seed: u64) {
+  var rng = random.new(seed)
+  stem = any_words(edit rng).join("-") + "-{any_letter(edit rng)}q"
+  registered = (some_fillers(edit rng) + [stem] + some_fillers(edit rng)).join("-")
+  var letters = stem.replace("-", "").char_list()
+  if rng.below(2) == 0 {
+    make_a_slip(edit letters, rng.below(4), rng.below(letters.size - 1), edit rng)
+  }
+
+  typed = letters.map(letter => "{letter}").join("")
+  newcomer =
+    (some_fillers(edit rng) + [typed] + some_fillers(edit rng)).join(["", "-"][rng.below(2)])
+
+  var index = Index.new(Policy { max_distance: 1, popular_from: 0, protection_period: 0s, fillers })
+  index.register(registered, "ann", 0, Moment.epoch())
+  expect index.check(disguised(newcomer, edit rng), "eve", Moment.epoch()).recommendation != :allow
 }

@@ -17,6 +17,7 @@ data Entry { name: Text, owner: Text, popularity: u64, retired_on: Int? = none }
 
 type Model {
   max_distance: u8,
+  fillers: List<Text>,
   entries: List<Entry> = [],
   exceptions: List<Text> = [],
   today: Int = 0,
@@ -66,7 +67,7 @@ fn Model.is_protected(self, entry: Entry) -> Bool {
   if entry.retired_on is some(day) { @today < day + protected_days } else { true }
 }
 
-// A resemblance, with no more of its differences than the number of slips.
+// A resemblance, with no more of its differences than how many there are.
 type Way =
   | same_name
   | looks_alike
@@ -74,7 +75,7 @@ type Way =
   | mistyped(Int)
   | disguised_words
   | disguised_slips(Int)
-  | padded
+  | padded(slips: Int, stem_size: Int, fillers: Int)
 
 fn way_of(resemblance: Resemblance) -> Way {
   match resemblance {
@@ -86,7 +87,13 @@ fn way_of(resemblance: Resemblance) -> Way {
       :words(_) => :disguised_words
       :slips(slips) => :disguised_slips(slips.size)
     }
-    :padded(_) => :padded
+    :padded(padding) => :padded(
+      slips: Int(padding.slip is not none),
+      stem_size: padding.stem.char_count(),
+      fillers: [padding.in_registered, padding.in_newcomer].sum(
+        name => name.before.size + name.after.size
+      ),
+    )
   }
 }
 
@@ -102,6 +109,7 @@ fn Model.ways(self, entry: Entry, name: Str) -> List<Way> {
   distance = plain_distance(registered.char_list(), newcomer.char_list())
   if distance <= @max_distance { ways.push(:mistyped(distance)) }
   if ways.is_empty() and @disguised_way(entry, name) is some(way) { ways.push(way) }
+  if ways.is_empty() and @padded_way(entry, name) is some(way) { ways.push(way) }
   ways
 }
 
@@ -118,6 +126,48 @@ fn Model.disguised_way(self, entry: Entry, name: Str) -> Way? {
   if distance <= @max_distance { :disguised_slips(distance) } else { none }
 }
 
+// Returns none unless the text is at most two fillers.
+fn Model.fewest_fillers(self, text: Str) -> Int? {
+  if text.is_empty() { return 0 }
+  if @fillers.any(filler => is_letter_for_letter(filler, text)) { return 1 }
+  if @fillers.any(a => @fillers.any(b => is_letter_for_letter(a + b, text))) { 2 } else { none }
+}
+
+// Returns each run of the pieces that has only fillers around it, and how many those are.
+fn Model.runs(self, pieces: [Text]) -> List<(Text, Int)> {
+  var runs = List<(Text, Int)>()
+  for start in 0..pieces.size {
+    before = @fewest_fillers(pieces[..start].join("")) else continue
+    for end in start + 1..=pieces.size {
+      after = @fewest_fillers(pieces[end..].join("")) else continue
+      runs.push((pieces[start..end].join(""), before + after))
+    }
+  }
+
+  runs
+}
+
+fn Model.padded_way(self, entry: Entry, name: Str) -> Way? {
+  if @fillers.is_empty() or entry.popularity < popular_from { return none }
+  middles = @runs(bare(plain_key(name)).chars.map(letter => "{letter}"))
+  var readings = List<(Int, Int, Int)>()
+  for (stem, beside_stem) in @runs(plain_words(entry.name).map(word => bare(word))) {
+    size = stem.char_count()
+    if size < 2 or (beside_stem > 0 and @fewest_fillers(stem) is not none) { continue }
+    for (middle, beside_middle) in middles {
+      if (middle.char_count() - size).abs() > 1 { continue }
+      slips = plain_distance_by(stem.char_list(), middle.char_list(), plain_letters_alike)
+      is_near = slips == 0 or (slips == 1 and size >= 6 and @max_distance > 0)
+      if is_near and beside_stem + beside_middle > 0 {
+        readings.push((slips, -size, beside_stem + beside_middle))
+      }
+    }
+  }
+
+  best = try readings.sorted().first()
+  :padded(slips: best.0, stem_size: -best.1, fillers: best.2)
+}
+
 fn Model.reason(self, entry: Entry, name: Str, applicant: Str) -> Reason? {
   ways = @ways(entry, name)
   if not @is_protected(entry) or ways.is_empty() { return none }
@@ -131,7 +181,12 @@ fn Model.reason(self, entry: Entry, name: Str, applicant: Str) -> Reason? {
 fn date(day: Int) -> Moment { Moment.epoch() + day * 24h }
 
 // What names are made from.
-data Vocabulary { words: List<Text>, gaps: List<Text>, prefixes: List<Text> }
+data Vocabulary {
+  words: List<Text>,
+  gaps: List<Text>,
+  prefixes: List<Text>,
+  fillers: List<Text> = [],
+}
 
 const simple_vocabulary = Vocabulary {
   words: ["m", "rn", "go", "o"],
@@ -159,6 +214,30 @@ fn varied_vocabulary(edit rng: random.Rng) -> Vocabulary {
       + related_words[rng.below(related_words.size)],
     gaps: ["", "", "", "-", "_", ".", " ", "\u{2013}", "/", "::"],
     prefixes: ["", "", "", "", "_", "@"],
+  }
+}
+
+// Its fillers overlap, make up one another, look alike and turn up in the other words.
+fn padded_vocabulary(edit rng: random.Rng) -> Vocabulary {
+  fillers: List<Text> = [
+    "js",
+    "J5",
+    "s",
+    "n0de",
+    "Node.JS",
+    "no",
+    "de",
+    "\u{3b7}o",
+    "@ho",
+    "s\u{200b}s",
+  ]
+  stems: List<Text> = ["lodash", "Lodahs", "1odas", "nodes", "h\u{f3}des", "q", "d3", "\u{200b}"]
+  chosen = List.filled_by(3, _ => pick(fillers, edit rng))
+  Vocabulary {
+    words: chosen + [pick(fillers, edit rng)] + List.filled_by(3, _ => pick(stems, edit rng)),
+    gaps: ["", "-", "-", "/"],
+    prefixes: ["", "", "@", pick(chosen, edit rng), pick(chosen, edit rng) + "-"],
+    fillers: chosen,
   }
 }
 
@@ -272,9 +351,15 @@ fn compare_checks(index: Index, model: Model, name: Str, applicant: Str) -> List
 
 // Fills a new index, with a check after every step, and returns all that those found.
 fn compare_run(max_distance: u8, vocabulary: Vocabulary, edit rng: random.Rng) -> List<Finding> {
-  var index =
-    Index.new(Policy { max_distance, popular_from, protection_period: protected_days * 24h })
-  var model = Model { max_distance }, seen = List<Finding>()
+  var index = Index.new(Policy {
+    max_distance,
+    popular_from,
+    protection_period: protected_days * 24h,
+    fillers: vocabulary.fillers,
+  })
+
+  fillers = vocabulary.fillers.map(filler => bare(plain_key(filler)))
+  var model = Model { max_distance, fillers }, seen = List<Finding>()
   for _ in 0..200 {
     take_step(edit index, edit model, vocabulary, edit rng)
     seen += compare_checks(index, model, vocabulary.name(edit rng), random_owner(edit rng))
@@ -301,6 +386,37 @@ test "the index agrees with a full scan after every change" {
   }
 }
 
+test "with fillers, the index agrees with a full scan after every change" {
+  set_time_limit(240s)
+  (max_distance, round) = (u8(each(0..=2)), u8(each(0..2)))
+  var seen = List<Finding>(), rng = random.new(2 * max_distance + round)
+  for _ in 0..4 {
+    seen += compare_run(max_distance, padded_vocabulary(edit rng), edit rng)
+  }
+
+  expect seen.any(found => found.ways is [:padded(0, _, 3)])
+  expect seen.any(found => found.ways is [:padded(1, _, _)]) == (max_distance > 0)
+}
+
+test "fillers only add padded matches, and their order and repeats don't show" (seed: u64) {
+  var rng = random.new(seed)
+  vocabulary = padded_vocabulary(edit rng)
+  names = List.filled_by(30, _ => vocabulary.name(edit rng))
+  (max_distance, newcomer) = (u8(rng.below(3)), vocabulary.name(edit rng))
+  reports = [[], vocabulary.fillers, vocabulary.fillers.reversed() + vocabulary.fillers].map(
+    fillers => {
+      var index = Index.new(Policy { max_distance, popular_from, protection_period: 0s, fillers })
+      for name in names { index.register(name, "ann", popular_from, date(0)) }
+      index.check(newcomer, "bob", date(0))
+    }
+  )
+
+  expect reports[1] == reports[2]
+  expect reports[1].matches.filter(found => found.resemblances is not [:padded(_)])
+    == reports[0].matches
+  expect (reports[1].recommendation == :refuse) == (reports[0].recommendation == :refuse)
+}
+
 test "a popular name's words are refused in any order, however they're joined" (seed: u64) {
   var rng = random.new(seed)
   vocabulary = varied_vocabulary(edit rng)
@@ -319,9 +435,13 @@ test "any two texts can be registered and checked" (
   registered: Text,
   newcomer: Text,
   max_distance: u8,
+  endings: List<Text>,
+  popularity: u64,
 ) {
-  var index = Index.new(Policy { max_distance, popular_from, protection_period: 0s })
-  index.register("x{registered}", "ann", 0, date(0))
+  fillers = endings.map(ending => "x{ending}")
+  var index = Index.new(Policy { max_distance, popular_from, protection_period: 0s, fillers })
+  index.register("x{registered}", "ann", popularity, date(0))
+  _ = index.check("{fillers.first() else ""}x{registered}", "bob", date(0))
   _ = index.check("{newcomer}x", "bob", date(0))
   _ = index.check("{registered}x", "bob", date(0))
   expect index.check("X-{registered}", "bob", date(0)).recommendation == :refuse
