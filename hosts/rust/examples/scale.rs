@@ -1,5 +1,6 @@
 //! Times the index on a made-up registry, and on very long names. It checks what's found, and that
-//! a check is far quicker than a scan. Its argument is the number of names.
+//! a check is far quicker than a scan. Its argument is the number of names. It does all that
+//! without fillers, and then with 30, when every name is popular.
 
 use std::collections::HashSet;
 use std::env;
@@ -15,6 +16,9 @@ const SPEEDUPS: [(u8, u32); 3] = [(0, 1000), (1, 80), (2, 5)];
 
 /// With fewer names than this, an index gains too little to judge it by.
 const LARGE: usize = 300_000;
+
+const FILLERS: &str = "js node nodejs py python rs rust api go lib cli core sdk ts java php ruby \
+    dev util utils tool tools pkg package plugin client official lite net app";
 
 struct Generator(u64);
 
@@ -57,6 +61,14 @@ impl Generator {
         }
         typed
     }
+
+    fn pad(&mut self, name: &str, fillers: &[&str]) -> String {
+        let filler = fillers[self.below(fillers.len())];
+        match self.below(2) {
+            0 => format!("{filler}-{name}"),
+            _ => format!("{name}-{filler}"),
+        }
+    }
 }
 
 fn distinct_names(count: usize, random: &mut Generator) -> Vec<String> {
@@ -68,16 +80,17 @@ fn distinct_names(count: usize, random: &mut Generator) -> Vec<String> {
         .collect()
 }
 
-fn index_of(names: &[String], max_distance: u8) -> Index {
+fn index_of(names: &[String], max_distance: u8, fillers: &[&str]) -> Index {
     let policy = Policy {
         max_distance,
         popular_from: 1,
         protection_period: stet::Micros(0),
-        fillers: Vec::new(),
+        fillers: fillers.iter().map(|&filler| filler.into()).collect(),
     };
     let mut index = Index::new(&policy).unwrap();
+    let popularity = u64::from(!fillers.is_empty());
     for name in names {
-        index.register(name, "ann", 0, UNIX_EPOCH).unwrap();
+        index.register(name, "ann", popularity, UNIX_EPOCH).unwrap();
     }
     index
 }
@@ -111,15 +124,31 @@ fn scan(index: &Index, names: &[String]) {
     }
 }
 
-fn main() {
-    let count = env::args().nth(1).and_then(|arg| arg.parse().ok());
-    let mut random = Generator(1);
-    let names = distinct_names(count.expect("usage: scale COUNT"), &mut random);
+/// Prints the average, and expects the typical check to be far quicker than a scan.
+fn judge(kind: &str, mut checks: Vec<Duration>, limit: Option<Duration>) {
+    let each = checks.iter().sum::<Duration>() / CHECKS;
+    println!("  {each:.1?} a check of a {kind} name");
+
+    // A ratio holds on a slow machine too, and a median on a busy one.
+    checks.sort();
+    let typical = checks[checks.len() / 2];
+    assert!(
+        limit.is_none_or(|limit| typical < limit),
+        "a typical check took {typical:.1?}, which is too near a scan"
+    );
+}
+
+fn try_many_names(names: &[String], fillers: &[&str], random: &mut Generator) {
     for (max_distance, speedup) in SPEEDUPS {
         let start = Instant::now();
-        let index = index_of(&names, max_distance);
+        let index = index_of(names, max_distance, fillers);
         let loading = start.elapsed();
-        let scanning = time(|| scan(&index, &names));
+        let scanning = time(|| scan(&index, names));
+        println!(
+            "distance {max_distance}, {} fillers: {loading:.1?} to load, {scanning:.1?} a scan",
+            fillers.len()
+        );
+        let limit = (names.len() >= LARGE).then(|| scanning / speedup);
         let mut checks = Vec::new();
         for _ in 0..CHECKS {
             let name = &names[random.below(names.len())];
@@ -127,24 +156,29 @@ fn main() {
             checks.push(time(|| expect_found(&index, &newcomer, name)));
             expect_found(&index, &disguised(&newcomer), name);
         }
-        let each = checks.iter().sum::<Duration>() / CHECKS;
-        println!(
-            "distance {max_distance}: {loading:.1?} to load, {each:.1?} a check, {scanning:.1?} a scan"
-        );
+        judge("mistyped", checks, limit);
+        if fillers.is_empty() {
+            continue;
+        }
 
-        // A ratio holds on a slow machine too, and a median on a busy one.
-        checks.sort();
-        let typical = checks[checks.len() / 2];
-        assert!(
-            names.len() < LARGE || typical * speedup < scanning,
-            "a typical check took {typical:.1?}, which is too near a scan"
-        );
+        let mut checks = Vec::new();
+        for _ in 0..CHECKS {
+            let name = &names[random.below(names.len())];
+            let may_slip = max_distance > 0 && name.replace('-', "").len() >= 6;
+            let stem = random.mistype(name, may_slip.into());
+            let newcomer = random.pad(&stem, fillers);
+            checks.push(time(|| expect_found(&index, &newcomer, name)));
+            expect_found(&index, &disguised(&newcomer), name);
+        }
+        judge("padded", checks, limit.map(|limit| 3 * limit));
     }
+}
 
+fn try_long_names(fillers: &[&str], random: &mut Generator) {
     let start = Instant::now();
     let (left, right) = ("o".repeat(100_000), "a".repeat(100_000));
     let name = format!("{left}-{right}");
-    let index = index_of(std::slice::from_ref(&name), 2);
+    let index = index_of(std::slice::from_ref(&name), 2, fillers);
     for newcomer in [
         random.mistype(&name, 2),
         name.replace('o', "0"),
@@ -156,4 +190,28 @@ fn main() {
         expect_found(&index, &newcomer, &name);
     }
     println!("names of 200,000 letters: {:.1?}", start.elapsed());
+    if fillers.is_empty() {
+        return;
+    }
+
+    // Each of these ends can be read as fillers in several ways.
+    let start = Instant::now();
+    let ends = "node-js-node-js";
+    let padded = format!("{ends}-{name}-{ends}");
+    let index = index_of(std::slice::from_ref(&padded), 2, fillers);
+    let stem = random.mistype(&name, 1);
+    for newcomer in [disguised(&stem), format!("@{ends}/{stem}-{ends}-js")] {
+        expect_found(&index, &newcomer, &padded);
+    }
+    println!("padded ones: {:.1?}", start.elapsed());
+}
+
+fn main() {
+    let count = env::args().nth(1).and_then(|arg| arg.parse().ok());
+    let mut random = Generator(1);
+    let names = distinct_names(count.expect("usage: scale COUNT"), &mut random);
+    for fillers in [Vec::new(), FILLERS.split(' ').collect()] {
+        try_many_names(&names, &fillers, &mut random);
+        try_long_names(&fillers, &mut random);
+    }
 }
