@@ -8,10 +8,11 @@ import ./src/exceptions { Exceptions, Pair, is_same_pair }
 import ./src/fillers { Fillers, filler_letters }
 import ./src/likeness { Likeness }
 import ./src/names { NameKey, differ_only_in_case_or_separators, key_of, text_of }
-import ./src/padding { find_padding }
+import ./src/padding { Imitation, find_padding, share_a_stem }
 import ./src/report { Match, Report }
 import ./src/resemblance { are_close, are_openly_close, are_the_resemblances, find_resemblances }
 import ./src/rules { Policy }
+import ./src/words { bare }
 
 // Why a call failed. A call that fails changes nothing.
 pub type Problem =
@@ -53,12 +54,19 @@ fn nonblank_key(name: Str) -> NameKey {
 
 // A registry's names. It's held in memory, so the service fills it each time that it starts.
 pub type Index { policy: Policy, catalog: Catalog, exceptions: Exceptions }
+  claim @catalog.fillers.are_those_of(@policy.fillers)
   claim every method { @policy == old @policy }
   claim every method except [approve_exception, withdraw_exception] {
     identical(@exceptions, old @exceptions)
   }
 
 export fn Index.new(policy: Policy) -> Index fails Problem {
+  claim if policy.fillers.any(filler => bare(key_of(filler)).size == 0) {
+    fails :blank_filler(_)
+  } else {
+    succeeds
+  }
+
   claim if succeeds {
     result.policy == policy
       and (every key: NameKey { result.catalog.get(key) is none })
@@ -82,7 +90,7 @@ export fn Index.check(self, name: Str, applicant: Str, now: Moment) -> Report fa
   claim if newcomer.is_empty() { fails :blank_name } else { succeeds }
 
   // Every protected name is found if it's within the distance, looks alike or has the same words,
-  // even behind a disguise.
+  // even behind a disguise, and every popular one if it shares a stem.
   claim every key: NameKey {
     if succeeds and @protected(key, now) is some(listing) and @is_close(key, newcomer) {
       result.lists(listing)
@@ -174,6 +182,41 @@ pub proof fn respelling_keeps_the_report(
   }
 
   names.respelling_keeps_the_key(a, b)
+}
+
+// A stem of someone else's popular name, with any fillers around it and in any disguise, is only
+// allowed by an exception for those two names.
+pub proof fn no_imitation_is_allowed(
+  index: Index,
+  key: NameKey,
+  imitation: Imitation,
+  name: Str,
+  applicant: Str,
+  now: Moment,
+) {
+  spec fillers = index.catalog.fillers
+
+  require index.is_held_against(key, applicant, now)
+  require Likeness.by_shape.equates_all(imitation.letters(), bare(key_of(name)))
+
+  claim if index.catalog.get(key) is some(held)
+      and held.popularity >= index.policy.popular_from
+      and imitation.is_of(fillers, key, held.name, index.policy.max_distance)
+      and index.check(name, applicant, now) returns report
+      and report.recommendation is :allow {
+    index.exceptions.covers((key, key_of(name)))
+  } by {
+    if index.catalog.get(key) is some(listing) {
+      padding.imitations_share_a_stem(
+        imitation,
+        fillers,
+        key,
+        listing.name,
+        key_of(name),
+        index.policy.max_distance,
+      )
+    }
+  }
 }
 
 fn Index.matches(self, newcomer: NameKey, applicant: Str, now: Moment) -> List<Match> {
@@ -331,11 +374,20 @@ spec fn Index.is_held_against(self, key: NameKey, applicant: Str, now: Moment) -
 
 // The name is registered, and the newcomer is close to it in some way.
 spec fn Index.is_close(self, key: NameKey, newcomer: NameKey) -> Bool {
-  @catalog.get(key) is some(held) and are_close(key, held.name, newcomer, @policy.max_distance)
+  held = @catalog.get(key) else return false
+  are_close(key, held.name, newcomer, @policy.max_distance)
+    or (held.popularity >= @policy.popular_from
+      and share_a_stem(@catalog.fillers, key, held.name, newcomer, @policy.max_distance))
 }
 
 spec fn Index.has_real_differences(self, found: Match, key: NameKey, newcomer: NameKey) -> Bool {
-  are_the_resemblances(found.resemblances, key, found.listing.name, newcomer, @policy.max_distance)
+  (spelling, max_distance) = (found.listing.name, @policy.max_distance)
+  if are_close(key, spelling, newcomer, max_distance) {
+    are_the_resemblances(found.resemblances, key, spelling, newcomer, max_distance)
+  } else {
+    found.resemblances is [:padded(padding)]
+      and padding.is_real(@catalog.fillers, key, spelling, newcomer, max_distance)
+  }
 }
 
 // The table of reasons in README.md.

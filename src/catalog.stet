@@ -7,7 +7,7 @@ import ./fillers { Fillers }
 import ./groups { Groups }
 import ./likeness { Likeness }
 import ./names { NameKey, key_of }
-import ./padding { slips_allowed }
+import ./padding { have_near_cores, share_a_stem, slips_allowed }
 import ./trie { Trie }
 import ./words { has_sorted_letters, have_same_words, sorted_letters }
 
@@ -40,7 +40,14 @@ pub type Catalog {
       and @by_spelling.holds(skeleton(entry.key), id)
       and @by_appearance.holds(outline(entry.key), id)
       and is_filed_by_letters(@by_words, skeleton(entry.key), id)
+      and is_filed_by_cores(@by_spelling, @fillers, skeleton(entry.key), id)
   }
+
+spec fn is_filed_by_cores(trie: Trie, fillers: Fillers, key: [Char], id: u32) -> Bool {
+  every core: List<Char> {
+    if fillers.is_core(core, key) { trie.holds(core, id) }
+  }
+}
 
 spec fn is_filed_by_letters(groups: Groups, key: [Char], id: u32) -> Bool {
   every label: Text {
@@ -49,6 +56,7 @@ spec fn is_filed_by_letters(groups: Groups, key: [Char], id: u32) -> Bool {
 }
 
 pub fn Catalog.new(fillers: Fillers) -> Catalog {
+  claim result.fillers == fillers
   claim every key: NameKey { result.get(key) is none }
 
   Catalog {
@@ -69,18 +77,35 @@ pub fn Catalog.get(self, key: [Char]) -> Listing? {
 // Adds a listing, or replaces the one that has this key.
 pub fn Catalog.put(edit self, key: NameKey, take listing: Listing) {
   proved require key == key_of(listing.name)
-  claim @get(key) == listing
+  claim @get(key) == listing and @fillers == old @fillers
   claim every other: NameKey { other == key or @get(other) == (old self).get(other) }
 
   if not @listings.has(key) {
     (id, letters) = (u32(@listings.size), skeleton_of(key))
-    @by_spelling.add(letters, id)
-    for core in @fillers.cores(letters) { @by_spelling.add(core, id) }
+    file_by_spelling(edit @by_spelling, @fillers, letters, id)
     @by_appearance.add(outline_of(key), id)
     @by_words.add(sorted_letters(letters), id)
   }
 
   @listings[key] = listing
+}
+
+fn file_by_spelling(edit trie: Trie, fillers: Fillers, letters: [Char], id: u32) {
+  claim trie.holds(letters, id) and is_filed_by_cores(trie, fillers, letters, id)
+  claim if (old trie).ids_are_below(id) { trie.ids_are_below(id + 1) }
+  claim every other: List<Char> {
+    every kept: u32 {
+      if (old trie).holds(other, kept) { trie.holds(other, kept) }
+    }
+  }
+
+  trie.add(letters, id)
+  cores = fillers.cores(letters)
+  for at, core in cores {
+    invariant every done in cores[..at] { trie.holds(done, id) }
+
+    trie.add(core, id)
+  }
 }
 
 // Returns the keys that may resemble `newcomer`, each once.
@@ -103,6 +128,17 @@ pub fn Catalog.candidates(self, newcomer: [Char], max_distance: u8) -> List<Name
     if @get(key) is some(listing)
         and are_close_in_disguise(key, listing.name, newcomer, max_distance) {
       result.has(key)
+    }
+  }
+
+  claim every key: NameKey {
+    if @get(key) is some(listing)
+        and share_a_stem(@fillers, key, listing.name, newcomer, max_distance) {
+      result.has(key)
+    }
+  } by {
+    if @get(key) is some(held) {
+      padding.a_shared_stem_has_near_cores(@fillers, key, held.name, newcomer, max_distance)
     }
   }
 
@@ -141,19 +177,55 @@ pub fn Catalog.candidates(self, newcomer: [Char], max_distance: u8) -> List<Name
           and @by_spelling.holds(skeleton(key), id)
           and @by_appearance.holds(outline(key), id)
           and is_filed_by_letters(@by_words, skeleton(key), id)
+          and is_filed_by_cores(@by_spelling, @fillers, skeleton(key), id)
       }
     }
   }
 
-  var ids = Set.of(@by_spelling.ids_near(letters, max_distance))
+  var ids = Set.of(@ids_by_spelling(letters, max_distance))
   ids.extend(@by_appearance.get(outline_of(newcomer)))
   ids.extend(@by_words.get(label))
-  for core in @fillers.cores(letters) {
-    // The stem is a letter longer than the core if the newcomer has dropped one.
-    ids.extend(@by_spelling.ids_near(core, slips_allowed(core.size + 1, max_distance)))
+  @keys_at(ids)
+}
+
+// Searches near a newcomer's skeleton, and near each of its cores.
+fn Catalog.ids_by_spelling(self, letters: [Char], max_distance: u8) -> List<u32> {
+  claim every key: List<Char> {
+    every id: u32 {
+      if @by_spelling.holds(key, id) and edit_distance(key, letters) <= max_distance {
+        result.has(id)
+      }
+    }
   }
 
-  @keys_at(ids)
+  claim every key: NameKey {
+    every id: u32 {
+      if is_filed_by_cores(@by_spelling, @fillers, skeleton(key), id)
+          and have_near_cores(@fillers, skeleton(key), letters, max_distance) {
+        result.has(id)
+      }
+    }
+  }
+
+  var ids = @by_spelling.ids_near(letters, max_distance)
+  cores = @fillers.cores(letters)
+  for at, core in cores {
+    invariant every done in cores[..at] {
+      every key: List<Char> {
+        every id: u32 {
+          if @by_spelling.holds(key, id)
+              and edit_distance(key, done) <= slips_allowed(done.size + 1, max_distance) {
+            ids.has(id)
+          }
+        }
+      }
+    }
+
+    // The stem is a letter longer than the core if the newcomer has dropped one.
+    ids.append(@by_spelling.ids_near(core, slips_allowed(core.size + 1, max_distance)))
+  }
+
+  ids
 }
 
 fn Catalog.keys_at(self, ids: Set<u32>) -> List<NameKey> {

@@ -72,7 +72,7 @@ spec fn Disguise.has_real_slips(self, registered: [Char], newcomer: [Char]) -> B
 }
 
 // Each character really is disguised, and seeing through them all makes `letters` of the key.
-spec fn explain(
+pub spec fn explain(
   characters: [DisguisedCharacter],
   key: [Char],
   search: Search,
@@ -100,13 +100,13 @@ spec fn seen_through(key: [Char], characters: [DisguisedCharacter]) -> [Char]? {
   if last.looks_like is some(letter) { before + [letter] + after } else { before + after }
 }
 
-spec fn is_at_a_compared_place(slip: Slip, key: [Char], search: Search) -> Bool {
+pub spec fn is_at_a_compared_place(slip: Slip, key: [Char], search: Search) -> Bool {
   at = slip.position()
   at == key.size or (at < key.size and search.counts(key[at]))
 }
 
 // The same slips, with positions that only count the key's compared letters.
-spec fn among_compared(slips: [Slip], key: [Char], search: Search) -> [Slip] {
+pub spec fn among_compared(slips: [Slip], key: [Char], search: Search) -> [Slip] {
   slips.map(slip => slip.moved_to(search.count_before(key, min(slip.position(), key.size))))
 }
 

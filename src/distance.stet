@@ -182,6 +182,20 @@ pub fn Comparison.is_hopeless(self) -> Bool {
 // Returns the only letters that can come next without making the comparison hopeless, or none if
 // there's a slip to spare, so that any can.
 pub fn Comparison.next_letters(self) -> [Char]? {
+  proved require @likeness is :exact
+  claim every name: List<Char> {
+    if result is some(wanted)
+        and @letters.is_prefix_of(name)
+        and name.size > @letters.size
+        and not wanted.has(name[@letters.size]) {
+      distance_by(name, @target, :exact) > @limit
+    }
+  } by {
+    later_letters_are_ignored(@letters, name, @target, :exact)
+    next_row_is_far(name, @count, @target, @limit)
+    far_stays_far(name, @count + 1, name.size, @target, @target.size, @limit, :exact)
+  }
+
   if @row.cells.any(distance => distance < @limit) { return none }
   end = min(@count + @limit + 1, @target.size)
   @target[(@count - @limit).clamp(0, end)..end]
@@ -225,6 +239,22 @@ proof fn far_stays_far(
     far_stays_far(name, far, i - 1, target, j, limit, likeness)
     far_stays_far(name, far, i, target, j - 1, limit, likeness)
     far_stays_far(name, far, i - 1, target, j - 1, limit, likeness)
+  }
+}
+
+// With no slip to spare, the next letter has to be one of the target's that are near its place.
+proof fn next_row_is_far(name: [Char], count: Int, target: [Char], limit: Int) {
+  require 0 <= count < name.size, limit >= 0
+  require every column in 0..=target.size {
+    prefix_distance(name, count, target, column, :exact) >= limit
+  }
+
+  require every at in 0..target.size {
+    if count - limit <= at <= count + limit { target[at] != name[count] }
+  }
+
+  claim every column in 0..=target.size {
+    prefix_distance(name, count + 1, target, column, :exact) > limit
   }
 }
 

@@ -29,5 +29,8 @@ pub fn Likeness.starts_with(self, letters: [Char], start: [Char]) -> Bool {
 }
 
 pub fn Likeness.ends_with(self, letters: [Char], end: [Char]) -> Bool {
+  claim result
+    == (end.size <= letters.size and @equates_all(end, letters[letters.size - end.size..]))
+
   end.size <= letters.size and @starts_with(letters[letters.size - end.size..], end)
 }

@@ -75,7 +75,7 @@ pub fn Trie.new() -> Trie {
 
 pub fn Trie.add(edit self, key: [Char], id: u32) {
   claim @holds(key, id)
-  claim if (old self).ids_are_below(id) { @ids_are_below(id + 1) }
+  claim if (old self).ids_are_below(id + 1) { @ids_are_below(id + 1) }
   claim every other: List<Char> {
     every kept: u32 {
       if (old self).holds(other, kept) { @holds(other, kept) }

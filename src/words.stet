@@ -143,7 +143,7 @@ pub fn words_to_find(key: [Char], spelling: Str, likeness: Likeness) -> List<Nam
   if likeness is :exact { words } else { bare_words(words) }
 }
 
-fn as_texts(words: [NameKey]) -> List<Text> {
+pub fn as_texts(words: [NameKey]) -> List<Text> {
   claim as_keys(result) == words
 
   words.map(word => text_of(word))

@@ -2,7 +2,7 @@
 
 part of disguise
 
-proof fn stand_ins_are_no_further(a: [Char], i: Int, b: [Char], j: Int) {
+pub proof fn stand_ins_are_no_further(a: [Char], i: Int, b: [Char], j: Int) {
   require 0 <= i <= a.size, 0 <= j <= b.size
   claim prefix_distance(stand_ins(a), i, stand_ins(b), j, :exact)
     <= prefix_distance(a, i, b, j, :by_shape)

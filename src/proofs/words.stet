@@ -229,7 +229,7 @@ proof fn reordering_keeps_stand_ins(
   }
 }
 
-proof fn bare_is_unscoped(key: [Char]) {
+pub proof fn bare_is_unscoped(key: [Char]) {
   claim bare(unscoped(key)) == bare(key)
   claim unscoped(skeleton(key)) == stand_ins(bare(key))
 
