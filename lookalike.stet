@@ -1,5 +1,7 @@
 // An index of a registry's package names, which finds those that a newcomer could be mistaken for.
 
+part src/proofs/index
+
 import ./src/appearance { visible }
 import ./src/catalog { Catalog, Listing }
 import ./src/disguise { a_disguise_adds_no_slips }
@@ -112,6 +114,13 @@ export fn Index.check(self, name: Str, applicant: Str, now: Moment) -> Report fa
     }
   }
 
+  // Fillers play no part in a match that's found without them.
+  claim if succeeds {
+    every found in result.matches {
+      @ignores_fillers(found, key_of(found.listing.name), newcomer)
+    }
+  }
+
   // No name is listed once its protection has ended.
   claim if succeeds {
     every found in result.matches { @policy.protects(found.listing, now) }
@@ -219,6 +228,35 @@ pub proof fn no_imitation_is_allowed(
   }
 }
 
+// Of two indexes that differ only in that one has fillers, that one has each of the other's
+// matches, exactly as it is, and refuses the same names.
+pub proof fn fillers_only_add_matches(
+  plain: Index,
+  filled: Index,
+  name: Str,
+  applicant: Str,
+  now: Moment,
+) {
+  require differ_only_in_fillers(plain, filled)
+  claim if plain.check(name, applicant, now) returns first
+      and filled.check(name, applicant, now) returns second {
+    (every found in first.matches { second.matches.has(found) })
+      and (first.recommendation is :refuse) == (second.recommendation is :refuse)
+  }
+
+  if plain.check(name, applicant, now) returns before
+      and filled.check(name, applicant, now) returns after {
+    matches_are_kept(plain, before, filled, after, key_of(name), applicant, now)
+  }
+}
+
+// They're the same, except that `plain` has no fillers.
+spec fn differ_only_in_fillers(plain: Index, filled: Index) -> Bool {
+  plain.policy == Policy { ..filled.policy, fillers: [] }
+    and identical(plain.exceptions, filled.exceptions)
+    and every key: NameKey { plain.catalog.get(key) == filled.catalog.get(key) }
+}
+
 fn Index.matches(self, newcomer: NameKey, applicant: Str, now: Moment) -> List<Match> {
   claim every key: NameKey {
     if @protected(key, now) is some(listing) and @is_close(key, newcomer) {
@@ -233,6 +271,7 @@ fn Index.matches(self, newcomer: NameKey, applicant: Str, now: Moment) -> List<M
     @protected(key, now) == found.listing
       and @is_close(key, newcomer)
       and @has_real_differences(found, key, newcomer)
+      and @ignores_fillers(found, key, newcomer)
       and @has_right_reason(found, key, newcomer, applicant)
   }
 
@@ -247,6 +286,7 @@ fn Index.match_with(self, key: NameKey, newcomer: NameKey, applicant: Str, now: 
   }
 
   claim if result is some(found) { @has_real_differences(found, key, newcomer) }
+  claim if result is some(found) { @ignores_fillers(found, key, newcomer) }
   claim if result is some(found) { @has_right_reason(found, key, newcomer, applicant) }
 
   listing = try @protected(key, now)
@@ -388,6 +428,12 @@ spec fn Index.has_real_differences(self, found: Match, key: NameKey, newcomer: N
     found.resemblances is [:padded(padding)]
       and padding.is_real(@catalog.fillers, key, spelling, newcomer, max_distance)
   }
+}
+
+spec fn Index.ignores_fillers(self, found: Match, key: NameKey, newcomer: NameKey) -> Bool {
+  (spelling, max_distance) = (found.listing.name, @policy.max_distance)
+  not are_close(key, spelling, newcomer, max_distance)
+    or found.resemblances == find_resemblances(key, spelling, newcomer, max_distance)
 }
 
 // The table of reasons in README.md.
