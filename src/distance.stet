@@ -192,7 +192,7 @@ pub fn Comparison.next_letters(self) -> [Char]? {
     }
   } by {
     later_letters_are_ignored(@letters, name, @target, :exact)
-    next_row_is_far(name, @count, @target, @limit)
+    next_row_is_far(name, @count, @target, @limit)  // Any other letter costs a slip everywhere.
     far_stays_far(name, @count + 1, name.size, @target, @target.size, @limit, :exact)
   }
 

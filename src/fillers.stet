@@ -158,9 +158,7 @@ fn starts_by(fillers: [NameKey], letters: [Char], likeness: Likeness) -> List<Si
 
     if not likeness.starts_with(letters, first) { continue }
     starts.push_unique(first.size)
-    for j, second in fillers {
-      invariant has_starts(starts, first, fillers[..j], letters, likeness)
-
+    for second in fillers {
       if likeness.starts_with(letters[first.size..], second) {
         starts.push_unique(first.size + second.size)
       }
@@ -178,10 +176,6 @@ fn ends_by(fillers: [NameKey], letters: [Char], likeness: Likeness) -> List<Size
 
   var ends: List<Size> = [letters.size]
   for i, last in fillers {
-    invariant every at in ends {
-      at <= letters.size and are_fillers(fillers, letters[at..], likeness)
-    }
-
     invariant ends.has(letters.size)
       and every done in fillers[..i] { has_ends(ends, done, fillers, letters, likeness) }
 
@@ -271,6 +265,4 @@ pub proof fn middles_are_cores(fillers: Fillers, key: [Char], span: Span) {
   skeletons_are_fillers(fillers, letters[span.end..])
   prove stand_ins(letters)[..span.start] == stand_ins(letters[..span.start])
   prove stand_ins(letters)[span.end..] == stand_ins(letters[span.end..])
-  prove stand_ins(letters)[span.start..span.end] == stand_ins(letters[span.start..span.end])
-  prove is_surrounded(fillers.skeletons, unscoped(skeleton(key)), span, :exact)
 }

@@ -242,7 +242,6 @@ pub fn find_padding(
     found.is_real(fillers, registered, spelling, newcomer, max_distance)
   }
 
-  proof nothing_is_padded_without_fillers(fillers, registered, spelling, newcomer, max_distance)
   if fillers.words.is_empty() { return none }
   best = try best_reading(fillers, registered, spelling, newcomer, max_distance)
   best.padding(fillers, registered, newcomer)

@@ -20,7 +20,6 @@ proof fn skeletons_are_fillers(fillers: Fillers, letters: [Char]) {
   require fillers.make_up(letters)
   claim are_fillers(fillers.skeletons, stand_ins(letters), :exact)
 
-  skeleton_is_a_filler(fillers, letters)
   prove every cut in 0..=letters.size {
     if is_filler(fillers.words, letters[..cut], :by_shape)
         and is_filler(fillers.words, letters[cut..], :by_shape) {
@@ -29,8 +28,6 @@ proof fn skeletons_are_fillers(fillers: Fillers, letters: [Char]) {
   } by {
     skeleton_is_a_filler(fillers, letters[..cut])
     skeleton_is_a_filler(fillers, letters[cut..])
-    prove stand_ins(letters)[..cut] == stand_ins(letters[..cut])
-    prove stand_ins(letters)[cut..] == stand_ins(letters[cut..])
   }
 }
 
@@ -72,10 +69,7 @@ pub proof fn listed_fillers_make_up(fillers: Fillers, listed: [NameKey], letters
   require Likeness.by_shape.equates_all(joined(listed), letters)
   claim fillers.make_up(letters)
 
-  if listed.size == 1 { prove joined(listed) == listed[0] }
   if listed.size == 2 {
-    prove joined(listed) == listed[0] + listed[1]
-    prove is_filler(fillers.words, letters[..listed[0].size], :by_shape)
     prove is_filler(fillers.words, letters[listed[0].size..], :by_shape)
   }
 }

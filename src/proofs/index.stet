@@ -46,42 +46,12 @@ proof fn matches_are_kept(
     prove second.lists(found.listing) by {
       closeness_is_kept(plain, filled, key_of(found.listing.name), newcomer)
     }
-
-    prove every other in second.matches {
-      if other.listing == found.listing { other == found }
-    } by {
-      one_right_match(
-        plain,
-        found,
-        filled,
-        other,
-        key_of(found.listing.name),
-        newcomer,
-        applicant,
-        now,
-      )
-    }
   }
 
   claim every found in second.matches {
     if found.reason is :taken | :imitates_popular { first.matches.has(found) }
   } by {
-    no_distance_to_itself(newcomer)
     prove first.lists(found.listing)
-    prove every other in first.matches {
-      if other.listing == found.listing { other == found }
-    } by {
-      one_right_match(
-        plain,
-        other,
-        filled,
-        found,
-        key_of(found.listing.name),
-        newcomer,
-        applicant,
-        now,
-      )
-    }
   }
 }
 
@@ -97,22 +67,4 @@ proof fn closeness_is_kept(plain: Index, filled: Index, key: NameKey, newcomer: 
       plain.catalog.fillers, key, listing.name, newcomer, plain.policy.max_distance,
     )
   }
-}
-
-proof fn one_right_match(
-  plain: Index,
-  first: Match,
-  filled: Index,
-  second: Match,
-  key: NameKey,
-  newcomer: NameKey,
-  applicant: Str,
-  now: Moment,
-) {
-  require differ_only_in_fillers(plain, filled), first.listing == second.listing
-  require plain.is_right_match(first, key, newcomer, applicant, now)
-  require filled.is_right_match(second, key, newcomer, applicant, now)
-  claim first == second
-
-  closeness_is_kept(plain, filled, key, newcomer)
 }

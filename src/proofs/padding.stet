@@ -137,5 +137,4 @@ pub proof fn imitations_share_a_stem(
     imitation.typed.size,
     middle.within(letters),
   )
-  prove is_reading(fillers, registered, spelling, imitation.stem, newcomer, middle, max_distance)
 }
