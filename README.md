@@ -9,7 +9,7 @@ and recommends allowing, reviewing or refusing the new one.
 
     stet build --lib rust lookalike.stet -o dist/rust
     cd hosts/rust
-    cargo run --quiet -- registry.txt eve json-serde js0n-serde fast-yam1-parser preact
+    cargo run --quiet -- registry.txt eve json-serde js0n-serde fast-yam1-parser preact py-reqeusts
 
 That runs the small caller in hosts/rust, which prints:
 
@@ -27,6 +27,11 @@ That runs the small caller in hosts/rust, which prints:
     preact: allow
       react (approved)
         at 0, "p" is added
+    py-reqeusts: review
+      requests (close)
+        the same stem: "requests"
+        at 3, "u" and "e" are swapped
+        before it in the new name: "py"
 
 ## Call it
 
@@ -79,6 +84,7 @@ form's characters from 0. Two names are close in any of these ways:
 | `SameWords` | The same words in any order | `pyyaml`, `yaml-py` |
 | `Mistyped` | At most `max_distance` letters added, dropped, replaced or swapped with a neighbor | `requests`, `reqeusts` |
 | `Disguised` | None of those, but the same words or mistyped, once invisible characters and accents are left out, and single characters that look alike count as equal | `serde_json`, `js0n-serde` |
+| `Padded` | None of those, but a popular name's stem with fillers added, dropped or changed | `requests`, `python-requests` |
 
 A `Disguised` match has the words in their new order, or else the fewest slips. It also has each
 name's disguised characters, at their positions in that name. A slip's position is always one in the
@@ -93,13 +99,42 @@ names, the newcomer is allowed. A retired name counts like any other until its p
 | `Taken` | It's the same name | Refuse |
 | `Approved` | The two names have an exception | Allow |
 | `ImitatesPopular` | It's popular, and it's `LooksAlike`, `SameWords` or `Mistyped` by one slip | Refuse |
-| `Close` | Any other close name, and so any `Disguised` one, as `rustix` is beside `rustls` | Review |
+| `Close` | Any other close name, and so any `Disguised` or `Padded` one, as `rustix` is beside `rustls` | Review |
+
+## Fillers
+
+Fillers are words that say nothing in your registry, such as `js`, `node` and `py`. List them in the
+policy, in any order. With none, no name is `Padded`.
+
+Names and fillers are compared as `Disguised` compares words: in canonical form, without `@`, `/`,
+`:`, accents or invisible characters, and with single characters that look alike counted as equal.
+Lengths count what's left. If nothing is left of a filler, `Index::new` fails with `BlankFiller`.
+
+A *stem* of a registered name is a run of its words with nothing but up to two fillers before it and
+up to two after it. So `python-dateutil` has two: `dateutil` and the whole name. A stem has at least
+two characters. A run that's itself one or two fillers only counts if it's the whole name.
+
+A newcomer is `Padded` if it's a stem of a popular name with up to two fillers before it and up to
+two after it, and at least one of the two names has a filler beside the stem. A stem of six or more
+characters may also have one slip, unless the distance is 0. Popularity and spelling count as they
+stand at the check. So `dateutil`, `py-dateutil` and `dateutl-js` are reviewed beside a popular
+`python-dateutil`, while `dateutil-extras` is allowed.
+
+The match has the stem, any slip, and each name's fillers and disguised characters, with positions
+as in `Disguised`. Where several readings fit, it prefers one with no slip, then the longest stem,
+and then the fewest fillers.
+
+Honest names meet this way too, which is why fillers never get a name refused. The newcomer's own
+separators play no part, so `numpy` is reviewed beside a popular `num`, just as `num-py` is.
 
 ## What isn't found
 
 - **A slip together with a rearrangement.** `json-sedre` is allowed beside `serde_json`.
 - **One letter written as two, beside another change.** In `Disguised`, `rn` for `m` counts as slips,
   so at distance 1 `rnomnet` is allowed beside `moment`.
+- **A filler in the middle of a name, or a third at one end.** `serde-rs-json` is allowed beside
+  `serde_json` at distance 1, and `py-node-js-requests` beside `requests`.
+- **A mistyped filler, or a rearranged stem.** `pyhton-requests` and `json-serde-rs` are allowed too.
 - **Most symbols count only as slips.** The lookalikes are a hand-made table, and Unicode's
   confusables of ASCII letters and digits that are letters or digits themselves. Two characters that
   look like each other but like nothing in ASCII count as slips too.
@@ -117,32 +152,44 @@ match.
 
 | Names | Loading | Peak memory | A check at distance 1 | At distance 2 |
 |-|-|-|-|-|
-| 1 million | 7 s | 0.5 GB | 0.8 ms | 9 ms |
-| 4 million | 40 s | 2 GB | 1.4 ms | 16 ms |
+| 1 million | 7 s | 0.5 GB | 0.5 ms | 7 ms |
+| 4 million | 40 s | 2 GB | 1.2 ms | 13 ms |
+
+With fillers, the trie also has each name without those at its ends, and a check walks it once more
+for each way to take them off the newcomer. With 30 fillers and a million popular names, loading
+takes about a tenth longer and no more memory. At distance 1, a check takes as long as ever if the
+newcomer has no filler, about 1.5 times as long with one, and 4 times with two at each end. If every
+registered name has a filler, loading and those checks take up to twice as long again.
 
 Two kinds of registry are much slower:
 
 - **Names in a script with thousands of letters.** The trie tries every start of up to
   `max_distance + 1` letters, and here nearly every name has its own. Among 300,000 random Chinese
-  names, a check takes 0.1 s, which is about half as long as a scan.
+  names, a check takes up to 0.1 s, which is about half as long as a scan.
 - **Many anagrams with a dozen short words each.** A check of those letters searches each one's word
   orders. With 10,000 such names, which someone would have to register on purpose, it takes several
   seconds.
 
 A pair of very long names can also be crafted to make the search for disguised swapped ends slow.
-The worst that was tried took 40 ms with 10,000 letters, and 2 s with 200,000.
+The worst that was tried took 40 ms with 10,000 letters, and 2 s with 200,000. Names of 200,000
+letters whose ends can be read as fillers in many ways take a second or two as well.
 
 ## What's proved
 
 These hold for every call that returns. A protected name is a live one, or a retired one whose
 period isn't over.
 
-- A check lists every protected name that's close in any of the five ways, and no other name.
+- A check lists every protected name that's close in any of the six ways, and no other name.
 - A newcomer is allowed if and only if each of those names is the applicant's own, or has an
   exception with it. The same name as someone else's is refused whatever the exceptions.
 - A newcomer that's within the distance of someone else's protected name stays held up, whatever
   invisible characters or one-for-one lookalikes it's written with, unless that pair has an
   exception.
+- A stem of someone else's popular protected name is held up in the same way, with up to two of the
+  policy's fillers at each end and any slip that it may have, however it's then disguised.
+- Fillers only add matches. A check with them has each match of the same check without them, exactly
+  as it is, and refuses just the same names.
+- Making an index fails if and only if nothing is left of one of its fillers.
 - Each match has the reason that the table above gives it, and the gravest decides.
 - A match for a different name has each way in which the two are close, with the real differences:
   - The slips turn the registered name into the newcomer. They run from left to right, each at its
@@ -154,6 +201,10 @@ period isn't over.
     place, and is overlooked or looks like the one that it stands for. Once they're seen through,
     its words or its slips account for the rest, as above. It has slips only if the words don't
     apply.
+  - A match is `Padded` only if it's close in no other way. Its stem is one of the registered
+    name's, and its fillers are the policy's. With its slip and its disguised characters, each at
+    its place, they account for both names, apart from `@`, `/` and `:`. No other reading is to be
+    preferred.
 - Names that differ only in case or separators have one canonical form, and as newcomers they get
   the same report. Case here is Unicode's letter-for-letter folding.
 - Two ASCII names look alike if and only if their canonical forms are the same once `0` is read as
@@ -174,7 +225,7 @@ The proofs take the code's word for three things:
   that have no width. The tests' lookalikes include Unicode's confusable letters and digits, as of
   version 16, but they can't show that the table lacks any other.
 - **Where a name's words meet.** It's proved that they add up to the name, and that every order of
-  them is found. That they're cut in the right places is tested.
+  them is found. That they're cut in the right places is tested. A name's stems rest on this too.
 - **The last step to a canonical form,** which makes ß into ss and joins accents to their letters.
   So it's only tested that different names stay different.
 
@@ -182,12 +233,14 @@ These are only tested too:
 
 - **That a check doesn't scan.** The tests say exactly which names it compares, and how many of the
   trie's branches it follows. Among 300,000 names, a typical check has to be 80 times as quick as
-  fetching them all at distance 1, and 5 times at distance 2.
+  fetching them all at distance 1, and 5 times at distance 2. The same goes with 30 fillers and
+  every name popular, where a padded newcomer may take three times as long.
+- **That the fillers' order and repeats don't change a report.**
 - **A report's order,** that it has no name twice, and that each substitution is as short as can be.
 - **The calls from Rust,** including those on several threads.
 
 The whole index is also run beside a plain list that's scanned in full, on names with digits, scopes,
-inner capitals, accents, invisible characters and several scripts.
+inner capitals, accents, invisible characters and several scripts, with fillers and without.
 
 It isn't proved that a call ends, or that it never panics. Positions and arithmetic that the compiler
 can't prove safe are checked at run time.
