@@ -1,7 +1,10 @@
 # Notes
 
 ## Open questions
-None.
+- Should closing an account give a new date to a name that's retired already? The ticket gives the
+  closing time to every name that's listed for the owner, but that would break rule 4. A later date
+  would lengthen the name's protection, or bring it back after it had ended, and an earlier one would
+  cut it short. So such a name keeps its date, even one in the future, and the call doesn't return it.
 
 ## Rules that must always hold
 1. Every indexed name within the chosen edit distance of a newcomer is found, until its protection
@@ -24,6 +27,8 @@ None.
     stays exactly as it is.
 12. The stem, fillers, slip and disguised characters that a `Padded` match reports are all that
     differs, and are real.
+13. Closing an account leaves none of its names live.
+14. Closing an account changes nobody else's name, and no exception.
 
 ## Other rules
 - An exception is a pair of names, in either order. It holds for whoever asks, even after a name
@@ -73,6 +78,9 @@ None.
   name, or one that's protected for someone else. To overrule that, transfer the name first.
 - Retiring a name twice fails. A retirement that's dated in the future protects the name until then,
   and for the period after it.
+- Closing an account retires the live names that it owns at the call, as of the closing time. It
+  returns each once, as it was last registered, in order of Unicode code points. With none, the list
+  is empty. The account itself isn't recorded, so its id may register names or take one back.
 - A name whose protection has ended stays in memory, where `get` shows it, until it's registered
   again.
 - An index's policy is fixed. To change it, fill a new index.
