@@ -340,6 +340,18 @@ export fn Index.retire(edit self, name: Str, at: Moment) fails Problem {
   @catalog.put(key, Listing { ..listing, retired_at: at })
 }
 
+// Retires each of the owner's live names as of `at`, and returns them as they were last registered,
+// in order of their code points. A name that's retired already keeps its date, and isn't returned.
+// It looks at every name, and keeps no record of the account.
+export fn Index.close_account(edit self, owner: Str, at: Moment) -> List<Text> {
+  live = @catalog.live_listings(owner)
+  for listing in live {
+    @catalog.put(key_of(listing.name), Listing { ..listing, retired_at: at })
+  }
+
+  live.map(listing => listing.name).sorted()
+}
+
 // Gives a name to another owner. A retired name stays retired.
 export fn Index.transfer(edit self, name: Str, owner: Str) fails Problem {
   claim if (old self).get(name) is none { fails :unknown_name(_) } else { succeeds }

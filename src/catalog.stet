@@ -74,6 +74,13 @@ pub fn Catalog.get(self, key: [Char]) -> Listing? {
   @listings.get(key)
 }
 
+// Returns the owner's listings that aren't retired. It looks at every name.
+pub fn Catalog.live_listings(self, owner: Str) -> List<Listing> {
+  @listings.filter_map((_, listing) => {
+    if listing.owner == owner and listing.retired_at is none { listing } else { none }
+  })
+}
+
 // Adds a listing, or replaces the one that has this key.
 pub fn Catalog.put(edit self, key: NameKey, take listing: Listing) {
   proved require key == key_of(listing.name)
