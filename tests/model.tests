@@ -3,6 +3,7 @@
 import random
 import unicode
 import /lookalike { Index }
+import /src/catalog { Listing }
 import /src/plain {
   plain_distance, plain_distance_by, plain_key, plain_letters_alike, plain_look_alike,
   plain_visible, plain_words,
@@ -176,6 +177,17 @@ fn Model.reason(self, entry: Entry, name: Str, applicant: Str) -> Reason? {
   if @exceptions.has(pair(entry.name, name)) { return :approved }
   is_very_close = ways.any(way => way is :looks_alike | :same_words | :mistyped(1))
   if entry.popularity >= popular_from and is_very_close { :imitates_popular } else { :close }
+}
+
+fn Model.close_account(edit self, owner: Str, day: Int) -> List<Text> {
+  var names = List<Text>()
+  for edit entry in @entries {
+    if entry.owner != owner or entry.retired_on is not none { continue }
+    entry.retired_on = day
+    names.push(entry.name)
+  }
+
+  names.sorted_by(name => name.chars.map(letter => Int(letter)))
 }
 
 fn date(day: Int) -> Moment { Moment.epoch() + day * 24h }
@@ -396,6 +408,37 @@ test "with fillers, the index agrees with a full scan after every change" {
 
   expect seen.any(found => found.ways is [:padded(0, _, 3)])
   expect seen.any(found => found.ways is [:padded(1, _, _)]) == (max_distance > 0)
+}
+
+// Closing isn't one of the steps, since it would leave the other runs few live names to compare.
+test "the index agrees with a full scan as accounts are closed and used again" {
+  var rng = random.new(u8(each(0..8))), most_retired = 0
+  vocabulary = varied_vocabulary(edit rng)
+  var model = Model { max_distance: 1, fillers: [] }
+  var index =
+    Index.new(Policy { max_distance: 1, popular_from, protection_period: protected_days * 24h })
+  for _ in 0..10 {
+    for _ in 0..50 { take_step(edit index, edit model, vocabulary, edit rng) }
+    (owner, day) = (random_owner(edit rng), model.today + rng.below(9) - 4)
+    retired = model.close_account(owner, day)
+    expect index.close_account(owner, date(day)) == retired
+    most_retired = max(most_retired, retired.size)
+
+    for entry in model.entries {
+      expect index.get(entry.name) == Listing {
+        name: entry.name,
+        owner: entry.owner,
+        popularity: entry.popularity,
+        retired_at: entry.retired_on.map(date),
+      }
+    }
+
+    for name in retired {
+      _ = compare_checks(index, model, name, random_owner(edit rng))
+    }
+  }
+
+  expect most_retired >= 3
 }
 
 test "fillers only add padded matches, and their order and repeats don't show" (seed: u64) {
