@@ -68,14 +68,17 @@ fn load_line(index: &mut Index, line: &str, now: SystemTime) -> Result<()> {
         ["name", name, owner, popularity] => {
             index.register(name, owner, popularity.parse()?, now)?
         }
-        ["retired", name, seconds] => {
-            let at = UNIX_EPOCH.checked_add(Duration::from_secs(seconds.parse()?));
-            index.retire(name, at.ok_or("that time is out of range")?)?
-        }
+        ["retired", name, seconds] => index.retire(name, parse_time(seconds)?)?,
+        ["closed", owner, seconds] => _ = index.close_account(owner, parse_time(seconds)?)?,
         ["exception", name, other_name] => index.approve_exception(name, other_name)?,
-        _ => return Err("expected a name, a retirement or an exception".into()),
+        _ => return Err("expected a name, a retirement, a closing or an exception".into()),
     }
     Ok(())
+}
+
+fn parse_time(seconds: &str) -> Result<SystemTime> {
+    let at = UNIX_EPOCH.checked_add(Duration::from_secs(seconds.parse()?));
+    Ok(at.ok_or("that time is out of range")?)
 }
 
 // Names are printed with escapes, since a disguised one would look just like the original.

@@ -109,9 +109,38 @@ requests-oauthlib: allow
     assert_eq!(outcome_of(&mut check), (0, expected.into(), "".into()));
 }
 
+/// Checks Ann's name and Bob's, in a registry whose third line closes Ann's account.
+fn run_with_closing(seconds: &str) -> (i32, String, String) {
+    let (folder, registry) = (env!("CARGO_TARGET_TMPDIR"), format!("closed-{seconds}.txt"));
+    let lines = format!("name left-pad ann 50000\nname lodash bob 50000\nclosed ann {seconds}\n");
+    std::fs::write(format!("{folder}/{registry}"), lines).unwrap();
+    outcome_of(command(&format!("{registry} eve leftpad lodash")).current_dir(folder))
+}
+
+#[test]
+fn a_closed_line_retires_the_owners_names_as_of_its_time() {
+    let lodash = "lodash: refuse\n  lodash (taken)\n    the same name\n";
+    let long_ago = format!("leftpad: allow\n{lodash}");
+    assert_eq!(run_with_closing("0"), (0, long_ago, "".into()));
+
+    let far_ahead = format!("leftpad: refuse\n  left-pad (taken)\n    the same name\n{lodash}");
+    assert_eq!(run_with_closing("99999999999"), (0, far_ahead, "".into()));
+}
+
+#[test]
+fn a_closed_line_with_a_bad_time_is_reported_with_its_number() {
+    for (seconds, problem) in [
+        ("soon", "invalid digit found in string"),
+        ("18446744073709551615", "that time is out of range"),
+    ] {
+        let expected = format!("closed-{seconds}.txt:3: {problem}\n");
+        assert_eq!(run_with_closing(seconds), (1, "".into(), expected));
+    }
+}
+
 #[test]
 fn a_bad_line_is_reported_with_its_number() {
-    let expected = "Cargo.toml:1: expected a name, a retirement or an exception\n";
+    let expected = "Cargo.toml:1: expected a name, a retirement, a closing or an exception\n";
     assert_eq!(run("Cargo.toml eve tokio"), (1, "".into(), expected.into()));
 }
 

@@ -70,6 +70,7 @@ fn bad_calls_leave_the_index_as_it_was() {
     assert!(matches!(taken, Err(Error::Failed(Problem::Taken(name))) if name == "left-pad"));
     let out_of_range = index.retire("left-pad", second(1 << 60));
     assert!(matches!(out_of_range, Err(Error::Call(_))));
+    assert!(index.close_account("ann", second(1 << 60)).is_err());
 
     let listing = Listing {
         name: "left-pad".into(),
@@ -129,4 +130,33 @@ fn of_several_who_race_for_close_names_only_one_publishes() {
 
     let report = index.read().unwrap().check("tokio", "eve", second(0));
     assert_eq!(report.unwrap().matches.len(), 1);
+}
+
+#[test]
+fn of_several_who_close_one_account_at_once_only_one_retires_its_names() {
+    const CLOSERS: u64 = 8;
+    let mut index = registry();
+    index.register("Zod", "ann", 0, second(0)).unwrap();
+    let index = RwLock::new(index);
+    let all_are_ready = Barrier::new(CLOSERS as usize);
+    let close = |at| {
+        all_are_ready.wait();
+        (at, index.write().unwrap().close_account("ann", at).unwrap())
+    };
+    let mut closings = thread::scope(|scope| {
+        let closers: Vec<_> = (0..CLOSERS)
+            .map(|number| scope.spawn(move || close(second(number))))
+            .collect();
+        Vec::from_iter(closers.into_iter().map(|closer| closer.join().unwrap()))
+    });
+
+    closings.retain(|(_, names)| !names.is_empty());
+    let [(at, names)] = &closings[..] else {
+        panic!("one has to retire them all: {closings:?}");
+    };
+    assert_eq!(names, &["Zod", "left-pad"]);
+    for name in names {
+        let listing = index.read().unwrap().get(name).unwrap().unwrap();
+        assert_eq!(listing.retired_at, Some(*at));
+    }
 }
