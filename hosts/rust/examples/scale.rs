@@ -1,6 +1,6 @@
 //! Times the index on a made-up registry, and on very long names. It checks what's found, and that
 //! a check is far quicker than a scan. Its argument is the number of names. It does all that
-//! without fillers, and then with 30, when every name is popular.
+//! without fillers, and then with 30, when every name is popular. Last, it times closing accounts.
 
 use std::collections::HashSet;
 use std::env;
@@ -16,6 +16,9 @@ const SPEEDUPS: [(u8, u32); 3] = [(0, 1000), (1, 80), (2, 5)];
 
 /// With fewer names than this, an index gains too little to judge it by.
 const LARGE: usize = 300_000;
+
+/// How many names the account has whose closing must take under a second.
+const SPAM_NAMES: usize = 5000;
 
 const FILLERS: &str = "js node nodejs py python rs rust api go lib cli core sdk ts java php ruby \
     dev util utils tool tools pkg package plugin client official lite net app";
@@ -206,6 +209,27 @@ fn try_long_names(fillers: &[&str], random: &mut Generator) {
     println!("padded ones: {:.1?}", start.elapsed());
 }
 
+/// Closes an account whose names are spread through the registry, and then one with all the rest.
+fn try_closing(names: &[String]) {
+    let mut index = index_of(names, 1, &[]);
+    let gap = (names.len() / SPAM_NAMES).max(1);
+    let mut spam = Vec::from_iter(names.iter().step_by(gap).take(SPAM_NAMES).cloned());
+    for name in &spam {
+        index.transfer(name, "mal").unwrap();
+    }
+    spam.sort();
+
+    let mut retired = Vec::new();
+    let closing = time(|| retired = index.close_account("mal", UNIX_EPOCH).unwrap());
+    println!("closing an account of {} names: {closing:.1?}", spam.len());
+    assert_eq!(retired, spam);
+    assert!(closing < Duration::from_secs(1));
+
+    let closing = time(|| retired = index.close_account("ann", UNIX_EPOCH).unwrap());
+    println!("one with all the rest: {closing:.1?}");
+    assert_eq!(retired.len(), names.len() - spam.len());
+}
+
 fn main() {
     let count = env::args().nth(1).and_then(|arg| arg.parse().ok());
     let mut random = Generator(1);
@@ -214,4 +238,5 @@ fn main() {
         try_many_names(&names, &fillers, &mut random);
         try_long_names(&fillers, &mut random);
     }
+    try_closing(&names);
 }
