@@ -344,8 +344,40 @@ export fn Index.retire(edit self, name: Str, at: Moment) fails Problem {
 // in order of their code points. A name that's retired already keeps its date, and isn't returned.
 // It looks at every name, and keeps no record of the account.
 export fn Index.close_account(edit self, owner: Str, at: Moment) -> List<Text> {
+  // None of the owner's names is left live.
+  claim every key: NameKey {
+    if @catalog.get(key) is some(held) and held.owner == owner { held.retired_at is not none }
+  }
+
+  // Those that were live get the date. Any other name stays as it was, and so does its protection.
+  claim every key: NameKey {
+    if (old @catalog).get(key) is some(was) and was.owner == owner and was.retired_at is none {
+      @catalog.get(key) == Listing { ..was, retired_at: at } and result.has(was.name)
+    } else {
+      @catalog.get(key) == (old @catalog).get(key)
+    }
+  }
+
+  // It returns no other name, and none twice.
+  claim every name in result {
+    (old self).get(name) is some(was)
+      and was.name == name
+      and was.owner == owner
+      and was.retired_at is none
+  }
+
+  claim every i in 1..result.size { result[i - 1] < result[i] }
+
   live = @catalog.live_listings(owner)
-  for listing in live {
+  for done, listing in live {
+    invariant every key: NameKey {
+      if (old @catalog).get(key) is some(was) and live[..done].has(was) {
+        @catalog.get(key) == Listing { ..was, retired_at: at }
+      } else {
+        @catalog.get(key) == (old @catalog).get(key)
+      }
+    }
+
     @catalog.put(key_of(listing.name), Listing { ..listing, retired_at: at })
   }
 

@@ -76,6 +76,20 @@ pub fn Catalog.get(self, key: [Char]) -> Listing? {
 
 // Returns the owner's listings that aren't retired. It looks at every name.
 pub fn Catalog.live_listings(self, owner: Str) -> List<Listing> {
+  claim every key: NameKey {
+    if @get(key) is some(held) and held.owner == owner and held.retired_at is none {
+      result.has(held)
+    }
+  }
+
+  claim every held in result {
+    @get(key_of(held.name)) == held and held.owner == owner and held.retired_at is none
+  }
+
+  claim every i in 0..result.size {
+    every j in 0..i { result[j].name != result[i].name }
+  }
+
   @listings.filter_map((_, listing) => {
     if listing.owner == owner and listing.retired_at is none { listing } else { none }
   })
