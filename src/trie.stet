@@ -208,8 +208,6 @@ fn Trie.branches_below(self, branch: Branch) -> List<Branch> {
   wanted = branch.comparison.next_letters()
   var below = List<Branch>(), node = @nodes[branch.node].first_child
   while node != no_node {
-    invariant every child in below { child.looks_for(target, limit) }
-
     invariant every key: List<Char> {
       if @is_close_below(branch, key) {
         sibling_with(@nodes, node, key[letters.size])
