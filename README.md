@@ -33,6 +33,9 @@ That runs the small caller in hosts/rust, which prints:
         at 3, "u" and "e" are swapped
         before it in the new name: "py"
 
+Its registry file has `name`, `retired`, `closed` and `exception` lines, which take effect in order.
+hosts/rust/registry.txt shows each.
+
 ## Call it
 
 Build the crate as above, with `release` in place of `build` if it's to ship, and add
@@ -71,6 +74,24 @@ isn't found, below.
 Spellings of one name, such as `left-pad` and `leftpad`, are one listing. If the registry has
 several, merge them before loading, and keep the highest popularity. Otherwise the last one's
 popularity replaces the others', or it fails with `Taken` if it has another owner.
+
+## Closing an account
+
+`index.close_account("ann", at)?` retires every live name that `ann` owns at the call, as of the time
+`at`. Each then shows that date, keeps its spelling, owner and popularity, and is protected for the
+period like any other retired name. Other people's names and all exceptions stay as they are. In the
+small caller's file, the line is `closed OWNER SECONDS`.
+
+It returns the names that it retired, for the service to log. Each comes once, spelled as it was last
+registered, and they're sorted by Unicode code point. Ids are compared exactly, and one with no live
+names gets an empty list.
+
+A name that's retired already keeps its date, even one in the future, and isn't in the list. A second
+date would lengthen its protection or cut it short. So closing an account again only retires the names
+that it has registered or been given since.
+
+The index keeps no record of the account. The same id can still register names or take one back, so
+it's for the service to keep a banned account out.
 
 ## What it recommends
 
@@ -161,6 +182,9 @@ takes about a tenth longer and no more memory. At distance 1, a check takes as l
 newcomer has no filler, about 1.5 times as long with one, and 4 times with two at each end. If every
 registered name has a filler, loading and those checks take up to twice as long again.
 
+Closing an account looks at every name. Among a million, it takes about 30 ms for an account with
+5,000 of them, and 1.4 s for one with nearly all.
+
 Two kinds of registry are much slower:
 
 - **Names in a script with thousands of letters.** The trie tries every start of up to
@@ -213,6 +237,10 @@ period isn't over.
 - Approving or withdrawing an exception changes that pair alone, and no other call changes any.
 - A retired name is protected until exactly the end of its period. Until then nobody but its owner
   can register it, and afterward anyone can. Nobody else can register a live name either.
+- Closing an account leaves none of its names live. Those that were live get the closing time, and
+  are otherwise unchanged. Every other name stays exactly as it was, including any of its own that
+  was retired already. It returns just the names that it retired, each once, as they were last
+  registered. They're in order of their UTF-8 bytes, which is the order of their code points.
 - A change to one name leaves the others alone. A call that fails changes nothing, and gives the
   right kind of `Problem`.
 
@@ -235,12 +263,14 @@ These are only tested too:
   trie's branches it follows. Among 300,000 names, a typical check has to be 80 times as quick as
   fetching them all at distance 1, and 5 times at distance 2. The same goes with 30 fillers and
   every name popular, where a padded newcomer may take three times as long.
+- **That closing is quick.** An account with 5,000 of those 300,000 names has to take under a second.
 - **That the fillers' order and repeats don't change a report.**
 - **A report's order,** that it has no name twice, and that each substitution is as short as can be.
 - **The calls from Rust,** including those on several threads.
 
 The whole index is also run beside a plain list that's scanned in full, on names with digits, scopes,
-inner capitals, accents, invisible characters and several scripts, with fillers and without.
+inner capitals, accents, invisible characters and several scripts, with fillers and without, and as
+accounts are closed.
 
 It isn't proved that a call ends, or that it never panics. Positions and arithmetic that the compiler
 can't prove safe are checked at run time.
