@@ -200,20 +200,26 @@ letters whose ends can be read as fillers in many ways take a second or two as w
 
 ## What's proved
 
-These hold for every call that returns. A protected name is a live one, or a retired one whose
-period isn't over.
+These hold for every call that returns. A live name is one with no retirement date. A protected name
+is a live one, or a retired one whose period isn't over. A newcomer is held up if it's reviewed or
+refused.
+
+The proofs are about a name's canonical form, and not about how it's displayed. So they don't cover
+an invisible character that reverses the text, or one that splits a Hangul syllable into its parts.
+U+202E followed by `stseuqer` is displayed as `requests`, and is allowed beside it.
 
 - A check lists every protected name that's close in any of the six ways, and no other name.
 - A newcomer is allowed if and only if each of those names is the applicant's own, or has an
   exception with it. The same name as someone else's is refused whatever the exceptions.
-- A newcomer that's within the distance of someone else's protected name stays held up, whatever
-  invisible characters or one-for-one lookalikes it's written with, unless that pair has an
-  exception.
-- A stem of someone else's popular protected name is held up in the same way, with up to two of the
-  policy's fillers at each end and any slip that it may have, however it's then disguised.
+- A newcomer that's within the distance of someone else's protected name is held up, unless that
+  pair has an exception. Adding invisible characters or using one-for-one lookalikes doesn't change
+  that.
+- The same goes for a stem of someone else's popular protected name, with up to two fillers at each
+  end, and with the one slip that a long stem may have. One of the two names must have a filler beside
+  the stem. So beside `@babel/core`, `babel-croe-js` is held up, but `babel-croe` is allowed.
 - Fillers only add matches. A check with them has each match of the same check without them, exactly
   as it is, and refuses just the same names.
-- Making an index fails if and only if nothing is left of one of its fillers.
+- Making an index gives a `Problem` if and only if nothing is left of one of its fillers.
 - Each match has the reason that the table above gives it, and the gravest decides.
 - A match for a different name has each way in which the two are close, with the real differences:
   - The slips turn the registered name into the newcomer. They run from left to right, each at its
@@ -227,8 +233,8 @@ period isn't over.
     apply.
   - A match is `Padded` only if it's close in no other way. Its stem is one of the registered
     name's, and its fillers are the policy's. With its slip and its disguised characters, each at
-    its place, they account for both names, apart from `@`, `/` and `:`. No other reading is to be
-    preferred.
+    its place, they account for both names, apart from `@`, `/` and `:`. Where several readings fit,
+    it prefers one with no slip, then the longest stem, and then the fewest fillers.
 - Names that differ only in case or separators have one canonical form, and as newcomers they get
   the same report. Case here is Unicode's letter-for-letter folding.
 - Two ASCII names look alike if and only if their canonical forms are the same once `0` is read as
@@ -254,6 +260,8 @@ The proofs take the code's word for three things:
   version 16, but they can't show that the table lacks any other.
 - **Where a name's words meet.** It's proved that they add up to the name, and that every order of
   them is found. That they're cut in the right places is tested. A name's stems rest on this too.
+  From the 12th word on, the rest of a name is one word. A disguise in the registered name can also
+  hide a cut: `text2html` is allowed beside an `html2text` that was registered with a wide `２`.
 - **The last step to a canonical form,** which makes ß into ss and joins accents to their letters.
   So it's only tested that different names stay different.
 
@@ -266,7 +274,8 @@ These are only tested too:
 - **That closing is quick.** An account with 5,000 of those 300,000 names has to take under a second.
 - **That the fillers' order and repeats don't change a report.**
 - **A report's order,** that it has no name twice, and that each substitution is as short as can be.
-- **The calls from Rust,** including those on several threads.
+- **The calls from Rust,** including those on several threads. A negative period, or a period or a
+  time that's out of range, fails there with a `CallError` and not a `Problem`.
 
 The whole index is also run beside a plain list that's scanned in full, on names with digits, scopes,
 inner capitals, accents, invisible characters and several scripts, with fillers and without, and as
