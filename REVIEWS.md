@@ -85,3 +85,70 @@ Gaps that they do name:
 - **Digits use up the 12 words.** `k8s-i18n-a11y-e2e-l10n` is allowed beside `k8s-i18n-a11y-l10n-e2e`.
 - **Some lookalikes count only as slips:** `p⍺nd⍺s` is allowed beside `pandas`, `µµid` beside `uuid`,
   `力夕口グ` beside `カタログ`, and `r<U+0345>e<U+0345>quests` beside `requests`.
+
+## 2027-01-08, at 8a24098
+
+A second review of the same code, which looked where the first didn't. The same defaults apply. The
+first review's bugs are still open, and aren't repeated.
+
+### What was tried
+
+All through the Rust crate, and mostly as `stet release` builds it. These found nothing beyond
+what's listed below:
+
+- 90,000 checks in 3,000 small registries, at distances 0 to 3, on names and fillers drawn from
+  marks, controls, ligatures and other characters that decompose. None panicked. Whole reports were
+  the same from `build` and `release`, and with the names and fillers given in reverse order.
+  `canonical_name` left each canonical form as it was.
+- Two million rounds of changing a name and an exception, and calls from 25,000 short-lived threads
+  with small stacks. Memory didn't grow. A check that's stopped by a memory limit leaves the index
+  usable.
+- 200,000 accents in the wrong order, 200,000 ligatures, 1,000 fillers, and long names of η that
+  make the search for swapped ends slow. The last took 2.3 s at worst, about what README.md says.
+- README.md's two samples, and the small caller on a pipe, a folder, a time in milliseconds, a blank
+  newcomer, and lines in odd orders.
+
+### Bug
+
+**A short newcomer with many invisible characters takes gigabytes to check, in an ordinary registry.**
+
+- Input: at distance 2, which is the small caller's, register the 676 names from `aa` to `zz`. They
+  needn't be popular. Check `os` followed by 200,000 of `<U+200B>`, which is 600 KB.
+- Right answer: a review, in a second or two and without endangering the service. NOTES.md says that
+  a name may be any length, and the worst that README.md gives for this length is 2 s. This is neither
+  of its two slow kinds of registry. `os` alone takes 1 ms, and with 200,000 `x`s it takes 4 ms.
+- What it did: gave the review after 22 s, with a peak of **5.9 GB**, where the index takes 4 MB. The
+  accent U+0301 does the same. ASCII's U+0001 takes 5 s, and as much memory.
+- The cost grows with both the newcomer's length and the number of matches. Among the million names of
+  the `scale` example, which take 0.4 GB, `os` with 100,000 took 30 s and 6.9 GB. At distance 1, with
+  200,000, it took 5 s and 1 GB.
+- Anyone who may ask for a name can do this, with no need to register one first. README.md has the
+  service hold a lock over the check, and running out of memory would end its process.
+- README.md promises that each `Disguised` match has every disguised character, so the owner may have
+  to choose between that and names of any length. A service is safe if it limits length (with 214
+  characters, that check among a million took 0.1 s) or uses `Limits::memory`. README.md advises
+  neither.
+
+### For the owner to decide
+
+Each of these was seen, and could hurt a user, though it may be deliberate.
+
+- **The first review's Hangul case isn't only Hangul's.** Bengali and Tamil have vowels that split in
+  two as well. Beside `কোমল`, `কোমর` is refused, but `ক<U+09C7><U+200B><U+09BE>মর` is allowed, at
+  distance 2 too. That's against rule 8 in the same way, and README.md names only Hangul.
+- **A filler at the end of a scope counts as one in the middle.** Beside `@babel/core`,
+  `@js-babel/core` is reviewed, but `@babel-js/core` and `@babeljs/core` are allowed.
+  `@babel-node/core` is allowed at distance 2 too. That's a natural way to imitate a scope.
+- **Some small capitals, and digits such as `3` for `e`, count only as slips.** `ᴇxᴘʀᴇꜱꜱ` is allowed
+  beside `express`, at distance 2 too, and `r3qu3sts` beside `requests`.
+- **A name that can't be seen at all isn't blank.** `<U+200B>` alone is allowed.
+- **An owner can be refused a name that she already holds.** If `react` and `preact` are both popular
+  and have no exception, each owner's check of her own name is refused. A stranger can also get her
+  reviewed: `yaml-fast-parser` is allowed beside `fastyamlparser`, and once it's registered, the older
+  name's owner is reviewed for it. This matters if the service checks each new release.
+- **Small letters after a run of capitals take its last capital.** `pdf-py` is reviewed beside
+  `PDF.js`, but allowed beside `PDFjs`. `pdf-to-html-parse` is allowed beside `ParseHTMLtoPDF`.
+- **Chinese names are slow to load too.** A million random ones took 68 s, and a million of the `scale`
+  example's took 5 s. README.md gives only the cost of checking them.
+- **The small caller reads a file whose lines end in CR alone as one line.** If it starts with a
+  comment, as registry.txt does, nothing is loaded, and every name is allowed with no warning.
