@@ -9,6 +9,7 @@ import ./src/distance { edit_distance, no_distance_to_itself }
 import ./src/exceptions { Exceptions, Pair, is_same_pair }
 import ./src/fillers { Fillers, filler_letters }
 import ./src/likeness { Likeness }
+import ./src/limits { is_acceptable }
 import ./src/names { NameKey, differ_only_in_case_or_separators, key_of, text_of }
 import ./src/padding { Imitation, find_padding, share_a_stem }
 import ./src/report { Match, Report }
@@ -57,6 +58,7 @@ fn nonblank_key(name: Str) -> NameKey {
 // A registry's names. It's held in memory, so the service fills it each time that it starts.
 pub type Index { policy: Policy, catalog: Catalog, exceptions: Exceptions }
   claim @catalog.fillers.are_those_of(@policy.fillers)
+  claim every key: NameKey { @catalog.get(key) is none or is_acceptable(key) }
   claim every method { @policy == old @policy }
   claim every method except [approve_exception, withdraw_exception] {
     identical(@exceptions, old @exceptions)
@@ -89,7 +91,8 @@ export fn Index.get(self, name: Str) -> Listing? { @catalog.get(key_of(name)) }
 // recommends what to do. It doesn't reserve the name.
 export fn Index.check(self, name: Str, applicant: Str, now: Moment) -> Report fails Problem {
   spec newcomer = key_of(name)
-  claim if newcomer.is_empty() { fails :blank_name } else { succeeds }
+  claim succeeds == is_acceptable(newcomer)
+  claim if newcomer.is_empty() { fails :blank_name }
 
   // Every protected name is found if it's within the distance, looks alike or has the same words,
   // even behind a disguise, and every popular one if it shares a stem.
