@@ -29,6 +29,8 @@
     differs, and are real.
 13. Closing an account leaves none of its names live.
 14. Closing an account changes nobody else's name, and no exception.
+15. A name that's too long is never allowed or registered, in any spelling, and the failure changes
+    nothing.
 
 ## Other rules
 - An exception is a pair of names, in either order. It holds for whoever asks, even after a name
@@ -37,7 +39,7 @@
 - Spellings of one name are one listing. Registering another for the same owner replaces the
   listing's spelling and popularity, and retiring any of them retires it.
 - Separators are `-`, `_`, `.`, white space, and Unicode's other dashes and connectors. A name with
-  nothing else is blank, and can't be registered or checked. A name may be any length.
+  nothing else is blank, and can't be registered or checked.
 - Case follows Unicode's default rules, so Turkish ı and İ only look like i, and aren't the same.
 - Slips are counted in canonical form, where ß is ss. So dropping a ß is two slips.
 - No letter takes part in two slips, and nothing comes between a swapped pair. So `reqexusts` is
@@ -74,8 +76,9 @@
 - A letter that's added at the end of a stem has the position of the next letter that's compared, or
   of the name's end.
 - A name has one owner, which may be a team's id. An empty id is an owner like any other.
-- `register` follows the service's decision, whatever a check recommended. It only refuses a blank
-  name, or one that's protected for someone else. To overrule that, transfer the name first.
+- `register` follows the service's decision, whatever a check recommended. It only refuses a name
+  that's blank or breaks a limit, or one that's protected for someone else. To overrule the last,
+  transfer the name first.
 - Retiring a name twice fails. A retirement that's dated in the future protects the name until then,
   and for the period after it.
 - Closing an account retires the live names that it owns at the call, as of the closing time. It

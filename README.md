@@ -68,12 +68,24 @@ fn main() -> Result<(), Box<dyn std::error::Error>> {
 An `Index` also has `get`, `retire`, `transfer`, `set_popularity`, `approve_exception` and
 `withdraw_exception`, which `cargo doc` describes. It saves nothing and reads no clock, so fill it
 when the service starts. Register each name as its owner wrote it, since its separators and capitals
-show where its words are. Which characters a name may have is for the service to decide, so see what
-isn't found, below.
+show where its words are. Apart from the limits below, which characters a name may have is for the
+service to decide, so see what isn't found too.
 
 Spellings of one name, such as `left-pad` and `leftpad`, are one listing. If the registry has
 several, merge them before loading, and keep the highest popularity. Otherwise the last one's
 popularity replaces the others', or it fails with `Taken` if it has another owner.
+
+## Limits on a name
+
+`check` and `register` fail for these names, whoever asks, and change nothing. If several apply, the
+`Problem` is one of them. The other calls take any text.
+
+| Problem | The name |
+|-|-|
+| `BlankName` | Has nothing but separators |
+| `NameTooLong` | Has more than 256 characters in its canonical form, where separators don't count, `ß` is two and `é` is one however it's typed |
+
+The small caller prints the problem and stops, whether the name is an argument or is in its file.
 
 ## Closing an account
 
@@ -193,10 +205,6 @@ Two kinds of registry are much slower:
 - **Many anagrams with a dozen short words each.** A check of those letters searches each one's word
   orders. With 10,000 such names, which someone would have to register on purpose, it takes several
   seconds.
-
-A pair of very long names can also be crafted to make the search for disguised swapped ends slow.
-The worst that was tried took 40 ms with 10,000 letters, and 2 s with 200,000. Names of 200,000
-letters whose ends can be read as fillers in many ways take a second or two as well.
 
 ## What's proved
 

@@ -9,7 +9,7 @@ import ./src/distance { edit_distance, no_distance_to_itself }
 import ./src/exceptions { Exceptions, Pair, is_same_pair }
 import ./src/fillers { Fillers, filler_letters }
 import ./src/likeness { Likeness }
-import ./src/limits { is_acceptable }
+import ./src/limits { is_acceptable, max_name_size }
 import ./src/names { NameKey, differ_only_in_case_or_separators, key_of, text_of }
 import ./src/padding { Imitation, find_padding, share_a_stem }
 import ./src/report { Match, Report }
@@ -20,6 +20,8 @@ import ./src/words { bare }
 // Why a call failed. A call that fails changes nothing.
 pub type Problem =
   | blank_name
+  // Its canonical form has more than 256 characters.
+  | name_too_long
   | unknown_name(Text)
   // Someone else holds the name, under this spelling.
   | taken(Text)
@@ -33,6 +35,7 @@ Problem is Shown {
   fn text(self) -> Text {
     match self {
       :blank_name => "a name needs more than separators"
+      :name_too_long => "a name's canonical form can't have more than {max_name_size} characters"
       :unknown_name(name) => "{name} isn't registered"
       :taken(name) => "{name} belongs to someone else"
       :already_retired(name) => "{name} is already retired"
@@ -53,6 +56,22 @@ fn nonblank_key(name: Str) -> NameKey {
   key = key_of(name)
   if key.is_empty() { fail Problem.blank_name }
   key
+}
+
+// Returns the key of a name that can be checked or registered.
+fn acceptable_key(name: Str) -> NameKey {
+  key = nonblank_key(name)
+  if key.size > max_name_size { fail Problem.name_too_long }
+  key
+}
+
+// This is really wrong with the name.
+spec fn Problem.is_true_of(self, key: [Char]) -> Bool {
+  match self {
+    :blank_name => key.size == 0
+    :name_too_long => key.size > 256
+    else => false
+  }
 }
 
 // A registry's names. It's held in memory, so the service fills it each time that it starts.
@@ -92,7 +111,7 @@ export fn Index.get(self, name: Str) -> Listing? { @catalog.get(key_of(name)) }
 export fn Index.check(self, name: Str, applicant: Str, now: Moment) -> Report fails Problem {
   spec newcomer = key_of(name)
   claim succeeds == is_acceptable(newcomer)
-  claim if newcomer.is_empty() { fails :blank_name }
+  claim if fails problem { problem.is_true_of(newcomer) }
 
   // Every protected name is found if it's within the distance, looks alike or has the same words,
   // even behind a disguise, and every popular one if it shares a stem.
@@ -176,7 +195,7 @@ export fn Index.check(self, name: Str, applicant: Str, now: Moment) -> Report fa
   }
 
   proof no_distance_to_itself(newcomer)
-  Report.of(@matches(nonblank_key(name), applicant, now))
+  Report.of(@matches(acceptable_key(name), applicant, now))
 }
 
 // Changing a newcomer's case or separators never changes the answer.
@@ -309,16 +328,22 @@ fn Index.match_with(self, key: NameKey, newcomer: NameKey, applicant: Str, now: 
 // it already, this updates its spelling and popularity, and ends any retirement.
 export fn Index.register(edit self, name: Str, owner: Str, popularity: u64, now: Moment)
     fails Problem {
-  // Nobody is given a name that's protected for someone else, and anyone may have any other.
-  claim fails == (key_of(name).is_empty() or (old self).is_held_against(key_of(name), owner, now))
-  claim if fails {
-    if key_of(name).is_empty() { fails :blank_name } else { fails :taken(_) }
+  // Nobody is given a name that's protected for someone else. Anyone may have any other that's
+  // acceptable.
+  claim succeeds
+    == (is_acceptable(key_of(name)) and not (old self).is_held_against(key_of(name), owner, now))
+  claim if fails problem {
+    if is_acceptable(key_of(name)) {
+      problem is :taken(_)
+    } else {
+      problem.is_true_of(key_of(name))
+    }
   }
 
   claim if succeeds { @get(name) == Listing { name, owner, popularity } }
   claim @changes_only(old self, key_of(name), succeeds)
 
-  key = nonblank_key(name)
+  key = acceptable_key(name)
   if @protected(key, now) is some(held) and held.owner != owner { fail :taken(held.name) }
   @catalog.put(key, Listing { name, owner, popularity })
 }

@@ -237,3 +237,5 @@ fn kind_of(letter: Char) -> Str {
   if letter is '0'..='9' { return "0" }
   if unicode.is_upper(letter) { "A" } else if unicode.is_lower(letter) { "a" } else { "?" }
 }
+
+pub fn is_plainly_acceptable(name: Str) -> Bool { 1 <= plain_key(name).char_count() <= 256 }

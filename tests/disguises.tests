@@ -22,7 +22,10 @@ test "each character that passes for a letter is seen through, even beside that 
   }
 }
 
-test "a name is refused whichever of its letters are disguised" (choices: List<(u8, u8?)>) {
+// A row may stand for two letters, and the name has to stay within 256.
+type Choices = List<(u8, u8?)> where it.size <= 127
+
+test "a name is refused whichever of its letters are disguised" (choices: Choices) {
   var name = "o", disguised = "0"
   for (row, choice) in choices {
     (real, fakes) = imitations[Int(row) % imitations.size]

@@ -1,6 +1,6 @@
 // The names that can't be checked or registered.
 
-import /lookalike { Index }
+import /lookalike { Index, canonical_name }
 import /src/report { Report }
 import /src/rules { Policy }
 
@@ -26,7 +26,7 @@ test "a short name can't bring more invisible characters than the limit leaves r
   expect report.recommendation == :review and report.matches.size == 676
 
   for count in [255, 200_000] {
-    expect index.check("os" + "\u{200b}".repeat(count), "eve", start) fails _
+    expect index.check("os" + "\u{200b}".repeat(count), "eve", start) fails :name_too_long
   }
 }
 
@@ -37,7 +37,19 @@ test "the limit of 256 characters counts a name's canonical form" {
   expect index.check(each("ß".repeat(128), "e\u{301}".repeat(256)), "eve", start) == nothing_found
 
   name = each("a".repeat(257), "ß".repeat(129))
-  expect index.check(name, "eve", start) fails _
-  expect index.register(name, "eve", 0, start) fails _
+  expect index.check(name, "eve", start) fails :name_too_long
+  expect index.register(name, "eve", 0, start) fails :name_too_long
   expect index.get(name) is none
+}
+
+test "the other calls take a name that can't be registered" {
+  name = "a".repeat(257)
+  var index = index_of(["requests"])
+  expect canonical_name(name) == name and index.get(name) is none
+  expect index.retire(name, start) fails :unknown_name(name)
+  expect index.transfer(name, "eve") fails :unknown_name(name)
+  expect index.set_popularity(name, 1) fails :unknown_name(name)
+  index.approve_exception(name, "requests")
+  expect index.check(name, "eve", start) fails _
+  expect index.withdraw_exception(name, "requests")
 }

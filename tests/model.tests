@@ -5,8 +5,8 @@ import unicode
 import /lookalike { Index }
 import /src/catalog { Listing }
 import /src/plain {
-  plain_distance, plain_distance_by, plain_key, plain_letters_alike, plain_look_alike,
-  plain_visible, plain_words,
+  is_plainly_acceptable, plain_distance, plain_distance_by, plain_key, plain_letters_alike,
+  plain_look_alike, plain_visible, plain_words,
 }
 import /src/resemblance { Resemblance }
 import /src/rules { Policy, Reason, Recommendation }
@@ -474,7 +474,7 @@ test "a popular name's words are refused in any order, however they're joined" (
   expect index.check(newcomer, "bob", date(0)).recommendation == :refuse
 }
 
-test "any two texts can be registered and checked" (
+test "any text can be registered and checked just if it's acceptable" (
   registered: Text,
   newcomer: Text,
   max_distance: u8,
@@ -483,9 +483,18 @@ test "any two texts can be registered and checked" (
 ) {
   fillers = endings.map(ending => "x{ending}")
   var index = Index.new(Policy { max_distance, popular_from, protection_period: 0s, fillers })
-  index.register("x{registered}", "ann", popularity, date(0))
-  _ = index.check("{fillers.first() else ""}x{registered}", "bob", date(0))
-  _ = index.check("{newcomer}x", "bob", date(0))
-  _ = index.check("{registered}x", "bob", date(0))
-  expect index.check("X-{registered}", "bob", date(0)).recommendation == :refuse
+  if is_plainly_acceptable("x{registered}") {
+    index.register("x{registered}", "ann", popularity, date(0))
+    expect index.check("X-{registered}", "bob", date(0)).recommendation == :refuse
+  } else {
+    expect index.register("x{registered}", "ann", popularity, date(0)) fails _
+  }
+
+  for name in ["{fillers.first() else ""}x{registered}", "{newcomer}x", "{registered}x"] {
+    if is_plainly_acceptable(name) {
+      expect index.check(name, "bob", date(0)) succeeds
+    } else {
+      expect index.check(name, "bob", date(0)) fails _
+    }
+  }
 }

@@ -1,4 +1,4 @@
-//! Times the index on a made-up registry, and on very long names. It checks what's found, and that
+//! Times the index on a made-up registry, and on the longest names. It checks what's found, and that
 //! a check is far quicker than a scan. Its argument is the number of names. It does all that
 //! without fillers, and then with 30, when every name is popular. Last, it times closing accounts.
 
@@ -6,7 +6,7 @@ use std::collections::HashSet;
 use std::env;
 use std::time::{Duration, Instant, UNIX_EPOCH};
 
-use stet_lookalike::{stet, Index, Policy, Recommendation};
+use stet_lookalike::{stet, Index, Policy, Problem, Recommendation};
 
 const CHECKS: u32 = 300;
 
@@ -177,22 +177,24 @@ fn try_many_names(names: &[String], fillers: &[&str], random: &mut Generator) {
     }
 }
 
+/// The longest newcomer in each group has all the 256 characters that a name may.
 fn try_long_names(fillers: &[&str], random: &mut Generator) {
     let start = Instant::now();
-    let (left, right) = ("o".repeat(100_000), "a".repeat(100_000));
+    let (left, right) = ("o".repeat(126), "a".repeat(126));
     let name = format!("{left}-{right}");
     let index = index_of(std::slice::from_ref(&name), 2, fillers);
     for newcomer in [
         random.mistype(&name, 2),
         name.replace('o', "0"),
         disguised(&random.mistype(&name, 2)),
+        disguised(&format!("{name}xy")),
         disguised(&format!("{right}{left}")),
         disguised(&format!("aa{left}{}", &right[2..])),
-        right + &left,
+        format!("{right}{left}"),
     ] {
         expect_found(&index, &newcomer, &name);
     }
-    println!("names of 200,000 letters: {:.1?}", start.elapsed());
+    println!("the longest names: {:.1?}", start.elapsed());
     if fillers.is_empty() {
         return;
     }
@@ -200,13 +202,36 @@ fn try_long_names(fillers: &[&str], random: &mut Generator) {
     // Each of these ends can be read as fillers in several ways.
     let start = Instant::now();
     let ends = "node-js-node-js";
+    let name = format!("{}-{}", &left[..114], &right[..114]);
     let padded = format!("{ends}-{name}-{ends}");
     let index = index_of(std::slice::from_ref(&padded), 2, fillers);
     let stem = random.mistype(&name, 1);
-    for newcomer in [disguised(&stem), format!("@{ends}/{stem}-{ends}-js")] {
+    for newcomer in [
+        disguised(&stem),
+        format!("@{ends}/{name}-{ends}-js"),
+        format!("{ends}/{stem}-{ends}-js"),
+    ] {
         expect_found(&index, &newcomer, &padded);
     }
     println!("padded ones: {:.1?}", start.elapsed());
+}
+
+/// Each of these would be close to all 676 names, and each match would list its whole tail.
+fn try_overlong_names() {
+    let pairs = ('a'..='z').flat_map(|a| ('a'..='z').map(move |b| format!("{a}{b}")));
+    let index = index_of(&Vec::from_iter(pairs), 2, &[]);
+    for tail in ["\u{200b}\u{200b}", "\u{1}\u{1}", "\u{301}\u{323}"] {
+        let name = format!("os{}", tail.repeat(100_000));
+        let failing = time(|| {
+            let outcome = index.check(&name, "eve", UNIX_EPOCH);
+            assert!(matches!(
+                outcome,
+                Err(stet::Error::Failed(Problem::NameTooLong))
+            ));
+        });
+        println!("a name with 200,000 invisible characters: {failing:.1?}");
+        assert!(failing < Duration::from_secs(1));
+    }
 }
 
 /// Closes an account whose names are spread through the registry, and then one with all the rest.
@@ -238,5 +263,6 @@ fn main() {
         try_many_names(&names, &fillers, &mut random);
         try_long_names(&fillers, &mut random);
     }
+    try_overlong_names();
     try_closing(&names);
 }

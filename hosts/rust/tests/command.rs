@@ -139,6 +139,27 @@ fn a_closed_line_with_a_bad_time_is_reported_with_its_number() {
 }
 
 #[test]
+fn an_unacceptable_name_is_an_error_that_says_why_whether_checked_or_loaded() {
+    let too_long = "a".repeat(257);
+    for (name, problem) in [
+        ("-", "a name needs more than separators"),
+        (
+            &too_long,
+            "a name's canonical form can't have more than 256 characters",
+        ),
+    ] {
+        let checked = run(&format!("registry.txt eve left-pad {name} react"));
+        let expected = (1, "left-pad: allow\n".into(), format!("{problem}\n"));
+        assert_eq!(checked, expected);
+
+        let folder = env!("CARGO_TARGET_TMPDIR");
+        std::fs::write(format!("{folder}/bad.txt"), format!("name {name} ann 0\n")).unwrap();
+        let loaded = outcome_of(command("bad.txt eve react").current_dir(folder));
+        assert_eq!(loaded, (1, "".into(), format!("bad.txt:1: {problem}\n")));
+    }
+}
+
+#[test]
 fn a_bad_line_is_reported_with_its_number() {
     let expected = "Cargo.toml:1: expected a name, a retirement, a closing or an exception\n";
     assert_eq!(run("Cargo.toml eve tokio"), (1, "".into(), expected.into()));
