@@ -1,0 +1,80 @@
+// What a check makes of `@`, `/` and `:`.
+
+import /lookalike { Index }
+import /src/disguise { Disguise, DisguisedCharacter }
+import /src/report { Report }
+import /src/resemblance { Resemblance }
+import /src/rules { Policy, Reason }
+import /src/slips { Slip }
+
+const start = Moment.epoch()
+const nothing_found = Report { recommendation: :allow, matches: [] }
+
+// The name is Ann's, and is popular.
+fn index_of(name: Str, max_distance: u8 = 1) -> Index {
+  var index = Index.new(Policy {
+    max_distance,
+    popular_from: 10_000,
+    protection_period: 180 * 24h,
+    fillers: ["js"],
+  })
+
+  index.register(name, "ann", 1_000_000, start)
+  index
+}
+
+// Returns none unless there's one match, which is close in one way.
+fn verdict(index: Index, name: Str, applicant: Str = "eve") -> (Reason, Resemblance)? {
+  report = index.check(name, applicant, start)
+  [found] = report.matches else return none
+  [way] = found.resemblances else return none
+  expect report.recommendation == found.reason.recommendation
+  (found.reason, way)
+}
+
+fn disguised(slips: [Slip], in_newcomer: [DisguisedCharacter] = []) -> Resemblance {
+  :disguised(Disguise { change: :slips(copy slips), in_registered: [], in_newcomer })
+}
+
+test "a slip is reviewed though the scope marks are dropped too" {
+  (name, way) = each(
+    ("babel-croe", disguised([:swapped(8, 'o', 'r')])),
+    ("babel-cor", disguised([:dropped(10, 'e')])),
+    (
+      "babe1-croe",
+      disguised(
+        [:swapped(8, 'o', 'r')],
+        [DisguisedCharacter { at: 4, character: '1', looks_like: 'l' }],
+      ),
+    ),
+  )
+  expect verdict(index_of("@babel/core"), name) == (:close, way)
+  expect index_of("@babel/core", 0).check(name, "eve", start) == nothing_found
+}
+
+test "a slip is reviewed though scope marks are added too" {
+  expect verdict(index_of("babel-core"), "@babel/croe")
+    == (:close, disguised([:swapped(6, 'o', 'r')]))
+}
+
+test "two slips without the scope marks need a distance of 2" {
+  expect index_of("@babel/core").check("babel-cro", "eve", start) == nothing_found
+  expect verdict(index_of("@babel/core", 2), "babel-cro") is some((:close, :disguised(found)))
+    and found.change is :slips([_, _])
+}
+
+test "scope marks that are left out don't change the order of the six ways" {
+  index = index_of("@babel/core")
+  expect verdict(index, "babel-core") is some((:imitates_popular, :same_words(_)))
+  expect verdict(index, "@babel/croe") is some((:imitates_popular, :mistyped(_)))
+  expect verdict(index, "babel-core-js") is some((:close, :padded(_)))
+  expect verdict(index_of("@babel/core", 2), "babel-core-js")
+    == (:close, disguised([:added(11, 'j'), :added(11, 's')]))
+}
+
+test "a slip without the scope marks is allowed to the owner, or by an exception" {
+  var index = index_of("@babel/core")
+  expect verdict(index, "babel-croe", "ann") is some((:own_name, _))
+  index.approve_exception("babel-croe", "@babel/core")
+  expect verdict(index, "babel-croe") is some((:approved, _))
+}
