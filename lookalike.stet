@@ -15,7 +15,7 @@ import ./src/padding { Imitation, find_padding, share_a_stem }
 import ./src/report { Match, Report }
 import ./src/resemblance { are_close, are_openly_close, are_the_resemblances, find_resemblances }
 import ./src/rules { Policy }
-import ./src/words { bare }
+import ./src/words { bare, unscoped }
 
 // Why a call failed. A call that fails changes nothing.
 pub type Problem =
@@ -213,6 +213,25 @@ pub proof fn respelling_keeps_the_report(
   }
 
   names.respelling_keeps_the_key(a, b)
+}
+
+// A slip of someone else's name is only allowed by an exception for those two names, whatever scope
+// marks are added, dropped or moved, before the slip or after it.
+pub proof fn scope_marks_hide_no_slip(
+  index: Index,
+  key: NameKey,
+  rescoped: NameKey,
+  mistyped: NameKey,
+  name: Str,
+  applicant: Str,
+  now: Moment,
+) {
+  require index.is_held_against(key, applicant, now)
+  require unscoped(rescoped) == unscoped(key), unscoped(key_of(name)) == unscoped(mistyped)
+  require edit_distance(rescoped, mistyped) <= index.policy.max_distance
+  claim if index.check(name, applicant, now) returns report and report.recommendation is :allow {
+    index.exceptions.covers((key, key_of(name)))
+  }
 }
 
 // A stem of someone else's popular name, with any fillers around it and in any disguise, is only

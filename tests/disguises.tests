@@ -127,6 +127,30 @@ test "no disguise of either name gets a slip or a rearrangement allowed" (seed: 
   expect index.check(newcomer, "eve", Moment.epoch()).recommendation != :allow
 }
 
+// Adds up to four scope marks or lookalikes of them, anywhere.
+fn with_scope_marks(name: Str, edit rng: random.Rng) -> Text {
+  var letters = name.chars.map(letter => "{letter}")
+  for _ in 0..rng.below(5) {
+    letters.insert(rng.below(letters.size + 1), ["@", "/", ":", "\u{ff0f}"][rng.below(4)])
+  }
+
+  letters.join("")
+}
+
+test "no scope marks in either name get a slip allowed, even a disguised one" (seed: u64) {
+  var rng = random.new(seed)
+  name = any_words(edit rng).join("-")
+  var letters = name.replace("-", "").char_list()
+  make_a_slip(edit letters, rng.below(4), rng.below(letters.size - 1), edit rng)
+  var newcomer = letters.map(letter => "{letter}").join("")
+  if rng.below(2) == 0 { newcomer = disguised(newcomer, edit rng) }
+
+  var index = Index.new(Policy { max_distance: 1, popular_from: 0, protection_period: 0s })
+  index.register(with_scope_marks(name, edit rng), "ann", 0, Moment.epoch())
+  report = index.check(with_scope_marks(newcomer, edit rng), "eve", Moment.epoch())
+  expect report.recommendation != :allow
+}
+
 const fillers: List<Text> = ["js", "node", "py", "python", "api"]
 
 fn some_fillers(edit rng: random.Rng) -> List<Text> {

@@ -123,7 +123,7 @@ fn Model.disguised_way(self, entry: Entry, name: Str) -> Way? {
   }
 
   distance =
-    plain_distance_by(plain_visible(registered), plain_visible(newcomer), plain_letters_alike)
+    plain_distance_by(old_letters.char_list(), new_letters.char_list(), plain_letters_alike)
   if distance <= @max_distance { :disguised_slips(distance) } else { none }
 }
 
