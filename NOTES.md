@@ -31,6 +31,8 @@
 14. Closing an account changes nobody else's name, and no exception.
 15. A name that's too long is never allowed or registered, in any spelling, and the failure changes
     nothing.
+16. A slip of someone else's protected name is never allowed because `@`, `/` or `:` was added,
+    dropped or moved, unless the two names have an exception.
 
 ## Other rules
 - An exception is a pair of names, in either order. It holds for whoever asks, even after a name
@@ -62,8 +64,8 @@
   lone Hangul jamo can, doesn't count as the same words.
 - `@babel/core` and `babel-core` are different names that have the same words. So are `@` and `::`,
   which have none.
-- Behind a disguise, a character that looks like `@`, `/` or `:` is left out of words as those are,
-  and is reported as overlooked. It doesn't start a word.
+- Behind a disguise, a character that looks like `@`, `/` or `:` is left out of words and slips as
+  those are, and is reported as overlooked. It doesn't start a word.
 - A `Disguised` match has the fewest slips, but not always the fewest disguised characters. Beside
   `fill`, a disguised `fll` has the last `l` dropped, and an `l` that looks like `i`.
 - A stem starts and ends at the edge of a word, but the fillers beside it needn't. So `opencv` is a

@@ -116,12 +116,13 @@ form's characters from 0. Two names are close in any of these ways:
 | `LooksAlike` | The same shapes, with any number of similar characters, accents or invisible ones | `modern`, `rn0dem` |
 | `SameWords` | The same words in any order | `pyyaml`, `yaml-py` |
 | `Mistyped` | At most `max_distance` letters added, dropped, replaced or swapped with a neighbor | `requests`, `reqeusts` |
-| `Disguised` | None of those, but the same words or mistyped, once invisible characters and accents are left out, and single characters that look alike count as equal | `serde_json`, `js0n-serde` |
+| `Disguised` | None of those, but the same words or mistyped, once `@`, `/`, `:`, invisible characters and accents are left out, and single characters that look alike count as equal | `serde_json`, `js0n-serde` |
 | `Padded` | None of those, but a popular name's stem with fillers added, dropped or changed | `requests`, `python-requests` |
 
 A `Disguised` match has the words in their new order, or else the fewest slips. It also has each
-name's disguised characters, at their positions in that name. A slip's position is always one in the
-registered name.
+name's disguised characters, at their positions in that name, and `@`, `/` and `:` aren't among them. A
+slip's position is always one in the registered name's whole canonical form. So `babel-croe` is
+reviewed beside `@babel/core`, with a swap at 8.
 
 Each close name gets the first of these reasons that applies, and the gravest decides. With no close
 names, the newcomer is allowed. A retired name counts like any other until its period is over.
@@ -139,7 +140,7 @@ names, the newcomer is allowed. A retired name counts like any other until its p
 Fillers are words that say nothing in your registry, such as `js`, `node` and `py`. List them in the
 policy, in any order. With none, no name is `Padded`.
 
-Names and fillers are compared as `Disguised` compares words: in canonical form, without `@`, `/`,
+Names and fillers are compared as in `Disguised`: in canonical form, without `@`, `/`,
 `:`, accents or invisible characters, and with single characters that look alike counted as equal.
 Lengths count what's left. If nothing is left of a filler, `Index::new` fails with `BlankFiller`.
 
@@ -178,8 +179,8 @@ separators play no part, so `numpy` is reviewed beside a popular `num`, just as 
 ## Speed
 
 A check looks up the newcomer's appearance and its sorted letters in two hash tables, and walks the
-nearby branches of a trie of spellings. The letters and spellings are filed without their disguises.
-These times are for made-up names, from `cargo run --release --example scale 1000000` in hosts/rust.
+nearby branches of a trie of spellings. The letters and spellings are filed without their disguises
+or scope marks. These times are for made-up names, from `cargo run --release --example scale 1000000` in hosts/rust.
 A check gets slower as the distance grows, and one near the names' own length makes every name a
 match.
 
@@ -221,10 +222,10 @@ U+202E followed by `stseuqer` is displayed as `requests`, and is allowed beside 
   exception with it. The same name as someone else's is refused whatever the exceptions.
 - A newcomer that's within the distance of someone else's protected name is held up, unless that
   pair has an exception. Adding invisible characters or using one-for-one lookalikes doesn't change
-  that.
+  that, and nor does adding, dropping or moving `@`, `/` or `:` in its canonical form.
 - The same goes for a stem of someone else's popular protected name, with up to two fillers at each
   end, and with the one slip that a long stem may have. One of the two names must have a filler beside
-  the stem. So beside `@babel/core`, `babel-croe-js` is held up, but `babel-croe` is allowed.
+  the stem.
 - Fillers only add matches. A check with them has each match of the same check without them, exactly
   as it is, and refuses just the same names.
 - Making an index gives a `Problem` if and only if nothing is left of one of its fillers.
@@ -237,8 +238,8 @@ U+202E followed by `stseuqer` is displayed as `requests`, and is allowed beside 
     words, or its two ends swapped.
   - A match is `Disguised` only if it's close in no other way. Each of its characters is at its
     place, and is overlooked or looks like the one that it stands for. Once they're seen through,
-    its words or its slips account for the rest, as above. It has slips only if the words don't
-    apply.
+    its words or its slips account for the rest, as above, apart from `@`, `/` and `:`. It has slips
+    only if the words don't apply.
   - A match is `Padded` only if it's close in no other way. Its stem is one of the registered
     name's, and its fillers are the policy's. With its slip and its disguised characters, each at
     its place, they account for both names, apart from `@`, `/` and `:`. Where several readings fit,

@@ -2,7 +2,7 @@
 
 part src/proofs/index
 
-import ./src/appearance { visible }
+import ./src/appearance { bare }
 import ./src/catalog { Catalog, Listing }
 import ./src/disguise { a_disguise_adds_no_slips }
 import ./src/distance { edit_distance, no_distance_to_itself }
@@ -15,7 +15,7 @@ import ./src/padding { Imitation, find_padding, share_a_stem }
 import ./src/report { Match, Report }
 import ./src/resemblance { are_close, are_openly_close, are_the_resemblances, find_resemblances }
 import ./src/rules { Policy }
-import ./src/words { bare, unscoped }
+import ./src/words { unscoped }
 
 // Why a call failed. A call that fails changes nothing.
 pub type Problem =
@@ -160,13 +160,14 @@ export fn Index.check(self, name: Str, applicant: Str, now: Moment) -> Report fa
     }
   }
 
-  // Nor is a mistyped name allowed, whatever invisible or lookalike characters it's written with.
+  // Nor is a mistyped name allowed, whatever lookalikes, invisible characters or scope marks it
+  // has.
   claim every key: NameKey {
     every plain: NameKey {
       if succeeds
           and result.recommendation is :allow
           and @is_held_against(key, applicant, now)
-          and Likeness.by_shape.equates_all(visible(plain), visible(newcomer)) {
+          and Likeness.by_shape.equates_all(bare(plain), bare(newcomer)) {
         edit_distance(key, plain) > @policy.max_distance or @exceptions.covers((key, newcomer))
       }
     }
@@ -232,6 +233,12 @@ pub proof fn scope_marks_hide_no_slip(
   claim if index.check(name, applicant, now) returns report and report.recommendation is :allow {
     index.exceptions.covers((key, key_of(name)))
   }
+
+  words.bare_is_unscoped(key)
+  words.bare_is_unscoped(rescoped)
+  words.bare_is_unscoped(mistyped)
+  words.bare_is_unscoped(key_of(name))
+  a_disguise_adds_no_slips(rescoped, mistyped, key_of(name))
 }
 
 // A stem of someone else's popular name, with any fillers around it and in any disguise, is only

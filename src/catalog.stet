@@ -1,6 +1,6 @@
 // Holds the listings, and the indexes that find those near a key without a scan.
 
-import ./appearance { look_alike, outline, outline_of, skeleton, skeleton_of, visible }
+import ./appearance { bare, look_alike, outline, outline_of, skeleton, skeleton_of }
 import ./disguise { are_close_in_disguise }
 import ./distance { distance_by, edit_distance }
 import ./fillers { Fillers }
@@ -185,7 +185,7 @@ pub fn Catalog.candidates(self, newcomer: [Char], max_distance: u8) -> List<Name
 
   prove every key: NameKey {
     edit_distance(skeleton(key), letters)
-      <= min(edit_distance(key, newcomer), distance_by(visible(key), visible(newcomer), :by_shape))
+      <= min(edit_distance(key, newcomer), distance_by(bare(key), bare(newcomer), :by_shape))
   } by {
     disguise.skeletons_are_no_further(key, newcomer)
   }

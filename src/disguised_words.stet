@@ -2,31 +2,6 @@
 
 part of words
 
-// The letters that can be seen, apart from the scope marks and whatever looks like one.
-pub spec fn bare(key: [Char]) -> [Char] { key.filter(letter => counts_in_a_word(letter)) }
-
-pub spec fn counts_in_a_word(letter: Char) -> Bool {
-  is_seen(letter)
-    and not (look_alike([letter], ['@'])
-      or look_alike([letter], ['/'])
-      or look_alike([letter], [':']))
-}
-
-pub fn is_in_a_word(letter: Char) -> Bool {
-  claim result == counts_in_a_word(letter)
-
-  is_visible(letter)
-    and not (letters_look_alike(letter, '@')
-      or letters_look_alike(letter, '/')
-      or letters_look_alike(letter, ':'))
-}
-
-pub fn bare_letters(key: [Char]) -> List<Char> {
-  claim result == bare(key)
-
-  key.filter(letter => is_in_a_word(letter))
-}
-
 // Returns the same words without what's overlooked in them. Some may have had nothing else.
 fn bare_words(words: [NameKey]) -> List<NameKey> {
   claim result == words.map(word => bare(word)).filter(word => word.size > 0)

@@ -2,10 +2,10 @@
 
 part proofs/fillers
 
-import ./appearance { skeleton, skeleton_of, stand_in, stand_ins }
+import ./appearance { bare, bare_letters, skeleton, skeleton_of, stand_in, stand_ins }
 import ./likeness { Likeness }
 import ./names { NameKey, key_of }
-import ./words { bare, bare_letters, joined, unscoped, without_scope_marks }
+import ./words { joined }
 
 // The words are sorted, so that their order in the policy can't show in a report.
 pub type Fillers { pub readonly words: List<NameKey>, skeletons: List<NameKey> }
@@ -240,17 +240,15 @@ pub fn Fillers.cores(self, whole: [Char]) -> List<List<Char>> {
   }
 
   if @words.is_empty() { return [] }
-  letters = without_scope_marks(whole)
-  spans_by(@skeletons, letters, :exact)
+  spans_by(@skeletons, whole, :exact)
     .filter(span => min_stem_size <= span.size() < whole.size)
-    .map(span => copy letters[span.start..span.end])
+    .map(span => copy whole[span.start..span.end])
 }
 
 pub spec fn Fillers.is_core(self, core: [Char], whole: [Char]) -> Bool {
   opaque
   @words.size > 0 and core.size >= 2 and any span: Span {
-    is_surrounded(@skeletons, unscoped(whole), span, :exact)
-      and core == unscoped(whole)[span.start..span.end]
+    is_surrounded(@skeletons, whole, span, :exact) and core == whole[span.start..span.end]
   }
 }
 
@@ -259,7 +257,6 @@ pub proof fn middles_are_cores(fillers: Fillers, key: [Char], span: Span) {
   require fillers.words.size > 0, fillers.surround(bare(key), span), span.end - span.start >= 2
   claim fillers.is_core(stand_ins(bare(key)[span.start..span.end]), skeleton(key))
 
-  words.bare_is_unscoped(key)
   letters = bare(key)
   skeletons_are_fillers(fillers, letters[..span.start])
   skeletons_are_fillers(fillers, letters[span.end..])

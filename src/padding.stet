@@ -2,7 +2,7 @@
 
 part proofs/padding
 
-import ./appearance { skeleton, stand_ins }
+import ./appearance { bare, bare_letters, skeleton, stand_ins }
 import ./disguise {
   DisguisedCharacter, among_compared, disguised_characters, explain, is_at_a_compared_place, placed,
 }
@@ -11,7 +11,7 @@ import ./fillers { Fillers, Span, listed_fillers_make_up, middles_are_cores }
 import ./likeness { Likeness }
 import ./names { NameKey, text_of }
 import ./slips { Mistyping, Slip, find_mistyping, with_slips }
-import ./words { as_keys, as_texts, bare, bare_letters, joined, words_to_find }
+import ./words { as_keys, as_texts, joined, words_to_find }
 
 // All that differs between two names that share a stem.
 pub data Padding {
@@ -158,8 +158,8 @@ spec fn Padding.shows(
 // key.
 spec fn as_typed(stem: [Char], start: Size, slip: Slip?, key: [Char]) -> [Char]? {
   made = slip else return stem
-  at = among_compared([made], key, :words)[0].position() - start
-  if at >= 0 and is_at_a_compared_place(made, key, :words) {
+  at = among_compared([made], key)[0].position() - start
+  if at >= 0 and is_at_a_compared_place(made, key) {
     with_slips(stem, [made.moved_to(at)])
   } else {
     none
@@ -171,7 +171,7 @@ spec fn Trimmings.show(self, fillers: Fillers, key: [Char], span: Span, middle: 
   (before, after) = (as_keys(@before), as_keys(@after))
   fillers.is_spelling(before, span.before(bare(key)))
     and fillers.is_spelling(after, span.after(bare(key)))
-    and explain(@disguised, key, :words, joined(before) + middle + joined(after))
+    and explain(@disguised, key, joined(before) + middle + joined(after))
 }
 
 // How an imitator makes a name, before disguising it: by typing a stem, with fillers around it.
@@ -353,7 +353,7 @@ fn Reading.padding(self, fillers: Fillers, registered: [Char], newcomer: [Char])
   slips = @mistyping.slips.map(slip => slip.moved_to(span.start + slip.position()))
   Padding {
     stem: text_of(stem),
-    slip: placed(slips, registered, :words).first(),
+    slip: placed(slips, registered).first(),
     in_registered: @registered.trimmings(fillers, registered, stem),
     in_newcomer: @newcomer.trimmings(fillers, newcomer, @mistyping.typed),
   }
@@ -369,6 +369,6 @@ fn Cut.trimmings(self, fillers: Fillers, key: [Char], middle: [Char]) -> Trimmin
   Trimmings {
     before: as_texts(@before),
     after: as_texts(@after),
-    disguised: disguised_characters(key, :words, letters),
+    disguised: disguised_characters(key, letters),
   }
 }

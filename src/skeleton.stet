@@ -1,5 +1,6 @@
-// A key's skeleton has one character for each of its visible letters, and the same one for letters
-// that look alike. So a disguise doesn't change it, and a slip changes it by one slip at most.
+// A key's skeleton has one character for each of its bare letters, and the same one for letters
+// that look alike. So no disguise or scope mark changes it, and a slip changes it by one slip at
+// most.
 
 part of appearance
 
@@ -12,9 +13,35 @@ pub fn is_visible(letter: Char) -> Bool {
   is_printable_ascii(letter) or shape_size(letter) > 0
 }
 
-pub spec fn visible(key: [Char]) -> [Char] { key.filter(letter => is_seen(letter)) }
+// These divide words too, so that `babel-core` has the words of `@babel/core`.
+pub fn is_scope_mark(letter: Char) -> Bool { letter is '@' | '/' | ':' }
 
-pub spec fn skeleton(key: [Char]) -> [Char] { stand_ins(visible(key)) }
+// The letters that can be seen, apart from the scope marks and whatever looks like one.
+pub spec fn bare(key: [Char]) -> [Char] { key.filter(letter => counts_in_a_word(letter)) }
+
+pub spec fn counts_in_a_word(letter: Char) -> Bool {
+  is_seen(letter)
+    and not (look_alike([letter], ['@'])
+      or look_alike([letter], ['/'])
+      or look_alike([letter], [':']))
+}
+
+pub fn is_in_a_word(letter: Char) -> Bool {
+  claim result == counts_in_a_word(letter)
+
+  is_visible(letter)
+    and not (letters_look_alike(letter, '@')
+      or letters_look_alike(letter, '/')
+      or letters_look_alike(letter, ':'))
+}
+
+pub fn bare_letters(key: [Char]) -> List<Char> {
+  claim result == bare(key)
+
+  key.filter(letter => is_in_a_word(letter))
+}
+
+pub spec fn skeleton(key: [Char]) -> [Char] { stand_ins(bare(key)) }
 
 pub spec fn stand_ins(letters: [Char]) -> [Char] { letters.map(letter => stand_in(letter)) }
 
@@ -36,9 +63,11 @@ pub fn skeleton_of(key: [Char]) -> List<Char> {
   for at, letter in key {
     invariant letters == skeleton(key[..at])
 
+    proof shapes_of_one(letter)
     shape.clear()
     add_shape(edit shape, letter)
     last = shape.last() else continue
+    if shape.size == 1 and is_scope_mark(last) { continue }
     letters.push(if shape.size == 1 { blurred(last) } else { merged(shape[0], shape[1], last) })
   }
 

@@ -7,7 +7,7 @@ part disguised_words, proofs/words
 
 import unicode
 import ./appearance {
-  is_seen, is_visible, letters_look_alike, look_alike, skeleton, stand_in, stand_ins,
+  bare, bare_letters, counts_in_a_word, is_scope_mark, skeleton, stand_in, stand_ins,
 }
 import ./likeness { Likeness }
 import ./names { NameKey, encoded, is_separator, key_of, text_of }
@@ -28,13 +28,13 @@ pub fn sorted_letters(key: [Char]) -> Text {
     one_sorted_order(label, result, key)
   }
 
-  text_of(without_scope_marks(key).sorted())
+  text_of(key.sorted())
 }
 
 pub spec fn has_sorted_letters(label: Str, key: [Char]) -> Bool {
   opaque
   letters = label.chars.remaining()
-  is_permutation(letters, unscoped(key)) and letters.sorted((a, b) => a < b)
+  is_permutation(letters, key) and letters.sorted((a, b) => a < b)
 }
 
 // So a lookup by the newcomer's sorted letters finds every name whose words it has.
@@ -50,8 +50,6 @@ pub proof fn same_words_share_a_label(
   claim has_sorted_letters(label, skeleton(registered))
 
   same_words_have_same_letters(registered, spelling, newcomer, likeness)
-  bare_is_unscoped(registered)
-  bare_is_unscoped(newcomer)
 }
 
 // The newcomer is `order`, which is all of the registered name's words, or its two ends swapped.
@@ -149,10 +147,7 @@ pub fn as_texts(words: [NameKey]) -> List<Text> {
   words.map(word => text_of(word))
 }
 
-// These divide words too, so that `babel-core` has the words of `@babel/core`.
-pub fn is_scope_mark(letter: Char) -> Bool { letter is '@' | '/' | ':' }
-
-pub fn without_scope_marks(key: [Char]) -> List<Char> {
+fn without_scope_marks(key: [Char]) -> List<Char> {
   claim result == unscoped(key)
 
   key.filter(letter => not is_scope_mark(letter))

@@ -29,8 +29,6 @@ pub proof fn lookalikes_share_a_stand_in(a: Char, b: Char) {
   shapes_of_one(b)
 }
 
-pub proof fn scope_marks_stand_for_themselves(letter: Char) {
-  claim (stand_in(letter) is '@' | '/' | ':')
-    == (look_alike([letter], ['@']) or look_alike([letter], ['/']) or look_alike([letter], [':']))
-  claim if letter is '@' | '/' | ':' { is_seen(letter) and stand_in(letter) == letter }
+pub proof fn scope_marks_are_left_out(letter: Char) {
+  claim if letter is '@' | '/' | ':' { not counts_in_a_word(letter) }
 }

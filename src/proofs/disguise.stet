@@ -22,25 +22,15 @@ pub proof fn stand_ins_are_no_further(a: [Char], i: Int, b: [Char], j: Int) {
   }
 }
 
-// How many of the key's first `count` letters are visible.
-spec fn seen_before(key: [Char], count: Int) -> Int {
-  opaque
-
-  require 0 <= count <= key.size
-  claim 0 <= result <= count and result <= visible(key).size
-
-  visible(key[..count]).size
-}
-
 proof fn one_more_letter(key: [Char], at: Int) {
   require 0 <= at < key.size
-  claim seen_before(key, at + 1) == seen_before(key, at) + Int(is_seen(key[at]))
-  claim if is_seen(key[at]) { visible(key)[seen_before(key, at)] == key[at] }
+  claim count_before(key, at + 1) == count_before(key, at) + Int(counts_in_a_word(key[at]))
+  claim if counts_in_a_word(key[at]) { bare(key)[count_before(key, at)] == key[at] }
 }
 
 proof fn prefixes_get_no_further(a: [Char], i: Int, b: [Char], j: Int, disguised: [Char]) {
-  require 0 <= i <= a.size, 0 <= j <= b.size, Likeness.by_shape.equates_all(visible(b), disguised)
-  claim prefix_distance(visible(a), seen_before(a, i), disguised, seen_before(b, j), :by_shape)
+  require 0 <= i <= a.size, 0 <= j <= b.size, Likeness.by_shape.equates_all(bare(b), disguised)
+  claim prefix_distance(bare(a), count_before(a, i), disguised, count_before(b, j), :by_shape)
     <= prefix_distance(a, i, b, j, :exact)
   decreases i + j
 
@@ -59,14 +49,12 @@ proof fn prefixes_get_no_further(a: [Char], i: Int, b: [Char], j: Int, disguised
   }
 }
 
-proof fn next_compared_letter(key: [Char], search: Search, at: Int) {
+proof fn next_compared_letter(key: [Char], at: Int) {
   require 0 <= at < key.size
 
-  spec count = search.letters_of(key[..at]).size
-  claim search.letters_of(key[..at + 1]).size == count + Int(search.counts(key[at]))
-  claim if search.counts(key[at]) {
-    count < search.letters_of(key).size and search.letters_of(key)[count] == key[at]
-  }
+  spec count = bare(key[..at]).size
+  claim bare(key[..at + 1]).size == count + Int(counts_in_a_word(key[at]))
+  claim if counts_in_a_word(key[at]) { count < bare(key).size and bare(key)[count] == key[at] }
 }
 
 proof fn one_more_character(found: [DisguisedCharacter], key: [Char], at: Int) {

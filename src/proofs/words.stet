@@ -231,11 +231,10 @@ proof fn reordering_keeps_stand_ins(
 
 pub proof fn bare_is_unscoped(key: [Char]) {
   claim bare(unscoped(key)) == bare(key)
-  claim unscoped(skeleton(key)) == stand_ins(bare(key))
 
   if key.last() is some(last) {
     bare_is_unscoped(key[..key.size - 1])
-    appearance.scope_marks_stand_for_themselves(last)
+    appearance.scope_marks_are_left_out(last)
   }
 }
 
