@@ -2,7 +2,8 @@
 
 import /lookalike { Index, canonical_name }
 import /src/report { Report }
-import /src/rules { Policy }
+import /src/resemblance { Resemblance }
+import /src/rules { Policy, Reason }
 
 const start = Moment.epoch()
 const nothing_found = Report { recommendation: :allow, matches: [] }
@@ -52,4 +53,47 @@ test "the other calls take a name that can't be registered" {
   index.approve_exception(name, "requests")
   expect index.check(name, "eve", start) fails _
   expect index.withdraw_exception(name, "requests")
+}
+
+// Returns none unless there's one match, which is close in one way.
+fn verdict(index: Index, name: Str) -> (Reason, Resemblance)? {
+  [found] = index.check(name, "eve", start).matches else return none
+  [way] = found.resemblances else return none
+  (found.reason, way)
+}
+
+test "a name that's written backward can't be checked or registered, even by the original's owner" {
+  var index = index_of(["requests"])
+  (name, applicant) = ("\u{202e}stseuqer", each("eve", "ann"))
+  expect index.check(name, applicant, start) fails _
+  expect index.register(name, applicant, 0, start) fails _
+  expect index.get(name) is none
+}
+
+test "other invisible characters, and letters that run from right to left, are accepted" {
+  var index = index_of(["requests"])
+  expect index.check("requests\u{200b}", "eve", start).matches.map(found => found.reason)
+    == [:imitates_popular]
+
+  hebrew = "\u{5e9}\u{5dc}\u{5d5}\u{5dd}"
+  expect index.check(hebrew, "eve", start) == nothing_found
+  expect index.register(hebrew, "eve", 0, start) succeeds
+}
+
+test "a slip can't be checked or registered with one of its letters split" {
+  var index = index_of(["한국어", "\u{995}\u{9cb}\u{9ae}\u{9b2}"])
+  (before, after) =
+    each(("\u{1112}", "\u{1161}\u{11ab}국아"), ("\u{995}\u{9c7}", "\u{9be}\u{9ae}\u{9b0}"))
+  expect verdict(index, before + after) is some((:imitates_popular, :mistyped(_)))
+
+  name = "{before}\u{200b}{after}"
+  expect index.check(name, "eve", start) fails _
+  expect index.register(name, "eve", 0, start) fails _
+  expect index.get(name) is none
+}
+
+test "an invisible character between two letters, or before an accent, splits no letter" {
+  index = index_of(["한국어", "requests"])
+  expect verdict(index, "한\u{200b}국아") is some((:close, :disguised(_)))
+  expect verdict(index, "re\u{200b}\u{301}quests") is some((:imitates_popular, :looks_alike(_)))
 }
