@@ -238,4 +238,28 @@ fn kind_of(letter: Char) -> Str {
   if unicode.is_upper(letter) { "A" } else if unicode.is_lower(letter) { "a" } else { "?" }
 }
 
-pub fn is_plainly_acceptable(name: Str) -> Bool { 1 <= plain_key(name).char_count() <= 256 }
+pub fn direction_controls() -> List<Char> {
+  ranges = unicode.property_ranges("Bidi_Control") else panic("it's one of Unicode's properties")
+  var controls = List<Char>()
+  for at in 0..ranges.size by 2 {
+    for code in ranges[at]..=ranges[at + 1] { controls.push(Char(u32(code))) }
+  }
+
+  controls
+}
+
+// Some character would join the next one that's visible.
+fn has_plain_split_letter(key: [Char]) -> Bool {
+  is_visible = key.map(letter => not plain_visible("{letter}").is_empty())
+  any first in 0..key.size {
+    is_visible[first + 1..].find(true) is some(gap)
+      and plain_key("{key[first]}{key[first + 1 + gap]}").char_count() == 1
+  }
+}
+
+pub fn is_plainly_acceptable(name: Str) -> Bool {
+  key = plain_key(name).char_list()
+  1 <= key.size <= 256
+    and not direction_controls().any(control => name.chars.has(control))
+    and not has_plain_split_letter(key)
+}

@@ -1,6 +1,8 @@
 // The names that can't be checked or registered.
 
+import unicode
 import /lookalike { Index, canonical_name }
+import /src/plain { direction_controls, is_plainly_acceptable }
 import /src/report { Report }
 import /src/resemblance { Resemblance }
 import /src/rules { Policy, Reason }
@@ -96,4 +98,34 @@ test "an invisible character between two letters, or before an accent, splits no
   index = index_of(["한국어", "requests"])
   expect verdict(index, "한\u{200b}국아") is some((:close, :disguised(_)))
   expect verdict(index, "re\u{200b}\u{301}quests") is some((:imitates_popular, :looks_alike(_)))
+}
+
+test "no character that Unicode lists as a direction control is accepted, anywhere in a name" {
+  controls = direction_controls()
+  expect controls.size == 12
+  var index = index_of(["requests"])
+  for control in controls {
+    for name in ["requests{control}", "{control}", "-{control}-Tokio", "e{control}\u{301}"] {
+      expect index.check(name, "ann", start) fails _
+      expect index.register(name, "ann", 0, start) fails _
+    }
+  }
+}
+
+test "whichever letter is typed in parts, nothing between them gets a slip allowed" {
+  gap = each("\u{200b}", "\u{20dd}", "-\u{ad}\u{301}\0")
+  for code in 0..0x20000 {
+    letter = Char.of(u32(code)) else continue
+    parts = unicode.nfd("{letter}").chars.map(part => "{part}")
+    if parts.size < 2 { continue }
+    index = index_of(["{letter}ab"])
+    for cut in 1..parts.size {
+      name = parts[..cut].join("") + gap + parts[cut..].join("") + "ba"
+      if is_plainly_acceptable(name) {
+        expect index.check(name, "eve", start).recommendation != :allow
+      } else {
+        expect index.check(name, "eve", start) fails _
+      }
+    }
+  }
 }
