@@ -29,8 +29,8 @@
     differs, and are real.
 13. Closing an account leaves none of its names live.
 14. Closing an account changes nobody else's name, and no exception.
-15. A name that's too long is never allowed or registered, in any spelling, and the failure changes
-    nothing.
+15. A name that's too long, has a direction control or has a split letter is never allowed or
+    registered, in any spelling, and the failure changes nothing.
 16. A slip of someone else's protected name is never allowed because `@`, `/` or `:` was added,
     dropped or moved, unless the two names have an exception.
 
@@ -42,6 +42,9 @@
   listing's spelling and popularity, and retiring any of them retires it.
 - Separators are `-`, `_`, `.`, white space, and Unicode's other dashes and connectors. A name with
   nothing else is blank, and can't be registered or checked.
+- A split letter's second part is a visible character, but its first may be a mark that's overlooked
+  on its own, as in some Kannada and Balinese vowels. What splits it is anything that a disguise
+  overlooks, including a sign such as `·` that passes for a separator.
 - Case follows Unicode's default rules, so Turkish ı and İ only look like i, and aren't the same.
 - Slips are counted in canonical form, where ß is ss. So dropping a ß is two slips.
 - No letter takes part in two slips, and nothing comes between a swapped pair. So `reqexusts` is

@@ -84,6 +84,11 @@ popularity replaces the others', or it fails with `Taken` if it has another owne
 |-|-|
 | `BlankName` | Has nothing but separators |
 | `NameTooLong` | Has more than 256 characters in its canonical form, where separators don't count, `ß` is two and `é` is one however it's typed |
+| `DirectionControl` | Has U+061C, U+200E, U+200F, one of U+202A to U+202E, or one of U+2066 to U+2069 |
+| `SplitLetter` | Has two characters in its canonical form that would join into one, were the invisible characters and accents between them left out |
+
+A zero-width space between the parts of `한` splits it. One before an accent doesn't, and is only a
+disguise. Names in Hebrew or Arabic need no direction control, and are accepted.
 
 The small caller prints the problem and stops, whether the name is an argument or is in its file.
 
@@ -213,10 +218,11 @@ These hold for every call that returns. A live name is one with no retirement da
 is a live one, or a retired one whose period isn't over. A newcomer is held up if it's reviewed or
 refused.
 
-The proofs are about a name's canonical form, and not about how it's displayed. So they don't cover
-an invisible character that reverses the text, or one that splits a Hangul syllable into its parts.
-U+202E followed by `stseuqer` is displayed as `requests`, and is allowed beside it.
+The proofs are about a name's canonical form, and not about how it's displayed.
 
+- A check fails if and only if the name is blank, is too long, or has a direction control or a split
+  letter, and its `Problem` is true of the name. Registering such a name fails too, and an index
+  never holds one.
 - A check lists every protected name that's close in any of the six ways, and no other name.
 - A newcomer is allowed if and only if each of those names is the applicant's own, or has an
   exception with it. The same name as someone else's is refused whatever the exceptions.
@@ -261,7 +267,7 @@ U+202E followed by `stseuqer` is displayed as `requests`, and is allowed beside 
 
 ## What's only tested
 
-The proofs take the code's word for three things:
+The proofs take the code's word for four things:
 
 - **The shape of a character outside ASCII,** and so whether it's invisible. Every character is
   compared with a plain version, and names are disguised with each lookalike and with the characters
@@ -273,6 +279,8 @@ The proofs take the code's word for three things:
   hide a cut: `text2html` is allowed beside an `html2text` that was registered with a wide `２`.
 - **The last step to a canonical form,** which makes ß into ss and joins accents to their letters.
   So it's only tested that different names stay different.
+- **Which characters are direction controls, and which two would join.** The first are compared with
+  Unicode's list. Every character that can be typed in parts is tried with a gap between them.
 
 These are only tested too:
 

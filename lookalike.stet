@@ -9,7 +9,9 @@ import ./src/distance { edit_distance, no_distance_to_itself }
 import ./src/exceptions { Exceptions, Pair, is_same_pair }
 import ./src/fillers { Fillers, filler_letters }
 import ./src/likeness { Likeness }
-import ./src/limits { is_acceptable, max_name_size }
+import ./src/limits {
+  has_direction_control, has_split_letter, is_acceptable, max_name_size, splits_a_letter,
+}
 import ./src/names { NameKey, differ_only_in_case_or_separators, key_of, text_of }
 import ./src/padding { Imitation, find_padding, share_a_stem }
 import ./src/report { Match, Report }
@@ -22,6 +24,10 @@ pub type Problem =
   | blank_name
   // Its canonical form has more than 256 characters.
   | name_too_long
+  // It has one of Unicode's twelve characters that set the direction of text.
+  | direction_control
+  // Invisible characters or accents come between two parts of one letter.
+  | split_letter
   | unknown_name(Text)
   // Someone else holds the name, under this spelling.
   | taken(Text)
@@ -36,6 +42,8 @@ Problem is Shown {
     match self {
       :blank_name => "a name needs more than separators"
       :name_too_long => "a name's canonical form can't have more than {max_name_size} characters"
+      :direction_control => "a name can't have a direction control"
+      :split_letter => "a name can't have a letter that's split by invisible characters or accents"
       :unknown_name(name) => "{name} isn't registered"
       :taken(name) => "{name} belongs to someone else"
       :already_retired(name) => "{name} is already retired"
@@ -62,14 +70,18 @@ fn nonblank_key(name: Str) -> NameKey {
 fn acceptable_key(name: Str) -> NameKey {
   key = nonblank_key(name)
   if key.size > max_name_size { fail Problem.name_too_long }
+  if has_direction_control(key) { fail Problem.direction_control }
+  if has_split_letter(key) { fail Problem.split_letter }
   key
 }
 
 // This is really wrong with the name.
-spec fn Problem.is_true_of(self, key: [Char]) -> Bool {
+spec fn Problem.is_true_of(self, key: NameKey) -> Bool {
   match self {
     :blank_name => key.size == 0
     :name_too_long => key.size > 256
+    :direction_control => has_direction_control(key)
+    :split_letter => splits_a_letter(key)
     else => false
   }
 }

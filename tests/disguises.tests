@@ -3,7 +3,7 @@
 import random
 import unicode
 import /lookalike { Index }
-import /src/plain { imitations }
+import /src/plain { direction_controls, imitations }
 import /src/rules { Policy }
 
 // No slips are allowed, so those can't make up for a shape that's missed.
@@ -42,12 +42,18 @@ test "a name is refused whichever of its letters are disguised" (choices: Choice
 fn is_letter_without_width(code: Int) -> Bool { code is 0x1161..=0x11ff | 0xd7b0..=0xd7ff | 0x345 }
 
 test "nothing that takes no room on a screen can disguise a name" {
+  controls = direction_controls()
   for code in 0..0x110000 {
     letter = Char.of(u32(code)) else continue
     if unicode.char_width(letter) == 0
         and not is_letter_without_width(code)
         and not letter.is_space() {
-      expect is_refused_as_lookalike("ab", "{letter}a{letter}b{letter}")
+      name = "{letter}a{letter}b{letter}"
+      if controls.has(letter) {
+        expect is_refused_as_lookalike("ab", name) fails :direction_control
+      } else {
+        expect is_refused_as_lookalike("ab", name)
+      }
     }
   }
 }

@@ -46,7 +46,7 @@ test "the limit of 256 characters counts a name's canonical form" {
 }
 
 test "the other calls take a name that can't be registered" {
-  name = "a".repeat(257)
+  name = each("a".repeat(257), "\u{202e}stseuqer", "\u{1112}\u{200b}\u{1161}")
   var index = index_of(["requests"])
   expect canonical_name(name) == name and index.get(name) is none
   expect index.retire(name, start) fails :unknown_name(name)
@@ -67,8 +67,8 @@ fn verdict(index: Index, name: Str) -> (Reason, Resemblance)? {
 test "a name that's written backward can't be checked or registered, even by the original's owner" {
   var index = index_of(["requests"])
   (name, applicant) = ("\u{202e}stseuqer", each("eve", "ann"))
-  expect index.check(name, applicant, start) fails _
-  expect index.register(name, applicant, 0, start) fails _
+  expect index.check(name, applicant, start) fails :direction_control
+  expect index.register(name, applicant, 0, start) fails :direction_control
   expect index.get(name) is none
 }
 
@@ -89,8 +89,8 @@ test "a slip can't be checked or registered with one of its letters split" {
   expect verdict(index, before + after) is some((:imitates_popular, :mistyped(_)))
 
   name = "{before}\u{200b}{after}"
-  expect index.check(name, "eve", start) fails _
-  expect index.register(name, "eve", 0, start) fails _
+  expect index.check(name, "eve", start) fails :split_letter
+  expect index.register(name, "eve", 0, start) fails :split_letter
   expect index.get(name) is none
 }
 
@@ -106,8 +106,8 @@ test "no character that Unicode lists as a direction control is accepted, anywhe
   var index = index_of(["requests"])
   for control in controls {
     for name in ["requests{control}", "{control}", "-{control}-Tokio", "e{control}\u{301}"] {
-      expect index.check(name, "ann", start) fails _
-      expect index.register(name, "ann", 0, start) fails _
+      expect index.check(name, "ann", start) fails :direction_control
+      expect index.register(name, "ann", 0, start) fails :direction_control
     }
   }
 }
@@ -124,7 +124,7 @@ test "whichever letter is typed in parts, nothing between them gets a slip allow
       if is_plainly_acceptable(name) {
         expect index.check(name, "eve", start).recommendation != :allow
       } else {
-        expect index.check(name, "eve", start) fails _
+        expect index.check(name, "eve", start) fails :split_letter
       }
     }
   }

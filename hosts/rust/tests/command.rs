@@ -147,6 +147,11 @@ fn an_unacceptable_name_is_an_error_that_says_why_whether_checked_or_loaded() {
             &too_long,
             "a name's canonical form can't have more than 256 characters",
         ),
+        ("\u{202e}stseuqer", "a name can't have a direction control"),
+        (
+            "\u{1112}\u{200b}\u{1161}",
+            "a name can't have a letter that's split by invisible characters or accents",
+        ),
     ] {
         let checked = run(&format!("registry.txt eve left-pad {name} react"));
         let expected = (1, "left-pad: allow\n".into(), format!("{problem}\n"));
