@@ -66,3 +66,47 @@ fn accents_or_lookalikes_at_most_triple_the_time_of_a_check() {
         expect_no_slower_than_thrice(&index, &plain, &plain.replace('a', letter));
     }
 }
+
+/// A letter, and a disguise of it for each way in which a shape is worked out or compared.
+const DISGUISES: [(&str, &str); 10] = [
+    ("o", "0"),
+    ("a", "\u{1ead}"),
+    ("a", "a\u{20dd}"),
+    ("a", "\u{1d41a}"),
+    ("m", "\u{43c}"),
+    ("n", "\u{3ae}"),
+    ("\u{3b7}", "h"),
+    ("æ", "ǽ"),
+    ("ж", "ӂ"),
+    ("가", "㉮"),
+];
+
+#[test]
+fn no_kind_of_disguise_more_than_triples_it_whatever_the_words() {
+    let word_sizes: [Vec<usize>; 4] = [
+        vec![4; 11],
+        vec![22; 11],
+        (1..=11).collect(),
+        (17..=27).collect(),
+    ];
+
+    // The second endings differ only in letters that the indexes can't tell apart.
+    let endings = [
+        (orders("bcefgjkp", 5), "pkjgfecb"),
+        (vec!["nnnvvvuu".into(), "nnvnvvuu".into()], "hhhhhhyy"),
+    ];
+    for (letter, disguise) in DISGUISES {
+        for sizes in &word_sizes {
+            let count: usize = sizes.iter().sum();
+            if count * disguise.chars().count() > 248 {
+                continue;
+            }
+            let start = String::from_iter(sizes.iter().map(|&size| letter.repeat(size) + "-"));
+            for (registered, ending) in &endings {
+                let index = index_of(&start, registered, 2, &["js", letter]);
+                let [plain, disguised] = [letter, disguise].map(|one| one.repeat(count) + ending);
+                expect_no_slower_than_thrice(&index, &plain, &disguised);
+            }
+        }
+    }
+}
