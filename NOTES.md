@@ -91,4 +91,6 @@
   is empty. The account itself isn't recorded, so its id may register names or take one back.
 - A name whose protection has ended stays in memory, where `get` shows it, until it's registered
   again.
+- Among many anagrams with a dozen short words, a newcomer with accents or lookalikes takes at most
+  three times as long to check as its plain spelling.
 - An index's policy is fixed. To change it, fill a new index.

@@ -210,7 +210,7 @@ Two kinds of registry are much slower:
   names, a check takes up to 0.1 s, which is about half as long as a scan.
 - **Many anagrams with a dozen short words each.** A check of those letters searches each one's word
   orders. With 10,000 such names, which someone would have to register on purpose, it takes several
-  seconds.
+  seconds. A newcomer with accents or lookalikes takes about as long as its plain spelling.
 
 ## What's proved
 
@@ -288,6 +288,9 @@ These are only tested too:
   trie's branches it follows. Among 300,000 names, a typical check has to be 80 times as quick as
   fetching them all at distance 1, and 5 times at distance 2. The same goes with 30 fillers and
   every name popular, where a padded newcomer may take three times as long.
+- **That a disguise doesn't slow a check down.** Among anagrams with a dozen words, each of ten kinds
+  may take at most three times as long as its plain spelling.
+- **That an overlong name fails at once.** One of 200,000 characters has to take under a second.
 - **That closing is quick.** An account with 5,000 of those 300,000 names has to take under a second.
 - **That the fillers' order and repeats don't change a report.**
 - **A report's order,** that it has no name twice, and that each substitution is as short as can be.

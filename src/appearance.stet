@@ -1,6 +1,6 @@
 // Simplifies a key to the shapes of its letters, so that names which look alike become equal.
 
-part shapes, skeleton, proofs/appearance
+part glyphs, shapes, skeleton, proofs/appearance
 
 import unicode
 import ./names { encoded, is_separator, text_of }
@@ -74,7 +74,12 @@ table passes_for(shape: Char, other: Char) -> Bool {
 fn have_one_appearance(a: [Char], b: [Char]) -> Bool {
   claim result == look_alike(a, b)
 
-  (left, right) = (appearance_of(a), appearance_of(b))
+  are_alike_shapes(appearance_of(a), appearance_of(b))
+}
+
+inline fn are_alike_shapes(left: [Char], right: [Char]) -> Bool {
+  claim result == are_alike(left, right)
+
   left.size == right.size and every at in 0..left.size {
     left[at] == right[at] or passes_for(left[at], right[at]) or passes_for(right[at], left[at])
   }

@@ -11,27 +11,30 @@ fn bare_words(words: [NameKey]) -> List<NameKey> {
 }
 
 // Like `swapped_parts`, whose search can't be used for a likeness that isn't transitive.
-fn swapped_lookalike_parts(registered: [Char], newcomer: [Char]) -> List<NameKey>? {
-  proved require registered.size == newcomer.size
+fn swapped_lookalike_parts(registered: Prepared, newcomer: Prepared) -> List<NameKey>? {
+  proved require registered.letters.size == newcomer.letters.size
   claim if result is some(order) {
-    are_swapped_ends(order, registered) and Likeness.by_shape.equates_all(joined(order), newcomer)
+    are_swapped_ends(order, registered.letters)
+      and Likeness.by_shape.equates_all(joined(order), newcomer.letters)
   }
 
   claim every order: List<NameKey> {
-    if are_swapped_ends(order, registered)
-        and Likeness.by_shape.equates_all(joined(order), newcomer) {
+    if are_swapped_ends(order, registered.letters)
+        and Likeness.by_shape.equates_all(joined(order), newcomer.letters) {
       result is not none
     }
   } by {
-    swapped_ends_fit(order, registered, newcomer)
+    swapped_ends_fit(order, registered.letters, newcomer.letters)
   }
 
   // A letter that has ruled out one cut tends to rule out the next, so it's tried first. Otherwise
   // a long name that repeats itself would be read almost to its end for every cut.
-  size = registered.size
+  size = registered.letters.size
   var clashes = List<Clash>()
   for cut in min_part_size..size - min_part_size + 1 {
-    invariant every tried in min_part_size..cut { not fits_throughout(registered, tried, newcomer) }
+    invariant every tried in min_part_size..cut {
+      not fits_throughout(registered.letters, tried, newcomer.letters)
+    }
 
     is_ruled_out = clashes.any(clash => {
       moved = clash.in_registered - cut + if clash.in_registered < cut { size } else { 0 }
@@ -41,7 +44,7 @@ fn swapped_lookalike_parts(registered: [Char], newcomer: [Char]) -> List<NameKey
 
     if is_ruled_out { continue }
     at = first_clash(registered, cut, newcomer)
-      else return [copy registered[cut..], copy registered[..cut]]
+      else return [copy registered.letters[cut..], copy registered.letters[..cut]]
     clashes.push(Clash { in_registered: before_the_swap(at, cut, size), in_newcomer: at })
   }
 
@@ -51,11 +54,11 @@ fn swapped_lookalike_parts(registered: [Char], newcomer: [Char]) -> List<NameKey
 // The positions of two letters that didn't look alike.
 type Clash { in_registered: Size, in_newcomer: Size }
 
-fn first_clash(registered: [Char], cut: Size, newcomer: [Char]) -> Size? {
-  proved require cut <= registered.size and registered.size == newcomer.size
-  claim (result is none) == fits_throughout(registered, cut, newcomer)
+fn first_clash(registered: Prepared, cut: Size, newcomer: Prepared) -> Size? {
+  proved require cut <= registered.letters.size and registered.letters.size == newcomer.letters.size
+  claim (result is none) == fits_throughout(registered.letters, cut, newcomer.letters)
 
-  for at in 0..newcomer.size {
+  for at in 0..newcomer.letters.size {
     if not fits(registered, cut, newcomer, at) { return at }
   }
 
@@ -63,10 +66,11 @@ fn first_clash(registered: [Char], cut: Size, newcomer: [Char]) -> Size? {
 }
 
 // With the ends swapped at `cut`, the registered name's letter at `at` looks like the newcomer's.
-fn fits(registered: [Char], cut: Size, newcomer: [Char], at: Size) -> Bool {
-  claim result or not fits_throughout(registered, cut, newcomer)
+fn fits(registered: Prepared, cut: Size, newcomer: Prepared, at: Size) -> Bool {
+  claim result or not fits_throughout(registered.letters, cut, newcomer.letters)
 
-  Likeness.by_shape.is_match(registered[before_the_swap(at, cut, registered.size)], newcomer[at])
+  moved = before_the_swap(at, cut, registered.letters.size)
+  Likeness.by_shape.is_glyph_match(registered.glyphs[moved], newcomer.glyphs[at])
 }
 
 fn before_the_swap(at: Size, cut: Size, size: Size) -> Size {

@@ -1,7 +1,8 @@
 // Edit distance, worked out one letter of a name at a time, so that names which start alike can
 // share the work.
 
-import ./likeness { Likeness }
+import ./appearance { Glyph }
+import ./likeness { Likeness, Prepared }
 
 // The fewest slips that turn `a` into `b`. A slip adds, drops or replaces a letter, or swaps two
 // neighbors, and no letter is in two slips. This is known as optimal string alignment.
@@ -54,7 +55,7 @@ spec fn Row.is_right(
 
 // A comparison of `target` with the letters that have been read so far.
 pub type Comparison {
-  pub readonly target: Frozen<List<Char>>,
+  pub readonly target: Frozen<Prepared>,
   pub readonly limit: u8,
   pub readonly likeness: Likeness,
   pub readonly letters: ProofOnly<List<Char>>,
@@ -64,15 +65,16 @@ pub type Comparison {
   previous_row: Row,
 }
   claim @count == @letters.size and @last_letter == @letters.last()
-  claim @row.is_right(@letters, @count, @target, @limit, @likeness)
-  claim @count == 0 or @previous_row.is_right(@letters, @count - 1, @target, @limit, @likeness)
+  claim @row.is_right(@letters, @count, @target.letters, @limit, @likeness)
+  claim @count == 0
+    or @previous_row.is_right(@letters, @count - 1, @target.letters, @limit, @likeness)
 
 pub fn Comparison.new(target: [Char], limit: u8, likeness: Likeness = :exact) -> Comparison {
-  claim result.target == target and result.limit == limit and result.letters.size == 0
+  claim result.target.letters == target and result.limit == limit and result.letters.size == 0
   claim result.likeness == likeness
 
   Comparison {
-    target: Frozen.of(copy target),
+    target: Frozen.of(likeness.prepare(target)),
     limit,
     likeness,
     letters: proof_only([]),
@@ -88,10 +90,12 @@ pub fn Comparison.new(target: [Char], limit: u8, likeness: Likeness = :exact) ->
 
 // Returns the comparison after one more letter.
 pub fn Comparison.after(self, letter: Char) -> Comparison {
-  claim result.target == @target and result.limit == @limit and result.likeness == @likeness
+  claim result.target.letters == @target.letters
+    and result.limit == @limit
+    and result.likeness == @likeness
   claim result.letters == @letters + [letter]
 
-  proof later_letters_are_ignored(@letters, @letters + [letter], @target, @likeness)
+  proof later_letters_are_ignored(@letters, @letters + [letter], @target.letters, @likeness)
   Comparison {
     target: @target,
     limit: @limit,
@@ -105,44 +109,55 @@ pub fn Comparison.after(self, letter: Char) -> Comparison {
 }
 
 fn Comparison.next_row(self, letter: Char) -> Row {
-  claim result.is_right(@letters + [letter], @count + 1, @target, @limit, @likeness)
+  claim result.is_right(@letters + [letter], @count + 1, @target.letters, @limit, @likeness)
 
   count = @count + 1
-  first = max(count - @limit, 0)
+  (first, end) = (max(count - @limit, 0), min(count + @limit, @target.letters.size) + 1)
+  (glyph, previous) = (@likeness.glyph(letter), @last_letter.map(last => @likeness.glyph(last)))
   var row = Row { first, cells: [] }
-  for column in first..min(count + @limit, @target.size) + 1 {
+  row.cells.reserve(max(end - first, 0))
+  for column in first..end {
     invariant row.first == first and row.cells.size == column - first
-    invariant every done in 0..min(column, @target.size + 1) {
-      row.at(done, @limit)
-        == min(prefix_distance(@letters + [letter], count, @target, done, @likeness), @limit + 1)
+    invariant every done in 0..min(column, @target.letters.size + 1) {
+      row.at(done, @limit) == min(
+        prefix_distance(@letters + [letter], count, @target.letters, done, @likeness),
+        @limit + 1,
+      )
     }
 
-    row.cells.push(@next_cell(letter, column, row.at(column - 1, @limit)))
+    row.cells.push(@next_cell(glyph, previous, column, row.at(column - 1, @limit)))
   }
 
   row
 }
 
-// `left` is the new row's cell in the column before.
-fn Comparison.next_cell(self, letter: Char, column: Size, left: Size) -> Size {
-  require column <= @target.size
+// `previous` is the last letter's glyph, and `left` is the new row's cell in the column before.
+fn Comparison.next_cell(self, glyph: Glyph, previous: Glyph?, column: Size, left: Size) -> Size {
+  spec letter = glyph.letter
+
+  proved require previous?.letter == @last_letter
+  require column <= @target.letters.size
   proved require column == 0
     or left == min(
-      prefix_distance(@letters + [letter], @count + 1, @target, column - 1, @likeness),
+      prefix_distance(@letters + [letter], @count + 1, @target.letters, column - 1, @likeness),
       @limit + 1,
     )
-  claim result
-    == min(prefix_distance(@letters + [letter], @count + 1, @target, column, @likeness), @limit + 1)
+  claim result == min(
+    prefix_distance(@letters + [letter], @count + 1, @target.letters, column, @likeness),
+    @limit + 1,
+  )
 
-  proof later_letters_are_ignored(@letters, @letters + [letter], @target, @likeness)
+  proof later_letters_are_ignored(@letters, @letters + [letter], @target.letters, @likeness)
   too_far = Int(@limit) + 1
   if column == 0 { return min(@count + 1, too_far) }
-  paired = @row.at(column - 1, @limit) + Int(not @likeness.is_match(letter, @target[column - 1]))
+  glyphs = @target.glyphs
+  paired =
+    @row.at(column - 1, @limit) + Int(not @likeness.is_glyph_match(glyph, glyphs[column - 1]))
   var best = min(paired, min(@row.at(column, @limit), left) + 1)
   if column >= 2
-      and @likeness.is_match(letter, @target[column - 2])
-      and @last_letter is some(last)
-      and @likeness.is_match(last, @target[column - 1]) {
+      and @likeness.is_glyph_match(glyph, glyphs[column - 2])
+      and previous is some(last)
+      and @likeness.is_glyph_match(last, glyphs[column - 1]) {
     best = min(best, @previous_row.at(column - 2, @limit) + 1)
   }
 
@@ -152,8 +167,8 @@ fn Comparison.next_cell(self, letter: Char, column: Size, left: Size) -> Size {
 // Returns the distance from the letters so far to the target's first `size` letters, unless that's
 // over the limit.
 pub fn Comparison.distance_to_prefix(self, size: Size) -> Size? {
-  require size <= @target.size
-  spec exact = prefix_distance(@letters, @letters.size, @target, size, @likeness)
+  require size <= @target.letters.size
+  spec exact = prefix_distance(@letters, @letters.size, @target.letters, size, @likeness)
   claim (result is none) == (exact > @limit)
   claim if result is some(distance) { distance == exact }
 
@@ -162,18 +177,20 @@ pub fn Comparison.distance_to_prefix(self, size: Size) -> Size? {
 }
 
 pub fn Comparison.is_close(self) -> Bool {
-  claim result == (distance_by(@letters, @target, @likeness) <= @limit)
+  claim result == (distance_by(@letters, @target.letters, @likeness) <= @limit)
 
-  @distance_to_prefix(@target.size) is not none
+  @distance_to_prefix(@target.letters.size) is not none
 }
 
 // Returns true if nothing that starts with these letters can be within the limit.
 pub fn Comparison.is_hopeless(self) -> Bool {
   claim every name: List<Char> {
-    if result and @letters.is_prefix_of(name) { distance_by(name, @target, @likeness) > @limit }
+    if result and @letters.is_prefix_of(name) {
+      distance_by(name, @target.letters, @likeness) > @limit
+    }
   } by {
-    later_letters_are_ignored(@letters, name, @target, @likeness)
-    far_stays_far(name, @count, name.size, @target, @target.size, @limit, @likeness)
+    later_letters_are_ignored(@letters, name, @target.letters, @likeness)
+    far_stays_far(name, @count, name.size, @target.letters, @target.letters.size, @limit, @likeness)
   }
 
   @row.cells.all(distance => distance > @limit)
@@ -188,17 +205,27 @@ pub fn Comparison.next_letters(self) -> [Char]? {
         and @letters.is_prefix_of(name)
         and name.size > @letters.size
         and not wanted.has(name[@letters.size]) {
-      distance_by(name, @target, :exact) > @limit
+      distance_by(name, @target.letters, :exact) > @limit
     }
   } by {
-    later_letters_are_ignored(@letters, name, @target, :exact)
-    next_row_is_far(name, @count, @target, @limit)  // Any other letter costs a slip everywhere.
-    far_stays_far(name, @count + 1, name.size, @target, @target.size, @limit, :exact)
+    later_letters_are_ignored(@letters, name, @target.letters, :exact)
+
+    // Any other letter costs a slip everywhere.
+    next_row_is_far(name, @count, @target.letters, @limit)
+    far_stays_far(
+      name,
+      @count + 1,
+      name.size,
+      @target.letters,
+      @target.letters.size,
+      @limit,
+      :exact,
+    )
   }
 
   if @row.cells.any(distance => distance < @limit) { return none }
-  end = min(@count + @limit + 1, @target.size)
-  @target[(@count - @limit).clamp(0, end)..end]
+  end = min(@count + @limit + 1, @target.letters.size)
+  @target.letters[(@count - @limit).clamp(0, end)..end]
 }
 
 pub proof fn later_letters_are_ignored(

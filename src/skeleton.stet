@@ -29,10 +29,10 @@ pub spec fn counts_in_a_word(letter: Char) -> Bool {
 pub fn is_in_a_word(letter: Char) -> Bool {
   claim result == counts_in_a_word(letter)
 
-  is_visible(letter)
-    and not (letters_look_alike(letter, '@')
-      or letters_look_alike(letter, '/')
-      or letters_look_alike(letter, ':'))
+  if is_printable_ascii(letter) { return not is_scope_mark(letter) }
+  shape = appearance_of([letter])
+  proof shapes_of_one(letter)
+  shape.size > 1 or (shape.size == 1 and not is_scope_mark(shape[0]))
 }
 
 pub fn bare_letters(key: [Char]) -> List<Char> {

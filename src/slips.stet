@@ -155,7 +155,7 @@ fn compare_prefixes(
   claim result.size == key.size + 1
   claim every size, row in result {
     row.letters == key[..size]
-      and row.target == target
+      and row.target.letters == target
       and row.limit == limit
       and row.likeness == likeness
   }

@@ -187,7 +187,7 @@ pub fn Trie.ids_near(self, target: [Char], limit: u8) -> List<u32> {
 // Returns the children that may still lead to a close key.
 fn Trie.branches_below(self, branch: Branch) -> List<Branch> {
   spec letters = branch.comparison.letters
-  spec target = branch.comparison.target
+  spec target = branch.comparison.target.letters
   spec limit = branch.comparison.limit
   proved require branch.comparison.likeness is :exact
   claim every child in result { child.looks_for(target, limit) }

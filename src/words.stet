@@ -9,7 +9,7 @@ import unicode
 import ./appearance {
   bare, bare_letters, counts_in_a_word, is_scope_mark, skeleton, stand_in, stand_ins,
 }
-import ./likeness { Likeness }
+import ./likeness { Likeness, Prepared }
 import ./names { NameKey, encoded, is_separator, key_of, text_of }
 
 // Putting n words in order can take 2^n steps, and anyone can register a name. So from this word
@@ -113,14 +113,16 @@ pub fn find_word_order(
   if old_letters.size != new_letters.size { return none }
   var dead_ends = Set<u32>()
   words = words_to_find(registered, spelling, likeness)
+  prepared = likeness.prepare(new_letters)
+  places = words.map(word => likeness.places_of(likeness.prepare(word), prepared))
   proof none_used(words)
-  if arrange(words, new_letters, likeness, 0, 0, edit dead_ends) is some(order) {
+  if arrange(words, new_letters, likeness, places, 0, 0, edit dead_ends) is some(order) {
     return as_texts(order)
   }
 
   ends = match likeness {
     :exact => swapped_parts(old_letters, new_letters)
-    :by_shape => swapped_lookalike_parts(old_letters, new_letters)
+    :by_shape => swapped_lookalike_parts(likeness.prepare(old_letters), prepared)
   }
 
   as_texts(try ends)
@@ -202,17 +204,20 @@ fn starts_word(previous: Char, letter: Char, next: Char?) -> Bool {
   unicode.is_upper(letter) and (not unicode.is_upper(previous) or is_before_lower)
 }
 
-// Spells `letters[at..]` with all the words that aren't used yet. `used` has a bit for each word,
-// and `dead_ends` has the values of it that have led nowhere.
+// Spells `letters[at..]` with all the words that aren't used yet. `places` says where each word
+// fits, so that a step compares no letters. `used` has a bit for each word, and `dead_ends` has the
+// values of it that have led nowhere.
 fn arrange(
   words: [NameKey],
   letters: [Char],
   likeness: Likeness,
+  places: [List<Bool>],
   at: Size,
   used: u32,
   edit dead_ends: Set<u32>,
 ) -> List<NameKey>? {
   proved require words.size <= max_words and used < 1 << words.size
+  proved require are_places(places, words, letters, likeness)
   proved require at == used_size(words, used) and at <= letters.size
   proved require every dead in dead_ends { is_dead_end(words, letters, dead, likeness) }
   claim every dead in dead_ends { is_dead_end(words, letters, dead, likeness) }
@@ -222,19 +227,25 @@ fn arrange(
     is_dead_end(words, letters, used, likeness)
   }
 
-  rest = letters[at..]
   proof all_used(words, used)
-  if used == (u32(1) << words.size) - 1 and rest.is_empty() { return [] }
+  if used == (u32(1) << words.size) - 1 and at == letters.size { return [] }
   if dead_ends.has(used) { return none }
   for position, word in words {
     // None of the words that have been tried can come next.
     invariant every tried in 0..position { not leads_on(words, letters, at, used, tried, likeness) }
 
     bit = u32(1) << position
-    if used & bit != 0 or not likeness.starts_with(rest, word) { continue }
+    if used & bit != 0 or not places[position][at] { continue }
     proof one_more_used(words, used, position)
-    var order =
-      arrange(words, letters, likeness, at + word.size, used | bit, edit dead_ends) else continue
+    var order = arrange(
+      words,
+      letters,
+      likeness,
+      places,
+      at + word.size,
+      used | bit,
+      edit dead_ends,
+    ) else continue
     proof joined_with_first(word, order)
     order.insert(0, word)
     return order

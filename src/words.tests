@@ -95,7 +95,8 @@ test "by shape, swapped ends are found just where trying every cut finds them" {
         plain_letters_alike(a[(at + cut) % 5], b[at])
       })
 
-      expect swapped_lookalike_parts(a, b).map(ends => ends[1].size) == cut
+      (registered, newcomer) = (Likeness.by_shape.prepare(a), Likeness.by_shape.prepare(b))
+      expect swapped_lookalike_parts(registered, newcomer).map(ends => ends[1].size) == cut
     }
   }
 }

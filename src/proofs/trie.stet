@@ -3,7 +3,9 @@
 part of trie
 
 spec fn Branch.looks_for(self, target: [Char], limit: u8) -> Bool {
-  @comparison.target == target and @comparison.limit == limit and @comparison.likeness is :exact
+  @comparison.target.letters == target
+    and @comparison.limit == limit
+    and @comparison.likeness is :exact
 }
 
 spec fn Trie.leads_to(self, branch: Branch, key: [Char]) -> Bool {
@@ -15,7 +17,7 @@ spec fn Trie.is_close_below(self, branch: Branch, key: [Char]) -> Bool {
   @leads_to(branch, key)
     and key.size > branch.comparison.letters.size
     and node_of(@nodes, key) is not none
-    and edit_distance(key, branch.comparison.target) <= branch.comparison.limit
+    and edit_distance(key, branch.comparison.target.letters) <= branch.comparison.limit
 }
 
 spec fn keeps_children(before: [Node], after: [Node]) -> Bool {

@@ -17,6 +17,20 @@ spec fn spells(order: [NameKey], words: [NameKey], letters: [Char], likeness: Li
   is_permutation(order, words) and likeness.equates_all(joined(order), letters)
 }
 
+spec fn are_places(
+  places: [List<Bool>],
+  words: [NameKey],
+  letters: [Char],
+  likeness: Likeness,
+) -> Bool {
+  places.size == words.size and every position, word in words {
+    places[position].size == letters.size + 1 and every at, is_found in places[position] {
+      end = at + word.size
+      is_found == (end <= letters.size and likeness.equates_all(word, letters[at..end]))
+    }
+  }
+}
+
 // No order of the unused words spells the letters that are left. Those don't depend on the order in
 // which the others were used, which is why a search may remember this.
 spec fn is_dead_end(words: [NameKey], letters: [Char], used: u32, likeness: Likeness) -> Bool {
