@@ -33,20 +33,29 @@ pub const max_name_size = 256
 pub fn has_split_letter(key: [Char]) -> Bool {
   claim result == splits_a_letter(key)
 
-  // The first part may be an accent itself, as it is in some Kannada vowels.
-  var last_visible: Size = 0
   for second, letter in key {
-    invariant last_visible <= second and (last_visible == 0 or is_seen(key[last_visible]))
-    invariant every between in last_visible + 1..second { not is_seen(key[between]) }
+    if not can_join(letter) { continue }
 
-    if not is_visible(letter) { continue }
-    if any first in last_visible..second - 1 { would_join(key[first], letter) } { return true }
-    last_visible = second
+    // The first part may be an accent itself, as it is in some Kannada vowels.
+    for gap in reverse 1..second {
+      invariant every between in gap..second { not is_seen(key[between]) }
+
+      if is_visible(key[gap]) { break }
+      if is_visible(letter) and would_join(key[gap - 1], letter) { return true }
+    }
   }
 
   false
 }
 
 fn would_join(first: Char, second: Char) -> Bool {
-  unicode.nfc("{first}{second}").char_count() == 1
+  claim if result { can_join(second) }
+
+  can_join(second) and unicode.nfc("{first}{second}").char_count() == 1
+}
+
+// No other visible character joins the one before it. These are the spacing marks, Hangul's vowels
+// and final consonants, and two vowels of Kirat Rai.
+fn can_join(letter: Char) -> Bool {
+  Int(letter) is 0x1161..=0x11c2 | 0x16d67 | 0x16d68 or unicode.category(letter) is :spacing_mark
 }
