@@ -78,3 +78,8 @@ test "a slip without the scope marks is allowed to the owner, or by an exception
   index.approve_exception("babel-croe", "@babel/core")
   expect verdict(index, "babel-croe") is some((:approved, _))
 }
+
+test "an accent after a scope mark belongs to the word before it" {
+  index = index_of("cafe{each("-", "/", ":", "@")}\u{301}club")
+  expect verdict(index, "club-café") == (:imitates_popular, :same_words(["club", "café"]))
+}
