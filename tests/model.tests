@@ -103,7 +103,11 @@ fn Model.ways(self, entry: Entry, name: Str) -> List<Way> {
   if registered == newcomer { return [:same_name] }
   var ways = List<Way>()
   if plain_look_alike(registered, newcomer) { ways.push(:looks_alike) }
-  if rearrangements(plain_words(entry.name), unscoped(entry.name)).has(unscoped(name)) {
+
+  // An accent joins its letter once the scope mark between them is gone, though it needn't.
+  words = plain_words(entry.name)
+  if rearrangements(words, plain_key(unscoped(entry.name))).has(plain_key(unscoped(name)))
+      or rearrangements(words, unscoped(entry.name)).has(unscoped(name)) {
     ways.push(:same_words)
   }
 
@@ -211,7 +215,7 @@ const related_words: List<List<Text>> = [
   ["xml", "XML", "Xml", "xMl", "xrn1"],
   ["io", "IO", "Io", "10", "l0"],
   ["2", "v2", "V2", "2v", "\u{b2}"],
-  ["és", "És", "E\u{301}S", "e-\u{301}s", "\u{435}\u{455}"],
+  ["és", "És", "E\u{301}S", "e-\u{301}s", "e/\u{301}s", "\u{435}\u{455}"],
   ["ß", "ss", "SS", "5$", "\u{1e9e}"],
   ["\u{fb01}", "Fi", "fI", "f\u{200b}l", "f\u{2212}1"],
   ["ΟΣ", "ος", "Οσ", "oσ", "\u{ff4f}Σ"],

@@ -1,5 +1,6 @@
 // What a check makes of `@`, `/` and `:`.
 
+import random
 import /lookalike { Index }
 import /src/disguise { Disguise, DisguisedCharacter }
 import /src/report { Report }
@@ -82,4 +83,32 @@ test "a slip without the scope marks is allowed to the owner, or by an exception
 test "an accent after a scope mark belongs to the word before it" {
   index = index_of("cafe{each("-", "/", ":", "@")}\u{301}club")
   expect verdict(index, "club-café") == (:imitates_popular, :same_words(["club", "café"]))
+}
+
+test "an accented name's words are refused in any order, whatever comes before each accent" (
+  seed: u64,
+) {
+  var rng = random.new(seed)
+  pool: List<(Text, Text)> = [
+    ("cafe", "\u{301}"),
+    ("viê", "\u{323}"),
+    ("a", "\u{302}\u{301}"),
+    ("\u{43c}\u{43e}\u{438}", "\u{306}"),
+    ("\u{304b}", "\u{3099}"),
+    ("q", "\u{301}"),
+    ("club", ""),
+  ]
+  var words = List.filled_by(2 + rng.below(3), _ => pool[rng.below(pool.size)])
+  index = index_of(with_any_gaps(words, edit rng), 0)
+  rng.shuffle(edit words)
+  [found] =
+    index.check(with_any_gaps(words, edit rng), "eve", start).matches else panic("one match")
+  expect found.reason is :taken | :imitates_popular
+  expect found.resemblances is [:same_name] or found.resemblances.any(way => way is :same_words(_))
+}
+
+// Each word is its letters, and then the accents of the last one.
+fn with_any_gaps(words: [(Text, Text)], edit rng: random.Rng) -> Text {
+  gaps = ["", "-", "/", ":", "@", "::", "/-"]
+  words.map(((letters, accents)) => "{letters}{gaps[rng.below(gaps.size)]}{accents}").join("-")
 }
