@@ -62,7 +62,8 @@
   but not to `fastyamlparser`, and respelling `react` as `r-e-a-c-t` makes `trace` close to it.
 - From its 12th word on, the rest of a name moves as one. Numbers count as words, so
   `k8s-i18n-a11y-l10n-e2e` has 15, and isn't found with its last two parts swapped.
-- An accent belongs to the word before it, however it was typed, and even after a separator.
+- An accent belongs to the word before it, however it was typed, and even after a separator, `@`,
+  `/` or `:`.
 - Words are compared in canonical form. So an order in which two words fuse into a new character, as
   lone Hangul jamo can, doesn't count as the same words.
 - `@babel/core` and `babel-core` are different names that have the same words. So are `@` and `::`,

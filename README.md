@@ -241,7 +241,8 @@ The proofs are about a name's canonical form, and not about how it's displayed.
     place, and are as few as can be if no letter is in two and nothing comes between a swapped pair.
   - The substitutions are all that differs. Each is at its place, and its two sides look alike.
   - The words spell the newcomer, apart from `@`, `/` and `:`. They're all of the registered name's
-    words, or its two ends swapped.
+    words, or its two ends swapped. Where an accent follows one of those marks, this may be true of
+    the two names with hyphens in their place.
   - A match is `Disguised` only if it's close in no other way. Each of its characters is at its
     place, and is overlooked or looks like the one that it stands for. Once they're seen through,
     its words or its slips account for the rest, as above, apart from `@`, `/` and `:`. It has slips
@@ -274,7 +275,8 @@ The proofs take the code's word for four things:
   that have no width. The tests' lookalikes include Unicode's confusable letters and digits, as of
   version 16, but they can't show that the table lacks any other.
 - **Where a name's words meet.** It's proved that they add up to the name, and that every order of
-  them is found. That they're cut in the right places is tested. A name's stems rest on this too.
+  them is found. That they're cut in the right places is tested. A name's stems rest on this too,
+  and so does joining an accent to its letter across `@`, `/` or `:`.
   From the 12th word on, the rest of a name is one word. A disguise in the registered name can also
   hide a cut: `text2html` is allowed beside an `html2text` that was registered with a wide `２`.
 - **The last step to a canonical form,** which makes ß into ss and joins accents to their letters.

@@ -5,11 +5,10 @@ import ./disguise { are_close_in_disguise }
 import ./distance { distance_by, edit_distance }
 import ./fillers { Fillers }
 import ./groups { Groups }
-import ./likeness { Likeness }
 import ./names { NameKey, key_of }
 import ./padding { have_near_cores, share_a_stem, slips_allowed }
 import ./trie { Trie }
-import ./words { has_sorted_letters, have_same_words, sorted_letters }
+import ./words { has_sorted_letters, have_same_words, openly_have_same_words, sorted_letters }
 
 // What the index knows about one registered name.
 pub data Listing {
@@ -140,7 +139,7 @@ pub fn Catalog.candidates(self, newcomer: [Char], max_distance: u8) -> List<Name
   }
 
   claim every key: NameKey {
-    if @get(key) is some(listing) and have_same_words(key, listing.name, newcomer, :exact) {
+    if @get(key) is some(listing) and openly_have_same_words(key, listing.name, newcomer) {
       result.has(key)
     }
   }
@@ -172,14 +171,22 @@ pub fn Catalog.candidates(self, newcomer: [Char], max_distance: u8) -> List<Name
   letters = skeleton_of(newcomer)
   label = sorted_letters(letters)
   prove every key: NameKey {
-    every likeness: Likeness {
-      if @get(key) is some(listing) and have_same_words(key, listing.name, newcomer, likeness) {
-        has_sorted_letters(label, skeleton(key))
-      }
+    if @get(key) is some(listing) and openly_have_same_words(key, listing.name, newcomer) {
+      has_sorted_letters(label, skeleton(key))
     }
   } by {
     if @get(key) is some(held) {
-      words.same_words_share_a_label(key, held.name, newcomer, label, likeness)
+      words.open_words_share_a_label(key, held.name, newcomer, label)
+    }
+  }
+
+  prove every key: NameKey {
+    if @get(key) is some(listing) and have_same_words(key, listing.name, newcomer, :by_shape) {
+      has_sorted_letters(label, skeleton(key))
+    }
+  } by {
+    if @get(key) is some(held) {
+      words.same_words_share_a_label(key, held.name, newcomer, label, :by_shape)
     }
   }
 

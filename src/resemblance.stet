@@ -5,7 +5,7 @@ import ./disguise { Disguise, are_close_in_disguise, find_disguise }
 import ./distance { edit_distance, no_distance_to_itself }
 import ./padding { Padding }
 import ./slips { Slip, find_slips, run_left_to_right, with_slips }
-import ./words { as_keys, find_word_order, have_same_words, is_word_order }
+import ./words { as_keys, find_open_word_order, is_open_word_order, openly_have_same_words }
 
 // One way in which a newcomer could be mistaken for a registered name, with the exact differences.
 pub type Resemblance =
@@ -42,7 +42,7 @@ pub spec fn are_openly_close(
 ) -> Bool {
   edit_distance(registered, newcomer) <= max_distance
     or look_alike(registered, newcomer)
-    or have_same_words(registered, spelling, newcomer, :exact)
+    or openly_have_same_words(registered, spelling, newcomer)
 }
 
 // Each of `ways` has the real differences, and no way in which two different names are close is
@@ -62,7 +62,7 @@ pub spec fn are_the_resemblances(
       :same_name | :padded(_) => false
       :looks_alike(changes) => are_all_differences(changes, registered, newcomer)
         and changes.all(change => change.is_disguise())
-      :same_words(order) => is_word_order(as_keys(order), registered, spelling, newcomer, :exact)
+      :same_words(order) => is_open_word_order(as_keys(order), registered, spelling, newcomer)
       :mistyped(slips) => slips.size == fewest
         and run_left_to_right(slips, 0)
         and with_slips(registered, slips) == newcomer
@@ -76,7 +76,7 @@ pub spec fn are_the_resemblances(
   are_real
     and ways.count(way => way is :looks_alike(_)) == Int(look_alike(registered, newcomer))
     and ways.count(way => way is :same_words(_))
-      == Int(have_same_words(registered, spelling, newcomer, :exact))
+      == Int(openly_have_same_words(registered, spelling, newcomer))
     and ways.count(way => way is :mistyped(_)) == Int(fewest <= max_distance)
     and ways.count(way => way is :disguised(_)) == Int(is_only_disguised)
 }
@@ -100,7 +100,7 @@ pub fn find_resemblances(
   if registered == newcomer { return [:same_name] }
   var ways = List<Resemblance>()
   if find_substitutions(registered, newcomer) is some(found) { ways.push(:looks_alike(found)) }
-  if find_word_order(registered, spelling, newcomer, :exact) is some(words) {
+  if find_open_word_order(registered, spelling, newcomer) is some(words) {
     ways.push(:same_words(words))
   }
 

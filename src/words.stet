@@ -3,11 +3,12 @@
 // The newcomer is never split at its own separators. If it were, `parserjson` would get past
 // `json-parser`, and its owner would then hold `parser-json`, which is the same name.
 
-part disguised_words, proofs/words
+part disguised_words, scoped_accents, proofs/words
 
 import unicode
 import ./appearance {
-  bare, bare_letters, counts_in_a_word, is_scope_mark, skeleton, stand_in, stand_ins,
+  bare, bare_letters, counts_in_a_word, is_scope_mark, is_visible, skeleton, skeleton_of, stand_in,
+  stand_ins,
 }
 import ./likeness { Likeness, Prepared }
 import ./names { NameKey, encoded, is_separator, key_of, text_of }

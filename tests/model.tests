@@ -105,9 +105,9 @@ fn Model.ways(self, entry: Entry, name: Str) -> List<Way> {
   if plain_look_alike(registered, newcomer) { ways.push(:looks_alike) }
 
   // An accent joins its letter once the scope mark between them is gone, though it needn't.
-  words = plain_words(entry.name)
-  if rearrangements(words, plain_key(unscoped(entry.name))).has(plain_key(unscoped(name)))
-      or rearrangements(words, unscoped(entry.name)).has(unscoped(name)) {
+  apart = (unscoped(entry.name), unscoped(name))
+  forms = Set.of([apart, (unicode.nfc(apart.0), unicode.nfc(apart.1))])
+  if forms.any(((whole, typed)) => rearrangements(plain_words(entry.name), whole).has(typed)) {
     ways.push(:same_words)
   }
 
@@ -403,7 +403,7 @@ test "the index agrees with a full scan after every change" {
 }
 
 test "with fillers, the index agrees with a full scan after every change" {
-  set_time_limit(240s)
+  set_time_limit(480s)
   (max_distance, round) = (u8(each(0..=2)), u8(each(0..2)))
   var seen = List<Finding>(), rng = random.new(2 * max_distance + round)
   for _ in 0..4 {

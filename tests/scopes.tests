@@ -1,6 +1,7 @@
 // What a check makes of `@`, `/` and `:`.
 
 import random
+import unicode
 import /lookalike { Index }
 import /src/disguise { Disguise, DisguisedCharacter }
 import /src/report { Report }
@@ -83,6 +84,26 @@ test "a slip without the scope marks is allowed to the owner, or by an exception
 test "an accent after a scope mark belongs to the word before it" {
   index = index_of("cafe{each("-", "/", ":", "@")}\u{301}club")
   expect verdict(index, "club-café") == (:imitates_popular, :same_words(["club", "café"]))
+}
+
+test "every accented letter is joined across a scope mark" {
+  for code in 0..0x20000 {
+    letter = Char.of(u32(code)) else continue
+    parts = unicode.nfd(unicode.name_key("{letter}")).char_list()
+    if parts.size < 2 or unicode.category(parts[1]) is not :nonspacing_mark { continue }
+    index = index_of("ab{parts[0]}/{parts[1..].map(part => "{part}").join("")}-club")
+    expect verdict(index, "club-ab{letter}") is some((:imitates_popular, :same_words(_)))
+  }
+}
+
+test "an end that's only long enough with its accent apart can still be swapped" {
+  expect verdict(index_of("abce/\u{301}"), "e/\u{301}abc")
+    == (:imitates_popular, :same_words(["e\u{301}", "abc"]))
+}
+
+test "words that would fuse without their scope mark are still found, beside such an accent" {
+  index = index_of("\u{1100}/\u{1161}/e/\u{301}")
+  expect verdict(index, "e/\u{301}/\u{1161}/\u{1100}") is some((:imitates_popular, :same_words(_)))
 }
 
 test "an accented name's words are refused in any order, whatever comes before each accent" (
