@@ -1,10 +1,13 @@
 # Notes
 
 ## Open questions
-- Should closing an account give a new date to a name that's retired already? The ticket gives the
-  closing time to every name that's listed for the owner, but that would break rule 4. A later date
-  would lengthen the name's protection, or bring it back after it had ended, and an earlier one would
-  cut it short. So such a name keeps its date, even one in the future, and the call doesn't return it.
+- Should a letter count as split in two more cases? Neither fits the definition in README.md, so
+  both names are accepted, and their parts count as slips. So they escape rules 16 and 8, as those
+  apply to what's typed and not to canonical forms. Both have a visible extra mark.
+  - `@`, `/` or `:` comes between the parts. `<U+1112>/<U+1161><U+11AB>국아` is allowed beside
+    `한국어`.
+  - The accent between the parts joins the first of them. Sinhala's U+0DD9, U+0DCA, U+0DCF becomes
+    U+0DDA, U+0DCF, which is two slips from U+0DDC.
 
 ## Rules that must always hold
 1. Every indexed name within the chosen edit distance of a newcomer is found, until its protection
@@ -19,6 +22,8 @@
 7. The differences that are reported are the real ones.
 8. A slip or a rearrangement of someone else's protected name is never allowed because of invisible
    characters, accents or one-for-one lookalikes in either name, unless the two have an exception.
+   This is about the words as they're cut. A disguise in a registered name may hide where they meet,
+   as a wide `2` does in `html2text`.
 9. A disguise only adds matches. A name that's close in one of the other four ways is reported
    just for those.
 10. A stem of someone else's popular protected name, with fillers added, dropped or changed, is never
@@ -28,11 +33,14 @@
 12. The stem, fillers, slip and disguised characters that a `Padded` match reports are all that
     differs, and are real.
 13. Closing an account leaves none of its names live.
-14. Closing an account changes nobody else's name, and no exception.
+14. Closing an account changes nobody else's name, and no exception. It leaves a name that's already
+    retired with its own date, even one in the future, and doesn't return it.
 15. A name that's too long, has a direction control or has a split letter is never allowed or
     registered, in any spelling, and the failure changes nothing.
 16. A slip of someone else's protected name is never allowed because `@`, `/` or `:` was added,
     dropped or moved, unless the two names have an exception.
+17. Among the names that are accepted, a change to the library loses no match that was found before,
+    and the match's differences stay real.
 
 ## Other rules
 - An exception is a pair of names, in either order. It holds for whoever asks, even after a name
@@ -63,7 +71,8 @@
 - From its 12th word on, the rest of a name moves as one. Numbers count as words, so
   `k8s-i18n-a11y-l10n-e2e` has 15, and isn't found with its last two parts swapped.
 - An accent belongs to the word before it, however it was typed, and even after a separator, `@`,
-  `/` or `:`.
+  `/` or `:`. After one of those three, it may also be read as a character of its own when a name's
+  two ends are swapped.
 - Words are compared in canonical form. So an order in which two words fuse into a new character, as
   lone Hangul jamo can, doesn't count as the same words.
 - `@babel/core` and `babel-core` are different names that have the same words. So are `@` and `::`,

@@ -90,6 +90,9 @@ popularity replaces the others', or it fails with `Taken` if it has another owne
 A zero-width space between the parts of `한` splits it. One before an accent doesn't, and is only a
 disguise. Names in Hebrew or Arabic need no direction control, and are accepted.
 
+Nothing limits a name's separators. A listing keeps them, and each check that compares the name
+reads them again, so the service should still limit the size of a request.
+
 The small caller prints the problem and stops, whether the name is an argument or is in its file.
 
 ## Closing an account
@@ -125,9 +128,9 @@ form's characters from 0. Two names are close in any of these ways:
 | `Padded` | None of those, but a popular name's stem with fillers added, dropped or changed | `requests`, `python-requests` |
 
 A `Disguised` match has the words in their new order, or else the fewest slips. It also has each
-name's disguised characters, at their positions in that name, and `@`, `/` and `:` aren't among them. A
-slip's position is always one in the registered name's whole canonical form. So `babel-croe` is
-reviewed beside `@babel/core`, with a swap at 8.
+name's disguised characters, at their positions in that name, and `@`, `/` and `:` aren't among
+them. A slip's position is always one in the registered name's whole canonical form. So `babel-croe`
+is reviewed beside `@babel/core`, with a swap at 8.
 
 Each close name gets the first of these reasons that applies, and the gravest decides. With no close
 names, the newcomer is allowed. A retired name counts like any other until its period is over.
@@ -145,9 +148,9 @@ names, the newcomer is allowed. A retired name counts like any other until its p
 Fillers are words that say nothing in your registry, such as `js`, `node` and `py`. List them in the
 policy, in any order. With none, no name is `Padded`.
 
-Names and fillers are compared as in `Disguised`: in canonical form, without `@`, `/`,
-`:`, accents or invisible characters, and with single characters that look alike counted as equal.
-Lengths count what's left. If nothing is left of a filler, `Index::new` fails with `BlankFiller`.
+Names and fillers are compared as in `Disguised`: in canonical form, without `@`, `/`, `:`, accents
+or invisible characters, and with single characters that look alike counted as equal. Lengths count
+what's left. If nothing is left of a filler, `Index::new` fails with `BlankFiller`.
 
 A *stem* of a registered name is a run of its words with nothing but up to two fillers before it and
 up to two after it. So `python-dateutil` has two: `dateutil` and the whole name. A stem has at least
@@ -171,6 +174,8 @@ separators play no part, so `numpy` is reviewed beside a popular `num`, just as 
 - **A slip together with a rearrangement.** `json-sedre` is allowed beside `serde_json`.
 - **One letter written as two, beside another change.** In `Disguised`, `rn` for `m` counts as slips,
   so at distance 1 `rnomnet` is allowed beside `moment`.
+- **A letter with `@`, `/` or `:` between its parts.** They count as slips, as do the parts of a
+  vowel whose first part has taken an accent. Neither is a split letter.
 - **A filler in the middle of a name, or a third at one end.** `serde-rs-json` is allowed beside
   `serde_json` at distance 1, and `py-node-js-requests` beside `requests`.
 - **A mistyped filler, or a rearranged stem.** `pyhton-requests` and `json-serde-rs` are allowed too.
@@ -185,9 +190,9 @@ separators play no part, so `numpy` is reviewed beside a popular `num`, just as 
 
 A check looks up the newcomer's appearance and its sorted letters in two hash tables, and walks the
 nearby branches of a trie of spellings. The letters and spellings are filed without their disguises
-or scope marks. These times are for made-up names, from `cargo run --release --example scale 1000000` in hosts/rust.
-A check gets slower as the distance grows, and one near the names' own length makes every name a
-match.
+or scope marks. These times are for made-up names, from `cargo run --release --example scale
+1000000` in hosts/rust. A check gets slower as the distance grows, and one near the names' own
+length makes every name a match.
 
 | Names | Loading | Peak memory | A check at distance 1 | At distance 2 |
 |-|-|-|-|-|
@@ -276,9 +281,9 @@ The proofs take the code's word for four things:
   version 16, but they can't show that the table lacks any other.
 - **Where a name's words meet.** It's proved that they add up to the name, and that every order of
   them is found. That they're cut in the right places is tested. A name's stems rest on this too,
-  and so does joining an accent to its letter across `@`, `/` or `:`.
-  From the 12th word on, the rest of a name is one word. A disguise in the registered name can also
-  hide a cut: `text2html` is allowed beside an `html2text` that was registered with a wide `２`.
+  and so does joining an accent to its letter across `@`, `/` or `:`. From the 12th word on, the
+  rest of a name is one word. A disguise in the registered name can also hide a cut: `text2html` is
+  allowed beside an `html2text` that was registered with a wide `２`.
 - **The last step to a canonical form,** which makes ß into ss and joins accents to their letters.
   So it's only tested that different names stay different.
 - **Which characters are direction controls, and which two would join.** The first are compared with
@@ -290,8 +295,8 @@ These are only tested too:
   trie's branches it follows. Among 300,000 names, a typical check has to be 80 times as quick as
   fetching them all at distance 1, and 5 times at distance 2. The same goes with 30 fillers and
   every name popular, where a padded newcomer may take three times as long.
-- **That a disguise doesn't slow a check down.** Among anagrams with a dozen words, each of ten kinds
-  may take at most three times as long as its plain spelling.
+- **That a disguise doesn't slow a check down.** Among anagrams with a dozen words, each of ten
+  kinds may take at most three times as long as its plain spelling.
 - **That an overlong name fails at once.** One of 200,000 characters has to take under a second.
 - **That closing is quick.** An account with 5,000 of those 300,000 names has to take under a second.
 - **That the fillers' order and repeats don't change a report.**

@@ -315,6 +315,11 @@ test "the disguise may be in the registered name, or be honest" {
     == in_newcomer(:slips([:replaced(5, 's', 'x')]), [character(4, 'i', 'l')])
 }
 
+test "a disguise in a registered name may hide where its words meet" {
+  expect index_of(["html2text"]).ways("text2html") == [:same_words(["text", "2", "html"])]
+  expect index_of(["html\u{ff12}text"]).check("text2html", "eve", day(0)) == nothing_found
+}
+
 test "a slip's position counts the registered name's invisible characters" {
   expect index_of(["\u{200b}requ\u{ad}ests"]).disguise_of("reqeusts") == Disguise {
     change: :slips([:swapped(4, 'u', 'e')]),
