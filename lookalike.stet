@@ -246,6 +246,7 @@ pub proof fn scope_marks_hide_no_slip(
     index.exceptions.covers((key, key_of(name)))
   }
 
+  // Names that differ only in scope marks have the same bare letters.
   words.bare_is_unscoped(key)
   words.bare_is_unscoped(rescoped)
   words.bare_is_unscoped(mistyped)

@@ -260,6 +260,8 @@ pub proof fn middles_are_cores(fillers: Fillers, key: [Char], span: Span) {
   letters = bare(key)
   skeletons_are_fillers(fillers, letters[..span.start])
   skeletons_are_fillers(fillers, letters[span.end..])
+
+  // Each side's skeleton is that side of the whole one.
   prove stand_ins(letters)[..span.start] == stand_ins(letters[..span.start])
   prove stand_ins(letters)[span.end..] == stand_ins(letters[span.end..])
 }

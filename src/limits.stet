@@ -3,6 +3,9 @@
 import unicode
 import ./appearance { is_seen, is_visible }
 
+// Each match lists all of a newcomer's disguised characters, so this bounds a match's size.
+pub const max_name_size = 256
+
 pub spec fn is_acceptable(key: [Char]) -> Bool {
   opaque
   0 < key.size <= 256 and not has_direction_control(key) and not splits_a_letter(key)
@@ -25,9 +28,6 @@ pub spec fn splits_a_letter(key: [Char]) -> Bool {
     }
   }
 }
-
-// Each match lists all of a newcomer's disguised characters, so this bounds a match's size.
-pub const max_name_size = 256
 
 // A letter in parts can be displayed as the whole one, but would be compared as several.
 pub fn has_split_letter(key: [Char]) -> Bool {

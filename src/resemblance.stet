@@ -2,7 +2,7 @@
 
 import ./appearance { Substitution, are_all_differences, find_substitutions, look_alike }
 import ./disguise { Disguise, are_close_in_disguise, find_disguise }
-import ./distance { edit_distance, no_distance_to_itself }
+import ./distance { edit_distance }
 import ./padding { Padding }
 import ./slips { Slip, find_slips, run_left_to_right, with_slips }
 import ./words { as_keys, find_open_word_order, is_open_word_order, openly_have_same_words }
@@ -96,7 +96,6 @@ pub fn find_resemblances(
     == are_openly_close(registered, spelling, newcomer, min(max_distance, 1))
 
   proof distance.only_itself_at_no_distance(registered, newcomer)
-  proof no_distance_to_itself(newcomer)
   if registered == newcomer { return [:same_name] }
   var ways = List<Resemblance>()
   if find_substitutions(registered, newcomer) is some(found) { ways.push(:looks_alike(found)) }

@@ -49,6 +49,7 @@ pub proof fn open_words_share_a_label(
     has_sorted_letters(label, skeleton(newcomer))
   claim has_sorted_letters(label, skeleton(registered))
 
+  // Either pair of keys has the same skeletons.
   if have_same_words(registered, spelling, newcomer, :exact) {
     same_words_share_a_label(registered, spelling, newcomer, label, :exact)
   } else if Rejoined.of(registered, spelling, newcomer) is some(names) {

@@ -31,7 +31,6 @@ pub fn is_in_a_word(letter: Char) -> Bool {
 
   if is_printable_ascii(letter) { return not is_scope_mark(letter) }
   shape = appearance_of([letter])
-  proof shapes_of_one(letter)
   shape.size > 1 or (shape.size == 1 and not is_scope_mark(shape[0]))
 }
 

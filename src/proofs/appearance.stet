@@ -28,7 +28,3 @@ pub proof fn lookalikes_share_a_stand_in(a: Char, b: Char) {
   shapes_of_one(a)
   shapes_of_one(b)
 }
-
-pub proof fn scope_marks_are_left_out(letter: Char) {
-  claim if letter is '@' | '/' | ':' { not counts_in_a_word(letter) }
-}

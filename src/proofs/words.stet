@@ -246,10 +246,7 @@ proof fn reordering_keeps_stand_ins(
 pub proof fn bare_is_unscoped(key: [Char]) {
   claim bare(unscoped(key)) == bare(key)
 
-  if key.last() is some(last) {
-    bare_is_unscoped(key[..key.size - 1])
-    appearance.scope_marks_are_left_out(last)
-  }
+  if key.last() is some(last) { bare_is_unscoped(key[..key.size - 1]) }
 }
 
 proof fn reordering_keeps_letters(a: [NameKey], b: [NameKey]) {
