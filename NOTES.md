@@ -1,14 +1,5 @@
 # Notes
 
-## Open questions
-- Should a letter count as split in two more cases? Neither fits the definition in README.md, so
-  both names are accepted, and their parts count as slips. So they escape rules 16 and 8, as those
-  apply to what's typed and not to canonical forms. Both have a visible extra mark.
-  - `@`, `/` or `:` comes between the parts. `<U+1112>/<U+1161><U+11AB>국아` is allowed beside
-    `한국어`.
-  - The accent between the parts joins the first of them. Sinhala's U+0DD9, U+0DCA, U+0DCF becomes
-    U+0DDA, U+0DCF, which is two slips from U+0DDC.
-
 ## Rules that must always hold
 1. Every indexed name within the chosen edit distance of a newcomer is found, until its protection
    has ended.
@@ -19,28 +10,23 @@
 5. Nobody is given a name that's protected for someone else, unless the service transfers it.
 6. A newcomer that's close to someone else's name is never allowed without an exception, and one
    that's close to nobody else's, or has an exception for each such name, is always allowed.
-7. The differences that are reported are the real ones.
-8. A slip or a rearrangement of someone else's protected name is never allowed because of invisible
-   characters, accents or one-for-one lookalikes in either name, unless the two have an exception.
-   This is about the words as they're cut. A disguise in a registered name may hide where they meet,
-   as a wide `2` does in `html2text`.
-9. A disguise only adds matches. A name that's close in one of the other four ways is reported
-   just for those.
-10. A stem of someone else's popular protected name, with fillers added, dropped or changed, is never
-    allowed unless the two names have an exception, however it's disguised.
-11. Fillers only add matches, and never get a name refused. Every match that's found without them
-    stays exactly as it is.
-12. The stem, fillers, slip and disguised characters that a `Padded` match reports are all that
-    differs, and are real.
-13. Closing an account leaves none of its names live.
-14. Closing an account changes nobody else's name, and no exception. It leaves a name that's already
-    retired with its own date, even one in the future, and doesn't return it.
-15. A name that's too long, has a direction control or has a split letter is never allowed or
+7. The differences that a match reports are real, and are all that differs. For a `Padded` match,
+   those are its stem, fillers, slip and disguised characters.
+8. Unless the two names have an exception, a slip or a rearrangement of someone else's protected name
+   is never allowed because of invisible characters, accents or one-for-one lookalikes in either
+   name. Nor is a slip allowed because `@`, `/` or `:` was added, dropped or moved. This is about
+   canonical forms, and not what's typed or displayed. It's also about the words as they're cut, and
+   a disguise in a registered name may hide where they meet.
+9. A stem of someone else's popular protected name, with fillers added, dropped or changed, is never
+   allowed unless the two names have an exception, however it's disguised.
+10. Disguises and fillers only add matches, and never get a name refused. A name that's close in one
+    of the other four ways is reported just for those, and every match that's found without fillers
+    stays exactly as it is with them.
+11. Closing an account leaves none of its names live, and changes nobody else's name and no
+    exception. It leaves a name that's already retired with its own date, even one in the future,
+    and doesn't return it.
+12. A name that's too long, has a direction control or has a split letter is never allowed or
     registered, in any spelling, and the failure changes nothing.
-16. A slip of someone else's protected name is never allowed because `@`, `/` or `:` was added,
-    dropped or moved, unless the two names have an exception.
-17. Among the names that are accepted, a change to the library loses no match that was found before,
-    and the match's differences stay real.
 
 ## Other rules
 - An exception is a pair of names, in either order. It holds for whoever asks, even after a name
