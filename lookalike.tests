@@ -1,16 +1,13 @@
 import ./src/disguise { Change, Disguise, DisguisedCharacter }
-import ./src/resemblance { Resemblance }
-import ./src/rules { Reason, Recommendation }
+import ./src/rules { Recommendation }
+import ./tests/helpers {
+  day, index_of, nothing_found, only_match, report_on, usual_policy, verdict,
+}
 
-const policy = Policy { max_distance: 2, popular_from: 1000, protection_period: 90 * 24h }
-
-fn day(number: Int) -> Moment { Moment.epoch() + number * 24h }
-
-// Ann's names are popular, and Bob's are just short of that.
+// The distance is 2. Ann's names are only just popular, and Bob's are just short of that.
 fn registry() -> Index {
-  var index = Index.new(policy)
-  for name in ["serde_json", "requests", "react"] { index.register(name, "ann", 1000, day(0)) }
-  for name in ["left-pad", "fast-yaml-parser"] { index.register(name, "bob", 999, day(0)) }
+  var index = index_of(["serde_json", "requests", "react"], max_distance: 2, popularity: 10_000)
+  for name in ["left-pad", "fast-yaml-parser"] { index.register(name, "bob", 9_999, day(0)) }
   index
 }
 
@@ -32,8 +29,8 @@ test "a name can't be registered for a second owner under another spelling" {
 test "a retired name is free at the very end of its period, and no sooner" {
   var index = registry()
   index.retire("left-pad", day(10))
-  expect index.register("leftpad", "eve", 0, day(100) - 1us) fails :taken("left-pad")
-  index.register("leftpad", "eve", 0, day(100))
+  expect index.register("leftpad", "eve", 0, day(190) - 1us) fails :taken("left-pad")
+  index.register("leftpad", "eve", 0, day(190))
   expect index.get("left-pad") == Listing { name: "leftpad", owner: "eve", popularity: 0 }
 }
 
@@ -66,7 +63,7 @@ test "blank and unknown names are refused" {
 }
 
 fn advice(name: Str, applicant: Str) -> Recommendation {
-  registry().check(name, applicant, day(0)).recommendation
+  report_on(registry(), name, applicant).recommendation
 }
 
 test advice {
@@ -80,14 +77,10 @@ test advice {
   "left-pat", "eve" => :review
 }
 
-fn reasons(report: Report) -> List<(Text, Reason)> {
-  report.matches.map(found => (found.listing.name, found.reason))
-}
-
 test "a match has the listing, the exact differences and the reason" {
-  expect registry().check("Serde-Jsno", "eve", day(0)).matches == [
+  expect report_on(registry(), "Serde-Jsno").matches == [
     Match {
-      listing: Listing { name: "serde_json", owner: "ann", popularity: 1000 },
+      listing: Listing { name: "serde_json", owner: "ann", popularity: 10_000 },
       resemblances: [:mistyped([:swapped(7, 'o', 'n')])],
       reason: :imitates_popular,
     },
@@ -97,7 +90,7 @@ test "a match has the listing, the exact differences and the reason" {
 test "owning one close name doesn't excuse the others, which are listed gravest first" {
   var index = registry()
   for (name, owner, popularity) in [
-    ("reach", "eve", 5000),
+    ("reach", "eve", 50_000),
     ("read", "cat", 1),
     ("real", "cat", 2),
     ("reap", "cat", 1),
@@ -105,23 +98,25 @@ test "owning one close name doesn't excuse the others, which are listed gravest 
     index.register(name, owner, u64(popularity), day(0))
   }
 
-  report = index.check("reac", "eve", day(0))
-  expect report.recommendation == :refuse
-  expect reasons(report) == [
-    ("react", :imitates_popular),
-    ("real", :close),
-    ("read", :close),
-    ("reap", :close),
-    ("reach", :own_name),
-  ]
+  expect verdict(index, "reac")
+    == (
+      :refuse,
+      [
+        ("react", :imitates_popular),
+        ("real", :close),
+        ("read", :close),
+        ("reap", :close),
+        ("reach", :own_name),
+      ],
+    )
 }
 
 test "a retired name counts as a live one until its period is over" {
   var index = registry()
   index.retire("requests", day(10))
   name = each("requests", "reqests")
-  expect index.check(name, "eve", day(100) - 1us).recommendation == :refuse
-  expect index.check(name, "eve", day(100)) == Report { recommendation: :allow, matches: [] }
+  expect index.check(name, "eve", day(190) - 1us).recommendation == :refuse
+  expect index.check(name, "eve", day(190)) == nothing_found
 }
 
 test "a blank name can't be checked" {
@@ -132,8 +127,7 @@ test "an exception covers its pair in either order and any spelling, until it's 
   var index = registry()
   (name, other_name) = each(("P-React", "react"), ("REACT", "preact"))
   index.approve_exception(name, other_name)
-  report = index.check("preact", "cat", day(0))
-  expect report.recommendation == :allow and reasons(report) == [("react", :approved)]
+  expect verdict(index, "preact", "cat") == (:allow, [("react", :approved)])
 
   expect index.withdraw_exception("preact", "react")
   expect not index.withdraw_exception("react", "preact")
@@ -144,11 +138,11 @@ test "an exception covers no other pair, even by way of a name that two of them 
   var index = registry()
   index.approve_exception("preact", "react")
   index.register("preact", "cat", 0, day(0))
-  expect reasons(index.check("xreact", "cat", day(0)))
-    == [("react", :imitates_popular), ("preact", :own_name)]
+  expect verdict(index, "xreact", "cat")
+    == (:refuse, [("react", :imitates_popular), ("preact", :own_name)])
 
   index.approve_exception("xreact", "react")
-  expect reasons(index.check("xreact", "eve", day(0))) == [("preact", :close), ("react", :approved)]
+  expect verdict(index, "xreact") == (:review, [("preact", :close), ("react", :approved)])
 }
 
 test "no exception can make two names of one" {
@@ -158,39 +152,38 @@ test "no exception can make two names of one" {
 }
 
 test "a lookalike is found however many of its characters differ" {
-  expect reasons(registry().check("5ercle_j50n", "eve", day(0)))
-    == [("serde_json", :imitates_popular)]
-  expect reasons(registry().check("1eft-pacl", "eve", day(0))) == [("left-pad", :close)]
+  expect verdict(registry(), "5ercle_j50n") == (:refuse, [("serde_json", :imitates_popular)])
+  expect verdict(registry(), "1eft-pacl") == (:review, [("left-pad", :close)])
 }
 
 test "a name that's close in two ways is listed once, with both" {
-  [found] = registry().check("serde_js0n", "eve", day(0)).matches else panic("one match")
+  [found] = report_on(registry(), "serde_js0n").matches else panic("one match")
   expect found.resemblances is [:looks_alike(_), :mistyped(_)]
 }
 
 test "rearranged words are found however the newcomer is separated" {
   name = each("parser-yaml-fast", "ParserYamlFast", "parseryamlfast", "par.sery.amlf.ast")
-  [found] = registry().check(name, "eve", day(0)).matches else panic("one match")
+  [found] = report_on(registry(), name).matches else panic("one match")
   expect found.resemblances == [:same_words(["parser", "yaml", "fast"])] and found.reason == :close
 }
 
 test "rearranging a popular name is refused, but a mere anagram isn't close" {
   expect advice("json-serde", "eve") == :refuse
-  expect registry().check("nosj-edres", "eve", day(0)).matches.is_empty()
+  expect report_on(registry(), "nosj-edres").matches.is_empty()
 }
 
 test "a name's words are found though a separator comes between a letter and its accent" {
   var index = registry()
   index.register("my-cafe-\u{301}club", "ann", 0, day(0))
-  [found] = index.check("club-café-my", "eve", day(0)).matches else panic("one match")
+  [found] = report_on(index, "club-café-my").matches else panic("one match")
   expect found.resemblances == [:same_words(["club", "café", "my"])]
 }
 
 test "a name in Greek capitals is refused if it reads as a popular one" {
   var index = registry()
-  index.register("python", "ann", 1000, day(0))
-  report = index.check("\u{3a1}\u{3a5}\u{3a4}\u{397}\u{39f}\u{39d}", "eve", day(0))
-  expect reasons(report) == [("python", :imitates_popular)]
+  index.register("python", "ann", 10_000, day(0))
+  expect verdict(index, "\u{3a1}\u{3a5}\u{3a4}\u{397}\u{39f}\u{39d}")
+    == (:refuse, [("python", :imitates_popular)])
 }
 
 test "a popular name is refused in letters that Unicode lists as confusable with its own" {
@@ -201,20 +194,13 @@ test "a popular name is refused in letters that Unicode lists as confusable with
     ("sass", "\u{54f}A\u{54f}\u{54f}"),
     ("react", "\u{13a1}\u{13ac}\u{13aa}\u{13df}\u{13a2}"),
   )
-  index.register(name, "ann", 1000, day(0))
-  expect reasons(index.check(disguised, "eve", day(0))) == [(name, :imitates_popular)]
+  index.register(name, "ann", 10_000, day(0))
+  expect verdict(index, disguised) == (:refuse, [(name, :imitates_popular)])
 }
 
 test "control characters don't hide a popular name" {
   name = each("requests\0\0\0", "re\u{7f}qu\u{1}ests\u{1f}", "requests\u{80}\u{81}\u{9f}")
-  expect reasons(registry().check(name, "eve", day(0))) == [("requests", :imitates_popular)]
-}
-
-// Ann's names are all popular.
-fn index_of(names: [Text], max_distance: u8 = 1) -> Index {
-  var index = Index.new(Policy { max_distance, popular_from: 10_000, protection_period: 180 * 24h })
-  for name in names { index.register(name, "ann", 1_000_000, day(0)) }
-  index
+  expect verdict(registry(), name) == (:refuse, [("requests", :imitates_popular)])
 }
 
 test "a popular name is refused in lookalike letters above U+FFFF" {
@@ -223,7 +209,7 @@ test "a popular name is refused in lookalike letters above U+FFFF" {
     ("C\u{10404}L\u{10404}RAMA", "1 3"),
     ("\u{10302}on\u{10302}urren\u{10302}y", "0 3 9"),
   )
-  report = index_of(["colorama", "concurrency"]).check(name, "eve", day(0))
+  report = report_on(index_of(["colorama", "concurrency"]), name)
   expect report.recommendation == :refuse
   [found] = report.matches else panic("one match")
   [:looks_alike(changes)] = found.resemblances else panic("it only looks alike")
@@ -239,19 +225,12 @@ test "a disguise doesn't get a mistyped or rearranged name allowed" {
     ("colorama", "c0l0rma"),
     ("js0n-serde", "serde-json"),
   )
-  expect index_of([registered]).check(name, "eve", day(0)).recommendation == :review
-}
-
-fn Index.ways(self, name: Str) -> List<Resemblance> {
-  @check(name, "eve", day(0)).matches.flat_map(found => found.resemblances)
+  expect report_on(index_of([registered], fillers: []), name).recommendation == :review
 }
 
 // The name has to be reviewed, for one match that's close in no other way.
-fn Index.disguise_of(self, name: Str) -> Disguise {
-  report = @check(name, "eve", day(0))
-  [found] = report.matches else panic("one match")
-  [:disguised(disguise)] = found.resemblances else panic("it's only disguised")
-  if report.recommendation != :review or found.reason != :close { panic("it's reviewed") }
+fn disguise_of(index: Index, name: Str) -> Disguise {
+  some((:close, :disguised(disguise))) = only_match(index, name) else panic("it's only disguised")
   disguise
 }
 
@@ -263,65 +242,63 @@ fn in_newcomer(change: Change, characters: [DisguisedCharacter]) -> Disguise {
   Disguise { change, in_registered: [], in_newcomer: copy characters }
 }
 
-const nothing_found = Report { recommendation: :allow, matches: [] }
-
 test "disguised words are shown in their new order, with the disguised character" {
-  index = index_of(["serde_json"], u8(each(0, 1)))
+  index = index_of(["serde_json"], max_distance: u8(each(0, 1)))
   (name, disguised) = each(
     ("js0n-serde", character(2, '0', 'o')),
     ("json-\u{200b}serde", character(4, '\u{200b}', none)),
     ("js\u{43e}n-serde", character(2, '\u{43e}', 'o')),
   )
-  expect index.disguise_of(name) == in_newcomer(:words(["json", "serde"]), [disguised])
+  expect disguise_of(index, name) == in_newcomer(:words(["json", "serde"]), [disguised])
 }
 
 test "a match that needs no disguise isn't called one" {
   index = index_of(["serde_json"])
-  expect index.check("json-serde", "eve", day(0)).recommendation == :refuse
-  expect index.ways("json-serde") == [:same_words(["json", "serde"])]
+  expect only_match(index, "json-serde") == (:imitates_popular, :same_words(["json", "serde"]))
 
-  wider = index_of(["requests"], 2)
-  expect wider.check("reqeusts\u{200b}", "eve", day(0)).recommendation == :review
-  expect wider.ways("reqeusts\u{200b}") is [:mistyped([_, _])]
+  wider = index_of(["requests"], max_distance: 2)
+  expect only_match(wider, "reqeusts\u{200b}") is some((:close, :mistyped([_, _])))
 }
 
 test "a disguised slip is found if it's within the distance" {
   (name, disguised) =
     each(("reqe\u{200b}usts", character(4, '\u{200b}', none)), ("réqeusts", character(1, 'é', 'e')))
-  expect index_of(["requests"]).disguise_of(name)
+  expect disguise_of(index_of(["requests"]), name)
     == in_newcomer(:slips([:swapped(3, 'u', 'e')]), [disguised])
-  expect index_of(["requests"], 0).check(name, "eve", day(0)) == nothing_found
+  expect report_on(index_of(["requests"], max_distance: 0), name) == nothing_found
 }
 
 test "disguised characters aren't counted among the slips" {
   (names, zeros) =
     (["colorama", "moment"].map(name => "{name}"), [character(1, '0', 'o'), character(3, '0', 'o')])
-  expect index_of(names).disguise_of("c0l0rma") == in_newcomer(:slips([:dropped(5, 'a')]), zeros)
-  expect index_of(names).check("c0l0rm", "eve", day(0)) == nothing_found
-  expect index_of(names, 2).disguise_of("c0l0rm")
+  expect disguise_of(index_of(names), "c0l0rma") == in_newcomer(:slips([:dropped(5, 'a')]), zeros)
+  expect report_on(index_of(names), "c0l0rm") == nothing_found
+  expect disguise_of(index_of(names, max_distance: 2), "c0l0rm")
     == in_newcomer(:slips([:dropped(5, 'a'), :dropped(7, 'a')]), zeros)
-  expect index_of(names).disguise_of("c\u{1042c}l\u{1042c}rma").change == :slips([:dropped(5, 'a')])
+  expect disguise_of(index_of(names), "c\u{1042c}l\u{1042c}rma").change
+    == :slips([:dropped(5, 'a')])
 }
 
 test "a slip isn't found beside a rearrangement, or beside one letter that's written as two" {
   index = index_of(["serde_json", "colorama", "moment"])
-  expect index.check(each("json-sedre", "rnomnet"), "eve", day(0)) == nothing_found
+  expect report_on(index, each("json-sedre", "rnomnet")) == nothing_found
 }
 
 test "the disguise may be in the registered name, or be honest" {
-  expect index_of(["js0n-serde"]).disguise_of("serde-json")
+  expect disguise_of(index_of(["js0n-serde"]), "serde-json")
     == in_newcomer(:words(["serde", "js", "0", "n"]), [character(7, 'o', '0')])
-  expect index_of(["rustls"]).disguise_of("rustix")
+  expect disguise_of(index_of(["rustls"]), "rustix")
     == in_newcomer(:slips([:replaced(5, 's', 'x')]), [character(4, 'i', 'l')])
 }
 
 test "a disguise in a registered name may hide where its words meet" {
-  expect index_of(["html2text"]).ways("text2html") == [:same_words(["text", "2", "html"])]
-  expect index_of(["html\u{ff12}text"]).check("text2html", "eve", day(0)) == nothing_found
+  expect only_match(index_of(["html2text"]), "text2html")
+    == (:imitates_popular, :same_words(["text", "2", "html"]))
+  expect report_on(index_of(["html\u{ff12}text"]), "text2html") == nothing_found
 }
 
 test "a slip's position counts the registered name's invisible characters" {
-  expect index_of(["\u{200b}requ\u{ad}ests"]).disguise_of("reqeusts") == Disguise {
+  expect disguise_of(index_of(["\u{200b}requ\u{ad}ests"]), "reqeusts") == Disguise {
     change: :slips([:swapped(4, 'u', 'e')]),
     in_registered: [character(0, '\u{200b}', none), character(5, '\u{ad}', none)],
     in_newcomer: [],
@@ -329,32 +306,30 @@ test "a slip's position counts the registered name's invisible characters" {
 }
 
 test "a false scope mark is a disguise, but a real one isn't" {
-  expect index_of(["@babel/core"]).disguise_of("@core\u{ff0f}babel")
+  expect disguise_of(index_of(["@babel/core"]), "@core\u{ff0f}babel")
     == in_newcomer(:words(["core", "babel"]), [character(5, '\u{ff0f}', none)])
 }
 
 test "a disguise that hides both words and a slip is shown as words" {
-  expect index_of(["a-b-core"]).disguise_of("b-a-c0re").change == :words(["b", "a", "core"])
+  expect disguise_of(index_of(["a-b-core"]), "b-a-c0re").change == :words(["b", "a", "core"])
 }
 
 test "names with nothing visible are close to each other, and to no long name" {
   index = index_of(["\u{200b}\u{200b}\u{200b}"])
-  expect index.ways("\u{ad}") is [:looks_alike(_)]
-  expect index.disguise_of("x").change == :slips([:added(3, 'x')])
-  expect index.check("xy", "eve", day(0)) == nothing_found
+  expect only_match(index, "\u{ad}") is some((:imitates_popular, :looks_alike(_)))
+  expect disguise_of(index, "x").change == :slips([:added(3, 'x')])
+  expect report_on(index, "xy") == nothing_found
 }
 
 test "a disguised name is only allowed to the owner, or by an exception of its own" {
   var index = index_of(["serde_json"])
   index.approve_exception("serde_json", "json-serde")
-  expect index.check("js0n-serde", "eve", day(0)).recommendation == :review
-  for_ann = index.check("js0n-serde", "ann", day(0))
-  expect for_ann.recommendation == :allow and reasons(for_ann) == [("serde_json", :own_name)]
+  expect report_on(index, "js0n-serde").recommendation == :review
+  expect verdict(index, "js0n-serde", "ann") == (:allow, [("serde_json", :own_name)])
 
   index.approve_exception("js0n-serde", "serde_json")
-  for_eve = index.check("js0n-serde", "eve", day(0))
-  expect for_eve.recommendation == :allow and reasons(for_eve) == [("serde_json", :approved)]
-  expect index.check("json-5erde", "eve", day(0)).recommendation == :review
+  expect verdict(index, "js0n-serde") == (:allow, [("serde_json", :approved)])
+  expect report_on(index, "json-5erde").recommendation == :review
 }
 
 test "a retired name is protected from disguises until its period is over" {
@@ -366,5 +341,5 @@ test "a retired name is protected from disguises until its period is over" {
 
 test "an index can't be made with a filler of which nothing is left" {
   filler: Text = each("", "-", "@/", "\u{200b}", "\u{301}", "\u{ff0f}")
-  expect Index.new(Policy { ..policy, fillers: ["js", filler] }) fails :blank_filler(filler)
+  expect Index.new(Policy { ..usual_policy, fillers: ["js", filler] }) fails :blank_filler(filler)
 }

@@ -2,49 +2,24 @@
 
 import /lookalike { Index }
 import /src/catalog { Listing }
-import /src/report { Report }
-import /src/rules { Policy, Reason, Recommendation }
-
-const popularity = 50_000
-const nothing_found = Report { recommendation: :allow, matches: [] }
-
-fn day(number: Int) -> Moment { Moment.epoch() + number * 24h }
-
-// All of these names are Ann's.
-fn index_of(names: [Text]) -> Index {
-  var index = Index.new(Policy {
-    max_distance: 1,
-    popular_from: 10_000,
-    protection_period: 180 * 24h,
-    fillers: ["js"],
-  })
-
-  for name in names { index.register(name, "ann", popularity, day(0)) }
-  index
-}
+import ./helpers { day, index_of, nothing_found, only_match, popular, verdict }
 
 fn is_live(index: Index, name: Str) -> Bool {
   index.get(name) is some(listing) and listing.retired_at is none
 }
 
-// What Eve is told.
-fn verdict(index: Index, name: Str, now: Moment) -> (Recommendation, List<Reason>) {
-  report = index.check(name, "eve", now)
-  (report.recommendation, report.matches.map(found => found.reason))
-}
-
 test "closing an account retires its names, and changes nothing else about them" {
   var index = index_of(["left-pad"])
   index.register("Zod", "ann", 50, day(0))
-  index.register("@ann/utils", "ann", popularity, day(0))
-  index.register("lodash", "bob", popularity, day(0))
+  index.register("@ann/utils", "ann", popular, day(0))
+  index.register("lodash", "bob", popular, day(0))
   expect index.close_account("ann", day(10)) == ["@ann/utils", "Zod", "left-pad"]
 
   name: Text = each("left-pad", "@ann/utils")
-  expect index.get(name) == Listing { name, owner: "ann", popularity, retired_at: day(10) }
+  expect index.get(name) == Listing { name, owner: "ann", popularity: popular, retired_at: day(10) }
   expect index.get("Zod")
     == Listing { name: "Zod", owner: "ann", popularity: 50, retired_at: day(10) }
-  expect index.get("lodash") == Listing { name: "lodash", owner: "bob", popularity }
+  expect index.get("lodash") == Listing { name: "lodash", owner: "bob", popularity: popular }
 }
 
 test "a closed account's names are protected until the very end of the period" {
@@ -52,16 +27,15 @@ test "a closed account's names are protected until the very end of the period" {
   _ = index.close_account("ann", day(10))
 
   last_moment = day(190) - 1us
-  expect verdict(index, "leftpad", last_moment) == (:refuse, [:taken])
-  expect index.register("leftpad", "eve", popularity, last_moment) fails :taken("left-pad")
-  expect verdict(index, "left-pda", last_moment) == (:refuse, [:imitates_popular])
-  padded = index.check("left-pad-js", "eve", last_moment)
-  expect padded.recommendation == :review
-  expect padded.matches.flat_map(found => found.resemblances) is [:padded(_)]
+  expect verdict(index, "leftpad", now: last_moment) == (:refuse, [("left-pad", :taken)])
+  expect index.register("leftpad", "eve", popular, last_moment) fails :taken("left-pad")
+  expect verdict(index, "left-pda", now: last_moment)
+    == (:refuse, [("left-pad", :imitates_popular)])
+  expect only_match(index, "left-pad-js", now: last_moment) is some((:close, :padded(_)))
 
   expect index.check(each("leftpad", "left-pda", "left-pad-js"), "eve", day(190)) == nothing_found
-  index.register("leftpad", "eve", popularity, day(190))
-  expect index.get("left-pad") == Listing { name: "leftpad", owner: "eve", popularity }
+  index.register("leftpad", "eve", popular, day(190))
+  expect index.get("left-pad") == Listing { name: "leftpad", owner: "eve", popularity: popular }
 }
 
 test "a name is returned once, as it was last registered" {
@@ -78,7 +52,7 @@ test "names are returned in order of their code points" {
 
 test "ownership counts as it stands at the call" {
   var index = index_of(["alpha", "bravo"])
-  index.register("charlie", "bob", popularity, day(0))
+  index.register("charlie", "bob", popular, day(0))
   index.transfer("alpha", "bob")
   index.transfer("charlie", "ann")
   expect index.close_account("ann", day(10)) == ["bravo", "charlie"]
@@ -87,7 +61,7 @@ test "ownership counts as it stands at the call" {
 
 test "ids are compared exactly, and the empty one is like any other" {
   var index = index_of(["alpha"])
-  index.register("bravo", "", popularity, day(0))
+  index.register("bravo", "", popular, day(0))
   expect index.close_account(each("Ann", "an", "ann "), day(10)).is_empty()
   expect is_live(index, "alpha") and is_live(index, "bravo")
   expect index.close_account("", day(10)) == ["bravo"]
@@ -97,12 +71,13 @@ test "a closed account's exceptions stay, and its id may register names again" {
   var index = index_of(["react"])
   index.approve_exception("react", "preact")
   _ = index.close_account("ann", day(10))
-  expect verdict(index, "preact", day(20)) == (:allow, [:approved])
+  expect verdict(index, "preact", now: day(20)) == (:allow, [("react", :approved)])
 
   names: List<Text> = ["react", "webpack"]
-  for name in names { index.register(name, "ann", popularity, day(20)) }
+  for name in names { index.register(name, "ann", popular, day(20)) }
   for name in names {
-    expect is_live(index, name) and verdict(index, name, day(1000)) == (:refuse, [:taken])
+    expect is_live(index, name)
+      and verdict(index, name, now: day(1000)) == (:refuse, [(name, :taken)])
   }
 }
 
@@ -113,7 +88,7 @@ test "a name that's retired already keeps its period, and isn't returned" {
   index.retire("alpha", day(retired_on))
   expect index.close_account("ann", day(200)) == ["bravo"]
   expect index.get("alpha")?.retired_at == day(retired_on)
-  expect verdict(index, "alpha", day(retired_on + 180) - 1us) == (:refuse, [:taken])
+  expect verdict(index, "alpha", now: day(retired_on + 180) - 1us) == (:refuse, [("alpha", :taken)])
   expect index.check("alpha", "eve", day(retired_on + 180)) == nothing_found
 }
 
@@ -122,7 +97,7 @@ test "closing an account again only retires the names that it has gained since" 
   _ = index.close_account("ann", day(10))
   expect index.close_account("ann", day(each(0, 10, 20))).is_empty()
 
-  index.register("bravo", "ann", popularity, day(30))
+  index.register("bravo", "ann", popular, day(30))
   expect index.close_account("ann", day(40)) == ["bravo"]
   expect index.get("alpha")?.retired_at == day(10) and index.get("bravo")?.retired_at == day(40)
 }

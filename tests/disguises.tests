@@ -2,15 +2,12 @@
 
 import random
 import unicode
-import /lookalike { Index }
 import /src/plain { direction_controls, imitations }
-import /src/rules { Policy }
+import ./helpers { index_of, report_on }
 
 // No slips are allowed, so those can't make up for a shape that's missed.
 fn is_refused_as_lookalike(name: Str, disguised: Str) -> Bool {
-  var index = Index.new(Policy { max_distance: 0, popular_from: 0, protection_period: 0s })
-  index.register(name, "ann", 0, Moment.epoch())
-  report = index.check(disguised, "eve", Moment.epoch())
+  report = report_on(index_of([name], max_distance: 0, fillers: []), disguised)
   report.recommendation == :refuse and report.matches[0].resemblances is [:looks_alike(_), ..]
 }
 
@@ -128,9 +125,8 @@ test "no disguise of either name gets a slip or a rearrangement allowed" (seed: 
     registered = unicode.lower(disguised(registered, edit rng))
   }
 
-  var index = Index.new(Policy { max_distance: 1, popular_from: 0, protection_period: 0s })
-  index.register(registered, "ann", 0, Moment.epoch())
-  expect index.check(newcomer, "eve", Moment.epoch()).recommendation != :allow
+  index = index_of([registered], fillers: [])
+  expect report_on(index, newcomer).recommendation != :allow
 }
 
 // Adds up to four scope marks or lookalikes of them, anywhere.
@@ -151,9 +147,8 @@ test "no scope marks in either name get a slip allowed, even a disguised one" (s
   var newcomer = letters.map(letter => "{letter}").join("")
   if rng.below(2) == 0 { newcomer = disguised(newcomer, edit rng) }
 
-  var index = Index.new(Policy { max_distance: 1, popular_from: 0, protection_period: 0s })
-  index.register(with_scope_marks(name, edit rng), "ann", 0, Moment.epoch())
-  report = index.check(with_scope_marks(newcomer, edit rng), "eve", Moment.epoch())
+  index = index_of([with_scope_marks(name, edit rng)], fillers: [])
+  report = report_on(index, with_scope_marks(newcomer, edit rng))
   expect report.recommendation != :allow
 }
 
@@ -176,7 +171,6 @@ test "no disguise gets a popular name allowed with other fillers, and perhaps a 
   newcomer =
     (some_fillers(edit rng) + [typed] + some_fillers(edit rng)).join(["", "-"][rng.below(2)])
 
-  var index = Index.new(Policy { max_distance: 1, popular_from: 0, protection_period: 0s, fillers })
-  index.register(registered, "ann", 0, Moment.epoch())
-  expect index.check(disguised(newcomer, edit rng), "eve", Moment.epoch()).recommendation != :allow
+  index = index_of([registered], fillers: fillers)
+  expect report_on(index, disguised(newcomer, edit rng)).recommendation != :allow
 }

@@ -3,40 +3,18 @@
 import /lookalike { Index }
 import /src/disguise { DisguisedCharacter }
 import /src/padding { Padding, Trimmings }
-import /src/report { Report }
-import /src/resemblance { Resemblance }
-import /src/rules { Policy, Reason, Recommendation }
+import ./helpers { day, index_of, nothing_found, only_match, popular, report_on, verdict }
 
-const usual_fillers: List<Text> = ["js", "node", "py", "python", "rs", "rust", "api"]
-const start = Moment.epoch()
-
-// Ann's names are all popular.
-fn index_of(names: [Text], max_distance: u8 = 1, fillers: [Text] = usual_fillers) -> Index {
-  var index =
-    Index.new(Policy { max_distance, popular_from: 10_000, protection_period: 180 * 24h, fillers })
-  for name in names { index.register(name, "ann", 1_000_000, start) }
-  index
-}
+const fillers: List<Text> = ["js", "node", "py", "python", "rs", "rust", "api"]
 
 // Returns none unless the name is reviewed, for one match that's close in no other way.
-fn padding_of(index: Index, name: Str, now: Moment = start) -> Padding? {
-  report = index.check(name, "eve", now)
-  [found] = report.matches else return none
-  [:padded(padding)] = found.resemblances else return none
-  if report.recommendation == :review and found.reason == :close { padding } else { none }
+fn padding_of(index: Index, name: Str, now: Moment = day(0)) -> Padding? {
+  (:close, :padded(padding)) = try only_match(index, name, now: now) else return none
+  padding
 }
 
-fn is_padded(index: Index, name: Str, now: Moment = start) -> Bool {
+fn is_padded(index: Index, name: Str, now: Moment = day(0)) -> Bool {
   padding_of(index, name, now) is not none
-}
-
-fn is_allowed(index: Index, name: Str, now: Moment = start) -> Bool {
-  index.check(name, "eve", now) == Report { recommendation: :allow, matches: [] }
-}
-
-fn verdict(index: Index, name: Str) -> (Recommendation, List<Resemblance>) {
-  report = index.check(name, "eve", start)
-  (report.recommendation, report.matches.flat_map(found => found.resemblances))
 }
 
 fn around(before: [Text], after: [Text], disguised: [DisguisedCharacter] = []) -> Trimmings {
@@ -50,14 +28,15 @@ fn padded(stem: Str, in_registered: Trimmings, in_newcomer: Trimmings) -> Paddin
 const nothing = around([], [])
 
 test "up to two fillers may be added at each end" {
-  index = index_of(["requests"])
+  index = index_of(["requests"], fillers: fillers)
   for name in ["python-requests", "@python/requests"] {
     expect padding_of(index, name) == padded("requests", nothing, around(["python"], []))
   }
 
   expect padding_of(index, "node-js-requests-api-py")
     == padded("requests", nothing, around(["node", "js"], ["api", "py"]))
-  expect is_allowed(index, each("py-node-js-requests", "requests-oauthlib", "requests-api-client"))
+  expect report_on(index, each("py-node-js-requests", "requests-oauthlib", "requests-api-client"))
+    == nothing_found
 }
 
 test "with no fillers in the policy, nothing is padded" {
@@ -69,11 +48,11 @@ test "with no fillers in the policy, nothing is padded" {
     "requests-oauthlib",
     "requests-api-client",
   )
-  expect is_allowed(index_of(["requests"], fillers: []), name)
+  expect report_on(index_of(["requests"], fillers: []), name) == nothing_found
 }
 
 test "a filler may be dropped or changed, and the longest stem is shown" {
-  index = index_of(["python-dateutil"])
+  index = index_of(["python-dateutil"], fillers: fillers)
   python = around(["python"], [])
   expect padding_of(index, "dateutil") == padded("dateutil", python, nothing)
   expect padding_of(index, "py-dateutil") == padded("dateutil", python, around(["py"], []))
@@ -82,31 +61,34 @@ test "a filler may be dropped or changed, and the longest stem is shown" {
 }
 
 test "a name that's close in another way isn't padded too" {
-  index = index_of(["python-dateutil"])
-  expect verdict(index, "dateutil-python") is (:refuse, [:same_words(_)])
-  expect verdict(index, "python3-dateutil") is (:refuse, [:mistyped(_)])
-  expect verdict(index_of(["tokio"], 2), "tokio-rs") is (:review, [:mistyped(_)])
+  index = index_of(["python-dateutil"], fillers: fillers)
+  expect only_match(index, "dateutil-python") is some((:imitates_popular, :same_words(_)))
+  expect only_match(index, "python3-dateutil") is some((:imitates_popular, :mistyped(_)))
+  expect only_match(index_of(["tokio"], max_distance: 2, fillers: fillers), "tokio-rs")
+    is some((:close, :mistyped(_)))
 }
 
 test "a name's stems follow its latest spelling" {
-  var index = index_of([each("python-dateutil", "pythondateutil")])
-  index.register("pythondateutil", "ann", 1_000_000, start)
-  expect is_allowed(index, "dateutil")
-  index.register("PythonDateutil", "ann", 1_000_000, start)
+  var index = index_of([each("python-dateutil", "pythondateutil")], fillers: fillers)
+  index.register("pythondateutil", "ann", popular, day(0))
+  expect report_on(index, "dateutil") == nothing_found
+  index.register("PythonDateutil", "ann", popular, day(0))
   expect is_padded(index, "dateutil")
 }
 
 test "a stem of six letters may have one slip, and a filler none" {
   names: List<Text> = ["requests", "lodash", "tokio"]
-  index = index_of(names)
+  index = index_of(names, fillers: fillers)
   expect padding_of(index, "python-reqeusts")?.slip == :swapped(3, 'u', 'e')
   expect padding_of(index, "python3-requests")?.slip == :added(0, '3')
   expect is_padded(index, "lodahs-js") and is_padded(index, "tokio-rs")
-  expect is_allowed(index, "tokoi-rs") and is_allowed(index, "pyhton-requests")
+  for name in ["tokoi-rs", "pyhton-requests"] { expect report_on(index, name) == nothing_found }
 
-  strict = index_of(names, 0)
-  expect is_padded(strict, "python-requests") and is_allowed(strict, "python-reqeusts")
-  expect is_allowed(index_of(names, 2), "python-reqeust")
+  strict = index_of(names, max_distance: 0, fillers: fillers)
+  expect is_padded(strict, "python-requests")
+    and report_on(strict, "python-reqeusts") == nothing_found
+  expect report_on(index_of(names, max_distance: 2, fillers: fillers), "python-reqeust")
+    == nothing_found
 }
 
 fn zero_at(at: Size) -> DisguisedCharacter {
@@ -114,7 +96,7 @@ fn zero_at(at: Size) -> DisguisedCharacter {
 }
 
 test "each disguised character is shown, in a stem or a filler of either name" {
-  index = index_of(["opencv", "n0de-sqlite"])
+  index = index_of(["opencv", "n0de-sqlite"], fillers: fillers)
   expect padding_of(index, "n0de-0pencv")
     == padded("opencv", nothing, around(["node"], [], [zero_at(1), zero_at(4)]))
 
@@ -128,53 +110,50 @@ test "each disguised character is shown, in a stem or a filler of either name" {
 }
 
 test "a stem has two letters or more, keeps its order, and is only fillers if it's the whole name" {
-  index = index_of(["d3", "q", "num", "node-api", "serde_json"])
+  index = index_of(["d3", "q", "num", "node-api", "serde_json"], fillers: fillers)
   for name in ["d3.js", "node-api-rs", "serde-json-rs", "numpy"] { expect is_padded(index, name) }
-  for name in ["num-py", "NU.MPY"] {
-    expect index.check(name, "eve", start) == index.check("numpy", "eve", start)
-  }
+  for name in ["num-py", "NU.MPY"] { expect report_on(index, name) == report_on(index, "numpy") }
 
   for name in ["q-js", "rust-api", "json-serde-rs", "serde-rs-json"] {
-    expect is_allowed(index, name)
+    expect report_on(index, name) == nothing_found
   }
 }
 
 test "a name is only padded while it's popular and protected" {
-  var index = index_of([])
-  index.register("opencv", "ann", 9_999, start)
-  expect is_allowed(index, "node-opencv")
+  var index = index_of([], fillers: fillers)
+  index.register("opencv", "ann", 9_999, day(0))
+  expect report_on(index, "node-opencv") == nothing_found
   index.set_popularity("opencv", 10_000)
   expect is_padded(index, "node-opencv")
   index.set_popularity("opencv", 9_999)
-  expect is_allowed(index, "node-opencv")
+  expect report_on(index, "node-opencv") == nothing_found
 
   index.set_popularity("opencv", 10_000)
-  index.retire("opencv", start)
-  expect is_padded(index, "node-opencv", start + 180 * 24h - 1us)
-  expect is_allowed(index, "node-opencv", start + 180 * 24h)
+  index.retire("opencv", day(0))
+  expect is_padded(index, "node-opencv", day(180) - 1us)
+  expect report_on(index, "node-opencv", now: day(180)) == nothing_found
 }
 
-fn reasons(index: Index, name: Str, applicant: Str) -> (Recommendation, List<(Text, Reason)>) {
-  report = index.check(name, applicant, start)
-  expect report.matches.all(found => found.resemblances is [:padded(_)])
-  (report.recommendation, report.matches.map(found => (found.listing.name, found.reason)))
+fn are_all_padded(index: Index, name: Str, applicant: Str) -> Bool {
+  report_on(index, name, applicant).matches.all(found => found.resemblances is [:padded(_)])
 }
 
 test "each name that shares a stem is listed, and needs its own exception" {
-  var index = index_of(["opencv"])
-  index.register("opencv-python", "bob", 500_000, start)
-  expect reasons(index, "node-opencv", "eve")
-    == (:review, [("opencv", :close), ("opencv-python", :close)])
-  expect reasons(index, "node-opencv", "ann")
+  var index = index_of(["opencv"], fillers: fillers)
+  index.register("opencv-python", "bob", 500_000, day(0))
+  expect verdict(index, "node-opencv") == (:review, [("opencv", :close), ("opencv-python", :close)])
+  expect verdict(index, "node-opencv", "ann")
     == (:review, [("opencv-python", :close), ("opencv", :own_name)])
+  for applicant in ["eve", "ann"] { expect are_all_padded(index, "node-opencv", applicant) }
 
   index.approve_exception("node-opencv", "opencv-python")
-  expect reasons(index, "node-opencv", "ann")
+  expect verdict(index, "node-opencv", "ann")
     == (:allow, [("opencv-python", :approved), ("opencv", :own_name)])
-  expect reasons(index, "node-opencv", "eve")
+  expect verdict(index, "node-opencv")
     == (:review, [("opencv", :close), ("opencv-python", :approved)])
-  expect reasons(index, "opencv-js", "ann")
+  expect verdict(index, "opencv-js", "ann")
     == (:review, [("opencv-python", :close), ("opencv", :own_name)])
+  expect are_all_padded(index, each("node-opencv", "opencv-js"), each("eve", "ann"))
 }
 
 test "one filler is shown where two would do" {

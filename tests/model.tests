@@ -10,6 +10,7 @@ import /src/plain {
 }
 import /src/resemblance { Resemblance }
 import /src/rules { Policy, Reason, Recommendation }
+import ./helpers { day }
 
 const popular_from = 2
 const protected_days = 3
@@ -65,7 +66,7 @@ fn Model.position(self, name: Str) -> Int? {
 }
 
 fn Model.is_protected(self, entry: Entry) -> Bool {
-  if entry.retired_on is some(day) { @today < day + protected_days } else { true }
+  if entry.retired_on is some(retired_on) { @today < retired_on + protected_days } else { true }
 }
 
 // A resemblance, with no more of its differences than how many there are.
@@ -183,18 +184,16 @@ fn Model.reason(self, entry: Entry, name: Str, applicant: Str) -> Reason? {
   if entry.popularity >= popular_from and is_very_close { :imitates_popular } else { :close }
 }
 
-fn Model.close_account(edit self, owner: Str, day: Int) -> List<Text> {
+fn Model.close_account(edit self, owner: Str, closed_on: Int) -> List<Text> {
   var names = List<Text>()
   for edit entry in @entries {
     if entry.owner != owner or entry.retired_on is not none { continue }
-    entry.retired_on = day
+    entry.retired_on = closed_on
     names.push(entry.name)
   }
 
   names.sorted_by(name => name.chars.map(letter => Int(letter)))
 }
-
-fn date(day: Int) -> Moment { Moment.epoch() + day * 24h }
 
 // What names are made from.
 data Vocabulary {
@@ -277,23 +276,23 @@ fn take_step(edit index: Index, edit model: Model, vocabulary: Vocabulary, edit 
     :register => {
       if position is some(at) {
         if model.is_protected(model.entries[at]) and model.entries[at].owner != owner {
-          expect index.register(name, owner, popularity, date(model.today)) fails :taken(_)
+          expect index.register(name, owner, popularity, day(model.today)) fails :taken(_)
           return
         }
 
         _ = model.entries.remove(at)
       }
 
-      index.register(name, owner, popularity, date(model.today))
+      index.register(name, owner, popularity, day(model.today))
       model.entries.push(Entry { name, owner, popularity })
     }
     :retire => {
-      day = model.today + rng.below(5) - 2
+      retired_on = model.today + rng.below(5) - 2
       if position is some(at) and model.entries[at].retired_on is none {
-        index.retire(name, date(day))
-        model.entries[at].retired_on = day
+        index.retire(name, day(retired_on))
+        model.entries[at].retired_on = retired_on
       } else {
-        expect index.retire(name, date(day)) fails _
+        expect index.retire(name, day(retired_on)) fails _
       }
     }
     :transfer => {
@@ -342,7 +341,7 @@ fn compare_checks(index: Index, model: Model, name: Str, applicant: Str) -> List
     )
   )
 
-  report = index.check(name, applicant, date(model.today))
+  report = index.check(name, applicant, day(model.today))
   reported = report.matches.map(found => Finding {
     name: found.listing.name,
     popularity: found.listing.popularity,
@@ -423,9 +422,9 @@ test "the index agrees with a full scan as accounts are closed and used again" {
     Index.new(Policy { max_distance: 1, popular_from, protection_period: protected_days * 24h })
   for _ in 0..10 {
     for _ in 0..50 { take_step(edit index, edit model, vocabulary, edit rng) }
-    (owner, day) = (random_owner(edit rng), model.today + rng.below(9) - 4)
-    retired = model.close_account(owner, day)
-    expect index.close_account(owner, date(day)) == retired
+    (owner, closed_on) = (random_owner(edit rng), model.today + rng.below(9) - 4)
+    retired = model.close_account(owner, closed_on)
+    expect index.close_account(owner, day(closed_on)) == retired
     most_retired = max(most_retired, retired.size)
 
     for entry in model.entries {
@@ -433,7 +432,7 @@ test "the index agrees with a full scan as accounts are closed and used again" {
         name: entry.name,
         owner: entry.owner,
         popularity: entry.popularity,
-        retired_at: entry.retired_on.map(date),
+        retired_at: entry.retired_on.map(day),
       }
     }
 
@@ -453,8 +452,8 @@ test "fillers only add padded matches, and their order and repeats don't show" (
   reports = [[], vocabulary.fillers, vocabulary.fillers.reversed() + vocabulary.fillers].map(
     fillers => {
       var index = Index.new(Policy { max_distance, popular_from, protection_period: 0s, fillers })
-      for name in names { index.register(name, "ann", popular_from, date(0)) }
-      index.check(newcomer, "bob", date(0))
+      for name in names { index.register(name, "ann", popular_from, day(0)) }
+      index.check(newcomer, "bob", day(0))
     }
   )
 
@@ -470,12 +469,12 @@ test "a popular name's words are refused in any order, however they're joined" (
   name =
     vocabulary.name(edit rng) + pick(vocabulary.gaps, edit rng) + pick(vocabulary.words, edit rng)
   var index = Index.new(Policy { max_distance: 0, popular_from, protection_period: 0s })
-  index.register(name, "ann", popular_from, date(0))
+  index.register(name, "ann", popular_from, day(0))
 
   var words = plain_words(name)
   rng.shuffle(edit words)
   newcomer = words.join(pick(vocabulary.gaps, edit rng))
-  expect index.check(newcomer, "bob", date(0)).recommendation == :refuse
+  expect index.check(newcomer, "bob", day(0)).recommendation == :refuse
 }
 
 test "any text can be registered and checked just if it's acceptable" (
@@ -488,17 +487,17 @@ test "any text can be registered and checked just if it's acceptable" (
   fillers = endings.map(ending => "x{ending}")
   var index = Index.new(Policy { max_distance, popular_from, protection_period: 0s, fillers })
   if is_plainly_acceptable("x{registered}") {
-    index.register("x{registered}", "ann", popularity, date(0))
-    expect index.check("X-{registered}", "bob", date(0)).recommendation == :refuse
+    index.register("x{registered}", "ann", popularity, day(0))
+    expect index.check("X-{registered}", "bob", day(0)).recommendation == :refuse
   } else {
-    expect index.register("x{registered}", "ann", popularity, date(0)) fails _
+    expect index.register("x{registered}", "ann", popularity, day(0)) fails _
   }
 
   for name in ["{fillers.first() else ""}x{registered}", "{newcomer}x", "{registered}x"] {
     if is_plainly_acceptable(name) {
-      expect index.check(name, "bob", date(0)) succeeds
+      expect index.check(name, "bob", day(0)) succeeds
     } else {
-      expect index.check(name, "bob", date(0)) fails _
+      expect index.check(name, "bob", day(0)) fails _
     }
   }
 }

@@ -2,37 +2,10 @@
 
 import random
 import unicode
-import /lookalike { Index }
 import /src/disguise { Disguise, DisguisedCharacter }
-import /src/report { Report }
 import /src/resemblance { Resemblance }
-import /src/rules { Policy, Reason }
 import /src/slips { Slip }
-
-const start = Moment.epoch()
-const nothing_found = Report { recommendation: :allow, matches: [] }
-
-// The name is Ann's, and is popular.
-fn index_of(name: Str, max_distance: u8 = 1) -> Index {
-  var index = Index.new(Policy {
-    max_distance,
-    popular_from: 10_000,
-    protection_period: 180 * 24h,
-    fillers: ["js"],
-  })
-
-  index.register(name, "ann", 1_000_000, start)
-  index
-}
-
-// Returns none unless there's one match, which is close in one way.
-fn verdict(index: Index, name: Str, applicant: Str = "eve") -> (Reason, Resemblance)? {
-  report = index.check(name, applicant, start)
-  [found] = report.matches else return none
-  [way] = found.resemblances else return none
-  expect report.recommendation == found.reason.recommendation
-  (found.reason, way)
-}
+import ./helpers { index_of, nothing_found, only_match, report_on }
 
 fn disguised(slips: [Slip], in_newcomer: [DisguisedCharacter] = []) -> Resemblance {
   :disguised(Disguise { change: :slips(copy slips), in_registered: [], in_newcomer })
@@ -50,40 +23,41 @@ test "a slip is reviewed though the scope marks are dropped too" {
       ),
     ),
   )
-  expect verdict(index_of("@babel/core"), name) == (:close, way)
-  expect index_of("@babel/core", 0).check(name, "eve", start) == nothing_found
+  expect only_match(index_of(["@babel/core"]), name) == (:close, way)
+  expect report_on(index_of(["@babel/core"], max_distance: 0), name) == nothing_found
 }
 
 test "a slip is reviewed though scope marks are added too" {
-  expect verdict(index_of("babel-core"), "@babel/croe")
+  expect only_match(index_of(["babel-core"]), "@babel/croe")
     == (:close, disguised([:swapped(6, 'o', 'r')]))
 }
 
 test "two slips without the scope marks need a distance of 2" {
-  expect index_of("@babel/core").check("babel-cro", "eve", start) == nothing_found
-  expect verdict(index_of("@babel/core", 2), "babel-cro") is some((:close, :disguised(found)))
+  expect report_on(index_of(["@babel/core"]), "babel-cro") == nothing_found
+  expect only_match(index_of(["@babel/core"], max_distance: 2), "babel-cro")
+      is some((:close, :disguised(found)))
     and found.change is :slips([_, _])
 }
 
 test "scope marks that are left out don't change the order of the six ways" {
-  index = index_of("@babel/core")
-  expect verdict(index, "babel-core") is some((:imitates_popular, :same_words(_)))
-  expect verdict(index, "@babel/croe") is some((:imitates_popular, :mistyped(_)))
-  expect verdict(index, "babel-core-js") is some((:close, :padded(_)))
-  expect verdict(index_of("@babel/core", 2), "babel-core-js")
+  index = index_of(["@babel/core"])
+  expect only_match(index, "babel-core") is some((:imitates_popular, :same_words(_)))
+  expect only_match(index, "@babel/croe") is some((:imitates_popular, :mistyped(_)))
+  expect only_match(index, "babel-core-js") is some((:close, :padded(_)))
+  expect only_match(index_of(["@babel/core"], max_distance: 2), "babel-core-js")
     == (:close, disguised([:added(11, 'j'), :added(11, 's')]))
 }
 
 test "a slip without the scope marks is allowed to the owner, or by an exception" {
-  var index = index_of("@babel/core")
-  expect verdict(index, "babel-croe", "ann") is some((:own_name, _))
+  var index = index_of(["@babel/core"])
+  expect only_match(index, "babel-croe", "ann") is some((:own_name, _))
   index.approve_exception("babel-croe", "@babel/core")
-  expect verdict(index, "babel-croe") is some((:approved, _))
+  expect only_match(index, "babel-croe") is some((:approved, _))
 }
 
 test "an accent after a scope mark belongs to the word before it" {
-  index = index_of("cafe{each("-", "/", ":", "@")}\u{301}club")
-  expect verdict(index, "club-café") == (:imitates_popular, :same_words(["club", "café"]))
+  index = index_of(["cafe{each("-", "/", ":", "@")}\u{301}club"])
+  expect only_match(index, "club-café") == (:imitates_popular, :same_words(["club", "café"]))
 }
 
 test "every accented letter is joined across a scope mark" {
@@ -91,19 +65,20 @@ test "every accented letter is joined across a scope mark" {
     letter = Char.of(u32(code)) else continue
     parts = unicode.nfd(unicode.name_key("{letter}")).char_list()
     if parts.size < 2 or unicode.category(parts[1]) is not :nonspacing_mark { continue }
-    index = index_of("ab{parts[0]}/{parts[1..].map(part => "{part}").join("")}-club")
-    expect verdict(index, "club-ab{letter}") is some((:imitates_popular, :same_words(_)))
+    index = index_of(["ab{parts[0]}/{parts[1..].map(part => "{part}").join("")}-club"])
+    expect only_match(index, "club-ab{letter}") is some((:imitates_popular, :same_words(_)))
   }
 }
 
 test "an end that's only long enough with its accent apart can still be swapped" {
-  expect verdict(index_of("abce/\u{301}"), "e/\u{301}abc")
+  expect only_match(index_of(["abce/\u{301}"]), "e/\u{301}abc")
     == (:imitates_popular, :same_words(["e\u{301}", "abc"]))
 }
 
 test "words that would fuse without their scope mark are still found, beside such an accent" {
-  index = index_of("\u{1100}/\u{1161}/e/\u{301}")
-  expect verdict(index, "e/\u{301}/\u{1161}/\u{1100}") is some((:imitates_popular, :same_words(_)))
+  index = index_of(["\u{1100}/\u{1161}/e/\u{301}"])
+  expect only_match(index, "e/\u{301}/\u{1161}/\u{1100}")
+    is some((:imitates_popular, :same_words(_)))
 }
 
 test "an accented name's words are refused in any order, whatever comes before each accent" (
@@ -120,10 +95,9 @@ test "an accented name's words are refused in any order, whatever comes before e
     ("club", ""),
   ]
   var words = List.filled_by(2 + rng.below(3), _ => pool[rng.below(pool.size)])
-  index = index_of(with_any_gaps(words, edit rng), 0)
+  index = index_of([with_any_gaps(words, edit rng)], max_distance: 0)
   rng.shuffle(edit words)
-  [found] =
-    index.check(with_any_gaps(words, edit rng), "eve", start).matches else panic("one match")
+  [found] = report_on(index, with_any_gaps(words, edit rng)).matches else panic("one match")
   expect found.reason is :taken | :imitates_popular
   expect found.resemblances is [:same_name] or found.resemblances.any(way => way is :same_words(_))
 }
