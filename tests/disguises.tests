@@ -1,99 +1,132 @@
-// Disguises a popular name as an impostor would, by what its characters look like as they're typed.
+// What a check makes of a slip or a rearrangement behind a disguise.
 
 import random
 import unicode
-import /src/plain { direction_controls, imitations }
-import ./helpers { index_of, report_on }
+import /lookalike { Index }
+import /src/disguise { Change, Disguise, DisguisedCharacter }
+import ./helpers { day, index_of, nothing_found, only_match, report_on, verdict }
+import ./impostor { any_words, make_a_slip, with_disguises }
 
-// No slips are allowed, so those can't make up for a shape that's missed.
-fn is_refused_as_lookalike(name: Str, disguised: Str) -> Bool {
-  report = report_on(index_of([name], max_distance: 0, fillers: []), disguised)
-  report.recommendation == :refuse and report.matches[0].resemblances is [:looks_alike(_), ..]
-}
-
-test "each character that passes for a letter is seen through, even beside that letter" {
-  for (real, fakes) in imitations {
-    for fake in fakes.chars {
-      expect is_refused_as_lookalike("x{real}{real}", "x{real}{fake}")
-    }
-  }
-}
-
-// A row may stand for two letters, and the name has to stay within 256.
-type Choices = List<(u8, u8?)> where it.size <= 127
-
-test "a name is refused whichever of its letters are disguised" (choices: Choices) {
-  var name = "o", disguised = "0"
-  for (row, choice) in choices {
-    (real, fakes) = imitations[Int(row) % imitations.size]
-    name += real
-    letters = fakes.char_list()
-    disguised += if choice is some(at) { "{letters[Int(at) % letters.size]}" } else { real }
-  }
-
-  expect is_refused_as_lookalike(name, disguised)
-}
-
-// These have no width, but are letters. Hangul's vowels and final consonants are drawn in their
-// syllable, and the iota subscript is a case of iota, so it has to count as that.
-fn is_letter_without_width(code: Int) -> Bool { code is 0x1161..=0x11ff | 0xd7b0..=0xd7ff | 0x345 }
-
-test "nothing that takes no room on a screen can disguise a name" {
-  controls = direction_controls()
-  for code in 0..0x110000 {
-    letter = Char.of(u32(code)) else continue
-    if unicode.char_width(letter) == 0
-        and not is_letter_without_width(code)
-        and not letter.is_space() {
-      name = "{letter}a{letter}b{letter}"
-      if controls.has(letter) {
-        expect is_refused_as_lookalike("ab", name) fails :direction_control
-      } else {
-        expect is_refused_as_lookalike("ab", name)
-      }
-    }
-  }
-}
-
-// These aren't one name, since a subscript that's typed on its own is a letter.
-test "an iota subscript and an accent look alike in either order" {
-  expect is_refused_as_lookalike(
-    "\u{1fb3}\u{301}",
-    each("\u{3b1}\u{345}\u{301}", unicode.upper("\u{1fb3}\u{301}")),
+test "a disguise doesn't get a mistyped or rearranged name allowed" {
+  (registered, name) = each(
+    ("serde_json", "js0n-serde"),
+    ("serde_json", "json-\u{200b}serde"),
+    ("requests", "reqe\u{200b}usts"),
+    ("colorama", "c0l0rma"),
+    ("js0n-serde", "serde-json"),
   )
+  expect report_on(index_of([registered], fillers: []), name).recommendation == :review
 }
 
-const invisible = "\u{200b}\u{ad}\u{2060}\u{fe0f}\u{301}\u{20dd}\0".char_list()
-
-// Swaps some letters for lookalikes, one for one, and adds invisible characters and accents.
-fn disguised(name: Str, edit rng: random.Rng) -> Text {
-  var result = ""
-  for letter in name.chars {
-    fakes =
-      imitations.filter(((real, _)) => real == "{letter}").flat_map(((_, row)) => row.char_list())
-    result.push_char(if rng.below(2) == 0 { rng.choice(fakes) else letter } else { letter })
-    if rng.below(4) == 0 { result.push_char(invisible[rng.below(invisible.size)]) }
-  }
-
-  result
+// The name has to be reviewed, for one match that's close in no other way.
+fn disguise_of(index: Index, name: Str) -> Disguise {
+  some((:close, :disguised(disguise))) = only_match(index, name) else panic("it's only disguised")
+  disguise
 }
 
-fn any_letter(edit rng: random.Rng) -> Char { Char(u32(Int('a') + rng.below(26))) }
+fn character(at: Size, typed: Char, looks_like: Char?) -> DisguisedCharacter {
+  DisguisedCharacter { at, character: typed, looks_like }
+}
 
-fn any_words(edit rng: random.Rng) -> List<Text> {
-  List.filled_by(
-    1 + rng.below(4),
-    _ => List.filled_by(4 + rng.below(4), _ => "{any_letter(edit rng)}").join(""),
+fn in_newcomer(change: Change, characters: [DisguisedCharacter]) -> Disguise {
+  Disguise { change, in_registered: [], in_newcomer: copy characters }
+}
+
+test "disguised words are shown in their new order, with the disguised character" {
+  index = index_of(["serde_json"], max_distance: u8(each(0, 1)))
+  (name, disguised) = each(
+    ("js0n-serde", character(2, '0', 'o')),
+    ("json-\u{200b}serde", character(4, '\u{200b}', none)),
+    ("js\u{43e}n-serde", character(2, '\u{43e}', 'o')),
   )
+  expect disguise_of(index, name) == in_newcomer(:words(["json", "serde"]), [disguised])
 }
 
-fn make_a_slip(edit letters: List<Char>, kind: Int, at: Int, edit rng: random.Rng) {
-  match kind {
-    0 => letters.insert(at, any_letter(edit rng))
-    1 => _ = letters.remove(at)
-    2 => letters[at] = any_letter(edit rng)
-    else => letters.swap(at, at + 1)
+test "a match that needs no disguise isn't called one" {
+  index = index_of(["serde_json"])
+  expect only_match(index, "json-serde") == (:imitates_popular, :same_words(["json", "serde"]))
+
+  wider = index_of(["requests"], max_distance: 2)
+  expect only_match(wider, "reqeusts\u{200b}") is some((:close, :mistyped([_, _])))
+}
+
+test "a disguised slip is found if it's within the distance" {
+  (name, disguised) =
+    each(("reqe\u{200b}usts", character(4, '\u{200b}', none)), ("réqeusts", character(1, 'é', 'e')))
+  expect disguise_of(index_of(["requests"]), name)
+    == in_newcomer(:slips([:swapped(3, 'u', 'e')]), [disguised])
+  expect report_on(index_of(["requests"], max_distance: 0), name) == nothing_found
+}
+
+test "disguised characters aren't counted among the slips" {
+  (names, zeros) =
+    (["colorama", "moment"].map(name => "{name}"), [character(1, '0', 'o'), character(3, '0', 'o')])
+  expect disguise_of(index_of(names), "c0l0rma") == in_newcomer(:slips([:dropped(5, 'a')]), zeros)
+  expect report_on(index_of(names), "c0l0rm") == nothing_found
+  expect disguise_of(index_of(names, max_distance: 2), "c0l0rm")
+    == in_newcomer(:slips([:dropped(5, 'a'), :dropped(7, 'a')]), zeros)
+  expect disguise_of(index_of(names), "c\u{1042c}l\u{1042c}rma").change
+    == :slips([:dropped(5, 'a')])
+}
+
+test "a slip isn't found beside a rearrangement, or beside one letter that's written as two" {
+  index = index_of(["serde_json", "colorama", "moment"])
+  expect report_on(index, each("json-sedre", "rnomnet")) == nothing_found
+}
+
+test "the disguise may be in the registered name, or be honest" {
+  expect disguise_of(index_of(["js0n-serde"]), "serde-json")
+    == in_newcomer(:words(["serde", "js", "0", "n"]), [character(7, 'o', '0')])
+  expect disguise_of(index_of(["rustls"]), "rustix")
+    == in_newcomer(:slips([:replaced(5, 's', 'x')]), [character(4, 'i', 'l')])
+}
+
+test "a disguise in a registered name may hide where its words meet" {
+  expect only_match(index_of(["html2text"]), "text2html")
+    == (:imitates_popular, :same_words(["text", "2", "html"]))
+  expect report_on(index_of(["html\u{ff12}text"]), "text2html") == nothing_found
+}
+
+test "a slip's position counts the registered name's invisible characters" {
+  expect disguise_of(index_of(["\u{200b}requ\u{ad}ests"]), "reqeusts") == Disguise {
+    change: :slips([:swapped(4, 'u', 'e')]),
+    in_registered: [character(0, '\u{200b}', none), character(5, '\u{ad}', none)],
+    in_newcomer: [],
   }
+}
+
+test "a false scope mark is a disguise, but a real one isn't" {
+  expect disguise_of(index_of(["@babel/core"]), "@core\u{ff0f}babel")
+    == in_newcomer(:words(["core", "babel"]), [character(5, '\u{ff0f}', none)])
+}
+
+test "a disguise that hides both words and a slip is shown as words" {
+  expect disguise_of(index_of(["a-b-core"]), "b-a-c0re").change == :words(["b", "a", "core"])
+}
+
+test "names with nothing visible are close to each other, and to no long name" {
+  index = index_of(["\u{200b}\u{200b}\u{200b}"])
+  expect only_match(index, "\u{ad}") is some((:imitates_popular, :looks_alike(_)))
+  expect disguise_of(index, "x").change == :slips([:added(3, 'x')])
+  expect report_on(index, "xy") == nothing_found
+}
+
+test "a disguised name is only allowed to the owner, or by an exception of its own" {
+  var index = index_of(["serde_json"])
+  index.approve_exception("serde_json", "json-serde")
+  expect report_on(index, "js0n-serde").recommendation == :review
+  expect verdict(index, "js0n-serde", "ann") == (:allow, [("serde_json", :own_name)])
+
+  index.approve_exception("js0n-serde", "serde_json")
+  expect verdict(index, "js0n-serde") == (:allow, [("serde_json", :approved)])
+  expect report_on(index, "json-5erde").recommendation == :review
+}
+
+test "a retired name is protected from disguises until its period is over" {
+  var index = index_of(["serde_json"])
+  index.retire("serde_json", day(0))
+  expect index.check("js0n-serde", "eve", day(180) - 1us).recommendation == :review
+  expect index.check("js0n-serde", "eve", day(180)) == nothing_found
 }
 
 // Makes one slip, or puts the words in any order, or swaps the two ends.
@@ -119,58 +152,12 @@ test "no disguise of either name gets a slip or a rearrangement allowed" (seed: 
   words = any_words(edit rng)
   var (registered, newcomer) = (words.join("-"), changed(words, edit rng))
   if rng.below(2) == 0 {
-    newcomer = disguised(newcomer, edit rng)
+    newcomer = with_disguises(newcomer, edit rng)
   } else {
     // In small letters, since a capital would start a word, and words stop at 12.
-    registered = unicode.lower(disguised(registered, edit rng))
+    registered = unicode.lower(with_disguises(registered, edit rng))
   }
 
   index = index_of([registered], fillers: [])
   expect report_on(index, newcomer).recommendation != :allow
-}
-
-// Adds up to four scope marks or lookalikes of them, anywhere.
-fn with_scope_marks(name: Str, edit rng: random.Rng) -> Text {
-  var letters = name.chars.map(letter => "{letter}")
-  for _ in 0..rng.below(5) {
-    letters.insert(rng.below(letters.size + 1), ["@", "/", ":", "\u{ff0f}"][rng.below(4)])
-  }
-
-  letters.join("")
-}
-
-test "no scope marks in either name get a slip allowed, even a disguised one" (seed: u64) {
-  var rng = random.new(seed)
-  name = any_words(edit rng).join("-")
-  var letters = name.replace("-", "").char_list()
-  make_a_slip(edit letters, rng.below(4), rng.below(letters.size - 1), edit rng)
-  var newcomer = letters.map(letter => "{letter}").join("")
-  if rng.below(2) == 0 { newcomer = disguised(newcomer, edit rng) }
-
-  index = index_of([with_scope_marks(name, edit rng)], fillers: [])
-  report = report_on(index, with_scope_marks(newcomer, edit rng))
-  expect report.recommendation != :allow
-}
-
-const fillers: List<Text> = ["js", "node", "py", "python", "api"]
-
-fn some_fillers(edit rng: random.Rng) -> List<Text> {
-  List.filled_by(rng.below(3), _ => fillers[rng.below(fillers.size)])
-}
-
-test "no disguise gets a popular name allowed with other fillers, and perhaps a slip" (seed: u64) {
-  var rng = random.new(seed)
-  stem = any_words(edit rng).join("-") + "-{any_letter(edit rng)}q"
-  registered = (some_fillers(edit rng) + [stem] + some_fillers(edit rng)).join("-")
-  var letters = stem.replace("-", "").char_list()
-  if rng.below(2) == 0 {
-    make_a_slip(edit letters, rng.below(4), rng.below(letters.size - 1), edit rng)
-  }
-
-  typed = letters.map(letter => "{letter}").join("")
-  newcomer =
-    (some_fillers(edit rng) + [typed] + some_fillers(edit rng)).join(["", "-"][rng.below(2)])
-
-  index = index_of([registered], fillers: fillers)
-  expect report_on(index, disguised(newcomer, edit rng)).recommendation != :allow
 }

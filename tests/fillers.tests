@@ -1,9 +1,14 @@
 // What a check makes of a popular name with fillers added, dropped or changed.
 
+import random
 import /lookalike { Index }
 import /src/disguise { DisguisedCharacter }
 import /src/padding { Padding, Trimmings }
-import ./helpers { day, index_of, nothing_found, only_match, popular, report_on, verdict }
+import /src/rules { Policy }
+import ./helpers {
+  day, index_of, nothing_found, only_match, popular, report_on, usual_policy, verdict,
+}
+import ./impostor { any_letter, any_words, make_a_slip, with_disguises }
 
 const fillers: List<Text> = ["js", "node", "py", "python", "rs", "rust", "api"]
 
@@ -159,4 +164,32 @@ test "each name that shares a stem is listed, and needs its own exception" {
 test "one filler is shown where two would do" {
   index = index_of(["opencv"], fillers: ["node", "js", "Node.JS", "JS"])
   expect padding_of(index, "nodejs-opencv") == padded("opencv", nothing, around(["nodejs"], []))
+}
+
+test "an index can't be made with a filler of which nothing is left" {
+  filler: Text = each("", "-", "@/", "\u{200b}", "\u{301}", "\u{ff0f}")
+  expect Index.new(Policy { ..usual_policy, fillers: ["js", filler] }) fails :blank_filler(filler)
+}
+
+const drawn_fillers: List<Text> = ["js", "node", "py", "python", "api"]
+
+fn some_fillers(edit rng: random.Rng) -> List<Text> {
+  List.filled_by(rng.below(3), _ => drawn_fillers[rng.below(drawn_fillers.size)])
+}
+
+test "no disguise gets a popular name allowed with other fillers, and perhaps a slip" (seed: u64) {
+  var rng = random.new(seed)
+  stem = any_words(edit rng).join("-") + "-{any_letter(edit rng)}q"
+  registered = (some_fillers(edit rng) + [stem] + some_fillers(edit rng)).join("-")
+  var letters = stem.replace("-", "").char_list()
+  if rng.below(2) == 0 {
+    make_a_slip(edit letters, rng.below(4), rng.below(letters.size - 1), edit rng)
+  }
+
+  typed = letters.map(letter => "{letter}").join("")
+  newcomer =
+    (some_fillers(edit rng) + [typed] + some_fillers(edit rng)).join(["", "-"][rng.below(2)])
+
+  index = index_of([registered], fillers: drawn_fillers)
+  expect report_on(index, with_disguises(newcomer, edit rng)).recommendation != :allow
 }

@@ -6,6 +6,7 @@ import /src/disguise { Disguise, DisguisedCharacter }
 import /src/resemblance { Resemblance }
 import /src/slips { Slip }
 import ./helpers { index_of, nothing_found, only_match, report_on }
+import ./impostor { any_words, make_a_slip, with_disguises }
 
 fn disguised(slips: [Slip], in_newcomer: [DisguisedCharacter] = []) -> Resemblance {
   :disguised(Disguise { change: :slips(copy slips), in_registered: [], in_newcomer })
@@ -106,4 +107,27 @@ test "an accented name's words are refused in any order, whatever comes before e
 fn with_any_gaps(words: [(Text, Text)], edit rng: random.Rng) -> Text {
   gaps = ["", "-", "/", ":", "@", "::", "/-"]
   words.map(((letters, accents)) => "{letters}{gaps[rng.below(gaps.size)]}{accents}").join("-")
+}
+
+// Adds up to four scope marks or lookalikes of them, anywhere.
+fn with_scope_marks(name: Str, edit rng: random.Rng) -> Text {
+  var letters = name.chars.map(letter => "{letter}")
+  for _ in 0..rng.below(5) {
+    letters.insert(rng.below(letters.size + 1), ["@", "/", ":", "\u{ff0f}"][rng.below(4)])
+  }
+
+  letters.join("")
+}
+
+test "no scope marks in either name get a slip allowed, even a disguised one" (seed: u64) {
+  var rng = random.new(seed)
+  name = any_words(edit rng).join("-")
+  var letters = name.replace("-", "").char_list()
+  make_a_slip(edit letters, rng.below(4), rng.below(letters.size - 1), edit rng)
+  var newcomer = letters.map(letter => "{letter}").join("")
+  if rng.below(2) == 0 { newcomer = with_disguises(newcomer, edit rng) }
+
+  index = index_of([with_scope_marks(name, edit rng)], fillers: [])
+  report = report_on(index, with_scope_marks(newcomer, edit rng))
+  expect report.recommendation != :allow
 }
