@@ -2,7 +2,7 @@
 // subject has a file in tests/, such as the disguises, the fillers or closing an account.
 
 import ./src/rules { Recommendation }
-import ./tests/helpers { day, index_of, nothing_found, report_on, verdict }
+import ./tests/helpers { day, index_of, nothing_found, only_match, popular, report_on, verdict }
 
 // The distance is 2. Ann's names are only just popular, and Bob's are just short of that.
 fn registry() -> Index {
@@ -52,6 +52,29 @@ test "an owner can take back a retired name" {
   index.retire("left-pad", day(10))
   index.register("left_pad", "bob", 7, day(11))
   expect index.get("left-pad") == Listing { name: "left_pad", owner: "bob", popularity: 7 }
+}
+
+test "a retired name keeps its date when it's transferred, and its new owner can take it back" {
+  var index = index_of(["left-pad"])
+  index.retire("left-pad", day(10))
+  index.transfer("left-pad", "bob")
+  expect index.get("left-pad")?.retired_at == day(10)
+  expect verdict(index, "left-pad", "ann", day(20)) == (:refuse, [("left-pad", :taken)])
+  expect index.register("left-pad", "ann", popular, day(20)) fails :taken("left-pad")
+
+  index.register("left-pad", "bob", popular, day(20))
+  expect index.get("left-pad") == Listing { name: "left-pad", owner: "bob", popularity: popular }
+  expect verdict(index, "left-pad", now: day(1000)) == (:refuse, [("left-pad", :taken)])
+}
+
+test "registering a name again replaces the popularity that protected it" {
+  var index = index_of(["requests"])
+  expect report_on(index, "reqeusts").recommendation == :refuse
+  expect only_match(index, "requests-js") is some((:close, :padded(_)))
+
+  index.register("Requests", "ann", 0, day(0))
+  expect verdict(index, "reqeusts") == (:review, [("Requests", :close)])
+  expect report_on(index, "requests-js") == nothing_found
 }
 
 test "blank and unknown names are refused" {
@@ -143,6 +166,21 @@ test "an exception covers no other pair, even by way of a name that two of them 
 
   index.approve_exception("xreact", "react")
   expect verdict(index, "xreact") == (:review, [("preact", :close), ("react", :approved)])
+}
+
+test "an owner is refused her own name until it has an exception, which outlasts an account" {
+  var index = index_of(["react"])
+  index.register("preact", "bob", popular, day(0))
+  expect verdict(index, "react", "ann")
+    == (:refuse, [("preact", :imitates_popular), ("react", :own_name)])
+
+  index.approve_exception("react", "preact")
+  expect verdict(index, "react", "ann") == (:allow, [("preact", :approved), ("react", :own_name)])
+
+  _ = index.close_account("bob", day(0))
+  expect verdict(index, "preact", now: day(179))
+    == (:refuse, [("preact", :taken), ("react", :approved)])
+  expect verdict(index, "preact", now: day(180)) == (:allow, [("react", :approved)])
 }
 
 test "no exception can make two names of one" {

@@ -124,6 +124,12 @@ test "a stem has two letters or more, keeps its order, and is only fillers if it
   }
 }
 
+test "a filler counts at the start of a scope, but not at its end" {
+  index = index_of(["@babel/core"])
+  expect padding_of(index, "@js-babel/core") == padded("babelcore", nothing, around(["js"], []))
+  expect report_on(index, "@babeljs/core") == nothing_found
+}
+
 test "a name is only padded while it's popular and protected" {
   var index = index_of([], fillers: fillers)
   index.register("opencv", "ann", 9_999, day(0))

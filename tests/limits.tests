@@ -75,6 +75,22 @@ test "an invisible character between two letters, or before an accent, splits no
   expect only_match(index, "re\u{200b}\u{301}quests") is some((:imitates_popular, :looks_alike(_)))
 }
 
+test "a scope mark between a letter's parts doesn't split it, and they count as slips" {
+  expect report_on(index_of(["한국어"]), "\u{1112}/\u{1161}\u{11ab}국아") == nothing_found
+}
+
+test "an accent that joins a vowel's first part doesn't split it, and the parts count as slips" {
+  (index, parts) = (index_of(["\u{d9a}\u{ddc}ab"]), "\u{d9a}\u{dd9}\u{dca}\u{dcf}")
+  expect only_match(index, "{parts}ab") is some((:imitates_popular, :looks_alike(_)))
+  expect report_on(index, "{parts}ba") == nothing_found
+}
+
+test "a name that can't be seen at all isn't blank" {
+  var index = index_of(["한국어"])
+  expect report_on(index, "\u{200b}") == nothing_found
+  expect index.register("\u{200b}", "eve", 0, day(0)) succeeds
+}
+
 test "no character that Unicode lists as a direction control is accepted, anywhere in a name" {
   controls = direction_controls()
   expect controls.size == 12

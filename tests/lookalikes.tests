@@ -2,7 +2,7 @@
 
 import unicode
 import /src/plain { direction_controls, imitations }
-import ./helpers { day, index_of, report_on, verdict }
+import ./helpers { day, index_of, nothing_found, report_on, verdict }
 
 test "a lookalike is found however many of its characters differ" {
   var index = index_of(["serde_json"], max_distance: 2)
@@ -46,6 +46,12 @@ test "a popular name is refused in lookalike letters above U+FFFF" {
   [:looks_alike(changes)] = found.resemblances else panic("it only looks alike")
   expect found.reason == :imitates_popular
     and changes.map(change => "{change.at}").join(" ") == places
+}
+
+test "most letters with a stroke, some small capitals, and 3 for e count only as slips" {
+  index = index_of(["requests", "express"])
+  name = each("r\u{247}qu\u{247}sts", "\u{1d07}x\u{1d18}\u{280}\u{1d07}ss", "r3qu3sts")
+  expect report_on(index, name) == nothing_found
 }
 
 // No slips are allowed, so those can't make up for a shape that's missed.

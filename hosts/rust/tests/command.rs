@@ -157,9 +157,7 @@ fn an_unacceptable_name_is_an_error_that_says_why_whether_checked_or_loaded() {
         let expected = (1, "left-pad: allow\n".into(), format!("{problem}\n"));
         assert_eq!(checked, expected);
 
-        let folder = env!("CARGO_TARGET_TMPDIR");
-        std::fs::write(format!("{folder}/bad.txt"), format!("name {name} ann 0\n")).unwrap();
-        let loaded = outcome_of(command("bad.txt eve react").current_dir(folder));
+        let loaded = run_with_file("bad.txt", &format!("name {name} ann 0\n"));
         assert_eq!(loaded, (1, "".into(), format!("bad.txt:1: {problem}\n")));
     }
 }
@@ -168,6 +166,41 @@ fn an_unacceptable_name_is_an_error_that_says_why_whether_checked_or_loaded() {
 fn a_bad_line_is_reported_with_its_number() {
     let expected = "Cargo.toml:1: expected a name, a retirement, a closing or an exception\n";
     assert_eq!(run("Cargo.toml eve tokio"), (1, "".into(), expected.into()));
+}
+
+/// Checks `react` for Eve, in a registry file that has this name and these contents.
+fn run_with_file(file: &str, contents: &str) -> (i32, String, String) {
+    let folder = env!("CARGO_TARGET_TMPDIR");
+    std::fs::write(format!("{folder}/{file}"), contents).unwrap();
+    outcome_of(command(&format!("{file} eve react")).current_dir(folder))
+}
+
+#[test]
+fn a_line_that_the_index_rejects_is_reported_with_its_number() {
+    for (lines, error) in [
+        ("retired tokio 0", "r.txt:2: tokio isn't registered"),
+        (
+            "name LeftPad eve 0",
+            "r.txt:2: left-pad belongs to someone else",
+        ),
+        (
+            "exception left-pad LeftPad",
+            "r.txt:2: an exception needs two different names",
+        ),
+        (
+            "retired left-pad 0\nretired leftpad 5",
+            "r.txt:3: left-pad is already retired",
+        ),
+    ] {
+        let outcome = run_with_file("r.txt", &format!("name left-pad ann 50000\n{lines}\n"));
+        assert_eq!(outcome, (1, "".into(), format!("{error}\n")));
+    }
+}
+
+#[test]
+fn lines_that_end_in_cr_alone_are_read_as_one() {
+    let outcome = run_with_file("cr.txt", "# A comment.\rname react ann 50000\r");
+    assert_eq!(outcome, (0, "react: allow\n".into(), "".into()));
 }
 
 #[test]
