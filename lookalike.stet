@@ -2,7 +2,7 @@
 
 part src/proofs/index
 
-import ./src/appearance { bare }
+import ./src/appearance { bare, bare_is_unscoped, unscoped }
 import ./src/catalog { Catalog, Listing }
 import ./src/disguise { a_disguise_adds_no_slips }
 import ./src/distance { edit_distance, no_distance_to_itself }
@@ -17,7 +17,6 @@ import ./src/padding { Imitation, find_padding, share_a_stem }
 import ./src/report { Match, Report }
 import ./src/resemblance { are_close, are_openly_close, are_the_resemblances, find_resemblances }
 import ./src/rules { Policy }
-import ./src/words { unscoped }
 
 // Why a call failed. A call that fails changes nothing.
 pub type Problem =
@@ -247,10 +246,10 @@ pub proof fn scope_marks_hide_no_slip(
   }
 
   // Names that differ only in scope marks have the same bare letters.
-  words.bare_is_unscoped(key)
-  words.bare_is_unscoped(rescoped)
-  words.bare_is_unscoped(mistyped)
-  words.bare_is_unscoped(key_of(name))
+  bare_is_unscoped(key)
+  bare_is_unscoped(rescoped)
+  bare_is_unscoped(mistyped)
+  bare_is_unscoped(key_of(name))
   a_disguise_adds_no_slips(rescoped, mistyped, key_of(name))
 }
 

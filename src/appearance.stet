@@ -1,6 +1,6 @@
 // Simplifies a key to the shapes of its letters, so that names which look alike become equal.
 
-part glyphs, shapes, skeleton, proofs/appearance
+part bare, glyphs, shapes, skeleton, proofs/appearance
 
 import unicode
 import ./names { encoded, is_separator, text_of }

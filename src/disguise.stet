@@ -4,13 +4,13 @@
 part proofs/disguise
 
 import ./appearance {
-  bare, bare_letters, counts_in_a_word, is_in_a_word, is_scope_mark, look_alike, skeleton, stand_in,
-  stand_ins,
+  bare, bare_letters, counts_as_bare, is_bare, is_scope_mark, look_alike, skeleton, stand_in,
+  stand_ins, unscoped,
 }
 import ./distance { distance_by, edit_distance, prefix_distance }
 import ./likeness { Likeness }
 import ./slips { Slip, find_mistyping, run_left_to_right, with_slips }
-import ./words { as_keys, find_word_order, have_same_words, is_word_order, joined, unscoped }
+import ./words { as_keys, find_word_order, have_same_words, is_word_order, joined }
 
 // All that differs between two names, where a disguise hides how close they are.
 pub data Disguise {
@@ -65,9 +65,9 @@ spec fn Disguise.has_real_words(self, registered: [Char], spelling: Str, newcome
 spec fn Disguise.has_real_slips(self, registered: [Char], newcomer: [Char]) -> Bool {
   @change is :slips(slips)
     and slips.size == distance_by(bare(registered), bare(newcomer), :by_shape)
-    and slips.all(slip => is_at_a_compared_place(slip, registered))
-    and run_left_to_right(among_compared(slips, registered), 0)
-    and with_slips(bare(registered), among_compared(slips, registered)) is some(typed)
+    and slips.all(slip => is_at_a_bare_place(slip, registered))
+    and run_left_to_right(among_bare(slips, registered), 0)
+    and with_slips(bare(registered), among_bare(slips, registered)) is some(typed)
     and explain(@in_registered, registered, bare(registered))
     and explain(@in_newcomer, newcomer, typed)
 }
@@ -81,7 +81,7 @@ pub spec fn explain(characters: [DisguisedCharacter], key: [Char], letters: [Cha
 
 spec fn DisguisedCharacter.is_disguised(self) -> Bool {
   letter =
-    @looks_like else return not counts_in_a_word(@character) and @character is not '@' | '/' | ':'
+    @looks_like else return not counts_as_bare(@character) and @character is not '@' | '/' | ':'
   letter != @character and look_alike([letter], [@character])
 }
 
@@ -96,13 +96,13 @@ spec fn seen_through(key: [Char], characters: [DisguisedCharacter]) -> [Char]? {
   if last.looks_like is some(letter) { before + [letter] + after } else { before + after }
 }
 
-pub spec fn is_at_a_compared_place(slip: Slip, key: [Char]) -> Bool {
+pub spec fn is_at_a_bare_place(slip: Slip, key: [Char]) -> Bool {
   at = slip.position()
-  at == key.size or (at < key.size and counts_in_a_word(key[at]))
+  at == key.size or (at < key.size and counts_as_bare(key[at]))
 }
 
-// The same slips, with positions that only count the key's compared letters.
-pub spec fn among_compared(slips: [Slip], key: [Char]) -> [Slip] {
+// The same slips, with positions that only count the key's bare letters.
+pub spec fn among_bare(slips: [Slip], key: [Char]) -> [Slip] {
   slips.map(slip => slip.moved_to(count_before(key, min(slip.position(), key.size))))
 }
 
@@ -175,7 +175,7 @@ fn find_disguised_slips(registered: [Char], newcomer: [Char], max_distance: u8) 
   }
 }
 
-// How many of the key's first `count` letters are compared.
+// How many of the key's first `count` letters are bare.
 spec fn count_before(key: [Char], count: Int) -> Int {
   opaque
 
@@ -185,19 +185,19 @@ spec fn count_before(key: [Char], count: Int) -> Int {
   bare(key[..count]).size
 }
 
-// `read_as` has what each of the key's compared letters stands for.
+// `read_as` has what each of the key's bare letters stands for.
 pub fn disguised_characters(key: [Char], read_as: [Char]) -> List<DisguisedCharacter> {
   proved require Likeness.by_shape.equates_all(read_as, bare(key))
   claim explain(result, key, read_as)
 
   var found = List<DisguisedCharacter>(), next: Size = 0
   for at, character in key {
-    invariant next == bare(key[..at]).size and next <= read_as.size
+    invariant next == count_before(key, at) and next <= read_as.size
     invariant explain(found, key[..at], read_as[..next])
 
-    proof next_compared_letter(key, at)
+    proof one_more_letter(key, at)
     proof one_more_character(found, key, at)
-    if is_in_a_word(character) {
+    if is_bare(character) {
       if character != read_as[next] {
         found.push(DisguisedCharacter { at, character, looks_like: read_as[next] })
       }
@@ -211,28 +211,28 @@ pub fn disguised_characters(key: [Char], read_as: [Char]) -> List<DisguisedChara
   found
 }
 
-// Gives slips among a key's compared letters their positions in the whole key.
+// Gives slips among a key's bare letters their positions in the whole key.
 pub fn placed(slips: [Slip], key: [Char]) -> List<Slip> {
-  claim among_compared(result, key) == slips
-  claim result.all(slip => is_at_a_compared_place(slip, key))
+  claim among_bare(result, key) == slips
+  claim result.all(slip => is_at_a_bare_place(slip, key))
 
-  places = compared_places(key)
+  places = bare_places(key)
   slips.map(slip => slip.moved_to(places[slip.position()]))
 }
 
-// Returns the position of each compared letter, and then of the key's end.
-fn compared_places(key: [Char]) -> List<Size> {
+// Returns the position of each bare letter, and then of the key's end.
+fn bare_places(key: [Char]) -> List<Size> {
   claim every count, place in result {
     place <= key.size
       and count_before(key, place) == count
-      and (place == key.size or counts_in_a_word(key[place]))
+      and (place == key.size or counts_as_bare(key[place]))
   }
 
   var places = List<Size>()
   for at, letter in key {
     invariant places.size == count_before(key, at)
 
-    if is_in_a_word(letter) { places.push(at) }
+    if is_bare(letter) { places.push(at) }
   }
 
   places.push(key.size)

@@ -11,7 +11,7 @@ import ./words { joined }
 pub type Fillers { pub readonly words: List<NameKey>, skeletons: List<NameKey> }
   claim every word in @words { @skeletons.has(stand_ins(word)) }
 
-// What's compared of a filler.
+// Returns a filler's bare letters.
 pub fn filler_letters(filler: Str) -> NameKey {
   claim result == bare(key_of(filler))
 
@@ -51,7 +51,7 @@ spec fn is_filler(fillers: [NameKey], letters: [Char], likeness: Likeness) -> Bo
   any filler in fillers { likeness.equates_all(filler, letters) }
 }
 
-// A run of a name's compared letters.
+// A run of a name's bare letters.
 pub data Span { start: Size, end: Size } where start <= end
 
 pub fn Span.size(self) -> Size { @end - @start }

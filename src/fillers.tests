@@ -1,7 +1,7 @@
 import ./names { text_of }
 import ./words { words_to_find }
 
-test "fillers lose their order, their repeats and all that isn't compared" {
+test "fillers lose their order, their repeats and all but their bare letters" {
   fillers = Fillers.of(["py", "Node.JS", "@js/", "J\u{200b}S", "py"])
   expect fillers.words.map(word => text_of(word)) == ["js", "nodejs", "py"]
 }

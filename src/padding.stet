@@ -4,7 +4,7 @@ part proofs/padding
 
 import ./appearance { bare, bare_letters, skeleton, stand_ins }
 import ./disguise {
-  DisguisedCharacter, among_compared, disguised_characters, explain, is_at_a_compared_place, placed,
+  DisguisedCharacter, among_bare, disguised_characters, explain, is_at_a_bare_place, placed,
 }
 import ./distance { distance_by, edit_distance, prefix_distance }
 import ./fillers { Fillers, Span, listed_fillers_make_up, middles_are_cores }
@@ -158,8 +158,8 @@ spec fn Padding.shows(
 // key.
 spec fn as_typed(stem: [Char], start: Size, slip: Slip?, key: [Char]) -> [Char]? {
   made = slip else return stem
-  at = among_compared([made], key)[0].position() - start
-  if at >= 0 and is_at_a_compared_place(made, key) {
+  at = among_bare([made], key)[0].position() - start
+  if at >= 0 and is_at_a_bare_place(made, key) {
     with_slips(stem, [made.moved_to(at)])
   } else {
     none
@@ -203,7 +203,7 @@ pub fn slips_allowed(stem_size: Size, max_distance: u8) -> u8 {
   if stem_size >= min_size_for_a_slip { min(max_distance, 1) } else { 0 }
 }
 
-// A name's compared letters, cut into a middle and the fewest fillers on each side of it.
+// A name's bare letters, cut into a middle and the fewest fillers on each side of it.
 type Cut { before: List<NameKey>, middle: Span, after: List<NameKey> }
 
 fn Cut.at(middle: Span, letters: [Char], fillers: Fillers) -> Cut {

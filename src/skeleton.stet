@@ -4,42 +4,6 @@
 
 part of appearance
 
-// It isn't one of the invisible characters or accents that `look_alike` overlooks.
-pub spec fn is_seen(letter: Char) -> Bool { seen_as(letter).size > 0 }
-
-pub fn is_visible(letter: Char) -> Bool {
-  claim result == is_seen(letter)
-
-  is_printable_ascii(letter) or shape_size(letter) > 0
-}
-
-// These divide words too, so that `babel-core` has the words of `@babel/core`.
-pub fn is_scope_mark(letter: Char) -> Bool { letter is '@' | '/' | ':' }
-
-// The letters that can be seen, apart from the scope marks and whatever looks like one.
-pub spec fn bare(key: [Char]) -> [Char] { key.filter(letter => counts_in_a_word(letter)) }
-
-pub spec fn counts_in_a_word(letter: Char) -> Bool {
-  is_seen(letter)
-    and not (look_alike([letter], ['@'])
-      or look_alike([letter], ['/'])
-      or look_alike([letter], [':']))
-}
-
-pub fn is_in_a_word(letter: Char) -> Bool {
-  claim result == counts_in_a_word(letter)
-
-  if is_printable_ascii(letter) { return not is_scope_mark(letter) }
-  shape = appearance_of([letter])
-  shape.size > 1 or (shape.size == 1 and not is_scope_mark(shape[0]))
-}
-
-pub fn bare_letters(key: [Char]) -> List<Char> {
-  claim result == bare(key)
-
-  key.filter(letter => is_in_a_word(letter))
-}
-
 pub spec fn skeleton(key: [Char]) -> [Char] { stand_ins(bare(key)) }
 
 pub spec fn stand_ins(letters: [Char]) -> [Char] { letters.map(letter => stand_in(letter)) }

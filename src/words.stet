@@ -7,8 +7,8 @@ part disguised_words, scoped_accents, proofs/words
 
 import unicode
 import ./appearance {
-  bare, bare_letters, counts_in_a_word, is_scope_mark, is_visible, skeleton, skeleton_of, stand_in,
-  stand_ins,
+  bare, bare_letters, counts_as_bare, is_scope_mark, is_visible, skeleton, skeleton_of, stand_in,
+  stand_ins, bare_is_unscoped, unscoped, without_scope_marks,
 }
 import ./likeness { Likeness, Prepared }
 import ./names { NameKey, encoded, is_separator, key_of, text_of }
@@ -62,9 +62,10 @@ pub spec fn is_word_order(
   newcomer: [Char],
   likeness: Likeness,
 ) -> Bool {
-  (words, letters) = (words_to_find(registered, spelling, likeness), in_words(registered, likeness))
+  (words, letters) =
+    (words_to_find(registered, spelling, likeness), to_arrange(registered, likeness))
   has_every_word = joined(words) == letters and is_permutation(order, words)
-  likeness.equates_all(joined(order), in_words(newcomer, likeness))
+  likeness.equates_all(joined(order), to_arrange(newcomer, likeness))
     and (has_every_word or are_swapped_ends(order, letters))
 }
 
@@ -86,9 +87,7 @@ spec fn are_swapped_ends(order: [NameKey], letters: [Char]) -> Bool {
 
 pub spec fn joined(words: [NameKey]) -> [Char] { words.flat_map(word => word) }
 
-pub spec fn unscoped(key: [Char]) -> [Char] { key.filter(letter => letter is not '@' | '/' | ':') }
-
-spec fn in_words(key: [Char], likeness: Likeness) -> [Char] {
+spec fn to_arrange(key: [Char], likeness: Likeness) -> [Char] {
   if likeness is :exact { unscoped(key) } else { bare(key) }
 }
 
@@ -110,7 +109,7 @@ pub fn find_word_order(
 
   proof same_words_have_same_letters(registered, spelling, newcomer, likeness)
   (old_letters, new_letters) =
-    (word_letters(registered, likeness), word_letters(newcomer, likeness))
+    (letters_to_arrange(registered, likeness), letters_to_arrange(newcomer, likeness))
   if old_letters.size != new_letters.size { return none }
   var dead_ends = Set<u32>()
   words = words_to_find(registered, spelling, likeness)
@@ -129,14 +128,14 @@ pub fn find_word_order(
   as_texts(try ends)
 }
 
-fn word_letters(key: [Char], likeness: Likeness) -> List<Char> {
-  claim result == in_words(key, likeness)
+fn letters_to_arrange(key: [Char], likeness: Likeness) -> List<Char> {
+  claim result == to_arrange(key, likeness)
 
   if likeness is :exact { without_scope_marks(key) } else { bare_letters(key) }
 }
 
 pub fn words_to_find(key: [Char], spelling: Str, likeness: Likeness) -> List<NameKey> {
-  claim joined(result) == in_words(key, likeness)
+  claim joined(result) == to_arrange(key, likeness)
   claim result.size <= max_words and result.all(word => word.size > 0)
 
   words = words_of(key, spelling)
@@ -148,12 +147,6 @@ pub fn as_texts(words: [NameKey]) -> List<Text> {
   claim as_keys(result) == words
 
   words.map(word => text_of(word))
-}
-
-fn without_scope_marks(key: [Char]) -> List<Char> {
-  claim result == unscoped(key)
-
-  key.filter(letter => not is_scope_mark(letter))
 }
 
 // The words are cut from the whole name's key. Their own keys needn't add up to that one, since an

@@ -1,4 +1,4 @@
-// The lemmas which show that the substitutions are the real differences.
+// The lemmas about shapes and bare letters, and those which show that the substitutions are real.
 
 part of appearance
 
@@ -27,4 +27,10 @@ pub proof fn lookalikes_share_a_stand_in(a: Char, b: Char) {
 
   shapes_of_one(a)
   shapes_of_one(b)
+}
+
+pub proof fn bare_is_unscoped(key: [Char]) {
+  claim bare(unscoped(key)) == bare(key)
+
+  if key.last() is some(last) { bare_is_unscoped(key[..key.size - 1]) }
 }

@@ -24,8 +24,8 @@ pub proof fn stand_ins_are_no_further(a: [Char], i: Int, b: [Char], j: Int) {
 
 proof fn one_more_letter(key: [Char], at: Int) {
   require 0 <= at < key.size
-  claim count_before(key, at + 1) == count_before(key, at) + Int(counts_in_a_word(key[at]))
-  claim if counts_in_a_word(key[at]) { bare(key)[count_before(key, at)] == key[at] }
+  claim count_before(key, at + 1) == count_before(key, at) + Int(counts_as_bare(key[at]))
+  claim if counts_as_bare(key[at]) { bare(key)[count_before(key, at)] == key[at] }
 }
 
 proof fn prefixes_get_no_further(a: [Char], i: Int, b: [Char], j: Int, disguised: [Char]) {
@@ -47,14 +47,6 @@ proof fn prefixes_get_no_further(a: [Char], i: Int, b: [Char], j: Int, disguised
     one_more_letter(a, i - 2)
     one_more_letter(b, j - 2)
   }
-}
-
-proof fn next_compared_letter(key: [Char], at: Int) {
-  require 0 <= at < key.size
-
-  spec count = bare(key[..at]).size
-  claim bare(key[..at + 1]).size == count + Int(counts_in_a_word(key[at]))
-  claim if counts_in_a_word(key[at]) { count < bare(key).size and bare(key)[count] == key[at] }
 }
 
 proof fn one_more_character(found: [DisguisedCharacter], key: [Char], at: Int) {

@@ -202,14 +202,14 @@ proof fn same_words_have_same_letters(
   newcomer: [Char],
   likeness: Likeness,
 ) {
-  spec are_same = in_words(registered, likeness).size == in_words(newcomer, likeness).size
+  spec are_same = to_arrange(registered, likeness).size == to_arrange(newcomer, likeness).size
     and is_permutation(stand_ins(bare(registered)), stand_ins(bare(newcomer)))
   claim if have_same_words(registered, spelling, newcomer, likeness) { are_same }
 
   prove every order: List<NameKey> {
     if is_word_order(order, registered, spelling, newcomer, likeness) { are_same }
   } by {
-    if not are_swapped_ends(order, in_words(registered, likeness)) {
+    if not are_swapped_ends(order, to_arrange(registered, likeness)) {
       reordering_keeps_letters(order, words_to_find(registered, spelling, likeness))
     }
 
@@ -223,8 +223,8 @@ proof fn reordering_keeps_stand_ins(
   newcomer: [Char],
   likeness: Likeness,
 ) {
-  require is_permutation(in_words(registered, likeness), reordered)
-  require likeness.equates_all(reordered, in_words(newcomer, likeness))
+  require is_permutation(to_arrange(registered, likeness), reordered)
+  require likeness.equates_all(reordered, to_arrange(newcomer, likeness))
   claim is_permutation(stand_ins(bare(registered)), stand_ins(bare(newcomer)))
 
   if likeness is :exact {
@@ -232,7 +232,7 @@ proof fn reordering_keeps_stand_ins(
     bare_is_unscoped(newcomer)
 
     // Two orders of the same letters still are once the invisible ones are left out.
-    permutation_filter(unscoped(registered), unscoped(newcomer), letter => counts_in_a_word(letter))
+    permutation_filter(unscoped(registered), unscoped(newcomer), letter => counts_as_bare(letter))
     permutation_map(bare(registered), bare(newcomer), letter => stand_in(letter))
   } else {
     prove every at in 0..reordered.size {
@@ -241,12 +241,6 @@ proof fn reordering_keeps_stand_ins(
       appearance.lookalikes_share_a_stand_in(reordered[at], bare(newcomer)[at])
     }
   }
-}
-
-pub proof fn bare_is_unscoped(key: [Char]) {
-  claim bare(unscoped(key)) == bare(key)
-
-  if key.last() is some(last) { bare_is_unscoped(key[..key.size - 1]) }
 }
 
 proof fn reordering_keeps_letters(a: [NameKey], b: [NameKey]) {
