@@ -5,10 +5,11 @@ import ./disguise { are_close_in_disguise }
 import ./distance { distance_by, edit_distance }
 import ./fillers { Fillers }
 import ./groups { Groups }
+import ./labels { has_sorted_letters, sorted_letters }
 import ./names { NameKey, key_of }
 import ./padding { have_near_cores, share_a_stem, slips_allowed }
 import ./trie { Trie }
-import ./words { has_sorted_letters, have_same_words, openly_have_same_words, sorted_letters }
+import ./word_order { have_same_words, openly_have_same_words }
 
 // What the index knows about one registered name.
 pub data Listing {
@@ -176,7 +177,7 @@ pub fn Catalog.candidates(self, newcomer: [Char], max_distance: u8) -> List<Name
     }
   } by {
     if @get(key) is some(held) {
-      words.open_words_share_a_label(key, held.name, newcomer, label)
+      labels.same_words_share_a_label(key, held.name, newcomer, label)
     }
   }
 
@@ -186,7 +187,7 @@ pub fn Catalog.candidates(self, newcomer: [Char], max_distance: u8) -> List<Name
     }
   } by {
     if @get(key) is some(held) {
-      words.same_words_share_a_label(key, held.name, newcomer, label, :by_shape)
+      labels.same_words_share_a_label(key, held.name, newcomer, label)
     }
   }
 

@@ -10,7 +10,8 @@ import ./appearance {
 import ./distance { distance_by, edit_distance, prefix_distance }
 import ./likeness { Likeness }
 import ./slips { Slip, find_mistyping, run_left_to_right, with_slips }
-import ./words { as_keys, find_word_order, have_same_words, is_word_order, joined }
+import ./word_order { find_word_order, have_same_words, is_word_order }
+import ./words { as_keys, joined }
 
 // All that differs between two names, where a disguise hides how close they are.
 pub data Disguise {

@@ -5,7 +5,8 @@ import ./disguise { Disguise, are_close_in_disguise, find_disguise }
 import ./distance { edit_distance }
 import ./padding { Padding }
 import ./slips { Slip, find_slips, run_left_to_right, with_slips }
-import ./words { as_keys, find_open_word_order, is_open_word_order, openly_have_same_words }
+import ./word_order { find_open_word_order, is_open_word_order, openly_have_same_words }
+import ./words { as_keys }
 
 // One way in which a newcomer could be mistaken for a registered name, with the exact differences.
 pub type Resemblance =

@@ -1,5 +1,4 @@
-import random
-import ./plain { plain_letters_alike, plain_words, small_words }
+import ./plain { plain_words }
 
 fn split(name: Str) -> Text {
   words_of(key_of(name), name).map(word => text_of(word)).join(" ")
@@ -14,46 +13,10 @@ test split {
   "a-b-c-d-e-f-g-h-i-j-k-l-m-n" => "a b c d e f g h i j k lmn"
 }
 
-fn order(name: Str, newcomer: Str) -> Text? {
-  find_word_order(key_of(name), name, key_of(newcomer), :exact).map(words => words.join(" "))
-}
-
-test order {
-  "fast-yaml-parser", "parser-yaml-fast" => some("parser yaml fast")
-  "fast-yaml-parser", "YAMLfas-tparser"  => some("yaml fast parser")
-  "@babel/core", "babel-core"            => some("babel core")
-  "go-good-x", "good-go-x"               => some("good go x")
-  "pyyaml", "yaml-py"                    => some("yaml py")
-  "caféclub", "club-café"                => some("club café")
-  "pyyaml", "yyamlp"                     => none
-  "pyyaml", "lpyyam"                     => none
-  "listen", "silent"                     => none
-  "json-parser", "parser"                => none
-  "json-parser", "parser-json-json"      => none
-}
-
-test "any order of a name's words is found, and has the same label" (numbers: List<u8>, seed: u64) {
-  var words = numbers.first_items(max_words).map(n => ["a", "ab", "b", "ba", "aab"][n % 5])
-  name = words.join("-")
-  var rng = random.new(seed)
-  rng.shuffle(edit words)
-  newcomer = key_of(words.join(""))
-  expect find_word_order(key_of(name), name, newcomer, :exact) is some(found)
-    and found.join("") == words.join("")
-    and found.sorted().join("-") == words.sorted().join("-")
-  expect sorted_letters(newcomer) == sorted_letters(key_of(name))
-}
-
-test "words that fit in every order but never finish don't take long" {
-  name = List.filled_by(11, n => "a".repeat(n + 1)).join("-") + "-bc"
-  expect order(name, "a".repeat(66) + "cb") is none
-}
-
 test "letters that a key joins across a separator stay in one word" {
   expect split("my-cafe-\u{301}club") == "my café club"
   expect split("js-\u{1100}-\u{1161}") == "js \u{ac00}"
   expect split("x-l\u{304}-\u{323}") == "x \u{1e39}"
-  expect order("cafe-\u{301}club", "\u{301}club-cafe") is none
 }
 
 test "a name has the same words however its accents were typed" {
@@ -69,39 +32,4 @@ test "a long name is cut where the plain version cuts it" (words: List<(u8, u8)>
   }
 
   expect split(name) == plain_words(name).join(" ")
-}
-
-fn order_by_shape(name: Str, newcomer: Str) -> Text? {
-  find_word_order(key_of(name), name, key_of(newcomer), :by_shape).map(words => words.join(" "))
-}
-
-test order_by_shape {
-  "fast-yaml-parser", "par5er-yam1-fa\u{200b}st" => some("parser yaml fast")
-  "js0n-serde", "serde-json"                     => some("serde js 0 n")
-  "ab-\u{200b}-c\u{200b}d-ef", "cd-ab-ef"        => some("cd ab ef")
-  "@babel/core", "core\u{ff0f}babel"             => some("core babel")
-  "pyyaml", "yám1-py"                            => some("yaml py")
-  "p\u{200b}yyaml", "yyamlp"                     => none
-  "hash-map", "map-\u{3b7}ash"                   => some("map hash")
-  "hash-map", "map-nash"                         => none
-  "hash-map", "rnap-hash"                        => none
-}
-
-test "by shape, swapped ends are found just where trying every cut finds them" {
-  words = small_words(5, "nh\u{3b7}").filter(word => word.size == 5)
-  for a in words {
-    for b in words {
-      cut = [2, 3].first_where(cut => every at in 0..5 {
-        plain_letters_alike(a[(at + cut) % 5], b[at])
-      })
-
-      (registered, newcomer) = (Likeness.by_shape.prepare(a), Likeness.by_shape.prepare(b))
-      expect swapped_lookalike_parts(registered, newcomer).map(ends => ends[1].size) == cut
-    }
-  }
-}
-
-test "the longest name that nearly fits at every cut isn't found" {
-  (odd, plain) = ("n".repeat(255) + "h", "n".repeat(256))
-  expect order_by_shape(odd, plain) is none and order_by_shape(plain, odd) is none
 }

@@ -1,6 +1,6 @@
-// The terms and lemmas for the proofs about word order.
+// The terms and lemmas which show that the search misses no order.
 
-part of words
+part of arrangement
 
 // The words whose bits aren't set.
 spec fn unused(words: [NameKey], used: u32) -> [NameKey] {
@@ -11,10 +11,6 @@ spec fn unused(words: [NameKey], used: u32) -> [NameKey] {
 
 spec fn used_size(words: [NameKey], used: u32) -> Int {
   words.sum(word => word.size) - unused(words, used).sum(word => word.size)
-}
-
-spec fn spells(order: [NameKey], words: [NameKey], letters: [Char], likeness: Likeness) -> Bool {
-  is_permutation(order, words) and likeness.equates_all(joined(order), letters)
 }
 
 spec fn are_places(
@@ -166,115 +162,4 @@ proof fn one_word_fewer(words: [NameKey], used: u32, more: u32, position: Int) {
 
 proof fn joined_with_first(first: [Char], others: [NameKey]) {
   claim joined([first] + others) == first + joined(others)
-}
-
-// In UTF-8, one text can only be found in another at the start of a character.
-proof fn bytes_found_are_letters(letters: [Char], run: [Char], offset: Int) {
-  spec text = encoded(letters)
-
-  require run.size > 0, appears_at(text, encoded(run), offset)
-
-  spec at = text[..offset].char_count()
-  claim at + run.size <= letters.size and letters[at..at + run.size] == run
-
-  names.encoding_reads_back(letters)
-  names.encoding_reads_back(run)
-  utf8_chars_cut(text, offset)
-  after = text[offset + encoded(run).size..]
-  prove text[offset..] == encoded(run) + after
-}
-
-proof fn letters_are_found_as_bytes(letters: [Char], run: [Char], at: Int) {
-  require 0 <= at, at + run.size <= letters.size, letters[at..at + run.size] == run
-  claim appears_at(encoded(letters), encoded(run), encoded(letters[..at]).size)
-}
-
-proof fn swapped_ends_are_a_rotation(order: [NameKey], letters: [Char]) {
-  require are_swapped_ends(order, letters)
-
-  spec at = order[1].size - 2
-  claim (letters[2..] + letters[..letters.size - 2])[at..at + letters.size] == joined(order)
-}
-
-proof fn same_words_have_same_letters(
-  registered: [Char],
-  spelling: Str,
-  newcomer: [Char],
-  likeness: Likeness,
-) {
-  spec are_same = to_arrange(registered, likeness).size == to_arrange(newcomer, likeness).size
-    and is_permutation(stand_ins(bare(registered)), stand_ins(bare(newcomer)))
-  claim if have_same_words(registered, spelling, newcomer, likeness) { are_same }
-
-  prove every order: List<NameKey> {
-    if is_word_order(order, registered, spelling, newcomer, likeness) { are_same }
-  } by {
-    if not are_swapped_ends(order, to_arrange(registered, likeness)) {
-      reordering_keeps_letters(order, words_to_find(registered, spelling, likeness))
-    }
-
-    reordering_keeps_stand_ins(registered, joined(order), newcomer, likeness)
-  }
-}
-
-proof fn reordering_keeps_stand_ins(
-  registered: [Char],
-  reordered: [Char],
-  newcomer: [Char],
-  likeness: Likeness,
-) {
-  require is_permutation(to_arrange(registered, likeness), reordered)
-  require likeness.equates_all(reordered, to_arrange(newcomer, likeness))
-  claim is_permutation(stand_ins(bare(registered)), stand_ins(bare(newcomer)))
-
-  if likeness is :exact {
-    bare_is_unscoped(registered)
-    bare_is_unscoped(newcomer)
-
-    // Two orders of the same letters still are once the invisible ones are left out.
-    permutation_filter(unscoped(registered), unscoped(newcomer), letter => counts_as_bare(letter))
-    permutation_map(bare(registered), bare(newcomer), letter => stand_in(letter))
-  } else {
-    prove every at in 0..reordered.size {
-      stand_in(reordered[at]) == stand_in(bare(newcomer)[at])
-    } by {
-      appearance.lookalikes_share_a_stand_in(reordered[at], bare(newcomer)[at])
-    }
-  }
-}
-
-proof fn reordering_keeps_letters(a: [NameKey], b: [NameKey]) {
-  require is_permutation(a, b)
-  claim is_permutation(joined(a), joined(b))
-
-  prove every letter: Char { joined(a).count_of(letter) == joined(b).count_of(letter) } by {
-    count_by_words(a, letter)  // A letter's count is a sum over the words.
-    count_by_words(b, letter)  // So it is in the other order.
-    permutation_sum(a, b, word => word.count_of(letter))  // No order changes a sum.
-  }
-}
-
-proof fn count_by_words(words: [NameKey], letter: Char) {
-  claim joined(words).count_of(letter) == words.sum(word => word.count_of(letter))
-}
-
-proof fn one_sorted_order(a: Str, b: Str, key: [Char]) {
-  require has_sorted_letters(a, key), has_sorted_letters(b, key)
-  claim a == b
-
-  prove a.char_list() == b.char_list()
-
-  utf8_back(a, b)
-}
-
-// With its ends swapped at `cut`, the registered name looks like the newcomer, letter for letter.
-spec fn fits_throughout(registered: [Char], cut: Int, newcomer: [Char]) -> Bool {
-  0 <= cut <= registered.size
-    and Likeness.by_shape.equates_all(registered[cut..] + registered[..cut], newcomer)
-}
-
-proof fn swapped_ends_fit(order: [NameKey], registered: [Char], newcomer: [Char]) {
-  require are_swapped_ends(order, registered),
-    Likeness.by_shape.equates_all(joined(order), newcomer)
-  claim fits_throughout(registered, order[1].size, newcomer)
 }

@@ -1,13 +1,78 @@
-// What it takes to find a name's words when letters that look alike count as equal.
+// A name such as `pyyaml` doesn't show where its words meet, so it may be cut in two anywhere. This
+// finds the cut at which swapping its ends makes the newcomer.
 
-part of words
+part proofs/swapped_ends
 
-// Returns the same words without what's overlooked in them. Some may have had nothing else.
-fn bare_words(words: [NameKey]) -> List<NameKey> {
-  claim result == words.map(word => bare(word)).filter(word => word.size > 0)
-  claim joined(result) == bare(joined(words))
+import ./likeness { Likeness, Prepared }
+import ./names { NameKey, encoded, text_of }
+import ./words { joined }
 
-  words.map(word => bare_letters(word)).filter(word => word.size > 0)
+// Moving one letter to the other end is a slip, and not a change in the order of words.
+const min_part_size = 2
+
+pub spec fn are_swapped_ends(order: [NameKey], letters: [Char]) -> Bool {
+  order.size == 2 and order[0].size >= 2 and order[1].size >= 2 and order[1] + order[0] == letters
+}
+
+// Returns the registered name's two ends, in the order that the newcomer has them.
+pub fn find_swapped_ends(
+  registered: [Char],
+  newcomer: Prepared,
+  likeness: Likeness,
+) -> List<NameKey>? {
+  proved require registered.size == newcomer.letters.size
+  claim if result is some(order) {
+    are_swapped_ends(order, registered) and likeness.equates_all(joined(order), newcomer.letters)
+  }
+
+  claim every order: List<NameKey> {
+    if are_swapped_ends(order, registered)
+        and likeness.equates_all(joined(order), newcomer.letters) {
+      result is not none
+    }
+  }
+
+  match likeness {
+    :exact => swapped_parts(registered, newcomer.letters)
+    :by_shape => swapped_lookalike_parts(likeness.prepare(registered), newcomer)
+  }
+}
+
+fn swapped_parts(registered: [Char], newcomer: [Char]) -> List<NameKey>? {
+  claim if result is some(order) {
+    are_swapped_ends(order, registered) and joined(order) == newcomer
+  }
+
+  claim every order: List<NameKey> {
+    if are_swapped_ends(order, registered) and joined(order) == newcomer { result is not none }
+  } by {
+    swapped_ends_are_a_rotation(order, registered)
+  }
+
+  size = registered.size
+  if newcomer.size != size or size < 2 * min_part_size { return none }
+  rotations = registered[min_part_size..] + registered[..size - min_part_size]
+  cut = min_part_size + try find_run(rotations, newcomer)
+  [copy registered[cut..], copy registered[..cut]]
+}
+
+// Returns where `run` is in `letters`. It searches them as text, since that takes linear time.
+fn find_run(letters: [Char], run: [Char]) -> Size? {
+  proved require run.size > 0
+  claim if result is some(at) {
+    at + run.size <= letters.size and letters[at..at + run.size] == run
+  }
+
+  claim every at in 0..=letters.size - run.size {
+    if letters[at..at + run.size] == run { result is not none }
+  } by {
+    letters_are_found_as_bytes(letters, run, at)
+  }
+
+  text = text_of(letters)
+  offset = try text.find_bytes(text_of(run))
+  proof bytes_found_are_letters(letters, run, offset)
+  text[..offset].char_count()
 }
 
 // Like `swapped_parts`, whose search can't be used for a likeness that isn't transitive.
