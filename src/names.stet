@@ -59,13 +59,3 @@ pub fn text_of(letters: [Char]) -> Text {
 
 // The letters in UTF-8.
 pub spec fn encoded(letters: [Char]) -> [u8] { letters.flat_map(letter => utf8_of(Int(letter))) }
-
-pub proof fn encoding_reads_back(letters: [Char]) {
-  claim is_utf8(encoded(letters))
-  claim utf8_chars(encoded(letters)) == letters.map(letter => Int(letter))
-
-  if letters.last() is some(last) {
-    encoding_reads_back(letters[..letters.size - 1])
-    utf8_push(encoded(letters[..letters.size - 1]), Int(last))
-  }
-}

@@ -53,7 +53,7 @@ pub fn find_word_order(
   words = words_to_find(registered, spelling, likeness)
   prepared = likeness.prepare(new_letters)
   order = find_arrangement(words, prepared, likeness)
-    else try find_swapped_ends(old_letters, prepared, likeness)
+    else try find_swapped_ends(likeness.prepare(old_letters), prepared, likeness)
   as_texts(order)
 }
 
