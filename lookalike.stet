@@ -14,6 +14,7 @@ import ./src/limits {
 }
 import ./src/names { NameKey, differ_only_in_case_or_separators, key_of, text_of }
 import ./src/padding { Imitation, find_padding, share_a_stem }
+import ./src/pairing { Pairing }
 import ./src/report { Match, Report }
 import ./src/resemblance { are_close, are_openly_close, are_the_resemblances, find_resemblances }
 import ./src/rules { Policy }
@@ -263,27 +264,18 @@ pub proof fn no_imitation_is_allowed(
   applicant: Str,
   now: Moment,
 ) {
-  spec fillers = index.catalog.fillers
-
   require index.is_held_against(key, applicant, now)
   require Likeness.by_shape.equates_all(imitation.letters(), bare(key_of(name)))
 
   claim if index.catalog.get(key) is some(held)
       and held.popularity >= index.policy.popular_from
-      and imitation.is_of(fillers, key, held.name, index.policy.max_distance)
+      and imitation.is_of(index.pairing(key, held.name, key_of(name)))
       and index.check(name, applicant, now) returns report
       and report.recommendation is :allow {
     index.exceptions.covers((key, key_of(name)))
   } by {
     if index.catalog.get(key) is some(listing) {
-      padding.imitations_share_a_stem(
-        imitation,
-        fillers,
-        key,
-        listing.name,
-        key_of(name),
-        index.policy.max_distance,
-      )
+      padding.imitations_share_a_stem(imitation, index.pairing(key, listing.name, key_of(name)))
     }
   }
 }
@@ -353,7 +345,14 @@ fn Index.match_with(self, key: NameKey, newcomer: NameKey, applicant: Str, now: 
   var resemblances = find_resemblances(key, listing.name, newcomer, @policy.max_distance)
   if resemblances.is_empty() {
     if not @policy.is_popular(listing) { return none }
-    padding = try find_padding(@catalog.fillers, key, listing.name, newcomer, @policy.max_distance)
+    padding = try find_padding(Pairing {
+      registered: key,
+      spelling: listing.name,
+      newcomer,
+      max_distance: @policy.max_distance,
+      fillers: @catalog.fillers,
+    })
+
     resemblances = [:padded(padding)]
   }
 
@@ -522,12 +521,22 @@ spec fn Index.is_held_against(self, key: NameKey, applicant: Str, now: Moment) -
   @catalog.get(key) is some(held) and held.owner != applicant and @policy.protects(held, now)
 }
 
+spec fn Index.pairing(self, key: [Char], spelling: Str, newcomer: [Char]) -> Pairing {
+  Pairing {
+    registered: key,
+    spelling,
+    newcomer,
+    max_distance: @policy.max_distance,
+    fillers: @catalog.fillers,
+  }
+}
+
 // The name is registered, and the newcomer is close to it in some way.
 spec fn Index.is_close(self, key: NameKey, newcomer: NameKey) -> Bool {
   held = @catalog.get(key) else return false
   are_close(key, held.name, newcomer, @policy.max_distance)
     or (held.popularity >= @policy.popular_from
-      and share_a_stem(@catalog.fillers, key, held.name, newcomer, @policy.max_distance))
+      and share_a_stem(@pairing(key, held.name, newcomer)))
 }
 
 spec fn Index.has_real_differences(self, found: Match, key: NameKey, newcomer: NameKey) -> Bool {
@@ -535,8 +544,7 @@ spec fn Index.has_real_differences(self, found: Match, key: NameKey, newcomer: N
   if are_close(key, spelling, newcomer, max_distance) {
     are_the_resemblances(found.resemblances, key, spelling, newcomer, max_distance)
   } else {
-    found.resemblances is [:padded(padding)]
-      and padding.is_real(@catalog.fillers, key, spelling, newcomer, max_distance)
+    found.resemblances is [:padded(padding)] and padding.is_real(@pairing(key, spelling, newcomer))
   }
 }
 

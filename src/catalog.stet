@@ -8,6 +8,7 @@ import ./groups { Groups }
 import ./labels { has_sorted_letters, sorted_letters }
 import ./names { NameKey, key_of }
 import ./padding { have_near_cores, share_a_stem, slips_allowed }
+import ./pairing { Pairing }
 import ./trie { Trie }
 import ./word_order { have_same_words, openly_have_same_words }
 
@@ -153,13 +154,24 @@ pub fn Catalog.candidates(self, newcomer: [Char], max_distance: u8) -> List<Name
   }
 
   claim every key: NameKey {
-    if @get(key) is some(listing)
-        and share_a_stem(@fillers, key, listing.name, newcomer, max_distance) {
+    if @get(key) is some(listing) and share_a_stem(Pairing {
+      registered: key,
+      spelling: listing.name,
+      newcomer,
+      max_distance,
+      fillers: @fillers,
+    }) {
       result.has(key)
     }
   } by {
     if @get(key) is some(held) {
-      padding.a_shared_stem_has_near_cores(@fillers, key, held.name, newcomer, max_distance)
+      padding.a_shared_stem_has_near_cores(Pairing {
+        registered: key,
+        spelling: held.name,
+        newcomer,
+        max_distance,
+        fillers: @fillers,
+      })
     }
   }
 

@@ -253,7 +253,7 @@ pub spec fn Fillers.is_core(self, core: [Char], whole: [Char]) -> Bool {
 }
 
 // Whatever fillers surround in a name, they surround in its skeleton.
-pub proof fn middles_are_cores(fillers: Fillers, key: [Char], span: Span) {
+pub proof fn surrounded_runs_are_cores(fillers: Fillers, key: [Char], span: Span) {
   require fillers.words.size > 0, fillers.surround(bare(key), span), span.end - span.start >= 2
   claim fillers.is_core(stand_ins(bare(key)[span.start..span.end]), skeleton(key))
 

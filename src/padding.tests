@@ -1,7 +1,13 @@
 import ./names { key_of }
 
 fn padding(name: Str, newcomer: Str, fillers: [Text]) -> Padding? {
-  find_padding(Fillers.of(fillers), key_of(name), name, key_of(newcomer), 1)
+  find_padding(Pairing {
+    registered: key_of(name),
+    spelling: name,
+    newcomer: key_of(newcomer),
+    max_distance: 1,
+    fillers: Fillers.of(fillers),
+  })
 }
 
 fn Trimmings.around(self, stem: Str) -> Text { (@before + ["[{stem}]"] + @after).join(" ") }

@@ -63,8 +63,6 @@ proof fn closeness_is_kept(plain: Index, filled: Index, key: NameKey, newcomer: 
   prove plain.catalog.fillers.words.size == 0
 
   if plain.catalog.get(key) is some(listing) {
-    padding.nothing_is_padded_without_fillers(
-      plain.catalog.fillers, key, listing.name, newcomer, plain.policy.max_distance,
-    )
+    padding.nothing_is_padded_without_fillers(plain.pairing(key, listing.name, newcomer))
   }
 }

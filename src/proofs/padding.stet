@@ -3,51 +3,51 @@
 part of padding
 
 spec fn Cut.is_of(self, letters: [Char], fillers: Fillers) -> Bool {
-  fillers.surround(letters, @middle)
-    and fillers.is_spelling(@before, @middle.before(letters))
-    and fillers.is_spelling(@after, @middle.after(letters))
+  fillers.surround(letters, @span)
+    and fillers.is_spelling(@before, @span.before(letters))
+    and fillers.is_spelling(@after, @span.after(letters))
 }
 
-spec fn Reading.is_of(self, old_letters: [Char], new_letters: [Char], fillers: Fillers) -> Bool {
-  (stem, middle) = (@registered.middle.within(old_letters), @newcomer.middle.within(new_letters))
-  @registered.is_of(old_letters, fillers)
-    and @newcomer.is_of(new_letters, fillers)
+spec fn Reading.is_of(self, pairing: Pairing) -> Bool {
+  opaque
+  (old_letters, new_letters) = (bare(pairing.registered), bare(pairing.newcomer))
+  (stem, middle) = (@stem.span.within(old_letters), @middle.span.within(new_letters))
+  @stem.is_of(old_letters, pairing.fillers)
+    and @middle.is_of(new_letters, pairing.fillers)
     and @mistyping.slips.size == distance_by(stem, middle, :by_shape)
     and @mistyping.slips.size <= 1
     and with_slips(stem, @mistyping.slips) == @mistyping.typed
     and Likeness.by_shape.equates_all(@mistyping.typed, middle)
 }
 
-// No reading of this stem in one of these middles is to be preferred to `best`.
-spec fn is_best_for(
-  best: Reading?,
-  fillers: Fillers,
-  old_letters: [Char],
-  stem: Span,
-  new_letters: [Char],
-  middles: [Span],
-  max_distance: Int,
-) -> Bool {
-  every middle in middles {
-    if passes_for(old_letters, stem, new_letters, middle, max_distance) {
-      best is some(found)
-        and standing(
-          fillers, old_letters, found.registered.middle, new_letters, found.newcomer.middle,
-        ) <= standing(fillers, old_letters, stem, new_letters, middle)
+spec fn has_reading(readings: [Reading], stem: Span, middle: Span) -> Bool {
+  any found in readings { found.stem.span == stem and found.middle.span == middle }
+}
+
+// Each of them is real, and none is missing.
+spec fn are_the_readings(readings: [Reading], pairing: Pairing) -> Bool {
+  (every found in readings {
+    found.is_of(pairing) and is_reading(pairing, found.stem.span, found.middle.span)
+  })
+    and every stem: Span {
+      every middle: Span {
+        if is_reading(pairing, stem, middle) { has_reading(readings, stem, middle) }
+      }
     }
+}
+
+proof fn the_least_is_preferred(best: Reading, readings: [Reading], pairing: Pairing) {
+  require are_the_readings(readings, pairing), readings.has(best)
+  require every other in readings { best.rank() <= other.rank() }
+  claim is_preferred(pairing, best.stem.span, best.middle.span)
+
+  prove every found in readings {
+    found.rank() == standing(pairing, found.stem.span, found.middle.span)
   }
 }
 
-pub proof fn nothing_is_padded_without_fillers(
-  fillers: Fillers,
-  registered: [Char],
-  spelling: Str,
-  newcomer: [Char],
-  max_distance: Int,
-) {
-  claim if fillers.words.size == 0 {
-    not share_a_stem(fillers, registered, spelling, newcomer, max_distance)
-  }
+pub proof fn nothing_is_padded_without_fillers(pairing: Pairing) {
+  claim if pairing.fillers.words.size == 0 { not share_a_stem(pairing) }
 }
 
 // One skeleton has a core that a search near one of the other's cores will find.
@@ -66,31 +66,24 @@ pub spec fn have_near_cores(
   }
 }
 
-pub proof fn a_shared_stem_has_near_cores(
-  fillers: Fillers,
-  registered: [Char],
-  spelling: Str,
-  newcomer: [Char],
-  max_distance: u8,
-) {
-  require registered.size <= 1 << 48, newcomer.size <= 1 << 48
-  claim if share_a_stem(fillers, registered, spelling, newcomer, max_distance) {
-    have_near_cores(fillers, skeleton(registered), skeleton(newcomer), max_distance)
+pub proof fn a_shared_stem_has_near_cores(pairing: Pairing) {
+  spec (fillers, registered, newcomer) = (pairing.fillers, pairing.registered, pairing.newcomer)
+  claim if share_a_stem(pairing) {
+    have_near_cores(fillers, skeleton(registered), skeleton(newcomer), pairing.max_distance)
   }
 
-  nothing_is_padded_without_fillers(fillers, registered, spelling, newcomer, max_distance)
+  nothing_is_padded_without_fillers(pairing)
   prove every stem: Span {
     every middle: Span {
-      if fillers.words.size > 0
-          and is_reading(fillers, registered, spelling, stem, newcomer, middle, max_distance) {
-        have_near_cores(fillers, skeleton(registered), skeleton(newcomer), max_distance)
+      if fillers.words.size > 0 and is_reading(pairing, stem, middle) {
+        have_near_cores(fillers, skeleton(registered), skeleton(newcomer), pairing.max_distance)
       }
     }
   } by {
     (old_letters, new_letters) =
       (bare(registered)[stem.start..stem.end], bare(newcomer)[middle.start..middle.end])
-    middles_are_cores(fillers, registered, stem)
-    middles_are_cores(fillers, newcomer, middle)
+    surrounded_runs_are_cores(fillers, registered, stem)
+    surrounded_runs_are_cores(fillers, newcomer, middle)
     disguise.stand_ins_are_no_further(old_letters, old_letters.size, new_letters, new_letters.size)
   }
 }
@@ -113,23 +106,16 @@ proof fn lookalikes_add_no_slips(stem: [Char], i: Int, plain: [Char], j: Int, di
   }
 }
 
-pub proof fn imitations_share_a_stem(
-  imitation: Imitation,
-  fillers: Fillers,
-  registered: [Char],
-  spelling: Str,
-  newcomer: [Char],
-  max_distance: Int,
-) {
-  require imitation.is_of(fillers, registered, spelling, max_distance), newcomer.size <= 1 << 48
-  require Likeness.by_shape.equates_all(imitation.letters(), bare(newcomer))
-  claim share_a_stem(fillers, registered, spelling, newcomer, max_distance)
+pub proof fn imitations_share_a_stem(imitation: Imitation, pairing: Pairing) {
+  require imitation.is_of(pairing)
+  require Likeness.by_shape.equates_all(imitation.letters(), bare(pairing.newcomer))
+  claim share_a_stem(pairing)
 
-  (letters, start) = (bare(newcomer), joined(imitation.before).size)
+  (letters, start) = (bare(pairing.newcomer), joined(imitation.before).size)
   middle = Span { start, end: start + imitation.typed.size }
-  stem = imitation.stem.within(bare(registered))
-  listed_fillers_make_up(fillers, imitation.before, letters[..start])
-  listed_fillers_make_up(fillers, imitation.after, letters[middle.end..])
+  stem = imitation.stem.within(bare(pairing.registered))
+  listed_fillers_make_up(pairing.fillers, imitation.before, letters[..start])
+  listed_fillers_make_up(pairing.fillers, imitation.after, letters[middle.end..])
   lookalikes_add_no_slips(
     stem,
     stem.size,
