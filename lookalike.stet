@@ -13,7 +13,7 @@ import ./src/limits {
   has_direction_control, has_split_letter, is_acceptable, max_name_size, splits_a_letter,
 }
 import ./src/names { NameKey, differ_only_in_case_or_separators, key_of, text_of }
-import ./src/padding { Imitation, find_padding, share_a_stem }
+import ./src/padding { Imitation }
 import ./src/pairing { Pairing }
 import ./src/report { Match, Report }
 import ./src/resemblance { are_close, are_openly_close, are_the_resemblances, find_resemblances }
@@ -148,10 +148,11 @@ export fn Index.check(self, name: Str, applicant: Str, now: Moment) -> Report fa
     }
   }
 
-  // Fillers play no part in a match that's found without them.
+  // Each has just what `find_resemblances` gives, so fillers play no part in a match that's found
+  // without them.
   claim if succeeds {
     every found in result.matches {
-      @ignores_fillers(found, key_of(found.listing.name), newcomer)
+      @has_found_resemblances(found, key_of(found.listing.name), newcomer)
     }
   }
 
@@ -268,7 +269,7 @@ pub proof fn no_imitation_is_allowed(
   require Likeness.by_shape.equates_all(imitation.letters(), bare(key_of(name)))
 
   claim if index.catalog.get(key) is some(held)
-      and held.popularity >= index.policy.popular_from
+      and index.counts_as_popular(held)
       and imitation.is_of(index.pairing(key, held.name, key_of(name)))
       and index.check(name, applicant, now) returns report
       and report.recommendation is :allow {
@@ -323,7 +324,7 @@ fn Index.matches(self, newcomer: NameKey, applicant: Str, now: Moment) -> List<M
     @protected(key, now) == found.listing
       and @is_close(key, newcomer)
       and @has_real_differences(found, key, newcomer)
-      and @ignores_fillers(found, key, newcomer)
+      and @has_found_resemblances(found, key, newcomer)
       and @has_right_reason(found, key, newcomer, applicant)
   }
 
@@ -338,24 +339,20 @@ fn Index.match_with(self, key: NameKey, newcomer: NameKey, applicant: Str, now: 
   }
 
   claim if result is some(found) { @has_real_differences(found, key, newcomer) }
-  claim if result is some(found) { @ignores_fillers(found, key, newcomer) }
+  claim if result is some(found) { @has_found_resemblances(found, key, newcomer) }
   claim if result is some(found) { @has_right_reason(found, key, newcomer, applicant) }
 
   listing = try @protected(key, now)
-  var resemblances = find_resemblances(key, listing.name, newcomer, @policy.max_distance)
-  if resemblances.is_empty() {
-    if not @policy.is_popular(listing) { return none }
-    padding = try find_padding(Pairing {
-      registered: key,
-      spelling: listing.name,
-      newcomer,
-      max_distance: @policy.max_distance,
-      fillers: @catalog.fillers,
-    })
-
-    resemblances = [:padded(padding)]
+  pairing = Pairing {
+    registered: key,
+    spelling: listing.name,
+    newcomer,
+    max_distance: @policy.max_distance,
+    fillers: @catalog.fillers,
   }
 
+  resemblances = find_resemblances(pairing, @policy.is_popular(listing))
+  if resemblances.is_empty() { return none }
   has_exception = @exceptions.covers((key, newcomer))
   reason = @policy.judge(listing, resemblances, applicant, has_exception)
   Match { listing, resemblances, reason }
@@ -534,24 +531,21 @@ spec fn Index.pairing(self, key: [Char], spelling: Str, newcomer: [Char]) -> Pai
 // The name is registered, and the newcomer is close to it in some way.
 spec fn Index.is_close(self, key: NameKey, newcomer: NameKey) -> Bool {
   held = @catalog.get(key) else return false
-  are_close(key, held.name, newcomer, @policy.max_distance)
-    or (held.popularity >= @policy.popular_from
-      and share_a_stem(@pairing(key, held.name, newcomer)))
+  are_close(@pairing(key, held.name, newcomer), @counts_as_popular(held))
+}
+
+spec fn Index.counts_as_popular(self, listing: Listing) -> Bool {
+  listing.popularity >= @policy.popular_from
 }
 
 spec fn Index.has_real_differences(self, found: Match, key: NameKey, newcomer: NameKey) -> Bool {
-  (spelling, max_distance) = (found.listing.name, @policy.max_distance)
-  if are_close(key, spelling, newcomer, max_distance) {
-    are_the_resemblances(found.resemblances, key, spelling, newcomer, max_distance)
-  } else {
-    found.resemblances is [:padded(padding)] and padding.is_real(@pairing(key, spelling, newcomer))
-  }
+  pairing = @pairing(key, found.listing.name, newcomer)
+  are_the_resemblances(found.resemblances, pairing, @counts_as_popular(found.listing))
 }
 
-spec fn Index.ignores_fillers(self, found: Match, key: NameKey, newcomer: NameKey) -> Bool {
-  (spelling, max_distance) = (found.listing.name, @policy.max_distance)
-  not are_close(key, spelling, newcomer, max_distance)
-    or found.resemblances == find_resemblances(key, spelling, newcomer, max_distance)
+spec fn Index.has_found_resemblances(self, found: Match, key: NameKey, newcomer: NameKey) -> Bool {
+  pairing = @pairing(key, found.listing.name, newcomer)
+  found.resemblances == find_resemblances(pairing, @counts_as_popular(found.listing))
 }
 
 // The table of reasons in README.md.
@@ -565,9 +559,8 @@ spec fn Index.has_right_reason(
   if found.listing.owner == applicant { return found.reason is :own_name }
   if key == newcomer { return found.reason is :taken }
   if @exceptions.covers((key, newcomer)) { return found.reason is :approved }
-  is_popular = found.listing.popularity >= @policy.popular_from
   is_very_close = are_openly_close(key, found.listing.name, newcomer, min(@policy.max_distance, 1))
-  if is_popular and is_very_close {
+  if @counts_as_popular(found.listing) and is_very_close {
     found.reason is :imitates_popular
   } else {
     found.reason is :close

@@ -3,7 +3,8 @@
 import ./appearance { Substitution, are_all_differences, find_substitutions, look_alike }
 import ./disguise { Disguise, are_close_in_disguise, find_disguise }
 import ./distance { edit_distance }
-import ./padding { Padding }
+import ./padding { Padding, find_padding, share_a_stem }
+import ./pairing { Pairing }
 import ./slips { Slip, find_slips, run_left_to_right, with_slips }
 import ./word_order { find_open_word_order, is_open_word_order, openly_have_same_words }
 import ./words { as_keys }
@@ -24,12 +25,13 @@ pub type Resemblance =
   // is one of its stems with fillers added, dropped or changed.
   | padded(Padding)
 
-pub spec fn are_close(
-  registered: [Char],
-  spelling: Str,
-  newcomer: [Char],
-  max_distance: Int,
-) -> Bool {
+// They're close in one of the six ways. `is_popular` is about the registered name.
+pub spec fn are_close(pairing: Pairing, is_popular: Bool) -> Bool {
+  are_close_without_fillers(pairing) or (is_popular and share_a_stem(pairing))
+}
+
+pub spec fn are_close_without_fillers(pairing: Pairing) -> Bool {
+  Pairing { registered, spelling, newcomer, max_distance, .. } = pairing
   are_openly_close(registered, spelling, newcomer, max_distance)
     or are_close_in_disguise(registered, spelling, newcomer, max_distance)
 }
@@ -48,19 +50,14 @@ pub spec fn are_openly_close(
 
 // Each of `ways` has the real differences, and no way in which two different names are close is
 // left out.
-pub spec fn are_the_resemblances(
-  ways: [Resemblance],
-  registered: [Char],
-  spelling: Str,
-  newcomer: [Char],
-  max_distance: Int,
-) -> Bool {
+pub spec fn are_the_resemblances(ways: [Resemblance], pairing: Pairing, is_popular: Bool) -> Bool {
   opaque
+  Pairing { registered, spelling, newcomer, max_distance, .. } = pairing
   if registered == newcomer { return ways is [:same_name] }
   fewest = edit_distance(registered, newcomer)
   are_real = every way in ways {
     match way {
-      :same_name | :padded(_) => false
+      :same_name => false
       :looks_alike(changes) => are_all_differences(changes, registered, newcomer)
         and changes.all(change => change.is_disguise())
       :same_words(order) => is_open_word_order(as_keys(order), registered, spelling, newcomer)
@@ -68,11 +65,13 @@ pub spec fn are_the_resemblances(
         and run_left_to_right(slips, 0)
         and with_slips(registered, slips) == newcomer
       :disguised(disguise) => disguise.is_real(registered, spelling, newcomer)
+      :padded(padding) => padding.is_real(pairing)
     }
   }
 
   is_only_disguised = are_close_in_disguise(registered, spelling, newcomer, max_distance)
     and not are_openly_close(registered, spelling, newcomer, max_distance)
+  is_only_padded = is_popular and share_a_stem(pairing) and not are_close_without_fillers(pairing)
 
   are_real
     and ways.count(way => way is :looks_alike(_)) == Int(look_alike(registered, newcomer))
@@ -80,22 +79,22 @@ pub spec fn are_the_resemblances(
       == Int(openly_have_same_words(registered, spelling, newcomer))
     and ways.count(way => way is :mistyped(_)) == Int(fewest <= max_distance)
     and ways.count(way => way is :disguised(_)) == Int(is_only_disguised)
+    and ways.count(way => way is :padded(_)) == Int(is_only_padded)
 }
 
-// Returns an empty list if the two aren't close without fillers. `spelling` is the registered name
-// as it was written, which shows where its words are.
-pub fn find_resemblances(
-  registered: [Char],
-  spelling: Str,
-  newcomer: [Char],
-  max_distance: u8,
-) -> List<Resemblance> {
-  claim result.has(:same_name) == (registered == newcomer)
-  claim result.is_empty() != are_close(registered, spelling, newcomer, max_distance)
-  claim are_the_resemblances(result, registered, spelling, newcomer, max_distance)
-  claim result.any(way => way.is_strong())
-    == are_openly_close(registered, spelling, newcomer, min(max_distance, 1))
+// Returns an empty list if the two aren't close.
+pub fn find_resemblances(pairing: Pairing, is_popular: Bool) -> List<Resemblance> {
+  claim result.has(:same_name) == (pairing.registered == pairing.newcomer)
+  claim result.is_empty() != are_close(pairing, is_popular)
+  claim are_the_resemblances(result, pairing, is_popular)
+  claim result.any(way => way.is_strong()) == are_openly_close(
+    pairing.registered,
+    pairing.spelling,
+    pairing.newcomer,
+    min(pairing.max_distance, 1),
+  )
 
+  Pairing { registered, spelling, newcomer, max_distance, .. } = pairing
   proof distance.only_itself_at_no_distance(registered, newcomer)
   if registered == newcomer { return [:same_name] }
   var ways = List<Resemblance>()
@@ -105,12 +104,22 @@ pub fn find_resemblances(
   }
 
   if find_slips(registered, newcomer, max_distance) is some(slips) { ways.push(:mistyped(slips)) }
-  if ways.is_empty()
-      and find_disguise(registered, spelling, newcomer, max_distance) is some(found) {
-    ways.push(:disguised(found))
+  if not ways.is_empty() { return ways }
+
+  // Each of these only counts if no earlier way does.
+  if find_disguise(registered, spelling, newcomer, max_distance) is some(found) {
+    return [:disguised(found)]
   }
 
-  ways
+  if is_popular and find_padding(pairing) is some(found) { return [:padded(found)] }
+  []
+}
+
+// Two names that are close without fillers resemble each other in the same ways with any others.
+pub proof fn fillers_change_no_other_way(a: Pairing, b: Pairing, is_popular: Bool) {
+  require a.registered == b.registered, a.spelling == b.spelling, a.newcomer == b.newcomer
+  require a.max_distance == b.max_distance, are_close_without_fillers(a)
+  claim find_resemblances(a, is_popular) == find_resemblances(b, is_popular)
 }
 
 // People often make one slip, but seldom the very two or more that lead to another name. Honest
