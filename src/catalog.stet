@@ -1,14 +1,17 @@
 // Holds the listings, and the indexes that find those near a key without a scan.
 
-import ./appearance { bare, look_alike, outline, outline_of, skeleton, skeleton_of }
-import ./disguise { are_close_in_disguise }
-import ./distance { distance_by, edit_distance }
+part proofs/catalog
+
+import ./appearance { look_alike, outline, outline_of, skeleton, skeleton_of }
+import ./disguise
+import ./distance { edit_distance }
 import ./fillers { Fillers }
 import ./groups { Groups }
 import ./labels { has_sorted_letters, sorted_letters }
 import ./names { NameKey, key_of }
-import ./padding { have_near_cores, share_a_stem, slips_allowed }
+import ./padding { have_near_cores, slips_allowed }
 import ./pairing { Pairing }
+import ./resemblance { are_close }
 import ./trie { Trie }
 import ./word_order { have_same_words, openly_have_same_words }
 
@@ -133,100 +136,30 @@ fn file_by_spelling(edit trie: Trie, fillers: Fillers, letters: [Char], id: u32)
 // Returns the keys that may resemble `newcomer`, each once.
 pub fn Catalog.candidates(self, newcomer: [Char], max_distance: u8) -> List<NameKey> {
   claim every key: NameKey {
-    if @get(key) is not none and edit_distance(key, newcomer) <= max_distance { result.has(key) }
-  }
-
-  claim every key: NameKey {
-    if @get(key) is not none and look_alike(key, newcomer) { result.has(key) }
-  }
-
-  claim every key: NameKey {
-    if @get(key) is some(listing) and openly_have_same_words(key, listing.name, newcomer) {
-      result.has(key)
-    }
-  }
-
-  claim every key: NameKey {
-    if @get(key) is some(listing)
-        and are_close_in_disguise(key, listing.name, newcomer, max_distance) {
-      result.has(key)
-    }
-  }
-
-  claim every key: NameKey {
-    if @get(key) is some(listing) and share_a_stem(Pairing {
-      registered: key,
-      spelling: listing.name,
-      newcomer,
-      max_distance,
-      fillers: @fillers,
-    }) {
-      result.has(key)
-    }
-  } by {
-    if @get(key) is some(held) {
-      padding.a_shared_stem_has_near_cores(Pairing {
-        registered: key,
-        spelling: held.name,
-        newcomer,
-        max_distance,
-        fillers: @fillers,
-      })
-    }
-  }
-
-  prove every key: NameKey {
-    if look_alike(key, newcomer) { outline(key) == outline(newcomer) }
-  } by {
-    appearance.lookalikes_share_an_outline(key, newcomer)
+    if @may_be_close(key, newcomer, max_distance) { result.has(key) }
   }
 
   letters = skeleton_of(newcomer)
   label = sorted_letters(letters)
-  prove every key: NameKey {
-    if @get(key) is some(listing) and openly_have_same_words(key, listing.name, newcomer) {
-      has_sorted_letters(label, skeleton(key))
-    }
-  } by {
-    if @get(key) is some(held) {
-      labels.same_words_share_a_label(key, held.name, newcomer, label)
-    }
-  }
-
-  prove every key: NameKey {
-    if @get(key) is some(listing) and have_same_words(key, listing.name, newcomer, :by_shape) {
-      has_sorted_letters(label, skeleton(key))
-    }
-  } by {
-    if @get(key) is some(held) {
-      labels.same_words_share_a_label(key, held.name, newcomer, label)
-    }
-  }
-
-  prove every key: NameKey {
-    edit_distance(skeleton(key), letters)
-      <= min(edit_distance(key, newcomer), distance_by(bare(key), bare(newcomer), :by_shape))
-  } by {
-    disguise.skeletons_are_no_further(key, newcomer)
-  }
-
-  prove every key: NameKey {
-    if @listings.has(key) {
-      any id: u32 {
-        id < @listings.size
-          and @listings.key_at(id) == key
-          and @by_spelling.holds(skeleton(key), id)
-          and @by_appearance.holds(outline(key), id)
-          and is_filed_by_letters(@by_words, skeleton(key), id)
-          and is_filed_by_cores(@by_spelling, @fillers, skeleton(key), id)
-      }
-    }
-  }
-
   var ids = Set.of(@ids_by_spelling(letters, max_distance))
   ids.extend(@by_appearance.get(outline_of(newcomer)))
   ids.extend(@by_words.get(label))
+  proof close_names_are_filed_nearby(self, newcomer, max_distance, label)
   @keys_at(ids)
+}
+
+// The name is registered, and the newcomer is close to it, or would be if it were popular.
+pub spec fn Catalog.may_be_close(self, key: NameKey, newcomer: [Char], max_distance: u8) -> Bool {
+  held = @get(key) else return false
+  pairing = Pairing {
+    registered: key,
+    spelling: held.name,
+    newcomer,
+    max_distance,
+    fillers: @fillers,
+  }
+
+  are_close(pairing, is_popular: true)
 }
 
 // Searches near a newcomer's skeleton, and near each of its cores.
