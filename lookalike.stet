@@ -1,6 +1,6 @@
 // An index of a registry's package names, which finds those that a newcomer could be mistaken for.
 
-part src/proofs/index
+part src/laws, src/proofs/index
 
 import ./src/appearance { bare, bare_is_unscoped, unscoped }
 import ./src/catalog { Catalog, Listing }
@@ -58,32 +58,6 @@ export fn canonical_name(name: Str) -> Text {
   claim result.chars.remaining() == key_of(name)
 
   text_of(key_of(name))
-}
-
-fn nonblank_key(name: Str) -> NameKey {
-  key = key_of(name)
-  if key.is_empty() { fail Problem.blank_name }
-  key
-}
-
-// Returns the key of a name that can be checked or registered.
-fn acceptable_key(name: Str) -> NameKey {
-  key = nonblank_key(name)
-  if key.size > max_name_size { fail Problem.name_too_long }
-  if has_direction_control(key) { fail Problem.direction_control }
-  if has_split_letter(key) { fail Problem.split_letter }
-  key
-}
-
-// This is really wrong with the name.
-spec fn Problem.is_true_of(self, key: NameKey) -> Bool {
-  match self {
-    :blank_name => key.size == 0
-    :name_too_long => key.size > 256
-    :direction_control => has_direction_control(key)
-    :split_letter => splits_a_letter(key)
-    else => false
-  }
 }
 
 // A registry's names. It's held in memory, so the service fills it each time that it starts.
@@ -203,159 +177,8 @@ export fn Index.check(self, name: Str, applicant: Str, now: Moment) -> Report fa
       == result.matches.any(found => found.reason is :taken | :imitates_popular)
   }
 
-  // Only someone else's name can hold a newcomer up.
-  claim if succeeds and result.matches.all(found => found.listing.owner == applicant) {
-    result.recommendation is :allow
-  }
-
   proof no_distance_to_itself(newcomer)
   Report.of(@matches(acceptable_key(name), applicant, now))
-}
-
-// Changing a newcomer's case or separators never changes the answer.
-pub proof fn respelling_keeps_the_report(
-  index: Index,
-  a: Str,
-  b: Str,
-  applicant: Str,
-  now: Moment,
-) {
-  require differ_only_in_case_or_separators(a, b)
-  claim if index.check(a, applicant, now) returns first
-      and index.check(b, applicant, now) returns second {
-    first == second
-  }
-
-  names.respelling_keeps_the_key(a, b)
-}
-
-// A slip of someone else's name is only allowed by an exception for those two names, whatever scope
-// marks are added, dropped or moved, before the slip or after it.
-pub proof fn scope_marks_hide_no_slip(
-  index: Index,
-  key: NameKey,
-  rescoped: NameKey,
-  mistyped: NameKey,
-  name: Str,
-  applicant: Str,
-  now: Moment,
-) {
-  require index.is_held_against(key, applicant, now)
-  require unscoped(rescoped) == unscoped(key), unscoped(key_of(name)) == unscoped(mistyped)
-  require edit_distance(rescoped, mistyped) <= index.policy.max_distance
-  claim if index.check(name, applicant, now) returns report and report.recommendation is :allow {
-    index.exceptions.covers((key, key_of(name)))
-  }
-
-  // Names that differ only in scope marks have the same bare letters.
-  bare_is_unscoped(key)
-  bare_is_unscoped(rescoped)
-  bare_is_unscoped(mistyped)
-  bare_is_unscoped(key_of(name))
-  a_disguise_adds_no_slips(rescoped, mistyped, key_of(name))
-}
-
-// A stem of someone else's popular name, with any fillers around it and in any disguise, is only
-// allowed by an exception for those two names.
-pub proof fn no_imitation_is_allowed(
-  index: Index,
-  key: NameKey,
-  imitation: Imitation,
-  name: Str,
-  applicant: Str,
-  now: Moment,
-) {
-  require index.is_held_against(key, applicant, now)
-  require Likeness.by_shape.equates_all(imitation.letters(), bare(key_of(name)))
-
-  claim if index.catalog.get(key) is some(held)
-      and index.counts_as_popular(held)
-      and imitation.is_of(index.pairing(key, held.name, key_of(name)))
-      and index.check(name, applicant, now) returns report
-      and report.recommendation is :allow {
-    index.exceptions.covers((key, key_of(name)))
-  } by {
-    if index.catalog.get(key) is some(listing) {
-      padding.imitations_share_a_stem(imitation, index.pairing(key, listing.name, key_of(name)))
-    }
-  }
-}
-
-// Of two indexes that differ only in that one has fillers, that one has each of the other's
-// matches, exactly as it is, and refuses the same names.
-pub proof fn fillers_only_add_matches(
-  plain: Index,
-  filled: Index,
-  name: Str,
-  applicant: Str,
-  now: Moment,
-) {
-  require differ_only_in_fillers(plain, filled)
-  claim if plain.check(name, applicant, now) returns first
-      and filled.check(name, applicant, now) returns second {
-    (every found in first.matches { second.matches.has(found) })
-      and (first.recommendation is :refuse) == (second.recommendation is :refuse)
-  }
-
-  if plain.check(name, applicant, now) returns before
-      and filled.check(name, applicant, now) returns after {
-    matches_are_kept(plain, before, filled, after, key_of(name), applicant, now)
-  }
-}
-
-// They're the same, except that `plain` has no fillers.
-spec fn differ_only_in_fillers(plain: Index, filled: Index) -> Bool {
-  plain.policy == Policy { ..filled.policy, fillers: [] }
-    and identical(plain.exceptions, filled.exceptions)
-    and every key: NameKey { plain.catalog.get(key) == filled.catalog.get(key) }
-}
-
-fn Index.matches(self, newcomer: NameKey, applicant: Str, now: Moment) -> List<Match> {
-  claim every key: NameKey {
-    if @protected(key, now) is some(listing) and @is_close(key, newcomer) {
-      any found in result {
-        found.listing == listing and @has_right_reason(found, key, newcomer, applicant)
-      }
-    }
-  }
-
-  claim every found in result {
-    key = key_of(found.listing.name)
-    @protected(key, now) == found.listing
-      and @is_close(key, newcomer)
-      and @has_real_differences(found, key, newcomer)
-      and @has_found_resemblances(found, key, newcomer)
-      and @has_right_reason(found, key, newcomer, applicant)
-  }
-
-  @catalog.candidates(newcomer, @policy.max_distance)
-    .filter_map(key => @match_with(key, newcomer, applicant, now))
-}
-
-fn Index.match_with(self, key: NameKey, newcomer: NameKey, applicant: Str, now: Moment) -> Match? {
-  claim (result is not none) == (@protected(key, now) is not none and @is_close(key, newcomer))
-  claim if result is some(found) {
-    @protected(key, now) == found.listing and key_of(found.listing.name) == key
-  }
-
-  claim if result is some(found) { @has_real_differences(found, key, newcomer) }
-  claim if result is some(found) { @has_found_resemblances(found, key, newcomer) }
-  claim if result is some(found) { @has_right_reason(found, key, newcomer, applicant) }
-
-  listing = try @protected(key, now)
-  pairing = Pairing {
-    registered: key,
-    spelling: listing.name,
-    newcomer,
-    max_distance: @policy.max_distance,
-    fillers: @catalog.fillers,
-  }
-
-  resemblances = find_resemblances(pairing, @policy.is_popular(listing))
-  if resemblances.is_empty() { return none }
-  has_exception = @exceptions.covers((key, newcomer))
-  reason = @policy.judge(listing, resemblances, applicant, has_exception)
-  Match { listing, resemblances, reason }
 }
 
 // Records that the service has published a name, whatever `check` recommended. If the owner holds
@@ -499,6 +322,54 @@ export fn Index.withdraw_exception(edit self, name: Str, other_name: Str) -> Boo
   @exceptions.remove((key_of(name), key_of(other_name)))
 }
 
+fn Index.matches(self, newcomer: NameKey, applicant: Str, now: Moment) -> List<Match> {
+  claim every key: NameKey {
+    if @protected(key, now) is some(listing) and @is_close(key, newcomer) {
+      any found in result {
+        found.listing == listing and @has_right_reason(found, key, newcomer, applicant)
+      }
+    }
+  }
+
+  claim every found in result {
+    key = key_of(found.listing.name)
+    @protected(key, now) == found.listing
+      and @is_close(key, newcomer)
+      and @has_real_differences(found, key, newcomer)
+      and @has_found_resemblances(found, key, newcomer)
+      and @has_right_reason(found, key, newcomer, applicant)
+  }
+
+  @catalog.candidates(newcomer, @policy.max_distance)
+    .filter_map(key => @match_with(key, newcomer, applicant, now))
+}
+
+fn Index.match_with(self, key: NameKey, newcomer: NameKey, applicant: Str, now: Moment) -> Match? {
+  claim (result is not none) == (@protected(key, now) is not none and @is_close(key, newcomer))
+  claim if result is some(found) {
+    @protected(key, now) == found.listing and key_of(found.listing.name) == key
+  }
+
+  claim if result is some(found) { @has_real_differences(found, key, newcomer) }
+  claim if result is some(found) { @has_found_resemblances(found, key, newcomer) }
+  claim if result is some(found) { @has_right_reason(found, key, newcomer, applicant) }
+
+  listing = try @protected(key, now)
+  pairing = Pairing {
+    registered: key,
+    spelling: listing.name,
+    newcomer,
+    max_distance: @policy.max_distance,
+    fillers: @catalog.fillers,
+  }
+
+  resemblances = find_resemblances(pairing, @policy.is_popular(listing))
+  if resemblances.is_empty() { return none }
+  has_exception = @exceptions.covers((key, newcomer))
+  reason = @policy.judge(listing, resemblances, applicant, has_exception)
+  Match { listing, resemblances, reason }
+}
+
 fn Index.protected(self, key: NameKey, now: Moment) -> Listing? {
   claim (result is not none) == (@catalog.get(key) is some(held) and @policy.protects(held, now))
   claim result is none or result == @catalog.get(key)
@@ -511,6 +382,32 @@ fn Index.find(self, name: Str) -> (NameKey, Listing) {
   key = key_of(name)
   listing = @catalog.get(key) else fail Problem.unknown_name(name)
   (key, listing)
+}
+
+fn nonblank_key(name: Str) -> NameKey {
+  key = key_of(name)
+  if key.is_empty() { fail Problem.blank_name }
+  key
+}
+
+// Returns the key of a name that can be checked or registered.
+fn acceptable_key(name: Str) -> NameKey {
+  key = nonblank_key(name)
+  if key.size > max_name_size { fail Problem.name_too_long }
+  if has_direction_control(key) { fail Problem.direction_control }
+  if has_split_letter(key) { fail Problem.split_letter }
+  key
+}
+
+// This is really wrong with the name.
+spec fn Problem.is_true_of(self, key: NameKey) -> Bool {
+  match self {
+    :blank_name => key.size == 0
+    :name_too_long => key.size > 256
+    :direction_control => has_direction_control(key)
+    :split_letter => splits_a_letter(key)
+    else => false
+  }
 }
 
 // The name is protected for someone other than `applicant`.
