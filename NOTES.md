@@ -30,32 +30,33 @@
 
 ## Other rules
 - An exception is a pair of names, in either order. It holds for whoever asks, even after a name
-  changes hands, until the service withdraws it.
-- A retired name's last owner may take it back.
-- Spellings of one name are one listing. Registering another for the same owner replaces the
-  listing's spelling and popularity, and retiring any of them retires it.
-- Separators are `-`, `_`, `.`, white space, and Unicode's other dashes and connectors. A name with
-  nothing else is blank, and can't be registered or checked.
+  changes hands or its protection ends, until the service withdraws it.
+- A name has one owner, which may be a team's id. An empty id is an owner like any other.
+- `register` follows the service's decision, whatever a check recommended. To give someone a name
+  that's protected for another, transfer it first. A retired name keeps its date when it's
+  transferred, and is live again once its owner registers it.
+- Retiring a name twice fails. A retirement that's dated in the future protects the name until then,
+  and for the period after it.
+- A name whose protection has ended stays in memory, where `get` shows it, until it's registered
+  again.
+- An index's policy is fixed. To change it, fill a new index.
+- Separators are `-`, `_`, `.`, white space, and Unicode's other dashes and connectors.
 - A split letter's second part is a visible character, but its first may be a mark that's overlooked
   on its own, as in some Kannada and Balinese vowels. What splits it is anything that a disguise
   overlooks, including a sign such as `·` that passes for a separator.
 - Case follows Unicode's default rules, so Turkish ı and İ only look like i, and aren't the same.
-- Slips are counted in canonical form, where ß is ss. So dropping a ß is two slips.
-- No letter takes part in two slips, and nothing comes between a swapped pair. So `reqexusts` is
-  three slips from `requests`.
 - A Greek iota subscript is a letter if it's typed on its own. So α, a subscript and then an acute is
-  the same name as `ΑΊ`, and only looks like `ᾴ`.
-- `i`, `l` and `1` are alike, because of the capital I. The Greek η passes for n or h, ν for v or n,
-  and υ for u or y, in either case. μ only passes for m, and the long ſ only for s.
+  the same name as `ΑΊ`, and only looks like `ᾴ`. The spacing iota subscript ͺ is overlooked like an
+  accent, though Unicode lists it under i.
+- The Greek η passes for n or h, ν for v or n, and υ for u or y, in either case. μ only passes for m,
+  and the long ſ only for s.
 - Numerals above U+FFFF, such as Old Italic's one and ten, count as digits that can be lookalikes.
-  The spacing iota subscript ͺ is overlooked like an accent, though Unicode lists it under i.
 - A registered name's words are divided by separators, `@`, `/`, `:`, capitals and the edges of
-  numbers, as it was last registered. Any name also matches with its two ends swapped, if each has
-  at least two characters.
-- So protection depends on the latest spelling: `yaml-fast-parser` is close to `fast-yaml-parser`
-  but not to `fastyamlparser`, and respelling `react` as `r-e-a-c-t` makes `trace` close to it.
-- From its 12th word on, the rest of a name moves as one. Numbers count as words, so
-  `k8s-i18n-a11y-l10n-e2e` has 15, and isn't found with its last two parts swapped.
+  numbers, as it was last registered. So `yaml-fast-parser` is close to `fast-yaml-parser` but not to
+  `fastyamlparser`, and respelling `react` as `r-e-a-c-t` makes `trace` close to it.
+- A name's two ends can be swapped at any cut that leaves each with at least two characters.
+- Numbers count toward a name's 12 words, so `k8s-i18n-a11y-l10n-e2e` isn't found with its last two
+  parts swapped. A filler that comes after the 12th word can't be dropped.
 - An accent belongs to the word before it, however it was typed, and even after a separator, `@`,
   `/` or `:`. After one of those three, it may also be read as a character of its own when a name's
   two ends are swapped.
@@ -65,28 +66,13 @@
   which have none.
 - Behind a disguise, a character that looks like `@`, `/` or `:` is left out of words and slips as
   those are, and is reported as overlooked. It doesn't start a word.
-- A `Disguised` match has the fewest slips, but not always the fewest disguised characters. Beside
-  `fill`, a disguised `fll` has the last `l` dropped, and an `l` that looks like `i`.
+- A `Disguised` match doesn't always have the fewest disguised characters. Beside `fill`, a disguised
+  `fll` has the last `l` dropped, and an `l` that looks like `i`.
 - A stem starts and ends at the edge of a word, but the fillers beside it needn't. So `opencv` is a
   stem of `nodejs-opencv` with the fillers `node` and `js`, and `n0de`, which is three words, is one
   filler.
-- Since the 12th word takes in the rest of a name, a filler that comes after it can't be dropped.
 - "The fewest fillers" counts those of both names together.
-- A `Padded` match gives a filler as it's compared, so `Node.JS` is `nodejs`. Of fillers that look
+- A `Padded` match gives a filler's bare letters, so `Node.JS` is `nodejs`. Of fillers that look
   alike, it gives the one that the name has exactly, if there is one.
-- A letter that's added at the end of a stem has the position of the next letter that's compared, or
-  of the name's end.
-- A name has one owner, which may be a team's id. An empty id is an owner like any other.
-- `register` follows the service's decision, whatever a check recommended. It only refuses a name
-  that's blank or breaks a limit, or one that's protected for someone else. To overrule the last,
-  transfer the name first.
-- Retiring a name twice fails. A retirement that's dated in the future protects the name until then,
-  and for the period after it.
-- Closing an account retires the live names that it owns at the call, as of the closing time. It
-  returns each once, as it was last registered, in order of Unicode code points. With none, the list
-  is empty. The account itself isn't recorded, so its id may register names or take one back.
-- A name whose protection has ended stays in memory, where `get` shows it, until it's registered
-  again.
-- Among many anagrams with a dozen short words, a newcomer with accents or lookalikes takes at most
-  three times as long to check as its plain spelling.
-- An index's policy is fixed. To change it, fill a new index.
+- A letter that's added at the end of a stem has the position of the next bare letter, or of the
+  name's end.
