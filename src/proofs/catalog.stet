@@ -35,7 +35,6 @@ proof fn close_names_are_filed_nearby(
       }
     }
   } by {
-    is_filed_everywhere(catalog, key)
     if catalog.get(key) is some(held) {
       close_names_share_a_place(
         Pairing {
@@ -48,18 +47,6 @@ proof fn close_names_are_filed_nearby(
         label,
       )
     }
-  }
-}
-
-proof fn is_filed_everywhere(catalog: Catalog, key: NameKey) {
-  require catalog.listings.has(key)
-  claim any id: u32 {
-    id < catalog.listings.size
-      and catalog.listings.key_at(id) == key
-      and catalog.by_spelling.holds(skeleton(key), id)
-      and catalog.by_appearance.holds(outline(key), id)
-      and is_filed_by_letters(catalog.by_words, skeleton(key), id)
-      and is_filed_by_cores(catalog.by_spelling, catalog.fillers, skeleton(key), id)
   }
 }
 
