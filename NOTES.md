@@ -12,11 +12,11 @@
    that's close to nobody else's, or has an exception for each such name, is always allowed.
 7. The differences that a match reports are real, and are all that differs. For a `Padded` match,
    those are its stem, fillers, slip and disguised characters.
-8. Unless the two names have an exception, a slip or a rearrangement of someone else's protected name
-   is never allowed because of invisible characters, accents or one-for-one lookalikes in either
-   name. Nor is a slip allowed because `@`, `/` or `:` was added, dropped or moved. This is about
-   canonical forms, and not what's typed or displayed. It's also about the words as they're cut, and
-   a disguise in a registered name may hide where they meet.
+8. Unless the two names have an exception, a slip or a rearrangement of someone else's protected
+   name is never allowed because of invisible characters, accents or one-for-one lookalikes in
+   either name. Nor is a slip allowed because `@`, `/` or `:` was added, dropped or moved. This is
+   about canonical forms, and not what's typed or displayed. It's also about the words as they're
+   cut, and a disguise in a registered name may hide where they meet.
 9. A stem of someone else's popular protected name, with fillers added, dropped or changed, is never
    allowed unless the two names have an exception, however it's disguised.
 10. Disguises and fillers only add matches, and never get a name refused. A name that's close in one
@@ -45,15 +45,15 @@
   on its own, as in some Kannada and Balinese vowels. What splits it is anything that a disguise
   overlooks, including a sign such as `·` that passes for a separator.
 - Case follows Unicode's default rules, so Turkish ı and İ only look like i, and aren't the same.
-- A Greek iota subscript is a letter if it's typed on its own. So α, a subscript and then an acute is
-  the same name as `ΑΊ`, and only looks like `ᾴ`. The spacing iota subscript ͺ is overlooked like an
-  accent, though Unicode lists it under i.
-- The Greek η passes for n or h, ν for v or n, and υ for u or y, in either case. μ only passes for m,
-  and the long ſ only for s.
+- A Greek iota subscript is a letter if it's typed on its own. So α, a subscript and then an acute
+  is the same name as `ΑΊ`, and only looks like `ᾴ`. The spacing iota subscript ͺ is overlooked like
+  an accent, though Unicode lists it under i.
+- The Greek η passes for n or h, ν for v or n, and υ for u or y, in either case. μ only passes for
+  m, and the long ſ only for s.
 - Numerals above U+FFFF, such as Old Italic's one and ten, count as digits that can be lookalikes.
 - A registered name's words are divided by separators, `@`, `/`, `:`, capitals and the edges of
-  numbers, as it was last registered. So `yaml-fast-parser` is close to `fast-yaml-parser` but not to
-  `fastyamlparser`, and respelling `react` as `r-e-a-c-t` makes `trace` close to it.
+  numbers, as it was last registered. So `yaml-fast-parser` is close to `fast-yaml-parser` but not
+  to `fastyamlparser`, and respelling `react` as `r-e-a-c-t` makes `trace` close to it.
 - A name's two ends can be swapped at any cut that leaves each with at least two characters.
 - Numbers count toward a name's 12 words, so `k8s-i18n-a11y-l10n-e2e` isn't found with its last two
   parts swapped. A filler that comes after the 12th word can't be dropped.
@@ -66,8 +66,8 @@
   which have none.
 - Behind a disguise, a character that looks like `@`, `/` or `:` is left out of words and slips as
   those are, and is reported as overlooked. It doesn't start a word.
-- A `Disguised` match doesn't always have the fewest disguised characters. Beside `fill`, a disguised
-  `fll` has the last `l` dropped, and an `l` that looks like `i`.
+- A `Disguised` match doesn't always have the fewest disguised characters. Beside `fill`, a
+  disguised `fll` has the last `l` dropped, and an `l` that looks like `i`.
 - A stem starts and ends at the edge of a word, but the fillers beside it needn't. So `opencv` is a
   stem of `nodejs-opencv` with the fillers `node` and `js`, and `n0de`, which is three words, is one
   filler.
